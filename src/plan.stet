@@ -1,0 +1,173 @@
+// What has to be fitted, and what it means for a list of values to fit.
+import ./waits { Amount, Step, exact_wait, too_long }
+
+pub type Kind = timeout | retries
+
+// One number that may be fitted. Several calls can share it.
+pub data Setting {
+  kind: Kind,
+  current: Amount,
+  floor: Amount = 0,
+  is_pinned: Bool = false,
+  helpers: List<Size> = [],  // The services whose work this timeout has to cover.
+} where if kind == :retries { floor == 0 and helpers.is_empty() }
+
+// `services` holds each service's own work and calls. A timeout is listed after every setting that
+// its helpers use, so one pass over the settings works upward from the deepest calls.
+pub type Plan {
+  pub readonly settings: List<Setting>,
+  pub readonly services: List<Step>,
+  pub readonly entry: Size,
+  pub readonly deadline: Amount,
+}
+  claim @entry < @services.size and @deadline < too_long
+  claim every step in @services { is_linked(step, @settings, @settings.size) }
+  claim every at in 0..@settings.size { is_in_order(@settings, @services, at) }
+
+// Each call in the step uses only the first `count` settings, and its timeout lists its helper.
+pub spec fn is_linked(step: Step, settings: [Setting], count: Int) -> Bool {
+  match step {
+    :own_work(_) => true
+    :call(call) => call.timeout < count <= settings.size
+      and call.retries < count
+      and settings[call.timeout].helpers.has(call.helper)
+    :sequence(steps) | :parallel(steps) => every inner in steps {
+      is_linked(inner, settings, count)
+    }
+  }
+}
+
+pub spec fn is_in_order(settings: [Setting], services: [Step], at: Int) -> Bool {
+  0 <= at < settings.size and every helper in settings[at].helpers {
+    helper < services.size and is_linked(services[helper], settings, at)
+  }
+}
+
+fn check_links(step: Step, settings: [Setting], count: Size) -> Bool {
+  claim result == is_linked(step, settings, count)
+
+  match step {
+    :own_work(_) => true
+    :call(call) => call.timeout < count <= settings.size
+      and call.retries < count
+      and settings[call.timeout].helpers.has(call.helper)
+    :sequence(steps) | :parallel(steps) => {
+      for inner in steps {
+        if not check_links(inner, settings, count) { return false }
+      }
+
+      true
+    }
+  }
+}
+
+// Returns none if the parts don't meet Plan's claims.
+pub fn Plan.of(
+  take settings: List<Setting>,
+  take services: List<Step>,
+  entry: Size,
+  deadline: Amount,
+) -> Plan? {
+  if entry >= services.size or deadline == too_long { return none }
+  for step in services {
+    if not check_links(step, settings, settings.size) { return none }
+  }
+
+  for at, setting in settings {
+    invariant every done in 0..at { is_in_order(settings, services, done) }
+
+    for helper in setting.helpers {
+      if not check_links(try services.get(helper), settings, at) { return none }
+    }
+  }
+
+  Plan { settings, services, entry, deadline }
+}
+
+pub fn Plan.current_values(self) -> List<Amount> { @settings.map(setting => setting.current) }
+
+pub spec fn setting_fits(plan: Plan, values: [Amount], at: Int) -> Bool {
+  0 <= at < plan.settings.size
+    and at < values.size
+    and plan.settings[at].floor <= values[at] < too_long
+    and (if plan.settings[at].is_pinned { values[at] == plan.settings[at].current })
+    and every helper in plan.settings[at].helpers {
+      exact_wait(plan.services[helper], values) <= values[at]
+    }
+}
+
+// The spec's rules for a finished set of values.
+pub spec fn fits(plan: Plan, values: [Amount]) -> Bool {
+  values.size == plan.settings.size
+    and (every at in 0..values.size { setting_fits(plan, values, at) })
+    and exact_wait(plan.services[plan.entry], values) <= plan.deadline
+}
+
+pub fn Plan.worst_wait(self, values: [Amount]) -> Amount { @services[@entry].worst_wait(values) }
+
+// The least that a setting can be, given the values of those beneath it.
+pub fn Plan.least_value(self, values: [Amount], at: Size) -> Amount {
+  require at < @settings.size
+  claim result >= @settings[at].floor
+  claim every helper in @settings[at].helpers {
+    result >= min(exact_wait(@services[helper], values), too_long)
+  }
+
+  claim result == @settings[at].floor
+    or any helper in @settings[at].helpers { result <= exact_wait(@services[helper], values) }
+
+  var least = @settings[at].floor
+  for helper in @settings[at].helpers { least = max(least, @services[helper].worst_wait(values)) }
+  least
+}
+
+pub fn Plan.accepts_setting(self, values: [Amount], at: Size) -> Bool {
+  require at < @settings.size and values.size == @settings.size
+  claim result == setting_fits(self, values, at)
+
+  setting = @settings[at]
+  if setting.is_pinned and values[at] != setting.current { return false }
+  @least_value(values, at) <= values[at] < too_long
+}
+
+pub fn Plan.accepts(self, values: [Amount]) -> Bool {
+  require values.size == @settings.size
+  claim result == fits(self, values)
+
+  if @worst_wait(values) > @deadline { return false }
+  for at in 0..values.size {
+    if not @accepts_setting(values, at) { return false }
+  }
+
+  true
+}
+
+// The harm, in terms of the calls alone: no call in the step gives up on a helper that may still be
+// working, and none has a timeout that's below its floor.
+pub spec fn never_gives_up_early(plan: Plan, values: [Amount], step: Step) -> Bool {
+  match step {
+    :own_work(_) => true
+    :call(call) => call.timeout < values.size == plan.settings.size
+      and call.helper < plan.services.size
+      and values[call.timeout] >= exact_wait(plan.services[call.helper], values)
+      and values[call.timeout] >= plan.settings[call.timeout].floor
+    :sequence(steps) | :parallel(steps) => every inner in steps {
+      never_gives_up_early(plan, values, inner)
+    }
+  }
+}
+
+pub proof fn fitting_covers_every_call(plan: Plan, values: [Amount], step: Step) {
+  require fits(plan, values) and is_linked(step, plan.settings, plan.settings.size)
+  claim never_gives_up_early(plan, values, step)
+
+  match step {
+    :own_work(_) => {}
+    :call(call) => prove setting_fits(plan, values, call.timeout) and is_in_order(plan.settings, plan.services, call.timeout)
+    :sequence(steps) | :parallel(steps) => {
+      prove every inner in steps { never_gives_up_early(plan, values, inner) } by {
+        fitting_covers_every_call(plan, values, inner)
+      }
+    }
+  }
+}
