@@ -1,0 +1,143 @@
+import ./plan { Setting }
+import ./samples { call, plan_of, retries, timeout }
+import ./waits { Call, Pauses, Step }
+
+fn two_in_a_row(settings: [Setting], deadline: Amount) -> List<Amount>? {
+  fit(plan_of(settings, [:sequence([call(0, 0), call(0, 1)])], deadline))
+}
+
+test "spare time goes before any retry does" {
+  settings = [retries(1), timeout(5000, 100, 0), retries(1), timeout(5000, 300, 0)]
+  expect two_in_a_row(settings, 20_000) == [1, 5000, 1, 5000]
+  expect two_in_a_row(settings, 1600) == [1, 200, 1, 600]
+  expect two_in_a_row(settings, 800) == [1, 100, 1, 300]
+  expect two_in_a_row(settings, 400) == [0, 100, 0, 300]
+  expect two_in_a_row(settings, 399) is none
+}
+
+test "the most generous timeout is trimmed first" {
+  settings = [retries(0), timeout(60_000, 100, 0), retries(0), timeout(300, 200, 0)]
+  expect two_in_a_row(settings, 1000) == [0, 700, 0, 300]
+}
+
+test "each call keeps a first retry before any keeps a second, and cheap ones go first" {
+  settings = [retries(3), timeout(300, 300, 0), retries(3), timeout(100, 100, 0)]
+  expect two_in_a_row(settings, 800) == [1, 300, 1, 100]
+  expect two_in_a_row(settings, 1100) == [1, 300, 3, 100]
+  expect two_in_a_row(settings, 700) == [0, 300, 3, 100]
+}
+
+test "a parallel branch that isn't in the way is left alone" {
+  settings = [retries(1), timeout(450, 10, 0), retries(0), timeout(9000, 500, 0)]
+  expect fit(plan_of(settings, [:parallel([call(0, 0), call(0, 1)])], 1000)) == [1, 450, 0, 1000]
+}
+
+test "a caller is raised to cover its helper, unless it's pinned" {
+  callers = [call(0, 0), call(1, 1)]
+  expect fit(
+    plan_of([retries(1), timeout(400, 100, 0), retries(0), timeout(300, 100, 1)], callers, 5000)
+  ) == [1, 400, 0, 800]
+  expect fit(
+    plan_of(
+      [retries(1), timeout(400, 100, 0), retries(0), timeout(300, 100, 1, is_pinned: true)],
+      callers,
+      5000,
+    )
+  ) == [1, 150, 0, 300]
+}
+
+test "the largest values are cut down" {
+  settings = [
+    retries(too_long),
+    timeout(too_long, 1, 0),
+    retries(too_long),
+    timeout(too_long, 1, 0),
+  ]
+  expect two_in_a_row(settings, 2_000_000_000) == [999_999_999, 1, 999_999_999, 1]
+}
+
+// A generated system has three layers of two calls. Each call goes to some layer beneath it.
+type Few = Int where 0 <= it <= 3
+type Short = Int where 1 <= it <= 40
+type Deadline = Int where 1 <= it <= 600
+
+data DrawnCall { timeout: Short, floor: Short, retries: Few, pause: Few, pins: Pins, skips: Few }
+type Pins = Int where 0 <= it <= 11
+data Layer { own: Few, is_parallel: Bool, calls: [DrawnCall; 2] }
+
+fn helper_of(layer: Int, drawn: DrawnCall) -> Size { layer - drawn.skips % (layer + 1) }
+
+fn drawn_plan(layers: [Layer], deadline: Deadline) -> Plan {
+  var settings = List<Setting>(), callers = List<Step>()
+  for level, layer in layers {
+    var steps = List<Step>()
+    for drawn in layer.calls {
+      helper = helper_of(level, drawn)
+      pauses = Pauses { first: drawn.pause, growth: 200 }
+      steps.push(:call(Call { helper, retries: settings.size, timeout: settings.size + 1, pauses }))
+      settings.push(retries(drawn.retries, is_pinned: drawn.pins == 10))
+      settings.push(
+        timeout(
+          drawn.timeout * (level + 1),
+          drawn.floor / 4 + 1,
+          helper,
+          is_pinned: drawn.pins == 11,
+        )
+      )
+    }
+
+    callers.push(:sequence([
+      :own_work(layer.own),
+      if layer.is_parallel { :parallel(steps) } else { :sequence(steps) },
+    ]))
+  }
+
+  plan_of(settings, callers, deadline)
+}
+
+// The model, which plays out every attempt. With `tighten`, it ignores the given timeouts that
+// aren't pinned and uses the shortest that would do.
+fn model_fits(layers: [Layer], deadline: Int, values: [Amount], tighten: Bool) -> Bool {
+  var work: List<Int> = [0]
+  for level, layer in layers {
+    var waits = List<Int>()
+    for index, drawn in layer.calls {
+      needed = max(drawn.floor / 4 + 1, work[helper_of(level, drawn)])
+      retry_count = values[4 * level + 2 * index]
+      given = values[4 * level + 2 * index + 1]
+      limit = if tighten and drawn.pins != 11 { needed } else { given }
+      if limit < needed { return false }
+      if drawn.pins == 10 and retry_count != drawn.retries { return false }
+      if drawn.pins == 11 and limit != drawn.timeout * (level + 1) { return false }
+
+      var wait: Int = limit
+      for retry in 0..retry_count { wait += drawn.pause * 2.pow(retry) + limit }
+      waits.push(wait)
+    }
+
+    work.push(layer.own + if layer.is_parallel { max(waits[0], waits[1]) } else { waits.sum() })
+  }
+
+  work[layers.size] <= deadline
+}
+
+test "the answer fits the model, and no change could be any smaller" (
+  layers: [Layer; 3],
+  deadline: Deadline,
+) {
+  plan = drawn_plan(layers, deadline)
+  values = fit(plan) else {
+    fewest: List<Amount> =
+      plan.settings.map(setting => if setting.is_pinned { setting.current } else { 0 })
+    expect not model_fits(layers, deadline, fewest, tighten: true)
+    return
+  }
+
+  expect model_fits(layers, deadline, values, tighten: false)
+  for at, setting in plan.settings {
+    if values[at] == setting.current { continue }
+    var nearer = copy values
+    nearer[at] += (setting.current - values[at]).sign()
+    expect not model_fits(layers, deadline, nearer, tighten: setting.kind == :retries)
+  }
+}
