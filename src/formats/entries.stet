@@ -1,0 +1,56 @@
+// What every format's reader produces: where each value is, so that it can be replaced in place.
+import scan { Scanner }
+
+// `key` is the value's path, joined with dots. `from..end` is its text, inside any quotes.
+pub data Entry { key: Text, from: Size, end: Size }
+
+pub const blanks = ascii_set(" \t")
+pub const line_ends = ascii_set("\r\n")
+
+pub fn joined(parent: Str, name: Str) -> Text {
+  if parent.is_empty() { name } else { "{parent}.{name}" }
+}
+
+pub fn is_at_line_end(input: Scanner) -> Bool { input.peek_byte() is none | some('\r' | '\n') }
+
+// Moves to the start of the next line.
+pub fn skip_line(edit input: Scanner) {
+  _ = input.eat_until_one_of(line_ends)
+  _ = input.eat("\r")
+  _ = input.eat("\n")
+}
+
+// Reads an unquoted value as far as one of `stops`, or a comment that follows a blank.
+pub fn read_bare(edit input: Scanner, key: Str, stops: AsciiSet, comments: AsciiSet) -> Entry {
+  from = input.offset()
+  var end = from, follows_blank = true
+  while input.peek_byte() is some(byte) and not stops.has(byte) {
+    if follows_blank and comments.has(byte) { break }
+    _ = input.next()
+    follows_blank = blanks.has(byte)
+    if not follows_blank { end = input.offset() }
+  }
+
+  Entry { key, from, end }
+}
+
+// Reads from an opening `quote` to its closing one. A backslash escapes only in double quotes.
+pub fn read_quoted(edit input: Scanner, key: Str, quote: Str) -> Entry {
+  start = input.offset()
+  _ = input.eat(quote)
+  from = input.offset()
+  loop {
+    end = input.offset()
+    if input.eat(quote) { return Entry { key, from, end } }
+    if quote.starts_with(`"`) { _ = input.eat(`\`) }
+    if input.next() is none { fail input.error_at(start, "this quote is never closed") }
+  }
+}
+
+pub fn opening_quote(input: Scanner) -> Str? {
+  match input.peek_byte() {
+    some('"') => `"`
+    some('\'') => "'"
+    else => none
+  }
+}

@@ -1,0 +1,93 @@
+// The formats that have one setting on each line: .env, .properties and .ini.
+import scan { Scanner }
+import ./entries {
+  Entry, blanks, is_at_line_end, joined, line_ends, opening_quote, read_bare, read_quoted,
+  skip_line,
+}
+
+const env_key_ends = ascii_set("=# \t\r\n")
+const property_key_ends = ascii_set("=: \t\r\n")
+const ini_key_ends = ascii_set("=:\r\n")
+const section_ends = ascii_set("]\r\n")
+const ini_comments = ascii_set("#;")
+const no_comments = ascii_set("")
+
+pub fn read_env(edit input: Scanner) -> List<Entry> {
+  var entries = List<Entry>()
+  while not input.is_at_end() {
+    input.skip_while(blanks)
+    if input.eat("export ") { input.skip_while(blanks) }
+    key = input.eat_until_one_of(env_key_ends)
+    input.skip_while(blanks)
+    if input.eat("=") {
+      input.skip_while(blanks)
+      entries.push(
+        if opening_quote(input) is some(quote) {
+          read_quoted(edit input, key, quote)
+        } else {
+          read_bare(edit input, key, line_ends, "#")
+        }
+      )
+    }
+
+    skip_line(edit input)
+  }
+
+  entries
+}
+
+pub fn read_properties(edit input: Scanner) -> List<Entry> {
+  var entries = List<Entry>()
+  while not input.is_at_end() {
+    input.skip_while(blanks)
+    if not is_at_line_end(input) and input.peek_byte() is not some('#' | '!') {
+      key = input.eat_until_one_of(property_key_ends)
+      input.skip_while(blanks)
+      if input.eat("=") or input.eat(":") { input.skip_while(blanks) }
+      var entry = read_bare(edit input, key, line_ends, no_comments)
+      while is_continued(input) {
+        skip_line(edit input)
+        entry.end = read_bare(edit input, key, line_ends, no_comments).end
+      }
+
+      entries.push(entry)
+    }
+
+    skip_line(edit input)
+  }
+
+  entries
+}
+
+// A line goes on if it ends with an odd number of backslashes.
+fn is_continued(input: Scanner) -> Bool {
+  var start = input.offset()
+  while start > 0 and input.text[start - 1] == '\\' { start -= 1 }
+  (input.offset() - start) % 2 == 1 and not input.is_at_end()
+}
+
+pub fn read_ini(edit input: Scanner) -> List<Entry> {
+  var entries = List<Entry>(), section = "", key_indent: Size? = none
+  while not input.is_at_end() {
+    indent = input.eat_while(blanks).size
+    if is_at_line_end(input) or input.peek_byte() is some('#' | ';') {
+      // A blank line or a comment doesn't end a value.
+    } else if key_indent is some(outer) and indent > outer {
+      entries[entries.size - 1].end = read_bare(edit input, "", line_ends, ini_comments).end
+    } else if input.eat("[") {
+      section = input.eat_until_one_of(section_ends).trim()
+      key_indent = none
+    } else {
+      key = joined(section, input.eat_until_one_of(ini_key_ends).trim())
+      if input.eat("=") or input.eat(":") {
+        input.skip_while(blanks)
+        entries.push(read_bare(edit input, key, line_ends, ini_comments))
+        key_indent = indent
+      }
+    }
+
+    skip_line(edit input)
+  }
+
+  entries
+}

@@ -1,0 +1,67 @@
+// A service's settings file. It's never reformatted: a value is found by its key, and only that
+// value's own bytes are replaced.
+import scan
+import ./formats/entries { Entry }
+import ./formats/flat
+
+pub type Format = env | properties | ini
+
+pub fn format_of(path: Str) -> Format? {
+  name = path.cut_last('/').1 else path
+  match name.cut_last('.').1 else "" {
+    "properties" => :properties
+    "ini" | "cfg" => :ini
+    "env" => :env
+    else => if name.starts_with(".env.") { :env } else { none }
+  }
+}
+
+pub type SettingsFile { pub readonly text: Text, entries: Map<Text, List<Entry>> }
+
+pub table KeyProblem | message: Str {
+  missing            | "isn't set to a value in this file"
+  repeated           | "is set more than once, so it's unclear which one counts"
+}
+
+pub data Edit { key: Text, value: Text }
+
+pub fn SettingsFile.parse(text: Str, format: Format) -> SettingsFile {
+  var input = scan.new(text)
+  _ = input.eat("\u{feff}")
+  entries = match format {
+    :env => flat.read_env(edit input)
+    :properties => flat.read_properties(edit input)
+    :ini => flat.read_ini(edit input)
+  }
+
+  SettingsFile { text, entries: entries.group_by(entry => entry.key) }
+}
+
+fn SettingsFile.entry(self, key: Str) -> Entry {
+  found = @entries.get(key) else fail KeyProblem.missing
+  if found.size > 1 { fail KeyProblem.repeated }
+  found[0]
+}
+
+pub fn SettingsFile.value(self, key: Str) -> Str {
+  entry = @entry(key)
+  @text[entry.from..entry.end]
+}
+
+// The file's text with these values replaced. Each edit needs a different key, which has a value.
+pub fn SettingsFile.edited(self, edits: [Edit]) -> Text {
+  var places = edits.map(change => {
+    entry = @entry(change.key) catch _ { panic("only a value that was read is edited") }
+    (entry.from, entry.end, change.value)
+  })
+
+  places.sort()
+  var text = "", done: Size = 0
+  for (from, end, value) in places {
+    text.add(@text[done..from])
+    text.add(value)
+    done = end
+  }
+
+  text + @text[done..]
+}

@@ -1,0 +1,82 @@
+// In a sample, § stands for the value that `key` names. Every other 500 is a decoy.
+fn expect_found(format: Format, key: Str, sample: Str) {
+  for text in [copy sample, "\u{feff}" + sample.replace("\n", "\r\n") + "\r\n"] {
+    file = SettingsFile.parse(text.replace("§", "500"), format)
+    expect file.value(key) == "500"
+    expect file.edited([Edit { key, value: "1234" }]) == text.replace("§", "1234")
+  }
+}
+
+fn value_in(format: Format, key: Str, text: Str) -> Text {
+  SettingsFile.parse(text, format).value(key)
+}
+
+test "a file's name gives its format" {
+  expect format_of(each(".env", "a.b/prod.env", "stock/.env.local")) == :env
+  expect format_of("app.properties") == :properties
+  expect format_of(each("env", "a.ini/notes", "app.xml")) is none
+}
+
+test ".env files" {
+  expect_found(:env, "T", "# T=500\nTT=500\nexport T=§ # was 500")
+  expect_found(:env, "T", "NOTE=\"café \\\"\nT=500\n\"\nT = '§'")
+  expect value_in(:env, "T", "T=\"500") fails scan.ParseError { line: 1, .. }
+}
+
+test ".properties files" {
+  expect_found(:properties, "a.t", "! a.t=500\nnote=one \\\n  a.t=500\npath=c:\\\\\na.t : §  ")
+  expect_found(:properties, "a.t", "# no continuation \\\na.t §")
+  expect value_in(:properties, "t", "t=5\\\n00") == "5\\\n00"
+}
+
+test ".ini files" {
+  expect_found(:ini, "b.t", "t=500\n[a]\nt=500\n[b]\nnote = x\n\n  t = 500\n; t=500\nt = § ; 500")
+  expect_found(:ini, "b.t", "[b]\n  s: 500\n  t: §")
+}
+
+test "a missing or repeated key is refused" {
+  expect value_in(:env, "T", "U=1") fails KeyProblem.missing
+  expect value_in(:env, "T", "T=1\nT=2") fails KeyProblem.repeated
+  expect value_in(:env, "T", "U=1\nU=2\nT=3") == "3"
+}
+
+test "several values are edited at once, in any order" {
+  edits = [Edit { key: "C", value: "3" }, Edit { key: "A", value: "1000" }]
+  expect SettingsFile.parse("A=1\nB=2\nC=300", :env).edited(edits) == "A=1000\nB=2\nC=3"
+}
+
+const pieces: List<Text> = [
+  "t",
+  "5",
+  " ",
+  "\n",
+  "\r",
+  "=",
+  ":",
+  ": ",
+  "- ",
+  "#",
+  "\"",
+  "'",
+  "\\",
+  "[",
+  "]",
+  "\{",
+  "}",
+  ",",
+  "é",
+  "|",
+  "&",
+  ".",
+]
+
+test "any text is read or refused, and its values never overlap" (format: Format, picks: List<u8>) {
+  text = picks.map(pick => pieces[Int(pick) % pieces.size]).join("")
+  file = SettingsFile.parse(text, format) catch _ { return }
+  var edits = List<Edit>()
+  for key, found in file.entries {
+    if found.size == 1 { edits.push(Edit { key, value: file.value(key) }) }
+  }
+
+  expect file.edited(edits) == text
+}
