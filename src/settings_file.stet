@@ -1,14 +1,18 @@
 // A service's settings file. It's never reformatted: a value is found by its key, and only that
 // value's own bytes are replaced.
 import scan
+import ./formats/bracketed
 import ./formats/entries { Entry }
 import ./formats/flat
+import ./formats/toml
 
-pub type Format = env | properties | ini
+pub type Format = json | toml | env | properties | ini
 
 pub fn format_of(path: Str) -> Format? {
   name = path.cut_last('/').1 else path
   match name.cut_last('.').1 else "" {
+    "json" | "jsonc" => :json
+    "toml" => :toml
     "properties" => :properties
     "ini" | "cfg" => :ini
     "env" => :env
@@ -29,6 +33,8 @@ pub fn SettingsFile.parse(text: Str, format: Format) -> SettingsFile {
   var input = scan.new(text)
   _ = input.eat("\u{feff}")
   entries = match format {
+    :json => bracketed.read_json(edit input)
+    :toml => toml.read_toml(edit input)
     :env => flat.read_env(edit input)
     :properties => flat.read_properties(edit input)
     :ini => flat.read_ini(edit input)

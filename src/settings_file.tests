@@ -34,6 +34,25 @@ test ".ini files" {
   expect_found(:ini, "b.t", "[b]\n  s: 500\n  t: §")
 }
 
+test "JSON files" {
+  expect_found(:json, "a.t", `{"t":500,"note":"\"t\":500\\","a":{"x":[],"y":{},"t":§}}`)
+  expect_found(:json, "a.b.1.t", `{ "a.b": [{"t": 500}, /* {"t": 500}, */ {"t": "§",}] } // end`)
+  expect value_in(:json, "t", `{"t": 1, "t": 2}`) fails KeyProblem.repeated
+  expect value_in(:json, "t", each(`{"t": 1`, `{"t": 1}}`, `{"t": }`, "")) fails scan.ParseError {
+    ..,
+  }
+
+  expect value_in(:json, "t", "[".repeat(100_000)) fails TooDeep {}
+}
+
+test "TOML files" {
+  expect_found(:toml, "a.b.t", "t = 500\n[a]\nt = 500\n[ a.\"b\" ] # t = 500\nt = §# 500")
+  expect_found(:toml, "a.b.t", "[a]\nlist = [\n  1, # ]\n  'c:\\',\n]\nb = \{ s = 500, t = '§' }")
+  expect_found(:toml, "t", "note = \"\"\"\nt = 500 \"\"\"\"\nraw = '''\n[a]\n'''\nt = §")
+  expect_found(:toml, "a.1.b.t", "[[a]]\n[a.b]\nt = 500\n[[a]]\n[a.b]\nt = §")
+  expect value_in(:toml, "t", "[a\nt = 1") fails scan.ParseError { line: 1, .. }
+}
+
 test "a missing or repeated key is refused" {
   expect value_in(:env, "T", "U=1") fails KeyProblem.missing
   expect value_in(:env, "T", "T=1\nT=2") fails KeyProblem.repeated
