@@ -5,13 +5,15 @@ import ./formats/bracketed
 import ./formats/entries { Entry }
 import ./formats/flat
 import ./formats/toml
+import ./formats/yaml
 
-pub type Format = json | toml | env | properties | ini
+pub type Format = json | yaml | toml | env | properties | ini
 
 pub fn format_of(path: Str) -> Format? {
   name = path.cut_last('/').1 else path
   match name.cut_last('.').1 else "" {
     "json" | "jsonc" => :json
+    "yaml" | "yml" => :yaml
     "toml" => :toml
     "properties" => :properties
     "ini" | "cfg" => :ini
@@ -34,6 +36,7 @@ pub fn SettingsFile.parse(text: Str, format: Format) -> SettingsFile {
   _ = input.eat("\u{feff}")
   entries = match format {
     :json => bracketed.read_json(edit input)
+    :yaml => yaml.read_yaml(edit input)
     :toml => toml.read_toml(edit input)
     :env => flat.read_env(edit input)
     :properties => flat.read_properties(edit input)

@@ -53,6 +53,37 @@ test "TOML files" {
   expect value_in(:toml, "t", "[a\nt = 1") fails scan.ParseError { line: 1, .. }
 }
 
+test "YAML mappings and lists" {
+  expect_found(
+    :yaml,
+    "a.t",
+    "%YAML 1.2\n---\nt: 500\na: # t: 500\n  b:\n    t: 500\n\n  t: § # 500\n    # more",
+  )
+  expect_found(:yaml, "a.1.t", "a:\n- t: 500\n- u: http://x#y\n  't': \"§\"\nt: 500")
+  expect_found(:yaml, "a.0.1.b.c", "a:\n  - - 500\n    -\n      b.c : §")
+  expect_found(:yaml, "a.t", "a: &base\n  t:\n    §\nb:\n  <<: *base")
+  expect_found(
+    :yaml,
+    "a.t",
+    "a: !!map \{u: http://x/#y, b: &b \{t: 500}, empty: , alone,\n  t: §}\nt: 500",
+  )
+  expect_found(:yaml, "t", "a: [x: 500, 'it''s', \"]\"]\n---\nt: §")
+}
+
+test "YAML text that looks like a setting isn't one" {
+  expect_found(:yaml, "a.t", "a:\n  note: |\n    t: 500\n\n    \"\n  t: §")
+  expect_found(:yaml, "t", "note: 'it''s\n  t: 500'\nt: §")
+  expect value_in(:yaml, "note.t", "note: >-\n  t: 500") fails KeyProblem.missing
+  expect value_in(:yaml, "t", "t: 5\n  00") == "5\n  00"
+}
+
+test "a YAML value that's anchored or in two documents can't pass for a plain one" {
+  expect value_in(:yaml, "t", "t: &shared 500") == "&shared 500"
+  expect value_in(:yaml, "t", "t: &shared '500'") == "&shared '500"
+  expect value_in(:yaml, "a.t", "a: \{t: &shared 500}") == "&shared 500"
+  expect value_in(:yaml, "t", "t: 1\n---\nt: 2") fails KeyProblem.repeated
+}
+
 test "a missing or repeated key is refused" {
   expect value_in(:env, "T", "U=1") fails KeyProblem.missing
   expect value_in(:env, "T", "T=1\nT=2") fails KeyProblem.repeated

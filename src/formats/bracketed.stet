@@ -4,11 +4,15 @@ import ./entries { Entry, blanks, joined, opening_quote, read_bare, read_quoted,
 
 pub table Dialect | separator: Str | comment: Str {
   json            | ":"            | "//"
+  yaml            | ":"            | "#"
   toml            | "="            | "#"
 }
 
 const whitespace = ascii_set(" \t\r\n")
 const value_ends = ascii_set(",]}#/\r\n")
+const yaml_value_ends = ascii_set(",]}\r\n")
+const property_ends = ascii_set(",]} \t\r\n")
+const yaml_key_ends = ascii_set(":,]}\r\n")
 const key_ends = ascii_set(".=:,[]\{}# \t\r\n")
 
 // Skips whitespace and comments, across lines.
@@ -23,6 +27,14 @@ pub fn skip_filler(edit input: Scanner, dialect: Dialect) {
     } else {
       return
     }
+  }
+}
+
+// Skips YAML's `&anchor` and `!tag`.
+pub fn skip_properties(edit input: Scanner) {
+  while input.peek_byte() is some('&' | '!') {
+    _ = input.eat_until_one_of(property_ends)
+    input.skip_while(blanks)
   }
 }
 
@@ -47,9 +59,20 @@ pub fn read_key(edit input: Scanner) -> Text {
 
 // Reads `key = value` or `key: value`.
 pub fn read_member(edit input: Scanner, dialect: Dialect, parent: Str, edit entries: List<Entry>) {
-  key = joined(parent, read_key(edit input))
+  is_bare_yaml = dialect == :yaml and opening_quote(input) is none
+  name: Text = if is_bare_yaml {
+    input.eat_until_one_of(yaml_key_ends).trim()
+  } else {
+    read_key(edit input)
+  }
+
+  key = joined(parent, name)
   skip_filler(edit input, dialect)
-  if not input.eat(dialect.separator) { fail input.error("expected '{dialect.separator}'") }
+  if not input.eat(dialect.separator) {
+    if dialect == :yaml { return }  // A key needn't have a value there.
+    fail input.error("expected '{dialect.separator}'")
+  }
+
   skip_filler(edit input, dialect)
   read_value(edit input, dialect, key, edit entries)
 }
@@ -58,6 +81,9 @@ pub fn read_member(edit input: Scanner, dialect: Dialect, parent: Str, edit entr
 pub fn read_value(edit input: Scanner, dialect: Dialect, key: Str, edit entries: List<Entry>) {
   max_depth 1000  // Far deeper than any settings, and well within the stack.
 
+  start = input.offset()
+  if dialect == :yaml { skip_properties(edit input) }
+  has_properties = input.offset() > start
   if input.eat("\{") {
     while has_item(edit input, dialect, "}") {
       read_member(edit input, dialect, key, edit entries)
@@ -70,24 +96,31 @@ pub fn read_value(edit input: Scanner, dialect: Dialect, key: Str, edit entries:
       end_item(edit input, dialect, "]")
       index += 1
     }
-  } else if opening_quote(input) is some(quote) {
-    entries.push(read_string(edit input, dialect, key, quote))
   } else {
-    entry = read_bare(edit input, key, value_ends, "#")
-    if entry.from == entry.end { fail input.error("expected a value") }
-    entries.push(entry)
+    entry = read_scalar(edit input, dialect, key)
+    entries.push(if has_properties { Entry { ..entry, from: start } } else { entry })
   }
 }
 
+fn read_scalar(edit input: Scanner, dialect: Dialect, key: Str) -> Entry {
+  if opening_quote(input) is some(quote) { return read_string(edit input, dialect, key, quote) }
+  if dialect == :yaml { return read_bare(edit input, key, yaml_value_ends, "#") }
+
+  entry = read_bare(edit input, key, value_ends, "#")
+  if entry.from == entry.end { fail input.error("expected a value") }
+  entry
+}
+
 fn read_string(edit input: Scanner, dialect: Dialect, key: Str, quote: Str) -> Entry {
-  triple = quote.repeat(3)
-  if dialect != :toml or not input.rest.starts_with(triple) {
-    return read_quoted(edit input, key, quote)
+  is_triple = dialect == :toml and input.rest.starts_with(quote.repeat(3))
+  var entry = read_quoted(edit input, key, quote.repeat(if is_triple { 3 } else { 1 }))
+
+  // In TOML the text itself may end with quotes, and in YAML '' stands for one.
+  while is_triple and input.eat(quote) { entry.end += 1 }
+  while dialect == :yaml and input.rest.starts_with("'") {
+    entry.end = read_quoted(edit input, key, "'").end
   }
 
-  // The text itself may end with quotes, right before the closing three.
-  var entry = read_quoted(edit input, key, triple)
-  while input.eat(quote) { entry.end += 1 }
   entry
 }
 

@@ -1,0 +1,113 @@
+// YAML's mappings and lists, by indentation or in brackets. Aliases aren't followed. A value that
+// has its own anchor keeps that in its entry, so it never reads as a number: editing it would also
+// change whatever refers to it.
+import scan { Scanner }
+import ./bracketed { read_value, skip_properties }
+import ./entries {
+  Entry, blanks, is_at_line_end, joined, line_ends, opening_quote, read_bare, read_quoted,
+  skip_line,
+}
+
+// A key or a list item, whose value takes in the lines that are indented further.
+type Parent { indent: Int, path: Text, is_item: Bool = false, item_count: Size = 0 }
+
+const document = Parent { indent: -1, path: "" }
+
+pub fn read_yaml(edit input: Scanner) -> List<Entry> {
+  var entries = List<Entry>(), parents: List<Parent> = [document], is_in_text = false
+  while not input.is_at_end() {
+    line_start = input.offset()
+    indent = input.eat_while(blanks).size
+    if is_at_line_end(input) or input.peek_byte() == '#' {
+      // A blank line or a comment doesn't end a value.
+    } else if indent == 0
+        and (starts_with_mark(input.rest, "---") or starts_with_mark(input.rest, "...")) {
+      parents = [document]
+      is_in_text = false
+    } else if is_in_text and indent > parents[parents.size - 1].indent {
+      entries[entries.size - 1].end = read_bare(edit input, "", line_ends, "#").end
+    } else if not (indent == 0 and input.peek_byte() == '%') {
+      read_markers(edit input, line_start, edit parents)
+      is_in_text = read_rest_of_line(edit input, parents[parents.size - 1].path, edit entries)
+    }
+
+    skip_line(edit input)
+  }
+
+  entries
+}
+
+fn starts_with_mark(text: Str, mark: Str) -> Bool {
+  text.starts_with(mark) and text.get(mark.size) is none | some(' ' | '\t' | '\r' | '\n')
+}
+
+// Reads any `- ` marks and the `key:` that begin a line, and leaves the innermost last in
+// `parents`.
+fn read_markers(edit input: Scanner, line_start: Size, edit parents: List<Parent>) {
+  while starts_with_mark(input.rest, "-") {
+    indent = input.offset() - line_start
+
+    // A list may be indented just as far as its key.
+    while parents.last() is some(last)
+        and (last.indent > indent or (last.indent == indent and last.is_item)) {
+      _ = parents.pop()
+    }
+
+    edit list = parents[parents.size - 1]
+    path = joined(list.path, "{list.item_count}")
+    list.item_count += 1
+    parents.push(Parent { indent, path, is_item: true })
+    _ = input.eat("-")
+    input.skip_while(blanks)
+  }
+
+  indent = input.offset() - line_start
+  name = read_name(edit input) else return
+  while parents.last() is some(last) and last.indent >= indent { _ = parents.pop() }
+  parents.push(Parent { indent, path: joined(parents[parents.size - 1].path, name) })
+}
+
+// Reads `name:` if that's next, and otherwise nothing.
+fn read_name(edit input: Scanner) -> Text? {
+  var ahead = copy input
+  skip_properties(edit ahead)
+  if ahead.peek_byte() is some('{' | '[') { return none }
+
+  var name = Entry { key: "", from: ahead.offset(), end: ahead.offset() }
+  if opening_quote(ahead) is some(quote) {
+    name = read_quoted(edit ahead, "", quote)
+    ahead.skip_while(blanks)
+  } else {
+    while not starts_with_mark(ahead.rest, ":") {
+      if is_at_line_end(ahead) or (ahead.peek_byte() == '#' and name.end < ahead.offset()) {
+        return none
+      }
+
+      _ = ahead.next()
+      name.end = ahead.offset()
+      ahead.skip_while(blanks)
+    }
+  }
+
+  if not ahead.eat(":") { return none }
+  input = ahead
+  copy input.text[name.from..name.end]
+}
+
+// Reads the value on this line, if there is one. Returns true if it's text that may go on below.
+fn read_rest_of_line(edit input: Scanner, key: Str, edit entries: List<Entry>) -> Bool {
+  input.skip_while(blanks)
+  var ahead = copy input
+  skip_properties(edit ahead)
+  match ahead.peek_byte() {
+    none | some('\r' | '\n' | '#') => false
+    some('{' | '[' | '"' | '\'') => {
+      read_value(edit input, :yaml, key, edit entries)
+      false
+    }
+    else => {
+      entries.push(read_bare(edit input, key, line_ends, "#"))
+      true
+    }
+  }
+}
