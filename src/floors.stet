@@ -1,0 +1,54 @@
+// Turns measured response times into the least timeout that each service's callers may have.
+import csv
+import ./problem { problem }
+import ./waits { Amount }
+
+// In thousandths of a percent, so 99.9% is 99,900.
+pub type Percentile = Int where 1 <= it <= slowest
+pub const slowest = 100_000
+
+// Reads CSV with the columns `service` and `ms`, and one response in each row.
+pub fn read_floors(text: Str, percentile: Percentile) -> Map<Text, Amount> {
+  var floors = Map<Text, Amount>()
+  samples = read_samples(text) catch csv.ParseError(e) { fail problem("{e}") }
+  for service, times in samples {
+    // Many clients take a timeout of 0 to mean no timeout, so no floor is below 1.
+    floors[service] = max(times.sorted()[rank(times.size, percentile) - 1], 1)
+  }
+
+  floors
+}
+
+// How many of the fastest responses it takes to make up the percentile.
+fn rank(count: Size, percentile: Percentile) -> Int {
+  claim (result - 1) * slowest < count * percentile <= result * slowest
+
+  Int((i128(count) * percentile + slowest - 1) / slowest)
+}
+
+fn read_samples(text: Str) -> Map<Text, List<Amount>> {
+  var reader = csv.named_reader(text, ','), samples = Map<Text, List<Amount>>()
+  service_column = find_column(reader.names, "service")
+  time_column = find_column(reader.names, "ms")
+  while reader.next() {
+    cell = reader.row[time_column].trim()
+    time = read_rounding_up(cell)
+      else fail problem("line {reader.line}: '{cell}' isn't a number of milliseconds")
+    samples.get_or_insert(reader.row[service_column].trim(), []).push(time)
+  }
+
+  samples
+}
+
+fn find_column(names: [Text], wanted: Str) -> Size {
+  names.find_where(name => name.trim() == wanted)
+    else fail problem("the first line has no column named '{wanted}'")
+}
+
+fn read_rounding_up(text: Str) -> Amount? {
+  (whole, after_point) = text.cut('.')
+  fraction = after_point else "0"
+  if fraction.is_empty() or not fraction.bytes.all(digit => digit.is_digit()) { return none }
+  carry = if fraction.bytes.all(digit => digit == '0') { 0 } else { 1 }
+  Amount.of(i128(try whole.parse_digits(10)) + carry)
+}
