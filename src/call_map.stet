@@ -1,0 +1,127 @@
+// The map of calls, as the user writes it in JSON. README.md describes its fields.
+import json { Node }
+import scan
+import ./floors { Percentile, slowest }
+import ./problem { problem }
+import ./waits { Amount, Growth, too_long }
+
+// A number is either under a key in the caller's settings file, or fixed in its code.
+pub type Source = key(Text) | fixed(Amount)
+
+pub data MappedCall {
+  helper: Text,
+  timeout: Source,
+  retries: Source,
+  counts_first_attempt: Bool,  // The number in `retries` was given as attempts.
+  pause: Source,
+  growth: Growth,
+  max_pause: Source,
+}
+
+pub type Work = call(MappedCall) | sequence(List<Work>) | parallel(List<Work>)
+
+pub data Service {
+  name: Text,
+  file: Text?,
+  own_time: Amount,
+  pinned: List<Text>,
+  in_seconds: List<Text>,
+  steps: List<Work>,
+}
+
+pub data CallMap { entry: Text, deadline: Amount, percentile: Percentile, services: List<Service> }
+
+pub fn CallMap.parse(text: Str) -> CallMap {
+  options = json.Options { allow_comments: true }
+  read_map(json.parse_with(text, options).root()) catch e { fail problem(describe(e, text)) }
+}
+
+// An Error's own text hides the services' names.
+fn describe(error: json.Error, text: Str) -> Text {
+  if error.offset is some(offset) {
+    return "line {scan.position(text, offset).line}: {error.reason}"
+  }
+
+  if error.path.is_empty() { "{error.reason}" } else { "{error.path}: {error.reason}" }
+}
+
+// Unknown names are refused throughout, since a misspelled "pinned" would otherwise pin nothing.
+fn read_map(root: Node) -> CallMap {
+  root.deny_unknown_names(["entry", "deadline_ms", "floor_percentile", "services"])
+  percentile = root.at("floor_percentile")
+  CallMap {
+    entry: root.at("entry").text(),
+    deadline: root.at("deadline_ms").int(1, too_long - 1),
+    percentile: if percentile.has_value() {
+      percentile.decimal(1, slowest, places: 3)
+    } else {
+      slowest
+    },
+    services: root.at("services").entries().map(member => read_service(member.name, member.value)),
+  }
+}
+
+fn read_service(name: Str, node: Node) -> Service {
+  node.deny_unknown_names(["settings", "own_ms", "pinned", "in_seconds", "steps"])
+  Service {
+    name,
+    file: node.at("settings").opt_text(),
+    own_time: node.at("own_ms").opt_int(min: 0) else 0,
+    pinned: read_keys(node.at("pinned")),
+    in_seconds: read_keys(node.at("in_seconds")),
+    steps: if node.at("steps").has_value() { read_steps(node.at("steps")) } else { [] },
+  }
+}
+
+fn read_keys(node: Node) -> List<Text> {
+  if node.has_value() { node.items().map(key => key.text()) } else { [] }
+}
+
+fn read_steps(node: Node) -> List<Work> { node.items().map(step => read_step(step)) }
+
+fn read_step(node: Node) -> Work {
+  if node.get("sequence") is some(steps) {
+    node.deny_unknown_names(["sequence"])
+    :sequence(read_steps(steps))
+  } else if node.get("parallel") is some(steps) {
+    node.deny_unknown_names(["parallel"])
+    :parallel(read_steps(steps))
+  } else {
+    :call(read_call(node))
+  }
+}
+
+fn read_call(node: Node) -> MappedCall {
+  node.deny_unknown_names([
+    "call", "timeout", "retries", "attempts", "pause", "backoff", "max_pause",
+  ])
+  attempts = read_source(node.at("attempts"))
+  retries = read_source(node.at("retries"))
+  if attempts is not none and retries is not none {
+    fail node.error("can't have both retries and attempts")
+  }
+
+  backoff = node.at("backoff")
+  MappedCall {
+    helper: node.at("call").text(),
+    timeout: read_source(node.at("timeout")) else fail node.error("needs a timeout"),
+    counts_first_attempt: attempts is not none,
+    retries: attempts else retries else :fixed(0),
+    pause: read_source(node.at("pause")) else :fixed(0),
+    growth: if backoff.has_value() {
+      backoff.decimal(100, Int.max_value(), places: 2)
+    } else {
+      100
+    },
+    max_pause: read_source(node.at("max_pause")) else :fixed(too_long),
+  }
+}
+
+fn read_source(node: Node) -> Source? {
+  match node.value() {
+    :missing => none
+    :text(key) => :key(key)
+    :number(_) => :fixed(node.int(min: 0))
+    else => fail node.error("must be a key in the settings file, or a number")
+  }
+}

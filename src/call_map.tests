@@ -1,0 +1,64 @@
+import ./problem { Problem }
+
+fn with_step(step: Str) -> CallMap {
+  CallMap.parse(
+    `{"entry": "a", "deadline_ms": 900, "services": {"a": {"steps": [STEP]}}}`.replace("STEP", step)
+  )
+}
+
+test "a whole map is read" {
+  map = CallMap.parse(
+    `{"entry": "a", "deadline_ms": 900, "floor_percentile": 99.9, "services": {`
+      + "// a comment\n"
+      + `"a": {"settings": "a.env", "own_ms": 5, "pinned": ["T"], "in_seconds": ["P"]}, "b": {}}}`
+  )
+  expect map == CallMap {
+    entry: "a",
+    deadline: 900,
+    percentile: 99_900,
+    services: [
+      Service {
+        name: "a",
+        file: "a.env",
+        own_time: 5,
+        pinned: ["T"],
+        in_seconds: ["P"],
+        steps: [],
+      },
+      Service { name: "b", file: none, own_time: 0, pinned: [], in_seconds: [], steps: [] },
+    ],
+  }
+}
+
+test "steps nest, and a call's numbers are keys or fixed" {
+  map = with_step(
+    `{"parallel": [{"sequence": [{"call": "b", "timeout": "T", "attempts": 3, "pause": "P", "backoff": 1.5, "max_pause": 80}]}]}`
+  )
+  call = MappedCall {
+    helper: "b",
+    timeout: :key("T"),
+    retries: :fixed(3),
+    counts_first_attempt: true,
+    pause: :key("P"),
+    growth: 150,
+    max_pause: :fixed(80),
+  }
+
+  expect map.percentile == slowest
+  expect map.services[0].steps == [:parallel([:sequence([:call(call)])])]
+}
+
+fn refusal(step: Str) -> Text {
+  _ = with_step(step) catch Problem { message } { return message }
+  "accepted"
+}
+
+test "a mistake in a step is refused with its place" {
+  expect refusal(`{"call": "b"}`) == "services.a.steps[0]: needs a timeout"
+  expect refusal("\n\n,").starts_with("line 3: ")
+  expect refusal(`{"call": "b", "timeout": -1}`).contains("steps[0].timeout")
+  expect refusal(`{"call": "b", "timeout": 1, "retrys": 2}`).contains("retrys")
+  expect refusal(`{"call": "b", "timeout": 1, "backoff": 0.5}`).contains("backoff")
+  expect refusal(`{"call": "b", "timeout": 1, "retries": 1, "attempts": 2}`).contains("both")
+  expect refusal(`{"sequence": [], "parallel": []}`).contains("parallel")
+}
