@@ -1,0 +1,72 @@
+import ./problem { Problem }
+import ./samples { network_of }
+
+const settings = "A=500\nB=2s\nTRIES=3\nPAUSE=10\n"
+
+fn setting_for(network: Network, key: Str) -> Setting {
+  at = network.numbers.find_where(number => number?.place.key == key) else panic("it's in use")
+  network.plan.settings[at]
+}
+
+test "keys and fixed numbers both count toward the worst wait" {
+  network = network_of(
+    `"shop": {"settings": "all.env", "own_ms": 7, "steps": [`
+      + `{"call": "pay", "timeout": "B", "attempts": "TRIES", "pause": "PAUSE", "backoff": 3, "max_pause": 25},`
+      + `{"parallel": [{"call": "bank", "timeout": 60, "retries": 1}, {"call": "bank", "timeout": 90}]}]},`
+      + `"pay": {"settings": "all.env", "pinned": ["A"], "steps": [{"call": "bank", "timeout": "A"}]},`
+      + `"bank": {}`,
+    settings,
+  )
+  expect network.plan.worst_wait(network.plan.current_values()) == 7 + 3 * 2000 + 10 + 25 + 120
+  expect setting_for(network, "TRIES") == Setting { kind: :retries, current: 2 }
+  expect setting_for(network, "A")
+    == Setting { kind: :timeout, current: 500, floor: 50, is_pinned: true, helpers: [2] }
+  for at, number in network.numbers {
+    if number is none { expect network.plan.settings[at].is_pinned }
+  }
+}
+
+test "a shared timeout has to suit every helper that it's used for" {
+  network = network_of(
+    `"shop": {"settings": "all.env", "steps": [`
+      + `{"call": "pay", "timeout": "A"}, {"call": "stock", "timeout": "A"}]},`
+      + `"pay": {}, "stock": {}`,
+    settings,
+  )
+  expect setting_for(network, "A")
+    == Setting { kind: :timeout, current: 500, floor: 200, helpers: [1, 2] }
+}
+
+fn refusal(services: Str) -> Text {
+  _ = network_of(services, settings) catch Problem(e) { return e.message }
+  "accepted"
+}
+
+fn calling(caller: Str, helper: Str, timeout: Str) -> Text {
+  `"CALLER": {"settings": "all.env", "steps": [{"call": "HELPER", "timeout": TIMEOUT}]}`
+    .replace("CALLER", caller)
+    .replace("HELPER", helper)
+    .replace("TIMEOUT", timeout)
+}
+
+test "a service that's missing or was never measured is refused" {
+  expect refusal(`"pay": {}`) == "the map's services don't include shop"
+  expect refusal(calling("shop", "pay", "5")) == "the map's services don't include pay"
+  expect refusal(calling("shop", "tax", "5") + `, "tax": {}`)
+    == "there are no response times for tax, which shop calls"
+  expect refusal(calling("shop", "pay", "0") + `, "pay": {}`)
+    == "the map gives shop a timeout of 0, which many clients take to mean no timeout at all"
+}
+
+test "a timeout that would have to cover itself is refused" {
+  expect refusal([calling("shop", "pay", "5"), calling("pay", "pay", "5")].join(","))
+    == "the map's calls go round in a circle: pay > pay"
+  expect refusal(
+    [calling("shop", "pay", "5"), calling("pay", "bank", "5"), calling("bank", "pay", "5")].join(
+      ","
+    )
+  ) == "the map's calls go round in a circle: pay > bank > pay"
+  expect refusal(
+    [calling("shop", "pay", `"A"`), calling("pay", "bank", `"A"`), `"bank": {}`].join(",")
+  ).ends_with("a call shares one with a call beneath it, through A in all.env")
+}
