@@ -43,6 +43,12 @@ pub fn Network.of(
   Network { plan, names, numbers: order.map(was => linker.numbers[was]) }
 }
 
+// Of the helpers that a timeout has to cover, the one that can take the longest.
+pub fn Network.slowest_helper(self, values: [Amount], timeout: Size) -> Size {
+  @plan.settings[timeout].helpers.max_by(helper => @plan.services[helper].worst_wait(values))
+    else panic("a timeout belongs to a call")
+}
+
 // Collects the settings in the order that the calls mention them.
 type Linker {
   floors: read Map<Text, Amount>,

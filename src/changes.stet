@@ -1,0 +1,75 @@
+// What fitted values mean for the settings files, and how that's reported.
+import printf
+import unicode
+import ./network { Network }
+import ./places { Place }
+import ./settings_file { Edit, SettingsFile }
+import ./waits { Amount, too_long }
+
+pub data Change { place: Place, was: Text, now: Text, reason: Text }
+
+// Lists the values that differ from what's written, by file and key. `values` has to fit.
+pub fn list_changes(network: Network, values: [Amount]) -> List<Change> {
+  var changes = List<Change>()
+  for at, setting in network.plan.settings {
+    if values[at] == setting.current { continue }
+    number = network.numbers[at] else panic("a fixed number is pinned")
+    changes.push(Change {
+      place: number.place,
+      was: number.text,
+      now: number.spell(values[at]),
+      reason: reason_for(network, values, at),
+    })
+  }
+
+  changes.sorted_by(change => (change.place.file[..], change.place.key[..]))
+}
+
+fn reason_for(network: Network, values: [Amount], at: Size) -> Text {
+  setting = network.plan.settings[at]
+  if setting.kind == :retries {
+    "cut {(setting.current - values[at]).with_noun("retry", "retries")}"
+  } else if values[at] < setting.current {
+    "trimmed spare time"
+  } else if values[at] == setting.floor {
+    "raised to its measured floor"
+  } else {
+    "raised to cover the work of {network.names[network.slowest_helper(values, at)]}"
+  }
+}
+
+// The new text of each file that changes.
+pub fn rewrite(files: Map<Text, SettingsFile>, changes: [Change]) -> Map<Text, Text> {
+  var texts = Map<Text, Text>()
+  for path, in_file in changes.group_by(change => change.place.file) {
+    file = files.get(path) else panic("the number came from this file")
+    texts[path] =
+      file.edited(in_file.map(change => Edit { key: change.place.key, value: change.now }))
+  }
+
+  texts
+}
+
+pub fn in_ms(wait: Amount) -> Text {
+  if wait == too_long { "longer than can be counted" } else { "{wait.with_commas()} ms" }
+}
+
+pub fn report(network: Network, values: [Amount]) -> Text {
+  plan = network.plan
+  entry = printf.replace_control_chars(network.names[plan.entry])
+  before = in_ms(plan.worst_wait(plan.current_values()))
+  deadline = "Its deadline is {in_ms(plan.deadline)}."
+  changes = list_changes(network, values)
+  if changes.is_empty() {
+    return "The settings already fit. The worst wait for {entry} is {before}. {deadline}\n"
+  }
+
+  var rows: List<List<Text>> = [["file", "key", "was", "now", "why"]]
+  for Change { place, was, now, reason } in changes {
+    rows.push([place.file, place.key, was, now, reason])
+  }
+
+  after = in_ms(plan.worst_wait(values))
+  unicode.format_table(rows, [:left, :left, :right, :right])
+    + "\nThe worst wait for {entry} goes from {before} to {after}. {deadline}\n"
+}
