@@ -31,10 +31,8 @@ fn reason_for(network: Network, values: [Amount], at: Size) -> Text {
     "cut {(setting.current - values[at]).with_noun("retry", "retries")}"
   } else if values[at] < setting.current {
     "trimmed spare time"
-  } else if values[at] == setting.floor {
-    "raised to its measured floor"
   } else {
-    "raised to cover the work of {network.names[network.slowest_helper(values, at)]}"
+    "raised to cover {network.describe_need(network.greatest_need(values, at))}"
   }
 }
 

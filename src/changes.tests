@@ -18,7 +18,7 @@ test "each change is reported with its reason" {
   expect fitted_report(too_slow, 450) == """
     file     key          was    now  why
     all.env  PAY           5s  250ms  trimmed spare time
-    all.env  STOCK         20    100  raised to its measured floor
+    all.env  STOCK         20    100  raised to cover the measured floor of stock
     all.env  STOCK_TRIES    9      2  cut 7 retries
 
     The worst wait for shop goes from 5,180 ms to 450 ms. Its deadline is 450 ms.

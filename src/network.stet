@@ -9,7 +9,12 @@ import ./waits { Amount, Call, Pauses, Step }
 
 // `names` has each of the plan's services. `numbers` has where each of its settings is written, or
 // none for one that's fixed in the map.
-pub data Network { plan: Plan, names: List<Text>, numbers: List<Number?> }
+pub data Network {
+  plan: Plan,
+  names: List<Text>,
+  numbers: List<Number?>,
+  floors: Map<Text, Amount>,
+}
 
 // `files` has every file that the map names.
 pub fn Network.of(
@@ -40,13 +45,35 @@ pub fn Network.of(
     map.deadline,
   ) else panic("the settings were put in order")
 
-  Network { plan, names, numbers: order.map(was => linker.numbers[was]) }
+  Network { plan, names, floors, numbers: order.map(was => linker.numbers[was]) }
 }
 
-// Of the helpers that a timeout has to cover, the one that can take the longest.
-pub fn Network.slowest_helper(self, values: [Amount], timeout: Size) -> Size {
-  @plan.settings[timeout].helpers.max_by(helper => @plan.services[helper].worst_wait(values))
-    else panic("a timeout belongs to a call")
+pub fn Network.floor_of(self, helper: Size) -> Amount {
+  @floors.get(@names[helper]) else panic("every helper was measured")
+}
+
+// What keeps a timeout from being any shorter. It may be shared by calls to several helpers.
+pub type Need = floor_of(Size) | work_of(Size)
+
+pub fn Network.greatest_need(self, values: [Amount], timeout: Size) -> Need {
+  Setting { helpers, floor, .. } = @plan.settings[timeout]
+  least = @plan.least_value(values, timeout)
+  need = if least == floor {
+    helpers.first_where(helper => @floor_of(helper) == least).map(helper => Need.floor_of(helper))
+  } else {
+    helpers
+      .first_where(helper => @plan.services[helper].worst_wait(values) == least)
+      .map(helper => Need.work_of(helper))
+  }
+
+  need else panic("the least value comes from some helper")
+}
+
+pub fn Network.describe_need(self, need: Need) -> Text {
+  match need {
+    :floor_of(helper) => "the measured floor of {@names[helper]}"
+    :work_of(helper) => "the work of {@names[helper]}"
+  }
 }
 
 // Collects the settings in the order that the calls mention them.
@@ -130,7 +157,7 @@ fn Linker.pause(edit self, caller: Service, source: Source) -> Amount {
   }
 }
 
-fn calls_in(step: Step) -> List<Call> {
+pub fn calls_in(step: Step) -> List<Call> {
   match step {
     :own_work(_) => []
     :call(call) => [call]

@@ -1,0 +1,136 @@
+// Says why a plan can't fit. It describes the tightest settings that are allowed, since a limit
+// that those break is broken by any others too.
+import printf
+import unicode
+import ./changes { in_ms }
+import ./covering { cover }
+import ./network { Network, calls_in }
+import ./waits { Amount, Call, Step, too_long }
+
+// Returns a paragraph for each limit that can't be met.
+pub fn explain(network: Network) -> List<Text> {
+  plan = network.plan
+  tightest = Tightest { network, values: cover(plan, List<Amount>.filled(plan.settings.size, 0)) }
+  var paragraphs = List<Text>()
+  if plan.worst_wait(tightest.values) > plan.deadline {
+    paragraphs.push(
+      line("{network.names[plan.entry]} can't meet its deadline of {in_ms(plan.deadline)}.")
+        + tightest.describe_chain(plan.entry, plan.deadline)
+    )
+  }
+
+  for caller, step in plan.services {
+    for call in calls_in(step) { paragraphs.extend(tightest.explain_call(caller, call)) }
+  }
+
+  Set.of(paragraphs).keys()
+}
+
+fn line(text: Str) -> Text { printf.replace_control_chars(text) + "\n" }
+
+data Tightest { network: read Network, values: List<Amount> }
+
+fn Tightest.wait_of(self, step: Step) -> Amount { step.worst_wait(@values) }
+
+fn Tightest.explain_call(self, caller: Size, call: Call) -> List<Text> {
+  timeout = @values[call.timeout]
+  helper = @network.names[call.helper]
+  subject = "{@network.names[caller]}'s call to {helper}"
+  if timeout == too_long or @values[call.retries] == too_long {
+    return [line("{subject} would take {in_ms(too_long)}.")]
+  }
+
+  // Only a pinned timeout can fall short.
+  start = "{subject} has a timeout of {in_ms(timeout)} ({@describe_pin(call.timeout)})"
+  var paragraphs = List<Text>()
+  floor = @network.floor_of(call.helper)
+  if timeout < floor {
+    paragraphs.push(line("{start}, which is below {helper}'s measured floor of {in_ms(floor)}."))
+  }
+
+  if timeout < @wait_of(@network.plan.services[call.helper]) {
+    paragraphs.push(
+      line("{start}, which can't cover {helper}'s work.") + @describe_chain(call.helper, timeout)
+    )
+  }
+
+  paragraphs
+}
+
+fn Tightest.describe_pin(self, setting: Size) -> Text {
+  number = @network.numbers[setting] else return "fixed in the map"
+  "{number.place.describe()} is pinned"
+}
+
+// The rows that describe a chain, and the services that they have referred to so far.
+data Chain {
+  excess: Amount,
+  rows: List<List<Text>> = [],
+  services: List<Size>,
+  mentioned: Set<Size> = Set(),
+}
+
+// Breaks down the work of a service that exceeds `limit`, and of each helper that adds to it.
+fn Tightest.describe_chain(self, top: Size, limit: Amount) -> Text {
+  services = @network.plan.services
+  var chain = Chain { excess: @wait_of(services[top]) - limit, services: [top] }, done = 0
+  while done < chain.services.size {
+    service = chain.services[done]
+    chain.add_row(@wait_of(services[service]), 0, "{@network.names[service]}, at its tightest")
+    @add_step(edit chain, services[service], 1)
+    done += 1
+  }
+
+  unicode.format_table(chain.rows, [:left, :right])
+}
+
+fn Chain.add_row(edit self, wait: Amount, depth: Size, text: Str) {
+  @rows.push(["", in_ms(wait), "  ".repeat(depth) + text])
+}
+
+fn Tightest.add_step(self, edit chain: Chain, step: Step, depth: Size) {
+  wait = @wait_of(step)
+  match step {
+    :own_work(_) => if wait > 0 { chain.add_row(wait, depth, "its own work") }
+    :call(call) => chain.add_row(wait, depth, @describe_call(edit chain, call))
+    :sequence(steps) => for inner in steps { @add_step(edit chain, inner, depth) }
+    :parallel(steps) => {
+      chain.add_row(wait, depth, "in parallel")
+
+      // A branch isn't in the way if the limit could be met without touching it.
+      for branch in steps.filter(branch => @wait_of(branch) > wait - chain.excess) {
+        if branch is :sequence(_) {
+          chain.add_row(@wait_of(branch), depth + 1, "in sequence")
+          @add_step(edit chain, branch, depth + 2)
+        } else {
+          @add_step(edit chain, branch, depth + 1)
+        }
+      }
+    }
+  }
+}
+
+fn Tightest.describe_call(self, edit chain: Chain, call: Call) -> Text {
+  reason = if @network.plan.settings[call.timeout].is_pinned {
+    @describe_pin(call.timeout)
+  } else {
+    need = @network.greatest_need(@values, call.timeout)
+    if need is :work_of(helper) and not chain.mentioned.has(helper) {
+      chain.mentioned.add(helper)
+      chain.services.push(helper)
+    }
+
+    @network.describe_need(need)
+  }
+
+  var text = "calls {@network.names[call.helper]} with a timeout of "
+    + "{in_ms(@values[call.timeout])} ({reason})"
+  retries = @values[call.retries]
+  if retries > 0 {
+    text.add(", {retries.with_noun("retry", "retries")} ({@describe_pin(call.retries)})")
+  }
+
+  pauses = call.pauses.total(retries)
+  if pauses > 0 { text.add(" and {in_ms(pauses)} of pauses") }
+  text
+}

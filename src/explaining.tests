@@ -1,0 +1,86 @@
+import ./fitting { fit }
+import ./samples { network_of }
+
+const pay = `"pay": {"settings": "all.env", "own_ms": 30, "pinned": ["TRIES"], "steps": [`
+  + `{"call": "bank", "timeout": "BANK", "attempts": "TRIES", "pause": 100}]},`
+
+const helpers = pay + `"stock": {}, "bank": {}`
+const settings = "STOCK=900\nPAY=150\nBANK=900\nTRIES=3\n"
+
+fn explained(shop: Str, deadline: Int) -> List<Text> {
+  explain(
+    network_of(`"shop": {"settings": "all.env", ` + shop + "}," + helpers, settings, deadline)
+  )
+}
+
+const side_by_side = `"own_ms": 5, "steps": [{"parallel": [`
+  + `{"sequence": [{"call": "stock", "timeout": "STOCK"}, {"call": "stock", "timeout": 120}]},`
+  + `{"call": "pay", "timeout": "PAY"}]}]`
+
+test "a missed deadline is followed down the chain, leaving out a branch that fits" {
+  expect explained(side_by_side, 385) == []
+  expect explained(side_by_side, 225) == [
+    """
+      shop can't meet its deadline of 225 ms.
+        385 ms  shop, at its tightest
+          5 ms    its own work
+        380 ms    in parallel
+        380 ms      calls pay with a timeout of 380 ms (the work of pay)
+        380 ms  pay, at its tightest
+         30 ms    its own work
+        350 ms    calls bank with a timeout of 50 ms (the measured floor of bank), 2 retries (TRIES in all.env is pinned) and 200 ms of pauses
+
+      """,
+  ]
+}
+
+test "every branch that can't fit is shown" {
+  expect explained(side_by_side, 224)[0].lines()[4..8] == [
+    "  220 ms      in sequence",
+    "  100 ms        calls stock with a timeout of 100 ms (the measured floor of stock)",
+    "  120 ms        calls stock with a timeout of 120 ms (fixed in the map)",
+    "  380 ms      calls pay with a timeout of 380 ms (the work of pay)",
+  ]
+}
+
+test "a pinned timeout that's too short is explained once, however many calls use it" {
+  call = `{"call": "pay", "timeout": "PAY"}`
+  paragraphs = explained(`"pinned": ["PAY"], "steps": [` + "{call}, {call}]", 1000)
+  start = "shop's call to pay has a timeout of 150 ms (PAY in all.env is pinned), which"
+  expect paragraphs.map(paragraph => copy paragraph.lines()[0])
+    == ["{start} is below pay's measured floor of 200 ms.", "{start} can't cover pay's work."]
+  expect paragraphs[1].contains("380 ms  pay, at its tightest")
+}
+
+test "a wait that overflows is explained, even where the entry doesn't lead to it" {
+  unused = `"shop": {}, "bank": {},`
+    + `"pay": {"steps": [{"call": "bank", "timeout": 60, "retries": 9223372036854775807}]}`
+  expect explain(network_of(unused, ""))
+    == ["pay's call to bank would take longer than can be counted.\n"]
+}
+
+type Timeout = Int where 1 <= it <= 700
+type Retries = Int where 0 <= it <= 2
+data Drawn { timeout: Timeout, retries: Retries, pins_timeout: Bool, pins_retries: Bool }
+
+test "there's an explanation exactly when nothing fits" (calls: [Drawn; 3], deadline: Timeout) {
+  var text = "", steps = List<Text>()
+  for at, helper in ["stock", "pay", "bank"] {
+    drawn = calls[at]
+    text.add("T{at}={drawn.timeout}\nR{at}={drawn.retries}\n")
+    timeout = if drawn.pins_timeout { "{drawn.timeout}" } else { "\"T{at}\"" }
+    retries = if drawn.pins_retries { "{drawn.retries}" } else { "\"R{at}\"" }
+    steps.push("\{\"call\": \"{helper}\", \"timeout\": {timeout}, \"retries\": {retries}}")
+  }
+
+  network = network_of(
+    `"shop": {"settings": "all.env", "steps": [`
+      + "{steps[0]}, {steps[1]}]},"
+      + `"pay": {"settings": "all.env", "own_ms": 30, "steps": [`
+      + "{steps[2]}]},"
+      + `"stock": {}, "bank": {}`,
+    text,
+    deadline * 3,
+  )
+  expect explain(network).is_empty() == (fit(network.plan) is not none)
+}
