@@ -1,0 +1,109 @@
+import server/scenarios { CommandResult, read_file, run_command, write_file }
+
+const calls = `{"entry": "shop", "deadline_ms": DEADLINE, "services": {"bank": {},`
+  + `"shop": {"settings": "shop.env", "steps": [{"call": "pay", "timeout": "PAY", "retries": "RETRIES"}]},`
+  + `"pay": {"settings": "pay/app.json", "steps": [{"call": "bank", "timeout": "bank.ms"}]}}}`
+
+fn map_with(deadline: Int) -> Text { calls.replace("DEADLINE", "{deadline}") }
+
+const old_files: List<Text> = ["PAY=5s\nRETRIES=2\n", `{"bank": {"ms": 9000}}`]
+const new_files: List<Text> = ["PAY=250ms\nRETRIES=1\n", `{"bank": {"ms": 250}}`]
+const command = "etc --map calls.json --times times.csv"
+
+const report = """
+  file          key       was    now  why
+  pay/app.json  bank.ms  9000    250  trimmed spare time
+  shop.env      PAY        5s  250ms  trimmed spare time
+  shop.env      RETRIES     2      1  cut 1 retry
+
+  The worst wait for shop goes from 15,000 ms to 500 ms. Its deadline is 500 ms.
+
+  """
+
+fn with_shop(scene: fn()) {
+  scenarios.run(
+    main,
+    autostart: false,
+    files: [
+      ("calls.json", map_with(500)),
+      ("times.csv", "service,ms\npay,200\npay,120\nbank,80\n"),
+      ("etc/shop.env", old_files[0]),
+      ("etc/pay/app.json", old_files[1]),
+    ],
+    scene,
+  )
+}
+
+fn settings_files() -> List<Text> {
+  ["etc/shop.env", "etc/pay/app.json"].map(path => read_file(path) else "missing")
+}
+
+test "the files are fitted, and a second run changes nothing" with scenarios {
+  with_shop(() => {
+    expect run_command(command) == CommandResult { stdout: "{report}Changed 2 files.\n" }
+    expect settings_files() == new_files
+    expect run_command(each(command, "{command} --check")) == CommandResult {
+      stdout: "The settings already fit. The worst wait for shop is 500 ms. Its deadline is 500 ms.\n",
+    }
+
+    expect settings_files() == new_files
+  })
+}
+
+test "--check writes nothing" with scenarios {
+  with_shop(() => {
+    expect run_command("{command} --check")
+      == CommandResult { exit_code: 3, stdout: "{report}This would change 2 files.\n" }
+    expect settings_files() == old_files
+  })
+}
+
+test "a chain that can't fit is explained, and nothing is written" with scenarios {
+  with_shop(() => {
+    write_file("calls.json", map_with(199))
+    expect run_command(command) == CommandResult {
+      exit_code: 1,
+      stdout: """
+        shop can't meet its deadline of 199 ms.
+          200 ms  shop, at its tightest
+          200 ms    calls pay with a timeout of 200 ms (the measured floor of pay)
+
+        Nothing was changed.
+
+        """,
+    }
+
+    expect settings_files() == old_files
+  })
+}
+
+test "a mistake in any input is reported with its file, and nothing is written" with scenarios {
+  (path, text, message) = each(
+    ("calls.json", "[]", "calls.json: must be an object"),
+    ("times.csv", "service,ms\npay,x\n", "times.csv: line 2: 'x' isn't a number of milliseconds"),
+    ("etc/shop.env", "PAY=5s\n", "shop.env: RETRIES isn't set to a value in this file"),
+  )
+  with_shop(() => {
+    write_file(path, text)
+    before = settings_files()
+    expect run_command(command)
+      == CommandResult { exit_code: 2, stderr: "fit-timeouts: {message}\n" }
+    expect settings_files() == before
+  })
+}
+
+test "a settings file has to be inside the folder" with scenarios {
+  (path, message) = each(
+    ("gone.env", ": no such file or folder"),
+    (
+      "../outside.env",
+      " (a path in a folder can't have . or .. as a name, an extra slash or a NUL): the path or the operation is invalid",
+    ),
+  )
+  with_shop(() => {
+    write_file("outside.env", old_files[0])
+    write_file("calls.json", map_with(500).replace("shop.env", path))
+    expect run_command(command)
+      == CommandResult { exit_code: 2, stderr: "fit-timeouts: etc/{path}{message}\n" }
+  })
+}

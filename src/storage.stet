@@ -1,0 +1,39 @@
+// Reads and saves the settings files, which are all inside one folder.
+import file_changes { SaveOptions }
+import io { Folder }
+import ./problem { problem }
+
+// Returns each file's text by its path.
+pub fn read_all(folder: Folder, paths: [Text]) -> Map<Text, Text> {
+  var texts = Map<Text, Text>(), stats = List<(Text, io.Stat)>()
+  for path in Set.of(paths) {
+    texts[path] = folder.read_text(path)
+
+    // A file with two names would be fitted twice, and one result would overwrite the other.
+    stat = folder.stat(path) else fail folder.error(path, :missing)
+    if stats.first_where(((_, other)) => other.is_same_file(stat)) is some((other_path, _)) {
+      fail problem("{other_path} and {path} are the same file, so give it one name in the map")
+    }
+
+    stats.push((path, stat))
+  }
+
+  texts
+}
+
+// Saves `new_texts`, unless someone has edited one of `old_texts` since it was read. New files are
+// written out before they replace the old ones, so a full disk doesn't leave the job half done.
+pub fn save_all(folder: Folder, old_texts: Map<Text, Text>, new_texts: Map<Text, Text>) {
+  for path, text in old_texts {
+    if folder.read(path) != text.bytes { fail folder.error(path, :changed) }
+  }
+
+  file_changes.save_many((edit batch) => {
+    for path, text in new_texts {
+      folder.with_parent(
+        path,
+        (parent, name) => batch.stage(parent, name, SaveOptions {}, add => add(text)),
+      )
+    }
+  })
+}
