@@ -59,21 +59,23 @@ fn run(options: Options) -> Exit {
   _lock = folder.lock(shared: options.check)
   texts = read_all(folder, map.services.filter_map(service => service.file))
   proposal = propose(map, texts, floors)
-  if proposal.new_texts.is_empty() { return finish(:fits, proposal.report) }
+  if not options.check {
+    save_all(folder, texts, proposal.new_texts) catch e {
+      return complain(
+        :unfinished,
+        "{e.unquoted()}. Some files may not be fitted yet, so run this again",
+      )
+    }
+  }
 
   count = proposal.new_texts.size.with_noun("file", "files")
-  if options.check {
-    return finish(:would_change, "{proposal.report}This would change {count}.\n")
+  if proposal.new_texts.is_empty() {
+    finish(:fits, proposal.report)
+  } else if options.check {
+    finish(:would_change, "{proposal.report}This would change {count}.\n")
+  } else {
+    finish(:fits, "{proposal.report}Changed {count}.\n")
   }
-
-  save_all(folder, texts, proposal.new_texts) catch e {
-    return complain(
-      :unfinished,
-      "{e.unquoted()}. Some files may not be fitted yet, so run this again",
-    )
-  }
-
-  finish(:fits, "{proposal.report}Changed {count}.\n")
 }
 
 fn finish(exit: Exit, output: Str) -> Exit {

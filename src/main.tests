@@ -1,4 +1,6 @@
-import server/scenarios { CommandResult, read_file, run_command, write_file }
+import server/scenarios {
+  CommandResult, check_concurrent, main_host, read_file, run_command, write_file,
+}
 
 const calls = `{"entry": "shop", "deadline_ms": DEADLINE, "services": {"bank": {},`
   + `"shop": {"settings": "shop.env", "steps": [{"call": "pay", "timeout": "PAY", "retries": "RETRIES"}]},`
@@ -105,5 +107,36 @@ test "a settings file has to be inside the folder" with scenarios {
     write_file("calls.json", map_with(500).replace("shop.env", path))
     expect run_command(command)
       == CommandResult { exit_code: 2, stderr: "fit-timeouts: etc/{path}{message}\n" }
+  })
+}
+
+test "two runs at once take turns" with scenarios {
+  with_shop(() => {
+    write_file("tighter.json", map_with(300))
+    check_concurrent(command, each("etc --map tighter.json --times times.csv", "{command} --check"))
+  })
+}
+
+test "after a crash each file is old or new, and another run finishes the job" with scenarios {
+  with_shop(() => {
+    result = simulate(() => run_command(command))
+    for at, text in settings_files() {
+      expect text == new_files[at] or (text == old_files[at] and result.exit_code != 0)
+    }
+
+    expect run_command(command).exit_code == 0
+    expect run_command("{command} --check").exit_code == 0
+  })
+}
+
+test "a disk with room for only one of the files changes neither" with scenarios {
+  with_shop(() => {
+    main_host().edit_disk((edit disk) => { disk.free_bytes = new_files[1].size })
+    expect run_command(command) == CommandResult {
+      exit_code: 4,
+      stderr: "fit-timeouts: etc/shop.env: the disk is full. Some files may not be fitted yet, so run this again\n",
+    }
+
+    expect settings_files() == old_files
   })
 }

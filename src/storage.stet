@@ -36,4 +36,11 @@ pub fn save_all(folder: Folder, old_texts: Map<Text, Text>, new_texts: Map<Text,
       )
     }
   })
+
+  // A run that was cut short may have put a file in place, but not synced the folder that it's in.
+  folder.sync_all(Set.of(old_texts.map((path, _) => parent_of(path))).keys())
+}
+
+fn parent_of(path: Str) -> Text {
+  if path.has('/') { path.cut_last('/').0 } else { "" }
 }
