@@ -1,0 +1,3 @@
+{
+  "carrier": { "url": "https://carrier.example", "timeoutSeconds": 10, "maxAttempts": 3 }
+}

@@ -1,0 +1,3 @@
+WAREHOUSE_URL=http://warehouse.example
+WAREHOUSE_TIMEOUT_MS=50
+WAREHOUSE_RETRIES=3

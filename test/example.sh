@@ -1,0 +1,30 @@
+#!/bin/sh
+set -e
+# Fits a copy of the README's example, and checks what real files show: their bytes and their modes.
+example=$(dirname "$0")/../example
+cp -R "$example/settings" .
+chmod 640 settings/stock.env
+
+# Runs the program, which has to exit with the first argument.
+expect_exit() {
+  wanted=$1
+  shift
+  code=0
+  "$PROGRAM" settings --map "$example/calls.json" --times "$example/times.csv" "$@" || code=$?
+  test "$code" = "$wanted"
+}
+
+expect_exit 3 --check
+diff -r "$example/settings" settings
+
+expect_exit 0
+mkdir expected
+fitted() { sed "$2" "$example/settings/$1" >"expected/$1"; }
+fitted checkout.yaml 's/: 2s/: 431ms/; s/: 5s/: 697ms/; s/: 1s/: 1515ms/'
+fitted payment.toml 's/= 400/= 145/'
+fitted shipping.json 's/: 10,/: 0.341,/; s/: 3 /: 2 /'
+fitted stock.env 's/=50/=85/'
+diff -r expected settings
+ls -l settings/stock.env | grep -q '^-rw-r-----'
+
+expect_exit 0 --check
