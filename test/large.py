@@ -1,0 +1,100 @@
+#!/usr/bin/env python3
+"""Fits a large generated system, and checks the files with Python's own parser and arithmetic."""
+import json
+import os
+import random
+import subprocess
+import sys
+import time
+
+LAYERS, WIDTH, SAMPLES = 5, int(sys.argv[1]) if len(sys.argv) > 1 else 60, 1_000_000
+rng = random.Random(1)
+
+
+def name(layer, index):
+    return f"s{layer}-{index}"
+
+
+def generate():
+    """Each service calls three of the next layer: one, and then two in parallel."""
+    services, settings = {}, {}
+
+    def call(caller, helper):
+        key = f"to{len(settings[caller])}"
+        settings[caller][key] = {"ms": rng.randint(1, 60_000), "retries": rng.randint(0, 3)}
+        return {"call": helper, "timeout": f"{key}.ms", "retries": f"{key}.retries",
+                "pause": 10, "backoff": 2}
+
+    def add(caller, steps):
+        services[caller] = {"settings": f"{caller}.json", "own_ms": rng.randint(0, 9), "steps": steps}
+
+    settings["checkout"] = {}
+    add("checkout", [{"parallel": [call("checkout", name(0, i)) for i in range(WIDTH)]}])
+    for layer in range(LAYERS):
+        for index in range(WIDTH):
+            caller = name(layer, index)
+            settings[caller] = {}
+            calls = [call(caller, name(layer + 1, i)) for i in rng.sample(range(WIDTH), 3)]
+            add(caller, [calls[0], {"parallel": calls[1:]}])
+    services.update({name(LAYERS, index): {} for index in range(WIDTH)})
+    return services, settings
+
+
+def write_times(helpers):
+    scales = {helper: rng.randint(5, 200) for helper in helpers}
+    floors = dict.fromkeys(helpers, 1)
+    with open("times.csv", "w") as file:
+        file.write("service,ms\n")
+        for helper in rng.choices(helpers, k=SAMPLES):
+            ms = rng.randint(1, scales[helper])
+            floors[helper] = max(floors[helper], ms)
+            file.write(f"{helper},{ms}\n")
+    return floors
+
+
+def check(services, old_settings, floors, deadline):
+    work = {}
+
+    def work_of(service):
+        if service not in work:
+            steps = services[service].get("steps", [])
+            settings = json.load(open(f"etc/{service}.json")) if steps else {}
+            work[service] = services[service].get("own_ms", 0) + sum(
+                wait_of(step, service, settings) for step in steps)
+        return work[service]
+
+    def wait_of(step, caller, settings):
+        if "parallel" in step:
+            return max(wait_of(branch, caller, settings) for branch in step["parallel"])
+        key = step["timeout"].split(".")[0]
+        ms, retries = settings[key]["ms"], settings[key]["retries"]
+        assert ms >= floors[step["call"]] and ms >= work_of(step["call"]), (caller, key)
+        assert 0 <= retries <= old_settings[caller][key]["retries"], (caller, key)
+        return ms * (retries + 1) + sum(10 * 2**retry for retry in range(retries))
+
+    for service in services:
+        work_of(service)
+    assert work["checkout"] <= deadline
+
+
+def run(services, deadline, *flags):
+    with open("calls.json", "w") as file:
+        json.dump({"entry": "checkout", "deadline_ms": deadline, "services": services}, file)
+    command = [os.environ["PROGRAM"], "etc", "--map", "calls.json", "--times", "times.csv", *flags]
+    start = time.monotonic()
+    code = subprocess.run(command, stdout=subprocess.DEVNULL).returncode
+    print(f"deadline {deadline}: exit {code} after {time.monotonic() - start:.1f} s")
+    return code
+
+
+services, settings = generate()
+floors = write_times([service for service in services if service != "checkout"])
+os.mkdir("etc")
+for service, values in settings.items():
+    with open(f"etc/{service}.json", "w") as file:
+        json.dump(values, file, indent=2)
+
+assert run(services, 100) == 1
+assert run(services, 30_000) == 0
+check(services, settings, floors, 30_000)
+assert run(services, 30_000, "--check") == 0
