@@ -68,6 +68,7 @@ test "YAML mappings and lists" {
     "a: !!map \{u: http://x/#y, b: &b \{t: 500}, empty: , alone,\n  t: §}\nt: 500",
   )
   expect_found(:yaml, "t", "a: [x: 500, 'it''s', \"]\"]\n---\nt: §")
+  expect_found(:yaml, "t", "--- \{a: some\n  more words # 500\n  , t: §\n}")
 }
 
 test "YAML text that looks like a setting isn't one" {

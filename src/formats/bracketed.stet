@@ -104,11 +104,21 @@ pub fn read_value(edit input: Scanner, dialect: Dialect, key: Str, edit entries:
 
 fn read_scalar(edit input: Scanner, dialect: Dialect, key: Str) -> Entry {
   if opening_quote(input) is some(quote) { return read_string(edit input, dialect, key, quote) }
-  if dialect == :yaml { return read_bare(edit input, key, yaml_value_ends, "#") }
+  if dialect == :yaml { return read_yaml_text(edit input, key) }
 
   entry = read_bare(edit input, key, value_ends, "#")
   if entry.from == entry.end { fail input.error("expected a value") }
   entry
+}
+
+// Text with no quotes may run over several lines.
+fn read_yaml_text(edit input: Scanner, key: Str) -> Entry {
+  var entry = read_bare(edit input, key, yaml_value_ends, "#")
+  loop {
+    input.skip_while(whitespace)
+    if input.peek_byte() is none | some(',' | ']' | '}' | '#') { return entry }
+    entry.end = read_bare(edit input, key, yaml_value_ends, "#").end
+  }
 }
 
 fn read_string(edit input: Scanner, dialect: Dialect, key: Str, quote: Str) -> Entry {

@@ -23,7 +23,8 @@ pub fn read_yaml(edit input: Scanner) -> List<Entry> {
     } else if indent == 0
         and (starts_with_mark(input.rest, "---") or starts_with_mark(input.rest, "...")) {
       parents = [document]
-      is_in_text = false
+      _ = input.eat("---") or input.eat("...")
+      is_in_text = read_rest_of_line(edit input, document.path, edit entries)
     } else if is_in_text and indent > parents[parents.size - 1].indent {
       entries[entries.size - 1].end = read_bare(edit input, "", line_ends, "#").end
     } else if not (indent == 0 and input.peek_byte() == '%') {
