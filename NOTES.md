@@ -18,3 +18,28 @@
 5. Settings that already fit don't change.
 6. I'm told that it can't fit only when no settings could, and then no file is touched.
 7. Nothing in my files changes but the timeouts and retry counts.
+
+## Other rules
+- Every call keeps a first retry before any keeps a second, and cheaper retries are kept first.
+- The timeouts that are most generous, in proportion to the least they could be, are trimmed first.
+  A timeout is never raised further than it has to be, and pauses never change.
+- Calls that name the same key in the same file share one value, which has to suit them all. A pin
+  by one service holds for all that share the file.
+- Services that the entry doesn't lead to are fitted too, with no deadline of their own.
+- Measured times and growing pauses are rounded up to whole milliseconds. A percentile is by nearest
+  rank, no floor is below 1 ms, and times for services that aren't called are ignored.
+- A new value keeps the old one's notation where it can. `5s` may become `697ms`, but a value that
+  had a fraction or is listed in `in_seconds` stays in seconds, and may gain a fraction.
+- The map is refused if it has an unknown field or service, calls in a circle, a called service with
+  no measured times, a key with two meanings, a timeout that's shared with a call beneath it, or a
+  key in `pinned` or `in_seconds` that no call uses.
+- A value is refused if it's missing, set twice, negative or finer than a millisecond, or if it has a
+  leading zero or is a YAML anchor or alias. So is a timeout of 0, which often means "no limit".
+- A value inside an anchored YAML mapping can be edited, and changes wherever that's merged in.
+- Settings files are UTF-8, and are reached with no link, `.` or `..` in their paths. One file can't
+  have two names in the map.
+- An explanation shows the tightest settings that are allowed, and leaves out parallel branches that
+  aren't in the way.
+- Each file is replaced whole and keeps its mode. A crash can leave some files old and some new, and
+  the next run fits them from there. Runs on one folder take turns, and nothing is saved if someone
+  else is found to have edited a file during the run.
