@@ -84,7 +84,12 @@ pub fn Plan.of(
   Plan { settings, services, entry, deadline }
 }
 
-pub fn Plan.current_values(self) -> List<Amount> { @settings.map(setting => setting.current) }
+pub fn Plan.current_values(self) -> List<Amount> {
+  claim result.size == @settings.size
+  claim every at, setting in @settings { result[at] == setting.current }
+
+  @settings.map(setting => setting.current)
+}
 
 pub spec fn setting_fits(plan: Plan, values: [Amount], at: Int) -> Bool {
   0 <= at < plan.settings.size

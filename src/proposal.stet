@@ -15,6 +15,8 @@ pub data CannotFit { explanation: Text }
 
 // `texts` has every file that the map names, by its path.
 pub fn propose(map: CallMap, texts: Map<Text, Text>, floors: Map<Text, Amount>) -> Proposal {
+  claim if succeeds { fit returned some(_) }
+
   var files = Map<Text, SettingsFile>()
   for path, text in texts { files[path] = parse_file(path, text) }
   network = Network.of(map, files, floors)
