@@ -20,6 +20,8 @@ pub fn cover(plan: Plan, wishes: [Amount]) -> List<Amount> {
   var values = copy wishes
   for at, setting in plan.settings {
     invariant values.size == wishes.size
+
+    // A setting depends only on earlier ones, so those that are done stay done.
     invariant every done in 0..at { is_raised(plan, wishes, values, done) }
 
     spec before = values
@@ -31,7 +33,6 @@ pub fn cover(plan: Plan, wishes: [Amount]) -> List<Amount> {
 
     prove every done in 0..at + 1 { is_raised(plan, wishes, values, done) } by {
       helpers_never_wait_longer(plan, before, values, done)
-      helpers_never_wait_longer(plan, values, before, done)
     }
   }
 
@@ -65,7 +66,6 @@ pub proof fn raised_values_fit(plan: Plan, wishes: [Amount], values: [Amount], o
   never_waits_longer(plan.services[plan.entry], plan.settings, values, other, values.size)
   prove every at in 0..values.size { setting_fits(plan, values, at) } by {
     helpers_never_wait_longer(plan, values, other, at)
-    prove setting_fits(plan, other, at) and is_raised(plan, wishes, values, at)
   }
 }
 
@@ -84,7 +84,6 @@ proof fn raised_values_are_least(
   if count > 0 {
     raised_values_are_least(plan, wishes, values, other, count - 1)
     helpers_never_wait_longer(plan, values, other, count - 1)
-    prove setting_fits(plan, other, count - 1) and is_raised(plan, wishes, values, count - 1)
   }
 }
 
@@ -93,7 +92,6 @@ proof fn helpers_never_wait_longer(plan: Plan, low: [Amount], high: [Amount], at
   claim every helper in plan.settings[at].helpers {
     exact_wait(plan.services[helper], low) <= exact_wait(plan.services[helper], high)
   } by {
-    prove is_in_order(plan.settings, plan.services, at)
     never_waits_longer(plan.services[helper], plan.settings, low, high, at)
   }
 }

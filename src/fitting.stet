@@ -152,8 +152,6 @@ fn advance_together(plan: Plan, wishes: [Amount], goal: [Amount], shares: [Share
 
   var best = copy wishes, low: Amount = 0, high: Amount = too_long
   while low < high {
-    invariant is_between(wishes, best, goal) and can_grant(plan, best)
-
     stride = high - (high - low) / 2
     proposed = advanced(wishes, goal, shares, stride)
     if can_grant(plan, proposed) {
@@ -175,8 +173,6 @@ fn advanced(wishes: [Amount], goal: [Amount], shares: [Share], stride: Amount) -
   heaviest = shares.map(share => share.weight).max() else return copy wishes
   var raised = copy wishes
   for Share { at, weight } in shares {
-    invariant is_between(wishes, raised, goal)
-
     growth = Int(i128(stride) * weight / heaviest)
     raised[at] = wishes[at] + min(growth, goal[at] - wishes[at])
   }

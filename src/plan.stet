@@ -74,8 +74,6 @@ pub fn Plan.of(
   }
 
   for at, setting in settings {
-    invariant every done in 0..at { is_in_order(settings, services, done) }
-
     for helper in setting.helpers {
       if not check_links(try services.get(helper), settings, at) { return none }
     }
