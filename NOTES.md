@@ -8,6 +8,9 @@
 - **May a timeout go up?** Taken as yes, since each caller has to wait long enough. A caller that
   gives up too early is raised if there's room, before its helpers are trimmed.
 - **If one call chain can't fit, should the others still be rewritten?** Taken as no.
+- **What if a value has to change, and another setting follows it,** as through a YAML alias? That
+  one's floor is unknown, so the command names both, exits with 2 and changes nothing. A followed
+  value that's pinned, or needn't change, is no obstacle.
 
 ## Rules that must always hold
 1. No caller gives up while the work beneath it, with all its retries and pauses, may still be
@@ -35,7 +38,7 @@
   key in `pinned` or `in_seconds` that no call uses.
 - A value is refused if it's missing, set twice, negative or finer than a millisecond, or if it has a
   leading zero or is a YAML anchor or alias. So is a timeout of 0, which often means "no limit".
-- A value inside an anchored YAML mapping can be edited, and changes wherever that's merged in.
+- A YAML alias follows every value under its anchor, even where a merge then overrides that value.
 - Settings files are UTF-8, and are reached with no link, `.` or `..` in their paths. One file can't
   have two names in the map.
 - An explanation shows the tightest settings that are allowed, and leaves out parallel branches that

@@ -3,6 +3,7 @@ import printf
 import unicode
 import ./network { Network }
 import ./places { Place }
+import ./problem { problem }
 import ./settings_file { Edit, SettingsFile }
 import ./waits { Amount, too_long }
 
@@ -33,6 +34,19 @@ fn reason_for(network: Network, values: [Amount], at: Size) -> Text {
     "trimmed spare time"
   } else {
     "raised to cover {network.describe_need(network.greatest_need(values, at))}"
+  }
+}
+
+// A setting that follows a changed one would change unreported, whatever its own floor is.
+pub fn refuse_side_effects(files: Map<Text, SettingsFile>, changes: [Change]) {
+  for Change { place, was, now, .. } in changes {
+    file = files.get(place.file) else panic("the number came from this file")
+    if file.follower_of(place.key) is some(follower) {
+      fail problem(
+        "{place.file}: changing {place.key} from {was} to {now} would change {follower} too, "
+          + "so give that a value of its own, or pin {place.key}"
+      )
+    }
   }
 }
 

@@ -1,6 +1,6 @@
 // The whole job as a pure function: from the settings files' text to their new text.
 import ./call_map { CallMap }
-import ./changes { list_changes, report, rewrite }
+import ./changes { list_changes, refuse_side_effects, report, rewrite }
 import ./explaining { explain }
 import ./fitting { fit }
 import ./network { Network }
@@ -21,7 +21,9 @@ pub fn propose(map: CallMap, texts: Map<Text, Text>, floors: Map<Text, Amount>) 
   for path, text in texts { files[path] = parse_file(path, text) }
   network = Network.of(map, files, floors)
   values = fit(network.plan) else fail CannotFit { explanation: explain(network).join("\n") }
-  new_texts = rewrite(files, list_changes(network, values))
+  changes = list_changes(network, values)
+  refuse_side_effects(files, changes)
+  new_texts = rewrite(files, changes)
 
   // The fitting is proved but the editing isn't, so the result is read back before it's offered.
   var new_files = copy files

@@ -27,6 +27,19 @@ test "a chain that can't fit is explained" {
   expect proposed(texts_of(9, 2, 1, 1), 99) fails CannotFit { .. }
 }
 
+test "a change that would reach a setting outside the map is refused" {
+  var texts = texts_of(9, 2, 1, 1)
+  texts["shop.yaml"] = "pay: &d\n  timeout: 5s\n  attempts: 1\nreports:\n  <<: *d\n"
+  expect proposed(texts, 3000) fails Problem {
+    message: "shop.yaml: changing pay.timeout from 5s to 3s would change reports too, so give that a value of its own, or pin pay.timeout",
+  }
+
+  // It's no obstacle while it stays as it is.
+  texts["pay.toml"] = "timeout = 9\nretries = 0\n"
+  expect proposed(texts, 5000).new_texts
+    == Map.of_pairs([("pay.toml", "timeout = 4.99\nretries = 0\n")])
+}
+
 type Count = Int where 1 <= it <= 9
 type Deadline = Int where 100 <= it <= 20_000
 

@@ -4,6 +4,7 @@ import scan
 import ./formats/bracketed
 import ./formats/entries { Entry }
 import ./formats/flat
+import ./formats/references { References }
 import ./formats/toml
 import ./formats/yaml
 
@@ -22,7 +23,11 @@ pub fn format_of(path: Str) -> Format? {
   }
 }
 
-pub type SettingsFile { pub readonly text: Text, entries: Map<Text, List<Entry>> }
+pub type SettingsFile {
+  pub readonly text: Text,
+  entries: Map<Text, List<Entry>>,
+  references: References,
+}
 
 pub table KeyProblem | message: Str {
   missing            | "isn't set to a value in this file"
@@ -43,7 +48,11 @@ pub fn SettingsFile.parse(text: Str, format: Format) -> SettingsFile {
     :ini => flat.read_ini(edit input)
   }
 
-  SettingsFile { text, entries: entries.group_by(entry => entry.key) }
+  SettingsFile {
+    text,
+    entries: entries.group_by(entry => entry.key),
+    references: References.find(text, entries),
+  }
 }
 
 fn SettingsFile.entry(self, key: Str) -> Entry {
@@ -55,6 +64,11 @@ fn SettingsFile.entry(self, key: Str) -> Entry {
 pub fn SettingsFile.value(self, key: Str) -> Str {
   entry = @entry(key)
   @text[entry.from..entry.end]
+}
+
+// The key of another setting in the file that takes its value from this one.
+pub fn SettingsFile.follower_of(self, key: Str) -> Text? {
+  @references.follower_of(@entry(key) catch _ { return none })
 }
 
 // The file's text with these values replaced. Each edit needs a different key, which has a value.

@@ -85,6 +85,44 @@ test "a YAML value that's anchored or in two documents can't pass for a plain on
   expect value_in(:yaml, "t", "t: 1\n---\nt: 2") fails KeyProblem.repeated
 }
 
+fn follower_in(format: Format, key: Str, text: Str) -> Text? {
+  file = SettingsFile.parse(text, format)
+  expect file.value(key) == "5"
+  file.follower_of(key)
+}
+
+test "an alias follows every value under its anchor" {
+  (key, anchored) = each(
+    ("a", "a: &d\n  5"),
+    ("a.t", "a: &d\n  t: 5"),
+    ("a.t", "a: !!map &d # note\n  s: 1\n  t: '5'"),
+    ("a.t", "a:\n  &d\n  t: 5"),
+    ("a.0.t", "a: &d\n- t: 5"),
+    ("a.0.t", "a:\n  - &d\n    t: 5"),
+    ("a.x.t", "a: &d\n  x: &unused \{t: 5}"),
+    ("a.x.0", "a: \{x: &d [5]}"),
+  )
+  (follower, alias) = each(
+    ("b", "b: *d"),
+    ("b", "b:\n  <<: *d # note"),
+    ("b", "b: \{<<: *d}"),
+    ("b.<<.1", "b:\n  <<: [*c, *d]"),
+    ("b.0", "b:\n- *d"),
+    ("b.0", "b: [x: *d]"),
+  )
+  expect follower_in(:yaml, key, "{anchored}\n{alias}") == follower
+}
+
+test "an alias follows nothing outside its anchor" {
+  text = each(
+    "a: &d\n  t: 5\n# b: *d\nc: &dd 1\ne: *dd",
+    "z: &d\n  t: 1\na:\n  <<: *d\n  t: 5",
+    "a:\n  x: &d\n    t: 1\n  t: 5\nb: *d",
+    "a: \{t: 5, x: &d \{t: 1}}\nb: *d",
+  )
+  expect follower_in(:yaml, "a.t", text) is none
+}
+
 test "a missing or repeated key is refused" {
   expect value_in(:env, "T", "U=1") fails KeyProblem.missing
   expect value_in(:env, "T", "T=1\nT=2") fails KeyProblem.repeated

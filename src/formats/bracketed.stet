@@ -30,12 +30,15 @@ pub fn skip_filler(edit input: Scanner, dialect: Dialect) {
   }
 }
 
-// Skips YAML's `&anchor` and `!tag`.
-pub fn skip_properties(edit input: Scanner) {
+// Reads past YAML's `&anchor` and `!tag`, and returns the anchors' names.
+pub fn read_anchors(edit input: Scanner) -> List<Text> {
+  var anchors = List<Text>()
   while input.peek_byte() is some('&' | '!') {
-    _ = input.eat_until_one_of(property_ends)
+    if input.eat_until_one_of(property_ends).strip_prefix("&") is some(name) { anchors.push(name) }
     input.skip_while(blanks)
   }
+
+  anchors
 }
 
 // Reads a key such as `a."b c".d`.
@@ -82,7 +85,8 @@ pub fn read_value(edit input: Scanner, dialect: Dialect, key: Str, edit entries:
   max_depth 1000  // Far deeper than any settings, and well within the stack.
 
   start = input.offset()
-  if dialect == :yaml { skip_properties(edit input) }
+  first_entry = entries.size
+  anchors: List<Text> = if dialect == :yaml { read_anchors(edit input) } else { [] }
   has_properties = input.offset() > start
   if input.eat("\{") {
     while has_item(edit input, dialect, "}") {
@@ -99,6 +103,10 @@ pub fn read_value(edit input: Scanner, dialect: Dialect, key: Str, edit entries:
   } else {
     entry = read_scalar(edit input, dialect, key)
     entries.push(if has_properties { Entry { ..entry, from: start } } else { entry })
+  }
+
+  for anchor in anchors {
+    for edit entry in entries[first_entry..] { entry.anchors.push(anchor) }
   }
 }
 

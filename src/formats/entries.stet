@@ -2,7 +2,8 @@
 import scan { Scanner }
 
 // `key` is the value's path, joined with dots. `from..end` is its text, inside any quotes.
-pub data Entry { key: Text, from: Size, end: Size }
+// `anchors` names each YAML anchor that's on the value, or on a mapping or a list around it.
+pub data Entry { key: Text, from: Size, end: Size, anchors: List<Text> = [] }
 
 pub const blanks = ascii_set(" \t")
 pub const line_ends = ascii_set("\r\n")

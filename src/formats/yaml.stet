@@ -1,15 +1,21 @@
-// YAML's mappings and lists, by indentation or in brackets. Aliases aren't followed. A value that
-// has its own anchor keeps that in its entry, so it never reads as a number: editing it would also
-// change whatever refers to it.
+// YAML's mappings and lists, by indentation or in brackets. Aliases aren't followed, but each entry
+// lists the anchors that it's under, since editing it would also change whatever refers to those.
+// An anchor just before a value stays in its text, so that value never reads as a number.
 import scan { Scanner }
-import ./bracketed { read_value, skip_properties }
+import ./bracketed { read_anchors, read_value }
 import ./entries {
   Entry, blanks, is_at_line_end, joined, line_ends, opening_quote, read_bare, read_quoted,
   skip_line,
 }
 
 // A key or a list item, whose value takes in the lines that are indented further.
-type Parent { indent: Int, path: Text, is_item: Bool = false, item_count: Size = 0 }
+type Parent {
+  indent: Int,
+  path: Text,
+  is_item: Bool = false,
+  item_count: Size = 0,
+  anchors: List<Text> = [],
+}
 
 const document = Parent { indent: -1, path: "" }
 
@@ -24,12 +30,12 @@ pub fn read_yaml(edit input: Scanner) -> List<Entry> {
         and (starts_with_mark(input.rest, "---") or starts_with_mark(input.rest, "...")) {
       parents = [document]
       _ = input.eat("---") or input.eat("...")
-      is_in_text = read_rest_of_line(edit input, document.path, edit entries)
+      is_in_text = read_rest_of_line(edit input, edit parents, edit entries)
     } else if is_in_text and indent > parents[parents.size - 1].indent {
       entries[entries.size - 1].end = read_bare(edit input, "", line_ends, "#").end
     } else if not (indent == 0 and input.peek_byte() == '%') {
       read_markers(edit input, line_start, edit parents)
-      is_in_text = read_rest_of_line(edit input, parents[parents.size - 1].path, edit entries)
+      is_in_text = read_rest_of_line(edit input, edit parents, edit entries)
     }
 
     skip_line(edit input)
@@ -71,7 +77,7 @@ fn read_markers(edit input: Scanner, line_start: Size, edit parents: List<Parent
 // Reads `name:` if that's next, and otherwise nothing.
 fn read_name(edit input: Scanner) -> Text? {
   var ahead = copy input
-  skip_properties(edit ahead)
+  _ = read_anchors(edit ahead)
   if ahead.peek_byte() is some('{' | '[') { return none }
 
   var name = Entry { key: "", from: ahead.offset(), end: ahead.offset() }
@@ -96,19 +102,26 @@ fn read_name(edit input: Scanner) -> Text? {
 }
 
 // Reads the value on this line, if there is one. Returns true if it's text that may go on below.
-fn read_rest_of_line(edit input: Scanner, key: Str, edit entries: List<Entry>) -> Bool {
+fn read_rest_of_line(
+  edit input: Scanner,
+  edit parents: List<Parent>,
+  edit entries: List<Entry>,
+) -> Bool {
   input.skip_while(blanks)
   var ahead = copy input
-  skip_properties(edit ahead)
-  match ahead.peek_byte() {
-    none | some('\r' | '\n' | '#') => false
-    some('{' | '[' | '"' | '\'') => {
-      read_value(edit input, :yaml, key, edit entries)
-      false
-    }
-    else => {
-      entries.push(read_bare(edit input, key, line_ends, "#"))
-      true
-    }
+  parents[parents.size - 1].anchors.append(read_anchors(edit ahead))
+  if is_at_line_end(ahead) or ahead.peek_byte() == '#' { return false }
+
+  key = parents[parents.size - 1].path
+  first_entry = entries.size
+  is_text = ahead.peek_byte() is not some('{' | '[' | '"' | '\'')
+  if is_text {
+    entries.push(read_bare(edit input, key, line_ends, "#"))
+  } else {
+    read_value(edit input, :yaml, key, edit entries)
   }
+
+  anchors = parents.flat_map(parent => parent.anchors)
+  for edit entry in entries[first_entry..] { entry.anchors.extend(anchors) }
+  is_text
 }
