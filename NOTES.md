@@ -38,7 +38,9 @@
   key in `pinned` or `in_seconds` that no call uses.
 - A value is refused if it's missing, set twice, negative or finer than a millisecond, or if it has a
   leading zero or is a YAML anchor or alias. So is a timeout of 0, which often means "no limit".
-- A YAML alias follows every value under its anchor, even where a merge then overrides that value.
+- A setting follows another in the same file through a YAML alias (even if a merge then overrides
+  the value), `${key}`, `$KEY` in .env, or `%(key)s`, `${section:key}` or `[DEFAULT]` in an .ini
+  file's sections. A reference from another file, or in any other notation, isn't seen.
 - Settings files are UTF-8, and are reached with no link, `.` or `..` in their paths. One file can't
   have two names in the map.
 - An explanation shows the tightest settings that are allowed, and leaves out parallel branches that

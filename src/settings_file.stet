@@ -48,11 +48,13 @@ pub fn SettingsFile.parse(text: Str, format: Format) -> SettingsFile {
     :ini => flat.read_ini(edit input)
   }
 
-  SettingsFile {
-    text,
-    entries: entries.group_by(entry => entry.key),
-    references: References.find(text, entries),
+  references = match format {
+    :json | :yaml | :toml | :properties => References.find(text, entries)
+    :env => References.find_in_env(text, entries)
+    :ini => References.find_in_ini(text, entries)
   }
+
+  SettingsFile { text, entries: entries.group_by(entry => entry.key), references }
 }
 
 fn SettingsFile.entry(self, key: Str) -> Entry {

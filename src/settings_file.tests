@@ -123,6 +123,23 @@ test "an alias follows nothing outside its anchor" {
   expect follower_in(:yaml, "a.t", text) is none
 }
 
+test "a placeholder follows the key that it names" {
+  expect follower_in(:env, "T", "T=5\nU=" + each("$T", `${T}0`, `"${V:-$T}"`, `${T-1}`)) == "U"
+  expect follower_in(:env, "T", "T=5\nU=" + each("$TT", `${T_2}`, "T", "1 # $T")) is none
+  expect follower_in(:properties, "a.t", "a.t=5\nu=" + each(`${a.t}`, `${v:${a.t:1}}`)) == "u"
+  expect follower_in(:yaml, "a.t", "a:\n  t: 5\nu: $\{a.t}") == "u"
+  expect follower_in(:yaml, "a.t", "a:\n  t: 5\nu: $\{a.t-2} $\{t}") is none
+  expect follower_in(:ini, "a.t", "[a]\nt=5\nu=" + each("%(T)s", `${t}`)) == "a.u"
+  expect follower_in(:ini, "a.t", "[a]\nt=5\n[b]\nu=$\{a:t}") == "b.u"
+  expect follower_in(:ini, "a.t", "[a]\nt=5\n[b]\nt=1\nu=%(t)s") is none
+}
+
+test "an .ini section follows the defaults that it doesn't set" {
+  expect follower_in(:ini, "DEFAULT.t", "\u{feff}[b]\n[DEFAULT]\nt=5\n[a]\nt=1") == "b.t"
+  expect follower_in(:ini, "DEFAULT.t", "[DEFAULT]\nt=5\n[a]\nT=1") is none
+  expect follower_in(:ini, "a.t", "[DEFAULT]\nu=%(t)s\n[a]\nt=5") == "a.u"
+}
+
 test "a missing or repeated key is refused" {
   expect value_in(:env, "T", "U=1") fails KeyProblem.missing
   expect value_in(:env, "T", "T=1\nT=2") fails KeyProblem.repeated
@@ -157,6 +174,9 @@ const pieces: List<Text> = [
   "|",
   "&",
   ".",
+  "*",
+  "$",
+  "%(",
 ]
 
 test "any text is read or refused, and its values never overlap" (format: Format, picks: List<u8>) {
