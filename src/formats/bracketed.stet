@@ -86,7 +86,12 @@ pub fn read_value(edit input: Scanner, dialect: Dialect, key: Str, edit entries:
 
   start = input.offset()
   first_entry = entries.size
-  anchors: List<Text> = if dialect == :yaml { read_anchors(edit input) } else { [] }
+  var anchors = List<Text>()
+  while dialect == :yaml and input.peek_byte() is some('&' | '!') {
+    anchors.append(read_anchors(edit input))
+    skip_filler(edit input, dialect)
+  }
+
   has_properties = input.offset() > start
   if input.eat("\{") {
     while has_item(edit input, dialect, "}") {

@@ -21,19 +21,23 @@ pub fn read_env(edit input: Scanner) -> List<Entry> {
     input.skip_while(blanks)
     if input.eat("=") {
       input.skip_while(blanks)
-      entries.push(
-        if opening_quote(input) is some(quote) {
-          read_quoted(edit input, key, quote)
-        } else {
-          read_bare(edit input, key, line_ends, "#")
-        }
-      )
+      entries.push(read_env_value(edit input, key))
     }
 
     skip_line(edit input)
   }
 
   entries
+}
+
+fn read_env_value(edit input: Scanner, key: Str) -> Entry {
+  quote = opening_quote(input) else return read_bare(edit input, key, line_ends, "#")
+  from = input.offset()
+  quoted = read_quoted(edit input, key, quote)
+  if input.peek_byte() is none | some(' ' | '\t' | '\r' | '\n' | '#' | ';') { return quoted }
+
+  // A shell reads "5"000 as 5000, so what's in the quotes isn't the value.
+  Entry { ..read_bare(edit input, key, line_ends, "#"), from }
 }
 
 pub fn read_properties(edit input: Scanner) -> List<Entry> {

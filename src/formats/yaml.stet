@@ -119,6 +119,12 @@ fn read_rest_of_line(
     entries.push(read_bare(edit input, key, line_ends, "#"))
   } else {
     read_value(edit input, :yaml, key, edit entries)
+
+    // Anything more means that the brackets were misread, and so may their keys have been.
+    input.skip_while(blanks)
+    if not is_at_line_end(input) and input.peek_byte() != '#' {
+      fail input.error("expected the end of the line")
+    }
   }
 
   anchors = parents.flat_map(parent => parent.anchors)
