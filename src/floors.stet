@@ -9,14 +9,44 @@ pub const slowest = 100_000
 
 // Reads CSV with the columns `service` and `ms`, and one response in each row.
 pub fn read_floors(text: Str, percentile: Percentile) -> Map<Text, Amount> {
-  var floors = Map<Text, Amount>()
-  samples = read_samples(text) catch csv.ParseError(e) { fail problem("{e}") }
-  for service, times in samples {
-    // Many clients take a timeout of 0 to mean no timeout, so no floor is below 1.
-    floors[service] = max(times.sorted()[rank(times.size, percentile) - 1], 1)
+  claim succeeds == (read_samples(text) succeeds)
+  claim if succeeds and read_samples(text) returns samples {
+    every service: Text {
+      match samples.get(service) {
+        some(times) => result.get(service) is some(floor) and is_floor(floor, times, percentile)
+        none => not result.has(service)
+      }
+    }
   }
 
+  var floors = Map<Text, Amount>()
+  samples = read_samples(text) catch csv.ParseError(e) { fail problem("{e}") }
+  for service, times in samples { floors[service] = floor_of(times, percentile) }
   floors
+}
+
+// A timeout this long would have waited for at least that share of the responses.
+pub spec fn covers(timeout: Int, times: [Amount], percentile: Percentile) -> Bool {
+  times.count(time => time <= timeout) * 100_000 >= times.size * percentile
+}
+
+// The shortest timeout that covers the share. Many clients take 0 to mean no timeout, so no floor
+// is below 1.
+pub spec fn is_floor(floor: Int, times: [Amount], percentile: Percentile) -> Bool {
+  floor >= 1
+    and covers(floor, times, percentile)
+    and (floor == 1 or not covers(floor - 1, times, percentile))
+}
+
+fn floor_of(times: [Amount], percentile: Percentile) -> Amount {
+  claim is_floor(result, times, percentile)
+
+  // Unless the map asks for a percentile, no measured response would have timed out.
+  claim if percentile == slowest {
+    every time in times { time <= result }
+  }
+
+  max(times.sorted()[rank(times.size, percentile) - 1], 1)
 }
 
 // How many of the fastest responses it takes to make up the percentile.

@@ -25,3 +25,24 @@ test "bad measurements are refused" {
 
   expect read_floors(each("", "service,ms\nstock"), slowest) fails Problem { .. }
 }
+
+type Measured = stock | pay
+type Tenths = Int where 0 <= it <= 50  // So few that responses often tie.
+
+test "a floor is the least that covers its own service's share" (
+  rows: List<(Measured, Tenths)>,
+  percentile: Percentile,
+) {
+  lines = rows.map(((service, tenths)) => "{service.name},{tenths / 10}.{tenths % 10}\n")
+  floors = read_floors("service,ms\n" + lines.join(""), percentile)
+  for service in Measured.all {
+    own = rows.filter(row => row.0 == service)
+    var least = 1
+    while own.count(row => row.1 <= least * 10) * 100_000 < own.size * percentile { least += 1 }
+    expect if own.is_empty() {
+      not floors.has(service.name)
+    } else {
+      floors.get(service.name) == least
+    }
+  }
+}
