@@ -1,6 +1,7 @@
 import server/scenarios {
   CommandResult, check_concurrent, main_host, read_file, run_command, write_file,
 }
+import ./model { System }
 
 const calls = `{"entry": "shop", "deadline_ms": DEADLINE, "services": {"bank": {},`
   + `"shop": {"settings": "shop.env", "steps": [{"call": "pay", "timeout": "PAY", "retries": "RETRIES"}]},`
@@ -139,4 +140,43 @@ test "a disk with room for only one of the files changes neither" with scenarios
 
     expect settings_files() == old_files
   })
+}
+
+// The file and the key of each row in a report's table.
+fn reported_keys(output: Str) -> Set<Text> {
+  rows = output.cut_text("\n\n").0.lines()
+  Set.of(rows[1..].map(row => row.words().list()[..2].join(" ")))
+}
+
+test "the saved files keep every rule, with pins and shared keys" (seed: u64) with scenarios {
+  drawn = System.draw(seed)
+  files = drawn.files(drawn.values)
+  scenarios.run(
+    main,
+    autostart: false,
+    files: files.map(file => (file.0[..], file.1.bytes)),
+    () => {
+      result = run_command(command)
+      saved = drawn.read_values(path => read_file(path))
+      for (path, text) in drawn.files(saved) { expect read_file(path) == text }
+
+      changed = saved.keys().filter(key => saved[key] != drawn.values[key])
+      if not drawn.fits(drawn.tightest(keeps_retries: false)) {
+        expect result.exit_code == 1 and changed.is_empty()
+        expect result.stdout.contains("can't") or result.stdout.contains("is below")
+        return
+      }
+
+      expect result.exit_code == 0 and drawn.fits(saved)
+      expect changed.is_empty() == drawn.fits(drawn.values)
+      expect reported_keys(result.stdout) == Set.of(changed.map(key => key.describe()))
+      for key in changed {
+        expect drawn.may_change(key)
+        if key.is_count() {
+          expect saved[key] < drawn.values[key]
+            and not drawn.fits(drawn.tightest(keeps_retries: true))
+        }
+      }
+    },
+  )
 }

@@ -1,0 +1,246 @@
+// Draws a whole system, as the text that a user would write, and judges settings by playing out its
+// calls. It shares no code with the program.
+import random { Rng }
+
+// How a file writes each setting, with KEY and § for its key and its value.
+table Syntax | path: Str          | opening: Str | line: Str          | closing: Str {
+  yaml       | "a.yaml"           | "---\n"      | "KEY: §  # 20"     | ""
+  env        | "b.env"            | "# 20\n"     | "export KEY='§'\r" | ""
+  json       | "c/app.json"       | "\{\n"       | `  "KEY": §,`      | `"port": 20}`
+  toml       | "d.toml"           | "\n"         | "KEY = §"          | "[other]\nt10 = 20"
+  properties | "c/app.properties" | "! 20\n"     | "KEY §"            | ""
+  ini        | "f.ini"            | "; 20\n"     | "KEY: § ; note"    | "[other]\nr0 = 20"
+}
+
+// Every file has all of these. Timeouts begin with t and their level, retries with r, and attempts
+// with a. With so few, calls often share one.
+const keys: List<Text> = ["t10", "t11", "t20", "t21", "r0", "r1", "a0", "pause"]
+
+pub data Key { file: Syntax, name: Text }
+type Number = key(Key) | fixed(Int)
+
+pub fn Key.is_count(self) -> Bool { @name[0] is 'r' | 'a' }
+pub fn Key.describe(self) -> Text { "{@file.path} {@name}" }
+
+// A call makes `extra_attempts` more than its `count` says.
+data Call { helper: Size, timeout: Number, count: Number, extra_attempts: Int, pause: Number }
+
+// A service makes its first two calls in a row, and its third either beside them or afterward.
+data Service { file: Syntax, own_ms: Int, calls: List<Call>, is_parallel: Bool }
+
+pub type Values = Map<Key, Int>
+
+// Service 0 calls nothing, 1 and 2 are on level 1, and 3 and 4 on level 2. `pinned` and
+// `in_seconds` say which service lists each key.
+pub data System {
+  services: List<Service> = [],
+  entry: Size,
+  deadline: Int = 1,
+  floors: List<Int> = [],
+  values: Values = Map(),
+  pinned: Map<Key, Size> = Map(),
+  in_seconds: Map<Key, Size> = Map(),
+  named: Set<Key> = Set(),
+}
+
+pub fn System.draw(seed: u64) -> System {
+  var rng = random.new(seed)
+  var system = System { entry: 3 + rng.below(2) }
+  files = [Syntax.all[rng.below(6)], Syntax.all[rng.below(6)]]
+  for file in files {
+    for name in keys {
+      system.values[Key { file, name }] = match name[0] {
+        't' => 1 + rng.below(if name[1] == '1' { 60 } else { 900 })
+        'a' => 1 + rng.below(3)
+        else => rng.below(4)
+      }
+    }
+  }
+
+  for at in 0..5 {
+    file = files[rng.below(2)]
+    calls = List.filled_by(if at == 0 { 0 } else { 3 }, _ => system.draw_call(edit rng, at, file))
+    system.services.push(Service {
+      file,
+      own_ms: rng.below(9),
+      calls,
+      is_parallel: rng.below(2) == 0,
+    })
+
+    system.floors.push(1 + rng.below(if at == 0 { 15 } else { 150 }))
+  }
+
+  // Deadlines are most telling at the edge of what's possible.
+  edges = [
+    system.tightest(keeps_retries: false),
+    system.tightest(keeps_retries: true),
+    system.values,
+  ]
+  slack = [-1, 0, rng.below(300)]
+  system.deadline = system.work(system.entry, edges[rng.below(3)]) + slack[rng.below(3)]
+  system
+}
+
+fn System.draw_call(edit self, edit rng: Rng, caller: Size, file: Syntax) -> Call {
+  level = (caller + 1) / 2
+  timeout = Key { file, name: "t{level}{rng.below(2)}" }
+  count = Key { file, name: keys[4 + rng.below(3)] }
+  call = Call {
+    helper: rng.below(2 * level - 1),
+    timeout: if rng.below(8) == 0 { :fixed(20.pow(level)) } else { :key(timeout) },
+    count: if rng.below(5) == 0 { :fixed(1) } else { :key(count) },
+    extra_attempts: if count.name == "a0" { 0 } else { 1 },
+    pause: if rng.below(2) == 0 { :fixed(2) } else { :key(Key { file, name: "pause" }) },
+  }
+
+  for number in [call.timeout, call.count] {
+    :key(key) = number else continue
+    @named.add(key)
+    if rng.below(12) == 0 { @pinned[key] = caller }
+    if rng.below(8) == 0 and not key.is_count() { @in_seconds[key] = caller }
+  }
+
+  call
+}
+
+fn quoted_keys(listed: Map<Key, Size>, service: Size) -> Text {
+  listed.keys().filter(key => listed[key] == service).map(key => "'{key.name}'").join(", ")
+}
+
+fn Number.json(self) -> Text {
+  match self {
+    :key(key) => "'{key.name}'"
+    :fixed(number) => "{number}"
+  }
+}
+
+fn Call.json(self) -> Text {
+  count_name = if @extra_attempts == 0 { "attempts" } else { "retries" }
+  "\{'call': 's{@helper}', 'timeout': {@timeout.json()}, '{count_name}': {@count.json()}, "
+    + "'pause': {@pause.json()}, 'backoff': 2, 'max_pause': 5}"
+}
+
+fn System.map_text(self) -> Text {
+  var services = List<Text>()
+  for at, service in reverse @services {
+    steps: Text = match service.calls.map(call => call.json()) {
+      [a, b, c] if service.is_parallel => "\{'parallel': [\{'sequence': [{a}, {b}]}, {c}]}"
+      calls => calls.join(", ")
+    }
+
+    services.push(
+      "'s{at}': \{'settings': '{service.file.path}', 'own_ms': {service.own_ms}, 'steps': [{steps}], "
+        + "'pinned': [{quoted_keys(@pinned, at)}], 'in_seconds': [{quoted_keys(@in_seconds, at)}]}"
+    )
+  }
+
+  "\{'entry': 's{@entry}', 'deadline_ms': {@deadline}, 'services': \{{services.join(",\n")}}}".replace(
+    "'",
+    `"`,
+  )
+}
+
+fn System.file_text(self, file: Syntax, values: Values) -> Text {
+  lines = keys.map(name => {
+    key = Key { file, name }
+    number = if @in_seconds.has(key) { "{F64(values[key]) / 1000.0}" } else { "{values[key]}" }
+    file.line.replace("KEY", name).replace("§", number)
+  })
+
+  "{file.opening}{lines.join("\n")}\n{file.closing}"
+}
+
+// Every input's path and text, when the settings have these values.
+pub fn System.files(self, values: Values) -> List<(Text, Text)> {
+  var times = "service,ms\n"
+  for at, floor in @floors { times.add("s{at},{floor}\ns{at},{floor / 2}\n") }
+  var files: List<(Text, Text)> = [("calls.json", @map_text()), ("times.csv", times)]
+  for file in Set.of(values.map((key, _) => key.file)) {
+    files.push(("etc/{file.path}", @file_text(file, values)))
+  }
+
+  files
+}
+
+// Takes each value from where `files` would have put it.
+pub fn System.read_values(self, read: fn(Str) -> Text?) -> Values {
+  Map.of(@values.keys(), key => {
+    (before, after) = key.file.line.replace("KEY", key.name).cut_text("§")
+    text = read("etc/{key.file.path}") else panic("a file is gone")
+    line =
+      text.split('\n').first_where(line => line.starts_with(before)) else panic("a key is gone")
+    number =
+      line.trim_prefix(before).trim_suffix(after else "").to_float() else panic("it's no number")
+    ms = if @in_seconds.has(key) { number * 1000.0 } else { number }
+    (key, ms.round().to_int() else panic("it's too large"))
+  })
+}
+
+fn Number.among(self, values: Values) -> Int {
+  match self {
+    :key(key) => values[key]
+    :fixed(number) => number
+  }
+}
+
+fn Call.wait(self, values: Values) -> Int {
+  var wait = 0
+  for attempt in 0..@count.among(values) + @extra_attempts {
+    if attempt > 0 { wait += min(@pause.among(values) * 2.pow(attempt - 1), 5) }
+    wait += @timeout.among(values)
+  }
+
+  wait
+}
+
+fn System.work(self, at: Size, values: Values) -> Int {
+  service = @services[at]
+  [a, b, c] = service.calls.map(call => call.wait(values)) else return service.own_ms
+  service.own_ms + if service.is_parallel { max(a + b, c) } else { a + b + c }
+}
+
+fn System.calls(self) -> List<Call> { @services.flat_map(service => service.calls) }
+
+fn System.need(self, call: Call, values: Values) -> Int {
+  max(@floors[call.helper], @work(call.helper, values))
+}
+
+pub fn System.fits(self, values: Values) -> Bool {
+  @work(@entry, values) <= @deadline
+    and @calls().all(call => call.timeout.among(values) >= @need(call, values))
+}
+
+pub fn System.may_change(self, key: Key) -> Bool { @named.has(key) and not @pinned.has(key) }
+
+// The least that every value could be. The calls are in order of their level, lowest first.
+pub fn System.tightest(self, keeps_retries: Bool) -> Values {
+  var values = copy @values
+  for key in @named {
+    if @may_change(key) and not (keeps_retries and key.is_count()) {
+      values[key] = if key.name == "a0" { 1 } else { 0 }
+    }
+  }
+
+  for call in @calls() {
+    if call.timeout is :key(key) and @may_change(key) {
+      values[key] = max(values[key], @need(call, values))
+    }
+  }
+
+  values
+}
+
+test "drawn systems often fit, need trimming, need retries cut, and can't fit" {
+  var outcomes = [0; 4]
+  for seed in 0..200 {
+    system = System.draw(u64(seed))
+    tries = [
+      system.values,
+      system.tightest(keeps_retries: true),
+      system.tightest(keeps_retries: false),
+    ]
+    outcomes[tries.find_where(values => system.fits(values)) else 3] += 1
+  }
+
+  expect outcomes.min() is some(rarest) and rarest >= 10
+}
