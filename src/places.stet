@@ -2,7 +2,7 @@
 import ./call_map { Service }
 import ./notation { read_count, read_duration, write_duration }
 import ./problem { problem }
-import ./settings_file { SettingsFile }
+import ./settings_file { Files }
 import ./waits { Amount }
 
 pub data Place { file: Text, key: Text }
@@ -36,22 +36,83 @@ pub fn Number.spell(self, amount: Amount) -> Text {
 }
 
 // Services may share a file. What one of them says of a key then holds for them all.
-pub type Places {
-  files: read Map<Text, SettingsFile>,
-  pinned: Set<Place>,
-  in_seconds: Set<Place>,
-  roles: Map<Place, Role>,
+pub spec fn is_pinned(services: [Service], place: Place) -> Bool {
+  any service in services { service.file == place.file and service.pinned.has(place.key) }
 }
 
+pub spec fn is_in_seconds(services: [Service], place: Place) -> Bool {
+  any service in services {
+    service.file == place.file and service.in_seconds.has(place.key)
+  }
+}
+
+pub spec fn text_at(files: Files, place: Place) -> Str? {
+  (try files.get(place.file)).find(place.key)
+}
+
+// What the files say at this place, in milliseconds or in retries.
+pub spec fn amount_at(services: [Service], files: Files, place: Place, role: Role) -> Amount? {
+  text = try text_at(files, place)
+  match role {
+    :timeout | :pause => read_duration(text, is_in_seconds(services, place))
+    :retries => read_count(text)
+    :attempts => Amount.of((try read_count(text)) - 1)
+  }
+}
+
+// The number is as the map and the files have it.
+pub spec fn is_read(services: [Service], files: Files, number: Number) -> Bool {
+  amount_at(services, files, number.place, number.role) == number.amount
+    and number.is_pinned == is_pinned(services, number.place)
+    and number.in_seconds == is_in_seconds(services, number.place)
+}
+
+pub type Places {
+  pub readonly services: ProofOnly<List<Service>>,
+  pub readonly files: read Files,
+  pinned: Set<Place>,
+  in_seconds: Set<Place>,
+  pub readonly roles: Map<Place, Role>,
+}
+  claim every place: Place { @pinned.has(place) == is_pinned(@services, place) }
+  claim every place: Place { @in_seconds.has(place) == is_in_seconds(@services, place) }
+
 // `files` has every file that the services name.
-pub fn Places.new(services: [Service], files: Map<Text, SettingsFile>) -> Places {
-  var pinned = Set<Place>(), in_seconds = Set<Place>()
-  for service in services {
-    for key in service.pinned { pinned.add(place_of(service, key)) }
-    for key in service.in_seconds { in_seconds.add(place_of(service, key)) }
+pub fn Places.new(services: [Service], files: Files) -> Places {
+  claim if succeeds {
+    result.services == services and identical(result.files, files)
   }
 
-  Places { files, pinned, in_seconds, roles: Map() }
+  var pinned = Set<Place>(), in_seconds = Set<Place>()
+  for at, service in services {
+    invariant every place: Place { pinned.has(place) == is_pinned(services[..at], place) }
+    invariant every place: Place {
+      in_seconds.has(place) == is_in_seconds(services[..at], place)
+    }
+
+    add_places(edit pinned, service, service.pinned)
+    add_places(edit in_seconds, service, service.in_seconds)
+  }
+
+  Places { services: proof_only(services), files, pinned, in_seconds, roles: Map() }
+}
+
+fn add_places(edit places: Set<Place>, service: Service, keys: [Text]) {
+  claim if succeeds {
+    every place: Place {
+      places.has(place)
+        == ((old places).has(place) or (service.file == place.file and keys.has(place.key)))
+    }
+  }
+
+  for at, key in keys {
+    invariant every place: Place {
+      places.has(place)
+        == ((old places).has(place) or (service.file == place.file and keys[..at].has(place.key)))
+    }
+
+    places.add(place_of(service, key))
+  }
 }
 
 fn place_of(service: Service, key: Str) -> Place {
@@ -61,6 +122,17 @@ fn place_of(service: Service, key: Str) -> Place {
 }
 
 pub fn Places.read(edit self, service: Service, key: Str, role: Role) -> Number {
+  claim if succeeds {
+    service.file == result.place.file
+      and result.place.key == key
+      and result.role == role
+      and is_read(@services, @files, result)
+  }
+
+  // A key keeps the one meaning that it was first read with.
+  claim if succeeds { @roles.get(result.place) == role }
+  claim every known, meaning in old @roles { @roles.get(known) == meaning }
+
   place = place_of(service, key)
   first_role = @roles.get_or_insert(place, role)
   if first_role != role {

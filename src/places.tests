@@ -1,4 +1,5 @@
 import ./problem { Problem }
+import ./settings_file { SettingsFile }
 
 const shop = Service {
   name: "shop",

@@ -68,6 +68,19 @@ pub fn Plan.of(
   entry: Size,
   deadline: Amount,
 ) -> Plan? {
+  claim if result is some(plan) {
+    plan.settings == settings
+      and plan.services == services
+      and plan.entry == entry
+      and plan.deadline == deadline
+  }
+
+  claim (result is not none)
+    == (entry < services.size
+      and deadline < too_long
+      and (every step in services { is_linked(step, settings, settings.size) })
+      and every at in 0..settings.size { is_in_order(settings, services, at) })
+
   if entry >= services.size or deadline == too_long { return none }
   for step in services {
     if not check_links(step, settings, settings.size) { return none }

@@ -29,6 +29,9 @@ pub type SettingsFile {
   references: References,
 }
 
+// Settings files by their paths.
+pub type Files = Map<Text, SettingsFile>
+
 pub table KeyProblem | message: Str {
   missing            | "isn't set to a value in this file"
   repeated           | "is set more than once, so it's unclear which one counts"
@@ -57,26 +60,31 @@ pub fn SettingsFile.parse(text: Str, format: Format) -> SettingsFile {
   SettingsFile { text, entries: entries.group_by(entry => entry.key), references }
 }
 
-fn SettingsFile.entry(self, key: Str) -> Entry {
-  found = @entries.get(key) else fail KeyProblem.missing
-  if found.size > 1 { fail KeyProblem.repeated }
-  found[0]
+fn SettingsFile.entry(self, key: Str) -> read Entry? {
+  found = try @entries.get(key)
+  if found.size == 1 { found[0] } else { none }
+}
+
+// Returns none unless the key is set exactly once.
+pub fn SettingsFile.find(self, key: Str) -> Str? {
+  entry = try @entry(key)
+  @text[entry.from..entry.end]
 }
 
 pub fn SettingsFile.value(self, key: Str) -> Str {
-  entry = @entry(key)
-  @text[entry.from..entry.end]
+  if not @entries.has(key) { fail KeyProblem.missing }
+  @find(key) else fail KeyProblem.repeated
 }
 
 // The key of another setting in the file that takes its value from this one.
 pub fn SettingsFile.follower_of(self, key: Str) -> Text? {
-  @references.follower_of(@entry(key) catch _ { return none })
+  @references.follower_of(try @entry(key))
 }
 
 // The file's text with these values replaced. Each edit needs a different key, which has a value.
 pub fn SettingsFile.edited(self, edits: [Edit]) -> Text {
   var places = edits.map(change => {
-    entry = @entry(change.key) catch _ { panic("only a value that was read is edited") }
+    entry = @entry(change.key) else panic("only a value that was read is edited")
     (entry.from, entry.end, change.value)
   })
 
