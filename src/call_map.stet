@@ -2,6 +2,7 @@
 import json { Node }
 import scan
 import ./floors { Percentile, slowest }
+import ./places { Role }
 import ./problem { problem }
 import ./waits { Amount, Growth, too_long }
 
@@ -16,6 +17,10 @@ pub data MappedCall {
   pause: Source,
   growth: Growth,
   max_pause: Source,
+}
+
+pub fn MappedCall.count_role(self) -> Role {
+  if @counts_first_attempt { :attempts } else { :retries }
 }
 
 pub type Work = call(MappedCall) | sequence(List<Work>) | parallel(List<Work>)

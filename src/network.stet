@@ -1,11 +1,12 @@
 // Joins the map, the settings files and the floors into a plan, and keeps the names that it drops.
 import graph { Graph }
-import ./call_map { CallMap, MappedCall, Service, Source, Work }
-import ./places { Number, Place, Places, Role, amount_of }
+import ./call_map { CallMap }
+import ./linker { Linker }
+import ./places { Number }
 import ./plan { Plan, Setting }
 import ./problem { problem }
 import ./settings_file { SettingsFile }
-import ./waits { Amount, Call, Pauses, Step }
+import ./waits { Amount, Call, Step }
 
 // `names` has each of the plan's services. `numbers` has where each of its settings is written, or
 // none for one that's fixed in the map.
@@ -23,14 +24,9 @@ pub fn Network.of(
   floors: Map<Text, Amount>,
 ) -> Network {
   names: List<Text> = map.services.map(service => service.name)
-  var linker = Linker { floors, places: Places(map.services, files), positions: Map() }
-  for at, name in names { linker.positions[name] = at }
-
+  var linker = Linker(map.services, files, floors)
   entry = linker.position_of(map.entry)
-  steps = map.services.map(service => Step.sequence([
-    :own_work(service.own_time),
-    :sequence(linker.link_all(service, service.steps)),
-  ]))
+  steps = linker.link_services(map.services)
   linker.places.refuse_unused_keys()
 
   refuse_circles(steps, names)
@@ -73,87 +69,6 @@ pub fn Network.describe_need(self, need: Need) -> Text {
   match need {
     :floor_of(helper) => "the measured floor of {@names[helper]}"
     :work_of(helper) => "the work of {@names[helper]}"
-  }
-}
-
-// Collects the settings in the order that the calls mention them.
-type Linker {
-  floors: read Map<Text, Amount>,
-  places: Places,
-  positions: Map<Text, Size>,
-  settings: List<Setting> = [],
-  numbers: List<Number?> = [],
-  setting_at: Map<Place, Size> = Map(),
-}
-
-fn Linker.position_of(self, name: Str) -> Size {
-  @positions.get(name) else fail problem("the map's services don't include {name}")
-}
-
-fn Linker.link_all(edit self, caller: Service, steps: [Work]) -> List<Step> {
-  steps.map(work => match work {
-    :call(call) => Step.call(@link_call(caller, call))
-    :sequence(inner) => Step.sequence(@link_all(caller, inner))
-    :parallel(inner) => Step.parallel(@link_all(caller, inner))
-  })
-}
-
-fn Linker.link_call(edit self, caller: Service, call: MappedCall) -> Call {
-  helper = @position_of(call.helper)
-  floor = @floors.get(call.helper)
-    else fail problem("there are no response times for {call.helper}, which {caller.name} calls")
-
-  timeout = @setting(caller, call.timeout, :timeout)
-  edit setting = @settings[timeout]
-  setting.floor = max(setting.floor, floor)
-  _ = setting.helpers.push_unique(helper)
-
-  Call {
-    helper,
-    timeout,
-    retries: @setting(
-      caller,
-      call.retries,
-      if call.counts_first_attempt { :attempts } else { :retries },
-    ),
-    pauses: Pauses {
-      first: @pause(caller, call.pause),
-      growth: call.growth,
-      longest: @pause(caller, call.max_pause),
-    },
-  }
-}
-
-// Calls that name the same key in the same file share one setting.
-fn Linker.setting(edit self, caller: Service, source: Source, role: Role) -> Size {
-  kind: plan.Kind = if role == :timeout { :timeout } else { :retries }
-  match source {
-    :fixed(written) => {
-      current = amount_of(written, role) catch e {
-        fail problem("the map gives {caller.name} {role.noun} of {written}, {e.message}")
-      }
-
-      @add(Setting { kind, current, is_pinned: true }, none)
-    }
-    :key(key) => {
-      number = @places.read(caller, key, role)
-      if @setting_at.get(number.place) is some(at) { return at }
-      @setting_at[number.place] = @settings.size
-      @add(Setting { kind, current: number.amount, is_pinned: number.is_pinned }, number)
-    }
-  }
-}
-
-fn Linker.add(edit self, take setting: Setting, take number: Number?) -> Size {
-  @settings.push(setting)
-  @numbers.push(number)
-  @settings.size - 1
-}
-
-fn Linker.pause(edit self, caller: Service, source: Source) -> Amount {
-  match source {
-    :fixed(amount) => amount
-    :key(key) => @places.read(caller, key, :pause).amount
   }
 }
 

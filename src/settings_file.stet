@@ -68,12 +68,13 @@ fn SettingsFile.entry(self, key: Str) -> read Entry? {
 // Returns none unless the key is set exactly once.
 pub fn SettingsFile.find(self, key: Str) -> Str? {
   entry = try @entry(key)
-  @text[entry.from..entry.end]
+  @text.slice(entry.from, entry.end)
 }
 
 pub fn SettingsFile.value(self, key: Str) -> Str {
-  if not @entries.has(key) { fail KeyProblem.missing }
-  @find(key) else fail KeyProblem.repeated
+  found = @entries.get(key) else fail KeyProblem.missing
+  if found.size > 1 { fail KeyProblem.repeated }
+  @find(key) else panic("an entry is a part of the text")
 }
 
 // The key of another setting in the file that takes its value from this one.

@@ -1,0 +1,174 @@
+// What it means for a plan's parts to be true to the map: each call is there as the map has it, and
+// nothing is asked of a setting that no call asks.
+import ./call_map { MappedCall, Service, Source, Work }
+import ./places { Number, Role, is_read }
+import ./plan { Setting }
+import ./rules { makes, names_place, pauses_for, position_of }
+import ./settings_file { Files }
+import ./waits { Amount, Call, Step }
+
+// The inputs, and the settings that were found in them.
+pub spec data Links {
+  services: List<Service>,
+  files: Files,
+  floors: Map<Text, Amount>,
+  settings: List<Setting>,
+  numbers: List<Number?>,
+}
+
+// Whether a setting with this value and number is the one that `source` means.
+pub spec fn stands_for(
+  current: Amount,
+  number: Number?,
+  caller: Service,
+  source: Source,
+  role: Role,
+) -> Bool {
+  match number {
+    some(found) => names_place(caller, source, found.place) and found.role == role
+    none => source is :fixed(written) and current == written - Int(role == :attempts)
+  }
+}
+
+pub spec fn Links.is_at(self, at: Size, caller: Service, source: Source, role: Role) -> Bool {
+  at < @settings.size == @numbers.size
+    and stands_for(@settings[at].current, @numbers[at], caller, source, role)
+}
+
+pub spec fn Links.mirrors_call(self, caller: Service, mapped: MappedCall, call: Call) -> Bool {
+  position_of(@services, mapped.helper) == call.helper
+    and @is_at(call.timeout, caller, mapped.timeout, :timeout)
+    and @is_at(call.retries, caller, mapped.retries, mapped.count_role())
+    and call.pauses == pauses_for(@services, @files, caller, mapped)
+    and @floors.get(mapped.helper) is some(floor)
+    and floor <= @settings[call.timeout].floor
+}
+
+// The step has the work's calls, in the same arrangement.
+pub spec fn Links.mirrors(self, caller: Service, work: Work, step: Step) -> Bool {
+  match (work, step) {
+    (:call(mapped), :call(call)) => @mirrors_call(caller, mapped, call)
+    (:sequence(works), :sequence(steps)) | (:parallel(works), :parallel(steps)) => works.size
+        == steps.size
+      and every at, inner in works { @mirrors(caller, inner, steps[at]) }
+    else => false
+  }
+}
+
+pub spec fn Links.mirrors_all(self, caller: Service, works: [Work], steps: [Step]) -> Bool {
+  works.size == steps.size and every at, work in works { @mirrors(caller, work, steps[at]) }
+}
+
+pub spec fn Links.mirrors_service(self, service: Service, step: Step) -> Bool {
+  step is :sequence([:own_work(time), :sequence(steps)])
+    and time == service.own_time
+    and @mirrors_all(service, service.steps, steps)
+}
+
+// The setting has its file's value and the map's pin. A number that's fixed in the map is pinned.
+pub spec fn has_its_value(
+  services: [Service],
+  files: Files,
+  setting: Setting,
+  number: Number?,
+) -> Bool {
+  found = number else return setting.is_pinned
+  is_read(services, files, found)
+    and setting.current == found.amount
+    and setting.is_pinned == found.is_pinned
+    and (setting.kind == :timeout) == (found.role == :timeout)
+}
+
+pub spec fn is_used(services: [Service], current: Amount, number: Number?) -> Bool {
+  any caller in services {
+    any call: MappedCall {
+      makes(caller, call)
+        and (stands_for(current, number, caller, call.timeout, :timeout)
+          or stands_for(current, number, caller, call.retries, call.count_role()))
+    }
+  }
+}
+
+// Some call to this helper has the setting as its timeout.
+pub spec fn waits_for(services: [Service], current: Amount, number: Number?, helper: Size) -> Bool {
+  any caller in services {
+    any call: MappedCall {
+      makes(caller, call)
+        and stands_for(current, number, caller, call.timeout, :timeout)
+        and position_of(services, call.helper) == helper
+    }
+  }
+}
+
+// All that the setting says comes from some call in the map.
+pub spec fn is_called_for(
+  services: [Service],
+  files: Files,
+  floors: Map<Text, Amount>,
+  setting: Setting,
+  number: Number?,
+) -> Bool {
+  has_its_value(services, files, setting, number)
+    and is_used(services, setting.current, number)
+    and (every helper in setting.helpers { waits_for(services, setting.current, number, helper) })
+    and (setting.floor == 0 or any helper in setting.helpers {
+      helper < services.size and floors.get(services[helper].name) == setting.floor
+    })
+}
+
+pub spec fn Links.adds_nothing(self) -> Bool {
+  @settings.size == @numbers.size and every at, setting in @settings {
+    is_called_for(@services, @files, @floors, setting, @numbers[at])
+  }
+}
+
+pub spec fn Links.has_inputs_of(self, other: Links) -> Bool {
+  @services == other.services
+    and identical(@files, other.files)
+    and identical(@floors, other.floors)
+}
+
+// The earlier setting at `was` is now at `at`, and its floor is no lower.
+pub spec fn Links.keeps(self, earlier: Links, was: Int, at: Int) -> Bool {
+  0 <= was < earlier.settings.size == earlier.numbers.size
+    and 0 <= at < @settings.size == @numbers.size
+    and @numbers[at] == earlier.numbers[was]
+    and @settings[at].current == earlier.settings[was].current
+    and @settings[at].floor >= earlier.settings[was].floor
+}
+
+pub spec fn Links.extends(self, earlier: Links) -> Bool {
+  @has_inputs_of(earlier) and every at in 0..earlier.settings.size { @keeps(earlier, at, at) }
+}
+
+pub proof fn mirrors_after_more(
+  earlier: Links,
+  later: Links,
+  caller: Service,
+  works: [Work],
+  steps: [Step],
+) {
+  require later.extends(earlier) and earlier.mirrors_all(caller, works, steps)
+  claim later.mirrors_all(caller, works, steps)
+
+  prove every at, work in works { later.mirrors(caller, work, steps[at]) } by {
+    step_mirrors_after_more(earlier, later, caller, work, steps[at])
+  }
+}
+
+proof fn step_mirrors_after_more(
+  earlier: Links,
+  later: Links,
+  caller: Service,
+  work: Work,
+  step: Step,
+) {
+  require later.extends(earlier) and earlier.mirrors(caller, work, step)
+  claim later.mirrors(caller, work, step)
+
+  if (work, step) is (:sequence(works), :sequence(steps)) | (:parallel(works), :parallel(steps)) {
+    prove every at, inner in works { later.mirrors(caller, inner, steps[at]) } by {
+      step_mirrors_after_more(earlier, later, caller, inner, steps[at])
+    }
+  }
+}
