@@ -172,3 +172,72 @@ proof fn step_mirrors_after_more(
     }
   }
 }
+
+// `after` is `before`, with each setting at its new position.
+pub spec fn is_renumbered(before: Step, after: Step, positions: [Size]) -> Bool {
+  match (before, after) {
+    (:own_work(time), :own_work(same)) => time == same
+    (:call(was), :call(now)) => now.helper == was.helper
+      and now.pauses == was.pauses
+      and positions.get(was.timeout) == now.timeout
+      and positions.get(was.retries) == now.retries
+    (:sequence(steps), :sequence(moved)) | (:parallel(steps), :parallel(moved)) => steps.size
+        == moved.size
+      and every at, inner in steps { is_renumbered(inner, moved[at], positions) }
+    else => false
+  }
+}
+
+spec fn Links.reorders(self, earlier: Links, positions: [Size]) -> Bool {
+  @has_inputs_of(earlier) and every was in 0..earlier.settings.size {
+    was < positions.size and @keeps(earlier, was, positions[was])
+  }
+}
+
+pub proof fn mirrors_after_renumbering(
+  earlier: Links,
+  later: Links,
+  positions: [Size],
+  service: Service,
+  before: Step,
+  after: Step,
+) {
+  require later.reorders(earlier, positions) and is_renumbered(before, after, positions)
+  require earlier.mirrors_service(service, before)
+  claim later.mirrors_service(service, after)
+
+  if (before, after) is (:sequence([own, calls]), :sequence([same, moved])) {
+    prove is_renumbered(own, same, positions) and is_renumbered(calls, moved, positions)
+    step_mirrors_after_renumbering(
+      earlier,
+      later,
+      positions,
+      service,
+      :sequence(service.steps),
+      calls,
+      moved,
+    )
+  }
+}
+
+proof fn step_mirrors_after_renumbering(
+  earlier: Links,
+  later: Links,
+  positions: [Size],
+  caller: Service,
+  work: Work,
+  before: Step,
+  after: Step,
+) {
+  require later.reorders(earlier, positions) and is_renumbered(before, after, positions)
+  require earlier.mirrors(caller, work, before)
+  claim later.mirrors(caller, work, after)
+
+  if work is :sequence(works) | :parallel(works)
+      and before is :sequence(steps) | :parallel(steps)
+      and after is :sequence(moved) | :parallel(moved) {
+    prove every at, inner in works { later.mirrors(caller, inner, moved[at]) } by {
+      step_mirrors_after_renumbering(earlier, later, positions, caller, inner, steps[at], moved[at])
+    }
+  }
+}

@@ -2,10 +2,12 @@
 import graph { Graph }
 import ./call_map { CallMap }
 import ./linker { Linker }
+import ./links { Links, is_renumbered, mirrors_after_renumbering }
 import ./places { Number }
 import ./plan { Plan, Setting }
 import ./problem { problem }
-import ./settings_file { SettingsFile }
+import ./rules { is_pause, position_of }
+import ./settings_file { Files }
 import ./waits { Amount, Call, Step }
 
 // `names` has each of the plan's services. `numbers` has where each of its settings is written, or
@@ -17,12 +19,37 @@ pub data Network {
   floors: Map<Text, Amount>,
 }
 
+pub spec fn Network.links(self, map: CallMap, files: Files) -> Links {
+  Links {
+    services: map.services,
+    files,
+    floors: @floors,
+    settings: @plan.settings,
+    numbers: @numbers,
+  }
+}
+
+// The plan has the map's entry, deadline and calls, with the files' values, the map's pins and the
+// helpers' floors. It asks for nothing more, and none of its settings is a pause.
+pub spec fn Network.is_true_to(self, map: CallMap, files: Files) -> Bool {
+  position_of(map.services, map.entry) == @plan.entry
+    and @plan.deadline == map.deadline
+    and @plan.services.size == map.services.size
+    and (every at, service in map.services {
+      @links(map, files).mirrors_service(service, @plan.services[at])
+    })
+    and @links(map, files).adds_nothing()
+    and every number in @numbers {
+      if number is some(found) { not is_pause(map.services, found.place) }
+    }
+}
+
 // `files` has every file that the map names.
-pub fn Network.of(
-  map: CallMap,
-  files: Map<Text, SettingsFile>,
-  floors: Map<Text, Amount>,
-) -> Network {
+pub fn Network.of(map: CallMap, files: Files, floors: Map<Text, Amount>) -> Network {
+  claim if succeeds {
+    result.is_true_to(map, files) and identical(result.floors, floors)
+  }
+
   names: List<Text> = map.services.map(service => service.name)
   var linker = Linker(map.services, files, floors)
   entry = linker.position_of(map.entry)
@@ -31,9 +58,7 @@ pub fn Network.of(
 
   refuse_circles(steps, names)
   order = deepest_first(steps, linker.settings, linker.numbers)
-  var new_positions = List<Size>.filled(order.size, 0)
-  for at, was in order { new_positions[was] = at }
-
+  new_positions = positions_in(order)
   plan = Plan.of(
     order.map(was => linker.settings[was]),
     steps.map(step => renumbered(step, new_positions)),
@@ -41,7 +66,35 @@ pub fn Network.of(
     map.deadline,
   ) else panic("the settings were put in order")
 
-  Network { plan, names, floors, numbers: order.map(was => linker.numbers[was]) }
+  network = Network { plan, names, floors, numbers: order.map(was => linker.numbers[was]) }
+  spec sorted = network.links(map, files)
+  prove every was in 0..linker.settings.size {
+    sorted.keeps(linker.links(), was, new_positions[was])
+  }
+
+  prove every at, service in map.services {
+    sorted.mirrors_service(service, network.plan.services[at])
+  } by {
+    mirrors_after_renumbering(
+      linker.links(),
+      sorted,
+      new_positions,
+      service,
+      steps[at],
+      network.plan.services[at],
+    )
+  }
+
+  prove sorted.adds_nothing()
+  prove every number in linker.numbers {
+    if number is some(found) { found.role != :pause }
+  }
+
+  prove every number in linker.numbers {
+    if number is some(found) { not is_pause(map.services, found.place) }
+  }
+
+  network
 }
 
 pub fn Network.floor_of(self, helper: Size) -> Amount {
@@ -90,6 +143,10 @@ fn refuse_circles(services: [Step], names: [Text]) {
 
 // Lists the settings so that each timeout comes after all that its helpers use.
 fn deepest_first(services: [Step], settings: [Setting], numbers: [Number?]) -> List<Size> {
+  claim if succeeds {
+    every at in 0..settings.size { result.has(at) }
+  }
+
   // The graph's nodes are the settings, and then the services.
   var needs: List<List<Int>> =
     settings.map(setting => setting.helpers.map(helper => settings.size + helper))
@@ -109,7 +166,24 @@ fn deepest_first(services: [Step], settings: [Setting], numbers: [Number?]) -> L
   order.filter(node => node < settings.size).map(node => Size(node))
 }
 
+fn positions_in(order: [Size]) -> List<Size> {
+  claim every was in order { was < result.size and order.get(result[was]) == was }
+
+  var positions = List<Size>.filled(order.size, 0)
+  for at, was in order {
+    invariant every done in order[..at] {
+      done < positions.size and order.get(positions[done]) == done
+    }
+
+    positions[was] = at
+  }
+
+  positions
+}
+
 fn renumbered(step: Step, positions: [Size]) -> Step {
+  claim is_renumbered(step, result, positions)
+
   match step {
     :own_work(_) => step
     :call(call) =>

@@ -28,6 +28,12 @@ pub spec fn pauses_by(caller: Service, call: MappedCall, place: Place) -> Bool {
   names_place(caller, call.pause, place) or names_place(caller, call.max_pause, place)
 }
 
+pub spec fn is_pause(services: [Service], place: Place) -> Bool {
+  any caller in services {
+    any call: MappedCall { makes(caller, call) and pauses_by(caller, call, place) }
+  }
+}
+
 // One of a call's numbers. One that can't be read counts as too long, so that it can't help a fit.
 pub spec fn amount_for(
   services: [Service],
