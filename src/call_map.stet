@@ -20,6 +20,8 @@ pub data MappedCall {
 }
 
 pub fn MappedCall.count_role(self) -> Role {
+  claim result is :retries | :attempts and (result == :attempts) == @counts_first_attempt
+
   if @counts_first_attempt { :attempts } else { :retries }
 }
 

@@ -5,7 +5,7 @@ import ./links { Links, mirrors_after_more }
 import ./places { Number, Place, Places, Role, amount_of }
 import ./plan { Setting }
 import ./problem { problem }
-import ./rules { amount_for, has_call, makes, names_place, pauses_by, position_of }
+import ./rules { amount_for, has_call, is_work_of, makes, names_place, pauses_by, position_of }
 import ./settings_file { Files }
 import ./waits { Amount, Call, Pauses, Step }
 
@@ -109,13 +109,6 @@ pub fn Linker.link_services(edit self, services: [Service]) -> List<Step> {
   }
 
   linked
-}
-
-// The work is part of what one of the services does.
-spec fn is_work_of(services: [Service], caller: Service, work: Work) -> Bool {
-  services.has(caller) and every call: MappedCall {
-    if has_call(work, call) { makes(caller, call) }
-  }
 }
 
 fn Linker.link_all(edit self, caller: Service, works: [Work]) -> List<Step> {

@@ -1,9 +1,9 @@
 // The spec's rules, in terms of the map, the settings files and the floors alone. Nothing here
 // knows of a Plan, so a slip in building one can't hide in them.
-import ./call_map { MappedCall, Service, Source, Work }
-import ./places { Place, Role, amount_at }
+import ./call_map { CallMap, MappedCall, Service, Source, Work }
+import ./places { Place, Role, amount_at, is_pinned, text_at }
 import ./settings_file { Files }
-import ./waits { Amount, Pauses, too_long }
+import ./waits { Amount, Pauses, exact_call_wait, largest, too_long }
 
 pub spec fn has_call(work: Work, call: MappedCall) -> Bool {
   match work {
@@ -14,6 +14,13 @@ pub spec fn has_call(work: Work, call: MappedCall) -> Bool {
 
 pub spec fn makes(caller: Service, call: MappedCall) -> Bool {
   any work in caller.steps { has_call(work, call) }
+}
+
+// The work is part of what one of the services does.
+pub spec fn is_work_of(services: [Service], caller: Service, work: Work) -> Bool {
+  services.has(caller) and every call: MappedCall {
+    if has_call(work, call) { makes(caller, call) }
+  }
 }
 
 pub spec fn position_of(services: [Service], name: Text) -> Int? {
@@ -62,4 +69,97 @@ pub spec fn pauses_for(
     growth: call.growth,
     longest: amount_for(services, files, caller, call.max_pause, :pause),
   }
+}
+
+pub spec fn timeout_for(
+  services: [Service],
+  files: Files,
+  caller: Service,
+  call: MappedCall,
+) -> Amount {
+  amount_for(services, files, caller, call.timeout, :timeout)
+}
+
+pub spec fn retries_for(
+  services: [Service],
+  files: Files,
+  caller: Service,
+  call: MappedCall,
+) -> Amount {
+  amount_for(services, files, caller, call.retries, call.count_role())
+}
+
+pub spec fn work_wait(services: [Service], files: Files, caller: Service, work: Work) -> Int {
+  match work {
+    :call(call) => exact_call_wait(
+      timeout_for(services, files, caller, call),
+      retries_for(services, files, caller, call),
+      pauses_for(services, files, caller, call),
+    )
+    :sequence(steps) => steps.sum(inner => work_wait(services, files, caller, inner))
+    :parallel(steps) => largest(steps.map(inner => work_wait(services, files, caller, inner)))
+  }
+}
+
+pub spec fn service_wait(services: [Service], files: Files, service: Service) -> Int {
+  service.own_time + work_wait(services, files, service, :sequence(service.steps))
+}
+
+// The service with this name has finished all its work within the limit.
+pub spec fn is_done_within(services: [Service], files: Files, name: Text, limit: Int) -> Bool {
+  position_of(services, name) is some(at) and service_wait(services, files, services[at]) <= limit
+}
+
+pub spec fn call_fits(
+  services: [Service],
+  files: Files,
+  floors: Map<Text, Amount>,
+  caller: Service,
+  call: MappedCall,
+) -> Bool {
+  timeout = timeout_for(services, files, caller, call)
+  floors.get(call.helper) is some(floor)
+    and floor <= timeout < too_long
+    and retries_for(services, files, caller, call) < too_long
+    and is_done_within(services, files, call.helper, timeout)
+}
+
+// The entry meets its deadline, and every timeout covers its helper's work and its floor.
+pub spec fn files_fit(map: CallMap, files: Files, floors: Map<Text, Amount>) -> Bool {
+  is_done_within(map.services, files, map.entry, map.deadline) and every caller in map.services {
+    every call: MappedCall {
+      if makes(caller, call) { call_fits(map.services, files, floors, caller, call) }
+    }
+  }
+}
+
+// It's some call's timeout or count of retries, and is neither pinned nor a pause.
+pub spec fn may_change(services: [Service], place: Place) -> Bool {
+  not is_pinned(services, place) and not is_pause(services, place) and any caller in services {
+    any call: MappedCall {
+      makes(caller, call)
+        and (names_place(caller, call.timeout, place) or names_place(caller, call.retries, place))
+    }
+  }
+}
+
+pub spec fn keeps_the_rest(services: [Service], before: Files, after: Files) -> Bool {
+  every place: Place {
+    may_change(services, place) or text_at(after, place) == text_at(before, place)
+  }
+}
+
+// No call has more retries in `fewer` than it has in `more`.
+pub spec fn has_no_more_retries(services: [Service], fewer: Files, more: Files) -> Bool {
+  every caller in services {
+    every call: MappedCall {
+      if makes(caller, call) {
+        retries_for(services, fewer, caller, call) <= retries_for(services, more, caller, call)
+      }
+    }
+  }
+}
+
+pub spec fn has_same_retries(services: [Service], before: Files, after: Files) -> Bool {
+  has_no_more_retries(services, before, after) and has_no_more_retries(services, after, before)
 }

@@ -1,0 +1,160 @@
+// Proves that a plan's rules and the files' rules agree, if the plan is true to the map. So what's
+// proved of the fitted values holds of any files that have those values.
+import ./call_map { CallMap, MappedCall, Service, Work }
+import ./fitting { adds_no_retries, keeps_retries }
+import ./links { Links }
+import ./network { Network }
+import ./places { amount_at }
+import ./plan { fits, is_linked, setting_fits }
+import ./rules {
+  call_fits, files_fit, has_call, has_no_more_retries, has_same_retries, is_work_of, keeps_the_rest,
+  makes, pauses_for, retries_for, service_wait, work_wait,
+}
+import ./settings_file { Files }
+import ./waits { Amount, Call, Step, exact_wait, too_long }
+
+pub spec fn value_in(links: Links, other: Files, at: Int) -> Amount {
+  some(some(number)) = links.numbers.get(at) else return links.settings.get(at)?.current else 0
+  amount_at(links.services, other, number.place, number.role) else too_long
+}
+
+// The other files have these values for the settings, and differ in nothing that mustn't change.
+pub spec fn holds(links: Links, other: Files, values: [Amount]) -> Bool {
+  keeps_the_rest(links.services, links.files, other)
+    and values.size == links.settings.size
+    and every at, value in values { value == value_in(links, other, at) }
+}
+
+pub proof fn fits_agree(
+  network: Network,
+  map: CallMap,
+  files: Files,
+  other: Files,
+  values: [Amount],
+) {
+  require network.is_true_to(map, files) and holds(network.links(map, files), other, values)
+  claim fits(network.plan, values) == files_fit(map, other, network.floors)
+
+  links = network.links(map, files)
+  prove every at, service in map.services {
+    exact_wait(network.plan.services[at], values) == service_wait(map.services, other, service)
+  } by {
+    service_waits_agree(links, other, values, service, network.plan.services[at])
+  }
+
+  if fits(network.plan, values) {
+    prove every caller in map.services {
+      every call: MappedCall {
+        if makes(caller, call) { call_fits(map.services, other, network.floors, caller, call) }
+      }
+    } by {
+      plan_has_call(network, map, files, caller, call)
+    }
+  }
+
+  if files_fit(map, other, network.floors) {
+    prove every at in 0..values.size { setting_fits(network.plan, values, at) }
+  }
+}
+
+pub proof fn retries_agree(
+  network: Network,
+  map: CallMap,
+  files: Files,
+  other: Files,
+  values: [Amount],
+) {
+  require network.is_true_to(map, files) and holds(network.links(map, files), other, values)
+  claim if adds_no_retries(network.plan, values) { has_no_more_retries(map.services, other, files) }
+  claim keeps_retries(network.plan, values) == has_same_retries(map.services, files, other)
+
+  prove every caller in map.services {
+    every call: MappedCall {
+      if makes(caller, call) { is_planned(network.links(map, files), caller, call) }
+    }
+  } by {
+    plan_has_call(network, map, files, caller, call)
+  }
+}
+
+proof fn service_waits_agree(
+  links: Links,
+  other: Files,
+  values: [Amount],
+  service: Service,
+  step: Step,
+) {
+  require holds(links, other, values)
+    and links.services.has(service)
+    and links.mirrors_service(service, step)
+  claim exact_wait(step, values) == service_wait(links.services, other, service)
+
+  if step is :sequence([_, calls]) {
+    waits_agree(links, other, values, service, :sequence(service.steps), calls)
+  }
+}
+
+proof fn waits_agree(
+  links: Links,
+  other: Files,
+  values: [Amount],
+  caller: Service,
+  work: Work,
+  step: Step,
+) {
+  require holds(links, other, values)
+    and is_work_of(links.services, caller, work)
+    and links.mirrors(caller, work, step)
+  claim exact_wait(step, values) == work_wait(links.services, other, caller, work)
+
+  if work is :call(call) {
+    prove pauses_for(links.services, other, caller, call)
+      == pauses_for(links.services, links.files, caller, call)
+  }
+
+  if (work, step) is (:sequence(works), :sequence(steps)) | (:parallel(works), :parallel(steps)) {
+    prove every at, inner in works {
+      exact_wait(steps[at], values) == work_wait(links.services, other, caller, inner)
+    } by {
+      waits_agree(links, other, values, caller, inner, steps[at])
+    }
+
+    prove steps.map(inner => exact_wait(inner, values))
+      == works.map(inner => work_wait(links.services, other, caller, inner))
+  }
+}
+
+// The plan has this call, and its timeout has to cover the helper.
+spec fn is_planned(links: Links, caller: Service, mapped: MappedCall) -> Bool {
+  any call: Call {
+    links.mirrors_call(caller, mapped, call)
+      and links.settings[call.timeout].helpers.has(call.helper)
+  }
+}
+
+proof fn plan_has_call(
+  network: Network,
+  map: CallMap,
+  files: Files,
+  caller: Service,
+  call: MappedCall,
+) {
+  require network.is_true_to(map, files) and map.services.has(caller) and makes(caller, call)
+  claim is_planned(network.links(map, files), caller, call)
+
+  if map.services.find(caller) is some(at) and network.plan.services[at] is :sequence([_, calls]) {
+    step_has_call(network.links(map, files), caller, :sequence(caller.steps), calls, call)
+  }
+}
+
+proof fn step_has_call(links: Links, caller: Service, work: Work, step: Step, call: MappedCall) {
+  require links.mirrors(caller, work, step)
+    and has_call(work, call)
+    and is_linked(step, links.settings, links.settings.size)
+  claim is_planned(links, caller, call)
+
+  if (work, step) is (:sequence(works), :sequence(steps)) | (:parallel(works), :parallel(steps))
+      and works.find_where(inner => has_call(inner, call)) is some(at) {
+    step_has_call(links, caller, works[at], steps[at], call)
+  }
+}
