@@ -4,13 +4,28 @@ import unicode
 import ./network { Network }
 import ./places { Place }
 import ./problem { problem }
-import ./settings_file { Edit, SettingsFile }
+import ./settings_file { Edit, Files }
 import ./waits { Amount, too_long }
 
 pub data Change { place: Place, was: Text, now: Text, reason: Text }
 
+pub spec fn is_changed(network: Network, values: [Amount], place: Place) -> Bool {
+  any at, setting in network.plan.settings {
+    values.get(at) != setting.current
+      and network.numbers.get(at) is some(some(number))
+      and number.place == place
+  }
+}
+
 // Lists the values that differ from what's written, by file and key. `values` has to fit.
 pub fn list_changes(network: Network, values: [Amount]) -> List<Change> {
+  claim every change in result { is_changed(network, values, change.place) }
+  claim every place: Place {
+    if is_changed(network, values, place) {
+      any change in result { change.place == place }
+    }
+  }
+
   var changes = List<Change>()
   for at, setting in network.plan.settings {
     if values[at] == setting.current { continue }
@@ -37,8 +52,20 @@ fn reason_for(network: Network, values: [Amount], at: Size) -> Text {
   }
 }
 
+pub spec fn is_followed(files: Files, place: Place) -> Bool {
+  files.get(place.file) is some(file) and file.follower_of(place.key) is not none
+}
+
 // A setting that follows a changed one would change unreported, whatever its own floor is.
-pub fn refuse_side_effects(files: Map<Text, SettingsFile>, changes: [Change]) {
+pub fn refuse_side_effects(files: Files, changes: [Change]) {
+  claim if succeeds {
+    every change in changes { not is_followed(files, change.place) }
+  }
+
+  claim if fails {
+    any change in changes { is_followed(files, change.place) }
+  }
+
   for Change { place, was, now, .. } in changes {
     file = files.get(place.file) else panic("the number came from this file")
     if file.follower_of(place.key) is some(follower) {
@@ -50,8 +77,22 @@ pub fn refuse_side_effects(files: Map<Text, SettingsFile>, changes: [Change]) {
   }
 }
 
+// The text is that file's, with one or more of the changes made to it.
+pub spec fn is_rewritten(files: Files, path: Text, text: Text, changes: [Change]) -> Bool {
+  files.get(path) is some(file) and any edits: List<Edit> {
+    file.becomes(text, edits) and edits.size > 0 and every made in edits {
+      any change in changes {
+        change.place == Place { file: path, key: made.key } and change.now == made.value
+      }
+    }
+  }
+}
+
 // The new text of each file that changes.
-pub fn rewrite(files: Map<Text, SettingsFile>, changes: [Change]) -> Map<Text, Text> {
+pub fn rewrite(files: Files, changes: [Change]) -> Map<Text, Text> {
+  claim every path, text in result { is_rewritten(files, path, text, changes) }
+  claim every change in changes { result.has(change.place.file) }
+
   var texts = Map<Text, Text>()
   for path, in_file in changes.group_by(change => change.place.file) {
     file = files.get(path) else panic("the number came from this file")

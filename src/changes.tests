@@ -1,5 +1,6 @@
 import ./fitting { fit }
 import ./samples { network_of }
+import ./settings_file { SettingsFile }
 
 const services = `"shop": {"settings": "all.env", "steps": [`
   + `{"call": "stock", "timeout": "STOCK", "attempts": "STOCK_TRIES"},`

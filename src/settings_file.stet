@@ -82,20 +82,46 @@ pub fn SettingsFile.follower_of(self, key: Str) -> Text? {
   @references.follower_of(try @entry(key))
 }
 
+// The text as far as `end`, with these values replaced and every other byte kept. It's none unless
+// the edits are in the file's order.
+pub spec fn SettingsFile.spliced(self, edits: [Edit], end: Int) -> [u8]? {
+  if not (0 <= end <= @text.size) { return none }
+  last = edits.last() else return @text.bytes[..end]
+  entry = try @entry(last.key)
+  if entry.end > end { return none }
+  (try @spliced(edits[..edits.size - 1], entry.from))
+    + last.value.bytes
+    + @text.bytes[entry.end..end]
+}
+
+pub spec fn SettingsFile.becomes(self, text: Text, edits: [Edit]) -> Bool {
+  any ordered: List<Edit> {
+    is_permutation(ordered, edits) and @spliced(ordered, @text.size) == text.bytes
+  }
+}
+
 // The file's text with these values replaced. Each edit needs a different key, which has a value.
 pub fn SettingsFile.edited(self, edits: [Edit]) -> Text {
-  var places = edits.map(change => {
-    entry = @entry(change.key) else panic("only a value that was read is edited")
-    (entry.from, entry.end, change.value)
-  })
+  claim @becomes(result, edits)
 
-  places.sort()
+  ordered = edits.sorted_by(change => @entry_to_edit(change.key).from)
   var text = "", done: Size = 0
-  for (from, end, value) in places {
-    text.add(@text[done..from])
-    text.add(value)
-    done = end
+  for at, change in ordered {
+    invariant every end in done..=@text.size {
+      @spliced(ordered[..at], end) == text.bytes + @text.bytes[done..end]
+    }
+
+    entry = @entry_to_edit(change.key)
+    text.add(@text[done..entry.from])
+    text.add(change.value)
+    done = entry.end
   }
 
+  prove @spliced(ordered, @text.size) == text.bytes + @text.bytes[min(done, @text.size)..]
+    or done > @text.size
   text + @text[done..]
+}
+
+fn SettingsFile.entry_to_edit(self, key: Str) -> read Entry {
+  @entry(key) else panic("only a value that was read is edited")
 }
