@@ -35,6 +35,12 @@ pub fn Number.spell(self, amount: Amount) -> Text {
   }
 }
 
+// What other files say for this number.
+pub fn Number.amount_in(self, files: Files) -> Amount? {
+  text = try (try files.get(@place.file)).find(@place.key)
+  read_amount(text, @role, @in_seconds) catch _ { return none }
+}
+
 // Services may share a file. What one of them says of a key then holds for them all.
 pub spec fn is_pinned(services: [Service], place: Place) -> Bool {
   any service in services { service.file == place.file and service.pinned.has(place.key) }

@@ -5,6 +5,7 @@ import ./explaining { explain }
 import ./fitting { fit }
 import ./network { Network }
 import ./problem { problem }
+import ./read_back { reads_back }
 import ./settings_file { SettingsFile, format_of }
 import ./waits { Amount }
 
@@ -25,11 +26,10 @@ pub fn propose(map: CallMap, texts: Map<Text, Text>, floors: Map<Text, Amount>) 
   refuse_side_effects(files, changes)
   new_texts = rewrite(files, changes)
 
-  // The fitting is proved but the editing isn't, so the result is read back before it's offered.
   var new_files = copy files
   for path, text in new_texts { new_files[path] = parse_file(path, text) }
-  if Network.of(map, new_files, floors).plan.current_values() != values {
-    panic("the edited files don't hold the fitted values")
+  if not reads_back(network, values, files, new_files) {
+    panic("the edited files don't read back as they should")
   }
 
   Proposal { report: report(network, values), new_texts }

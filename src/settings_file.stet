@@ -77,6 +77,15 @@ pub fn SettingsFile.value(self, key: Str) -> Str {
   @find(key) else panic("an entry is a part of the text")
 }
 
+// The keys of this file for which the other has a different value, or none.
+pub fn SettingsFile.keys_that_differ(self, other: SettingsFile) -> List<Text> {
+  claim every key: Text {
+    if @find(key) is some(text) { result.has(key) or other.find(key) == text }
+  }
+
+  @entries.keys().filter(key => @find(key) != other.find(key))
+}
+
 // The key of another setting in the file that takes its value from this one.
 pub fn SettingsFile.follower_of(self, key: Str) -> Text? {
   @references.follower_of(try @entry(key))
