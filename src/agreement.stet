@@ -1,14 +1,15 @@
 // Proves that a plan's rules and the files' rules agree, if the plan is true to the map. So what's
 // proved of the fitted values holds of any files that have those values.
 import ./call_map { CallMap, MappedCall, Service, Work }
+import ./changes { Change, is_changed, is_followed, is_rewritten }
 import ./fitting { adds_no_retries, keeps_retries }
 import ./links { Links }
 import ./network { Network }
-import ./places { amount_at }
+import ./places { Place, amount_at }
 import ./plan { fits, is_linked, setting_fits }
 import ./rules {
-  call_fits, files_fit, has_call, has_no_more_retries, has_same_retries, is_work_of, keeps_the_rest,
-  makes, pauses_for, retries_for, service_wait, work_wait,
+  call_fits, files_fit, has_call, has_no_more_retries, has_same_retries, is_safe_edit, is_work_of,
+  keeps_the_rest, makes, may_change, pauses_for, retries_for, service_wait, work_wait,
 }
 import ./settings_file { Files }
 import ./waits { Amount, Call, Step, exact_wait, too_long }
@@ -75,6 +76,60 @@ pub proof fn retries_agree(
   } by {
     plan_has_call(network, map, files, caller, call)
   }
+}
+
+// If any allowed edit of the files fits, then so do some values, and the fitting has to match them.
+pub proof fn fitting_files_have_values(network: Network, map: CallMap, files: Files) {
+  require network.is_true_to(map, files)
+  claim every values: List<Amount> {
+    if files_fit(map, files, network.floors)
+        and values == network.plan.settings.map(setting => setting.current) {
+      fits(network.plan, values)
+    }
+  } by {
+    fits_agree(network, map, files, files, values)
+  }
+
+  claim every other: Files {
+    if keeps_the_rest(map.services, files, other) and files_fit(map, other, network.floors) {
+      any values: List<Amount> {
+        fits(network.plan, values)
+          and keeps_retries(network.plan, values) == has_same_retries(map.services, files, other)
+      }
+    }
+  } by {
+    held = range_list(0, network.plan.settings.size)
+      .map(at => value_in(network.links(map, files), other, at))
+    fits_agree(network, map, files, other, held)
+    retries_agree(network, map, files, other, held)
+  }
+}
+
+pub proof fn changed_place_may_change(
+  network: Network,
+  map: CallMap,
+  files: Files,
+  values: [Amount],
+  place: Place,
+) {
+  require network.is_true_to(map, files) and fits(network.plan, values)
+  require is_changed(network, values, place)
+  claim may_change(map.services, place)
+}
+
+pub proof fn rewriting_is_safe(
+  map: CallMap,
+  files: Files,
+  path: Text,
+  text: Text,
+  changes: [Change],
+) {
+  require is_rewritten(files, path, text, changes)
+  require every change in changes {
+    may_change(map.services, change.place) and not is_followed(files, change.place)
+  }
+
+  claim is_safe_edit(map.services, files, path, text)
 }
 
 proof fn service_waits_agree(

@@ -92,6 +92,7 @@ pub spec fn is_rewritten(files: Files, path: Text, text: Text, changes: [Change]
 pub fn rewrite(files: Files, changes: [Change]) -> Map<Text, Text> {
   claim every path, text in result { is_rewritten(files, path, text, changes) }
   claim every change in changes { result.has(change.place.file) }
+  claim if changes.is_empty() { result.is_empty() }
 
   var texts = Map<Text, Text>()
   for path, in_file in changes.group_by(change => change.place.file) {

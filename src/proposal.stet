@@ -1,12 +1,19 @@
 // The whole job as a pure function: from the settings files' text to their new text.
+import ./agreement {
+  changed_place_may_change, fits_agree, fitting_files_have_values, retries_agree, rewriting_is_safe,
+}
 import ./call_map { CallMap }
 import ./changes { list_changes, refuse_side_effects, report, rewrite }
 import ./explaining { explain }
 import ./fitting { fit }
 import ./network { Network }
+import ./plan { fits }
 import ./problem { problem }
 import ./read_back { reads_back }
-import ./settings_file { SettingsFile, format_of }
+import ./rules {
+  files_fit, has_no_more_retries, has_same_retries, is_safe_edit, keeps_the_rest, may_change,
+}
+import ./settings_file { Files, SettingsFile, format_of }
 import ./waits { Amount }
 
 // `new_texts` has only the files that change, by their paths.
@@ -18,21 +25,81 @@ pub data CannotFit { explanation: Text }
 pub fn propose(map: CallMap, texts: Map<Text, Text>, floors: Map<Text, Amount>) -> Proposal {
   claim if succeeds { fit returned some(_) }
 
-  var files = Map<Text, SettingsFile>()
-  for path, text in texts { files[path] = parse_file(path, text) }
+  // The files fit once the new texts are in place, with no retry added, and no other value changed.
+  claim if succeeds {
+    parse_all(texts, Map()) returns before
+      and parse_all(result.new_texts, before) returns after
+      and files_fit(map, after, floors)
+      and has_no_more_retries(map.services, after, before)
+      and keeps_the_rest(map.services, before, after)
+  }
+
+  // No other byte changes either.
+  claim if succeeds and parse_all(texts, Map()) returns before {
+    every path, text in result.new_texts { is_safe_edit(map.services, before, path, text) }
+  }
+
+  // Files that already fit don't change.
+  claim if succeeds and parse_all(texts, Map()) returns before and files_fit(map, before, floors) {
+    result.new_texts.is_empty()
+  }
+
+  // If some allowed edit would fit, it doesn't give up. If that one cuts no retry, nor does this.
+  claim every other: Files {
+    if parse_all(texts, Map()) returns before
+        and keeps_the_rest(map.services, before, other)
+        and files_fit(map, other, floors) {
+      not (fails CannotFit)
+        and if succeeds and has_same_retries(map.services, before, other) {
+          parse_all(result.new_texts, before) returns after
+            and has_same_retries(map.services, before, after)
+        }
+    }
+  }
+
+  files = parse_all(texts, Map())
   network = Network.of(map, files, floors)
+  proof fitting_files_have_values(network, map, files)
   values = fit(network.plan) else fail CannotFit { explanation: explain(network).join("\n") }
   changes = list_changes(network, values)
   refuse_side_effects(files, changes)
   new_texts = rewrite(files, changes)
+  prove if files_fit(map, files, floors) { fits(network.plan, network.plan.current_values()) }
+  prove if files_fit(map, files, floors) { values == network.plan.current_values() }
+  prove if files_fit(map, files, floors) { changes.is_empty() }
+  prove every change in changes { may_change(map.services, change.place) } by {
+    changed_place_may_change(network, map, files, values, change.place)
+  }
 
-  var new_files = copy files
-  for path, text in new_texts { new_files[path] = parse_file(path, text) }
+  prove every path, text in new_texts { is_safe_edit(map.services, files, path, text) } by {
+    rewriting_is_safe(map, files, path, text, changes)
+  }
+
+  new_files = parse_all(new_texts, files)
   if not reads_back(network, values, files, new_files) {
     panic("the edited files don't read back as they should")
   }
 
+  proof fits_agree(network, map, files, new_files, values)
+  proof retries_agree(network, map, files, new_files, values)
   Proposal { report: report(network, values), new_texts }
+}
+
+// Returns `others`, with each of these texts as the file at its path.
+fn parse_all(texts: Map<Text, Text>, others: Files) -> Files {
+  claim if succeeds {
+    every path: Text {
+      if texts.get(path) is some(text) {
+        result.get(path)?.text == text
+      } else {
+        identical(result.get(path), others.get(path))
+      }
+    }
+  }
+
+  var files = copy others
+  for path, text in texts { files[path] = parse_file(path, text) }
+  files
 }
 
 fn parse_file(path: Str, text: Str) -> SettingsFile {

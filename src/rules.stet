@@ -2,7 +2,7 @@
 // knows of a Plan, so a slip in building one can't hide in them.
 import ./call_map { CallMap, MappedCall, Service, Source, Work }
 import ./places { Place, Role, amount_at, is_pinned, text_at }
-import ./settings_file { Files }
+import ./settings_file { Edit, Files }
 import ./waits { Amount, Pauses, exact_call_wait, largest, too_long }
 
 pub spec fn has_call(work: Work, call: MappedCall) -> Bool {
@@ -146,6 +146,16 @@ pub spec fn may_change(services: [Service], place: Place) -> Bool {
 pub spec fn keeps_the_rest(services: [Service], before: Files, after: Files) -> Bool {
   every place: Place {
     may_change(services, place) or text_at(after, place) == text_at(before, place)
+  }
+}
+
+// The text is that file's, byte for byte, but for values that may change and that nothing follows.
+pub spec fn is_safe_edit(services: [Service], files: Files, path: Text, text: Text) -> Bool {
+  files.get(path) is some(file) and any edits: List<Edit> {
+    file.becomes(text, edits) and every made in edits {
+      may_change(services, Place { file: path, key: made.key })
+        and file.follower_of(made.key) is none
+    }
   }
 }
 

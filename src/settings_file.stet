@@ -40,6 +40,8 @@ pub table KeyProblem | message: Str {
 pub data Edit { key: Text, value: Text }
 
 pub fn SettingsFile.parse(text: Str, format: Format) -> SettingsFile {
+  claim if succeeds { result.text == text }
+
   var input = scan.new(text)
   _ = input.eat("\u{feff}")
   entries = match format {
