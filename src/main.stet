@@ -28,6 +28,9 @@ table Exit     | code: u8 {
   unfinished   | 4
 }
 
+claim never uses files except [files.read, Folder.open_to_edit, Folder.lock, save_all]
+claim never uses save_all except [run]
+
 fn main() -> u8 {
   options = cli.read<Options>("fit-timeouts") catch e { return cli.report(e) }
   exit = run(options) catch e {
@@ -43,8 +46,29 @@ fn main() -> u8 {
 
 fn run(options: Options) -> Exit {
   claim if options.check { save_all never called }
-  claim before save_all(_, _, _) { propose returned _ }
-  claim never uses files except [files.read, Folder.open_to_edit, Folder.lock, save_all]
+
+  // What's saved is what was proposed, for the texts that it replaces.
+  claim before save_all(_, replaced, saved) {
+    last propose(_, given, _) returned offered
+      and identical(given, replaced)
+      and identical(offered.new_texts, saved)
+  }
+
+  // The proposal is made from what was read, with the floors at the map's percentile.
+  claim before propose(given_map, given_texts, given_floors) {
+    last CallMap.parse returned parsed
+      and parsed == given_map
+      and last read_all returned found
+      and identical(found, given_texts)
+      and last read_floors(_, percentile) returned measured
+      and percentile == given_map.percentile
+      and identical(measured, given_floors)
+  }
+
+  // It only says that the files fit if they did already, or have been saved.
+  claim if succeeds and result == :fits {
+    last propose returned offered and (offered.new_texts.is_empty() or save_all returned _)
+  }
 
   map = CallMap.parse(io.read_text(options.map.path())) catch Problem(e) {
     fail problem("{options.map.path()}: {e.message}")
