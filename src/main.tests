@@ -95,6 +95,35 @@ test "a mistake in any input is reported with its file, and nothing is written" 
   })
 }
 
+test "the map's percentile lowers the floors" with scenarios {
+  with_shop(() => {
+    write_file(
+      "calls.json",
+      map_with(120).replace(`"services"`, `"floor_percentile": 50, "services"`),
+    )
+    expect run_command(command).exit_code == 0
+    expect settings_files() == ["PAY=120ms\nRETRIES=0\n", `{"bank": {"ms": 120}}`]
+  })
+}
+
+test "a value that another setting follows stops the run, until it's pinned" with scenarios {
+  with_shop(() => {
+    followed = "PAY=250\nRETRIES=2\nREPORT_RETRIES=$RETRIES\n"
+    write_file("etc/shop.env", followed)
+    expect run_command(each(command, "{command} --check")) == CommandResult {
+      exit_code: 2,
+      stderr: "fit-timeouts: shop.env: changing RETRIES from 2 to 1 would change REPORT_RETRIES too, so give that a value of its own, or pin RETRIES\n",
+    }
+
+    expect settings_files() == [followed, old_files[1]]
+
+    write_file("etc/shop.env", "PAY=400\nRETRIES=2\nREPORTS=$PAY\n")
+    write_file("calls.json", map_with(500).replace(`"shop.env",`, `"shop.env", "pinned": ["PAY"],`))
+    expect run_command(command).exit_code == 0
+    expect settings_files() == ["PAY=400\nRETRIES=0\nREPORTS=$PAY\n", `{"bank": {"ms": 400}}`]
+  })
+}
+
 test "a settings file has to be inside the folder" with scenarios {
   (path, message) = each(
     ("gone.env", ": no such file or folder"),

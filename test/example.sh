@@ -28,3 +28,10 @@ diff -r expected settings
 ls -l settings/stock.env | grep -q '^-rw-r-----'
 
 expect_exit 0 --check
+
+# A settings file that's a link is refused, and what it leads to is left alone.
+cp "$example/settings/stock.env" settings/shared.env
+ln -sf shared.env settings/stock.env
+expect_exit 2
+test -L settings/stock.env
+cmp "$example/settings/stock.env" settings/shared.env
