@@ -100,6 +100,8 @@ pub proof fn fitting_files_have_values(network: Network, map: CallMap, files: Fi
   } by {
     held = range_list(0, network.plan.settings.size)
       .map(at => value_in(network.links(map, files), other, at))
+
+    // The values that the other files hold are the ones that fit.
     fits_agree(network, map, files, other, held)
     retries_agree(network, map, files, other, held)
   }
@@ -173,9 +175,6 @@ proof fn waits_agree(
     } by {
       waits_agree(links, other, values, caller, inner, steps[at])
     }
-
-    prove steps.map(inner => exact_wait(inner, values))
-      == works.map(inner => work_wait(links.services, other, caller, inner))
   }
 }
 

@@ -92,10 +92,12 @@ pub fn Linker.link_services(edit self, services: [Service]) -> List<Step> {
   var linked = List<Step>()
   for at, service in services {
     invariant @follows(old self) and linked.size == at
-    invariant every done in 0..at { @links().mirrors_service(services[done], linked[done]) }
     invariant every done in services[..at] {
       every work in done.steps { @knows_pauses(done, work) }
     }
+
+    // Settings are only added and floors only rise, so a service that's linked stays linked.
+    invariant every done in 0..at { @links().mirrors_service(services[done], linked[done]) }
 
     spec before = @links()
     steps = @link_all(service, service.steps)

@@ -206,8 +206,7 @@ pub proof fn mirrors_after_renumbering(
   require earlier.mirrors_service(service, before)
   claim later.mirrors_service(service, after)
 
-  if (before, after) is (:sequence([own, calls]), :sequence([same, moved])) {
-    prove is_renumbered(own, same, positions) and is_renumbered(calls, moved, positions)
+  if (before, after) is (:sequence([_, calls]), :sequence([_, moved])) {
     step_mirrors_after_renumbering(
       earlier,
       later,

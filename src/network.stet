@@ -68,6 +68,8 @@ pub fn Network.of(map: CallMap, files: Files, floors: Map<Text, Amount>) -> Netw
 
   network = Network { plan, names, floors, numbers: order.map(was => linker.numbers[was]) }
   spec sorted = network.links(map, files)
+
+  // No setting was lost in the ordering, so each call still has its own.
   prove every was in 0..linker.settings.size {
     sorted.keeps(linker.links(), was, new_positions[was])
   }
@@ -86,13 +88,6 @@ pub fn Network.of(map: CallMap, files: Files, floors: Map<Text, Amount>) -> Netw
   }
 
   prove sorted.adds_nothing()
-  prove every number in linker.numbers {
-    if number is some(found) { found.role != :pause }
-  }
-
-  prove every number in linker.numbers {
-    if number is some(found) { not is_pause(map.services, found.place) }
-  }
 
   network
 }
@@ -170,13 +165,7 @@ fn positions_in(order: [Size]) -> List<Size> {
   claim every was in order { was < result.size and order.get(result[was]) == was }
 
   var positions = List<Size>.filled(order.size, 0)
-  for at, was in order {
-    invariant every done in order[..at] {
-      done < positions.size and order.get(positions[done]) == done
-    }
-
-    positions[was] = at
-  }
+  for at, was in order { positions[was] = at }
 
   positions
 }

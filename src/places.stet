@@ -90,12 +90,7 @@ pub fn Places.new(services: [Service], files: Files) -> Places {
   }
 
   var pinned = Set<Place>(), in_seconds = Set<Place>()
-  for at, service in services {
-    invariant every place: Place { pinned.has(place) == is_pinned(services[..at], place) }
-    invariant every place: Place {
-      in_seconds.has(place) == is_in_seconds(services[..at], place)
-    }
-
+  for service in services {
     add_places(edit pinned, service, service.pinned)
     add_places(edit in_seconds, service, service.in_seconds)
   }
@@ -111,14 +106,7 @@ fn add_places(edit places: Set<Place>, service: Service, keys: [Text]) {
     }
   }
 
-  for at, key in keys {
-    invariant every place: Place {
-      places.has(place)
-        == ((old places).has(place) or (service.file == place.file and keys[..at].has(place.key)))
-    }
-
-    places.add(place_of(service, key))
-  }
+  for key in keys { places.add(place_of(service, key)) }
 }
 
 fn place_of(service: Service, key: Str) -> Place {

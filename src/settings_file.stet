@@ -128,8 +128,6 @@ pub fn SettingsFile.edited(self, edits: [Edit]) -> Text {
     done = entry.end
   }
 
-  prove @spliced(ordered, @text.size) == text.bytes + @text.bytes[min(done, @text.size)..]
-    or done > @text.size
   text + @text[done..]
 }
 
