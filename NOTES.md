@@ -20,7 +20,7 @@
 4. Retries are never added, and none is taken away if trimming spare time is enough.
 5. Settings that already fit don't change.
 6. I'm told that it can't fit only when no settings could, and then no file is touched.
-7. Nothing in my files changes but the timeouts and retry counts.
+7. Nothing in my files changes but the timeouts and retry counts that the map names.
 
 ## Other rules
 - Every call keeps a first retry before any keeps a second, and cheaper retries are kept first.
@@ -41,6 +41,8 @@
 - A setting follows another in the same file through a YAML alias (even if a merge then overrides
   the value), `${key}`, `$KEY` in .env, or `%(key)s`, `${section:key}` or `[DEFAULT]` in an .ini
   file's sections. A reference from another file, or in any other notation, isn't seen.
+- A YAML file is refused if a line goes on after a closing quote or bracket, or has a list inside a
+  pair in brackets, as in `[x: [1, 2]]`.
 - Settings files are UTF-8, and are reached with no link, `.` or `..` in their paths. One file can't
   have two names in the map.
 - An explanation shows the tightest settings that are allowed, and leaves out parallel branches that

@@ -32,7 +32,7 @@ Add `--check` to see the changes without writing them.
 |-|-|
 | 0 | The settings fit, or have been made to |
 | 1 | They can't fit |
-| 2 | An input is wrong or can't be read |
+| 2 | An input is wrong or can't be read, or a change would reach another setting |
 | 3 | `--check` found changes to make |
 | 4 | A file or the report couldn't be written |
 
@@ -41,6 +41,10 @@ Add `--check` to see the changes without writing them.
 **Settings files** are in the folder that you name, and may be JSON, YAML, TOML, .env, .properties or
 .ini. A nested key is written with dots, as in `clients.0.timeout`. A duration looks like `250`,
 `250ms`, `1.5s` or `2m`.
+
+Another setting in the file may *follow* a value, through a YAML alias, a `${key}` or an .ini file's
+`[DEFAULT]`. If that value would change, the command names both and changes nothing. Give the other
+setting a value of its own, or pin the one that it follows.
 
 **Response times** are CSV with the columns `service` and `ms`, and a row for each response. A
 service's slowest response is the floor for every timeout on a call to it.
@@ -68,22 +72,36 @@ that's fixed. Its worst wait is every attempt running to its timeout, plus the p
 
 ## What's proved
 
-For the calls, values, floors and pins that were read, whenever the fitting finishes:
+The proofs start from the map, the response times and the settings as they were parsed, and cover
+runs that finish. [src/rules.stet](src/rules.stet) states the rules in those terms.
 
-- Every timeout covers the worst wait of the work beneath it, with its retries and pauses, and the
-  entry meets its deadline. Overflow can't make a wait look shorter than it is.
-- No timeout is below its floor, and pinned values stay.
+- With the fitted values, every timeout covers the worst wait of the work beneath it, with its retries
+  and pauses, and the entry meets its deadline. That's for every call in the map, whichever keys they
+  share. Overflow can't make a wait look shorter than it is.
+- No timeout is below its helper's floor. A floor is the shortest time, of 1 ms or more, that covers
+  all of the helper's responses, or the share of them that the map asks for.
 - No retry is added, and none is cut if some choice of timeouts would fit with all of them.
-- Values that already fit don't change.
-- The fitting gives up only if no values could fit.
+- Pinned values and pauses stay, and files that already fit don't change.
+- The fitting gives up only if no choice of the unpinned timeouts and retries could fit.
+- A new text is the old one byte for byte, but for the values of timeouts and retry counts that the map
+  names and doesn't pin. A value isn't changed if another setting was found to follow it.
+- The texts that are handed over to be saved are the proposed ones, each with its own path. If a save
+  fails, the run doesn't end as a fit. Nothing is saved under `--check`, or when nothing fits.
 
-It's also proved that no file is saved under `--check`, or when the settings can't fit.
+**Checked on every run:** that a new value is spelled and placed correctly. The new text is parsed again
+before it's saved, and has to hold the fitted values, with every other key as it was. What's proved of
+those values holds of the saved files because of this check.
 
-**Checked on every run:** the new text is read back before it's saved, and has to hold the fitted
-values.
+**Only tested:**
 
-**Only tested:** reading the map, the times and the settings, and joining them up; that an edit leaves
-the rest of its file alone; that no change could be smaller; which retries and spare time go first;
-the reports; and what happens after a crash, on a full disk or with two runs at once.
+- Parsing the map, the times and the settings: where a key's value is, and which number its text means.
+  The proofs and the check above rely on the same parsers, so they wouldn't notice a misreading. JSON,
+  TOML and YAML are also tested against Python's parsers.
+- Finding the settings that follow another.
+- That good inputs aren't refused as wrong, and that a run finishes. Drawn systems with pins and shared
+  keys go through the whole command, and a separate model judges the saved files.
+- That no change could be smaller, which retries and spare time go first, the reports and the exit
+  codes.
+- Reading and writing the disk, and what happens after a crash, on a full disk or with two runs at once.
 
 A thousand calls take about 2 seconds to fit, and three thousand about 30.
