@@ -41,8 +41,8 @@
 - A setting follows another in the same file through a YAML alias (even if a merge then overrides
   the value), `${key}`, `$KEY` in .env, or `%(key)s`, `${section:key}` or `[DEFAULT]` in an .ini
   file's sections. A reference from another file, or in any other notation, isn't seen.
-- A YAML file is refused if a line goes on after a closing quote or bracket, or has a list inside a
-  pair in brackets, as in `[x: [1, 2]]`.
+- No number is found in a value that goes on after its closing quote or bracket, or in a YAML pair
+  that's inside square brackets, as in `[x: [1, 2]]`.
 - Settings files are UTF-8, and are reached with no link, `.` or `..` in their paths. One file can't
   have two names in the map.
 - An explanation shows the tightest settings that are allowed, and leaves out parallel branches that

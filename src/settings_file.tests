@@ -87,7 +87,8 @@ test "a YAML value that's anchored or in two documents can't pass for a plain on
 
 test "a part of one value isn't taken for another" {
   expect_found(:yaml, "u", "\{a: &d # note\n  !!map\n  \{t: 500, u: 500}, u: §}")
-  expect value_in(:yaml, "a.1", "a: [x: [1, 2], 3]") fails scan.ParseError { line: 1, .. }
+  expect value_in(:yaml, "a.1", "a: [x: [1, 2], 3]") fails KeyProblem.missing
+  expect_found(:yaml, "t", "image: \{\{ name }}-500\nt: §")
   expect value_in(:env, "T", `T="5"000 # note`) == `"5"000`
 }
 

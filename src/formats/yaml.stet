@@ -118,12 +118,14 @@ fn read_rest_of_line(
   if is_text {
     entries.push(read_bare(edit input, key, line_ends, "#"))
   } else {
+    from = input.offset()
     read_value(edit input, :yaml, key, edit entries)
 
-    // Anything more means that the brackets were misread, and so may their keys have been.
+    // If the line goes on, the keys in the brackets may have been misread, so it's all one text.
     input.skip_while(blanks)
     if not is_at_line_end(input) and input.peek_byte() != '#' {
-      fail input.error("expected the end of the line")
+      entries.truncate(first_entry)
+      entries.push(Entry { ..read_bare(edit input, key, line_ends, "#"), from })
     }
   }
 
