@@ -92,6 +92,17 @@ test "a part of one value isn't taken for another" {
   expect value_in(:env, "T", `T="5"000 # note`) == `"5"000`
 }
 
+test "a YAML pair is read as a pair, wherever it is and whatever its key" {
+  expect_found(:yaml, "a.1", `a: [x: "p, 500, q", §]`)
+  expect_found(:yaml, "a.1", "a: [x: [1, 500, 2]\n  , §]")
+  expect_found(:yaml, "t", "a: [\"x\": 1, y: \{z: 1}]\nt: §\n? long\n: 1")
+  expect value_in(
+    :yaml,
+    "a.t",
+    each(`a: {http://x: "p, t: 500, q"}`, `a: {t:500}`),
+  ) fails KeyProblem.missing
+}
+
 fn follower_in(format: Format, key: Str, text: Str) -> Text? {
   file = SettingsFile.parse(text, format)
   expect file.value(key) == "5"
