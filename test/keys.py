@@ -1,0 +1,101 @@
+#!/usr/bin/env python3
+"""Writes files as people do, and not as a library would, and asks for keys that are there and keys
+that aren't. Just those at which another parser finds a number may be edited, and nothing else."""
+import json
+import os
+import random
+import subprocess
+import sys
+
+try:
+    import yaml
+except ImportError as error:
+    with open(os.environ["SKIP_FILE"], "w") as file:
+        file.write(f"needs PyYAML: {error}")
+    sys.exit(0)
+
+OLD, NEW = 7777, 100
+NAMES = ["t", "u", "a b", "x:y", "http://x", "a#b"]
+DECOYS = [f"p, {OLD}, q", f"p, t: {OLD}, q", f"], [{OLD}", f"}}, {{t: {OLD}"]
+rng = random.Random(int(sys.argv[1]) if len(sys.argv) > 1 else 1)
+
+
+def names():
+    return rng.sample(NAMES, rng.randint(1, 3))
+
+
+def yaml_key(name):
+    return rng.choice(["", "", "!!str "]) + rng.choice([name, name, json.dumps(name), f"'{name}'"])
+
+
+def yaml_flow(depth, indent):
+    def pair(name):
+        colon = rng.choice([": ", " : ", f":\n{indent} "])
+        return rng.choice(["", "", "? "]) + yaml_key(name) + colon + yaml_flow(depth - 1, indent)
+
+    comma = rng.choice([", ", f"\n{indent} , ", f", # t: {OLD}, ]\n{indent} "])
+    kind = rng.randrange(2 if depth == 0 else 4)
+    if kind == 0:
+        return str(OLD)
+    if kind == 1:
+        return rng.choice(["http://x:80", *map(json.dumps, DECOYS)])
+    if kind == 2:
+        return "{" + comma.join(map(pair, names())) + "}"
+    items = [pair(name) if rng.random() < 0.5 else yaml_flow(depth - 1, indent) for name in names()]
+    return "[" + comma.join(items) + "]"
+
+
+def yaml_block(depth, indent=""):
+    text = ""
+    for name in names():
+        text += f"{indent}{yaml_key(name)}:"
+        if depth > 1 and rng.random() < 0.4:
+            text += "\n" + yaml_block(depth - 1, indent + "  ")
+        else:
+            text += f" {yaml_flow(depth - 1, indent)}\n"
+    if rng.random() < 0.2:
+        text += f"{indent}? other\n{indent}:\n{indent}  t: text\n"
+    return text
+
+
+FORMATS = {"yaml": (yaml_block, yaml.safe_load)}
+
+
+def places(value, path=""):
+    """Yields each dotted key with its container and its name there, and a few that are missing."""
+    found = list(value if isinstance(value, dict) else range(len(value)))
+    for name in found:
+        yield f"{path}{name}", value, name
+        if isinstance(value[name], (dict, list)):
+            yield from places(value[name], f"{path}{name}.")
+    yield from ((f"{path}{name}", None, name) for name in ["t", 1, 2] if name not in found)
+
+
+def trim(path, text, key):
+    with open(f"etc/{path}", "w", encoding="utf-8") as file:
+        file.write(text)
+    caller = {"settings": path, "steps": [{"call": "b", "timeout": key}]}
+    with open("calls.json", "w") as file:
+        json.dump({"entry": "a", "deadline_ms": NEW, "services": {"a": caller, "b": {}}}, file)
+    command = [os.environ["PROGRAM"], "etc", "--map", "calls.json", "--times", "times.csv"]
+    result = subprocess.run(command, capture_output=True, encoding="utf-8")
+    with open(f"etc/{path}", encoding="utf-8") as file:
+        return result, file.read()
+
+
+os.mkdir("etc")
+with open("times.csv", "w") as file:
+    file.write(f"service,ms\nb,{NEW}\n")
+
+for extension, (write, load) in FORMATS.items():
+    for _ in range(600):
+        text = write(3)
+        table = load(text)
+        key, container, name = rng.choice(list(places(table)))
+        result, saved = trim(f"a.{extension}", text, key)
+        context = f"{key} in:\n{text}\n{result.stderr}"
+        if container is not None and container[name] == OLD:
+            container[name] = NEW
+            assert (result.returncode, load(saved)) == (0, table), context
+        else:
+            assert (result.returncode, saved) == (2, text), context
