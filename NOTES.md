@@ -41,8 +41,8 @@
 - A setting follows another in the same file through a YAML alias (even if a merge then overrides
   the value), `${key}`, `$KEY` in .env, or `%(key)s`, `${section:key}` or `[DEFAULT]` in an .ini
   file's sections. A reference from another file, or in any other notation, isn't seen.
-- No number is found in a value that goes on after its closing quote or bracket, or in a YAML pair
-  that's inside square brackets, as in `[x: [1, 2]]`.
+- No number is found in a value that goes on after its closing quote or bracket, or under a YAML
+  key that's on a line of its own after `?`.
 - Settings files are UTF-8, and are reached with no link, `.` or `..` in their paths. One file can't
   have two names in the map.
 - An explanation shows the tightest settings that are allowed, and leaves out parallel branches that

@@ -87,7 +87,7 @@ test "a YAML value that's anchored or in two documents can't pass for a plain on
 
 test "a part of one value isn't taken for another" {
   expect_found(:yaml, "u", "\{a: &d # note\n  !!map\n  \{t: 500, u: 500}, u: §}")
-  expect value_in(:yaml, "a.1", "a: [x: [1, 2], 3]") fails KeyProblem.missing
+  expect value_in(:yaml, "a.1", "a: [x: [1, 2], 3]") == "3"
   expect_found(:yaml, "t", "image: \{\{ name }}-500\nt: §")
   expect value_in(:env, "T", `T="5"000 # note`) == `"5"000`
 }
@@ -126,7 +126,7 @@ test "an alias follows every value under its anchor" {
     ("b", "b: \{<<: *d}"),
     ("b.<<.1", "b:\n  <<: [*c, *d]"),
     ("b.0", "b:\n- *d"),
-    ("b.0", "b: [x: *d]"),
+    ("b.0.x", "b: [x: *d]"),
   )
   expect follower_in(:yaml, key, "{anchored}\n{alias}") == follower
 }

@@ -1,6 +1,8 @@
 // Values that nest in braces and brackets, which are much the same in each format that has them.
 import scan { Scanner }
-import ./entries { Entry, blanks, joined, opening_quote, read_bare, read_quoted, skip_line }
+import ./entries {
+  Entry, blanks, joined, opening_quote, read_bare, read_quoted, skip_line, starts_with_mark,
+}
 
 pub table Dialect | separator: Str | comment: Str {
   json            | ":"            | "//"
@@ -13,6 +15,7 @@ const value_ends = ascii_set(",]}#/\r\n")
 const yaml_value_ends = ascii_set(",]}\r\n")
 const property_ends = ascii_set(",]} \t\r\n")
 const yaml_key_ends = ascii_set(":,]}\r\n")
+const after_yaml_colon = ascii_set(",[]\{} \t\r\n")
 const key_ends = ascii_set(".=:,[]\{}# \t\r\n")
 
 // Skips whitespace and comments, across lines.
@@ -41,6 +44,17 @@ pub fn read_anchors(edit input: Scanner) -> List<Text> {
   anchors
 }
 
+// Inside brackets, anchors and tags may be spread over several lines.
+fn read_spread_anchors(edit input: Scanner) -> List<Text> {
+  var anchors = List<Text>()
+  while input.peek_byte() is some('&' | '!') {
+    anchors.append(read_anchors(edit input))
+    skip_filler(edit input, :yaml)
+  }
+
+  anchors
+}
+
 // Reads a key such as `a."b c".d`.
 pub fn read_key(edit input: Scanner) -> Text {
   var parts = List<Text>()
@@ -60,15 +74,38 @@ pub fn read_key(edit input: Scanner) -> Text {
   }
 }
 
-// Reads `key = value` or `key: value`.
-pub fn read_member(edit input: Scanner, dialect: Dialect, parent: Str, edit entries: List<Entry>) {
-  is_bare_yaml = dialect == :yaml and opening_quote(input) is none
-  name: Text = if is_bare_yaml {
-    input.eat_until_one_of(yaml_key_ends).trim()
-  } else {
-    read_key(edit input)
+// A colon is part of a bare key if more of the key follows it, as in `http://host`.
+fn read_yaml_key(edit input: Scanner) -> Text {
+  if starts_with_mark(input.rest, "?") {
+    _ = input.eat("?")
+    skip_filler(edit input, :yaml)
   }
 
+  _ = read_spread_anchors(edit input)
+  if opening_quote(input) is not none { return read_key(edit input) }
+
+  from = input.offset()
+  loop {
+    end = read_bare(edit input, "", yaml_key_ends, "#").end
+    goes_on = input.rest.bytes is [':', next, ..] and not after_yaml_colon.has(next)
+    if not goes_on { return input.text[from..end] }
+    _ = input.eat(":")
+  }
+}
+
+// In a YAML list, `[x: 1]` is short for `[{x: 1}]`.
+fn is_at_yaml_pair(input: Scanner) -> Bool {
+  var ahead = copy input
+  _ = read_spread_anchors(edit ahead)
+  if ahead.peek_byte() is some('{' | '[') { return false }
+  _ = read_yaml_key(edit ahead)
+  skip_filler(edit ahead, :yaml)
+  ahead.peek_byte() == ':'
+}
+
+// Reads `key = value` or `key: value`.
+pub fn read_member(edit input: Scanner, dialect: Dialect, parent: Str, edit entries: List<Entry>) {
+  name = if dialect == :yaml { read_yaml_key(edit input) } else { read_key(edit input) }
   key = joined(parent, name)
   skip_filler(edit input, dialect)
   if not input.eat(dialect.separator) {
@@ -86,12 +123,7 @@ pub fn read_value(edit input: Scanner, dialect: Dialect, key: Str, edit entries:
 
   start = input.offset()
   first_entry = entries.size
-  var anchors = List<Text>()
-  while dialect == :yaml and input.peek_byte() is some('&' | '!') {
-    anchors.append(read_anchors(edit input))
-    skip_filler(edit input, dialect)
-  }
-
+  anchors: List<Text> = if dialect == :yaml { read_spread_anchors(edit input) } else { [] }
   has_properties = input.offset() > start
   if input.eat("\{") {
     while has_item(edit input, dialect, "}") {
@@ -101,7 +133,13 @@ pub fn read_value(edit input: Scanner, dialect: Dialect, key: Str, edit entries:
   } else if input.eat("[") {
     var index = 0
     while has_item(edit input, dialect, "]") {
-      read_value(edit input, dialect, joined(key, "{index}"), edit entries)
+      item = joined(key, "{index}")
+      if dialect == :yaml and is_at_yaml_pair(input) {
+        read_member(edit input, dialect, item, edit entries)
+      } else {
+        read_value(edit input, dialect, item, edit entries)
+      }
+
       end_item(edit input, dialect, "]")
       index += 1
     }

@@ -14,6 +14,10 @@ pub fn joined(parent: Str, name: Str) -> Text {
 
 pub fn is_at_line_end(input: Scanner) -> Bool { input.peek_byte() is none | some('\r' | '\n') }
 
+pub fn starts_with_mark(text: Str, mark: Str) -> Bool {
+  text.starts_with(mark) and text.get(mark.size) is none | some(' ' | '\t' | '\r' | '\n')
+}
+
 // Moves to the start of the next line.
 pub fn skip_line(edit input: Scanner) {
   _ = input.eat_until_one_of(line_ends)

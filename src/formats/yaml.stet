@@ -5,7 +5,7 @@ import scan { Scanner }
 import ./bracketed { read_anchors, read_value }
 import ./entries {
   Entry, blanks, is_at_line_end, joined, line_ends, opening_quote, read_bare, read_quoted,
-  skip_line,
+  skip_line, starts_with_mark,
 }
 
 // A key or a list item, whose value takes in the lines that are indented further.
@@ -44,10 +44,6 @@ pub fn read_yaml(edit input: Scanner) -> List<Entry> {
   entries
 }
 
-fn starts_with_mark(text: Str, mark: Str) -> Bool {
-  text.starts_with(mark) and text.get(mark.size) is none | some(' ' | '\t' | '\r' | '\n')
-}
-
 // Reads any `- ` marks and the `key:` that begin a line, and leaves the innermost last in
 // `parents`.
 fn read_markers(edit input: Scanner, line_start: Size, edit parents: List<Parent>) {
@@ -76,6 +72,12 @@ fn read_markers(edit input: Scanner, line_start: Size, edit parents: List<Parent
 
 // Reads `name:` if that's next, and otherwise nothing.
 fn read_name(edit input: Scanner) -> Text? {
+  // The key in `? key` and `: value` can be anything, so both halves go under the name "?".
+  if starts_with_mark(input.rest, "?") or starts_with_mark(input.rest, ":") {
+    _ = input.next()
+    return "?"
+  }
+
   var ahead = copy input
   _ = read_anchors(edit ahead)
   if ahead.peek_byte() is some('{' | '[') { return none }
