@@ -103,6 +103,14 @@ test "a YAML pair is read as a pair, wherever it is and whatever its key" {
   ) fails KeyProblem.missing
 }
 
+test "a key is the same key however it's spelled" {
+  expect_found(:yaml, "a.t", "a:\n  t: §\n'it''s':\n  t: 500")
+  expect_found(:json, "/café.t", `{"\/caf\u00e9": {"t": §}}`)
+  expect_found(:properties, "pay:80 t", `pay\:80\ t=§`)
+  expect value_in(:env, "T", "T=500\nexport\tT=900") fails KeyProblem.repeated
+  expect value_in(:json, "a/b", `{"a/b": 500, "a\/b": 900}`) fails KeyProblem.repeated
+}
+
 fn follower_in(format: Format, key: Str, text: Str) -> Text? {
   file = SettingsFile.parse(text, format)
   expect file.value(key) == "5"
