@@ -111,6 +111,60 @@ test "a key is the same key however it's spelled" {
   expect value_in(:json, "a/b", `{"a/b": 500, "a\/b": 900}`) fails KeyProblem.repeated
 }
 
+const key_chars = "tu /:=#'\"\\\t\né😀"
+
+// One of the ways in which the format can write this character in a key, in double quotes if it
+// has them.
+fn spell(char: Char, format: Format, way: u8) -> Text {
+  code = Int(char)
+  var ways: List<Text> = if code < 0x10000 {
+    ["\\u{code.hex(4)}"]
+  } else if format is :yaml | :toml {
+    ["\\U{code.hex(8)}"]
+  } else {
+    ["\\u{(0xd7c0 + code / 1024).hex(4)}\\u{(0xdc00 + code % 1024).hex(4)}"]
+  }
+
+  ways.push(match char {
+    '\t' => `\t`
+    '\n' => `\n`
+    '"' | '\\' => "\\{char}"
+    ' ' | ':' | '=' | '#' if format == :properties => "\\{char}"
+    else => "{char}"
+  })
+
+  if char == '/' and format != :toml { ways.push(`\/`) }
+  if format == :yaml and code < 0x100 { ways.push("\\x{code.hex(2)}") }
+  if format == :properties { ways.push("{ways[1]}\\\n  ") }
+  ways[Int(way) % ways.size]
+}
+
+test "every spelling of a key is found, and two of them are a repeat" (picks: List<[u8; 3]>) {
+  chars = key_chars.char_list()
+  drawn = picks.map(pick => (chars[Int(pick[0]) % chars.size], pick))
+  key = "k" + drawn.map(((char, _)) => "{char}").join("")
+  samples: List<(Format, Text)> = [
+    (:json, `{"ONE": §, "TWO": 500}`),
+    (:yaml, `{"ONE": §, "TWO": 500}`),
+    (:yaml, "\"ONE\": §\n\"TWO\": 500"),
+    (:toml, "\"ONE\" = §\n\"TWO\" = 500"),
+    (:properties, "ONE = §\n\u{c}TWO\u{c}500"),
+  ]
+  for (format, sample) in samples {
+    spellings =
+      [1, 2].map(at => "k" + drawn.map(((char, pick)) => spell(char, format, pick[at])).join(""))
+    once = sample.replace("ONE", spellings[0])
+    expect_found(format, key, once)
+    expect value_in(format, key, once.replace("TWO", spellings[1])) fails KeyProblem.repeated
+  }
+
+  if not key.has('\n') {
+    quoted = "'{key.replace("'", "''")}'"
+    for sample in ["{quoted}: §", "\{{quoted}: §}"] { expect_found(:yaml, key, sample) }
+    if not key.has('\'') { expect_found(:toml, key, "{quoted} = §") }
+  }
+}
+
 fn follower_in(format: Format, key: Str, text: Str) -> Text? {
   file = SettingsFile.parse(text, format)
   expect file.value(key) == "5"
