@@ -41,6 +41,7 @@
 - A setting follows another in the same file through a YAML alias (even if a merge then overrides
   the value), `${key}`, `$KEY` in .env, or `%(key)s`, `${section:key}` or `[DEFAULT]` in an .ini
   file's sections. A reference from another file, or in any other notation, isn't seen.
+- The map names a key by what it stands for, so `"caf\u00e9"` in a file is the key `café`.
 - No number is found in a value that goes on after its closing quote or bracket, or under a YAML
   key that's on a line of its own after `?`.
 - Settings files are UTF-8, and are reached with no link, `.` or `..` in their paths. One file can't

@@ -135,7 +135,7 @@ fn spell(char: Char, format: Format, way: u8) -> Text {
 
   if char == '/' and format != :toml { ways.push(`\/`) }
   if format == :yaml and code < 0x100 { ways.push("\\x{code.hex(2)}") }
-  if format == :properties { ways.push("{ways[1]}\\\n  ") }
+  if format == :properties { ways.push("\\\n  {ways[1]}") }
   ways[Int(way) % ways.size]
 }
 

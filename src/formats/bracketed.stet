@@ -1,7 +1,8 @@
 // Values that nest in braces and brackets, which are much the same in each format that has them.
 import scan { Scanner }
 import ./entries {
-  Entry, blanks, joined, opening_quote, read_bare, read_quoted, skip_line, starts_with_mark,
+  Entry, blanks, joined, opening_quote, read_bare, read_quoted, read_quoted_name, skip_line,
+  starts_with_mark,
 }
 
 pub table Dialect | separator: Str | comment: Str {
@@ -61,8 +62,7 @@ pub fn read_key(edit input: Scanner) -> Text {
   loop {
     input.skip_while(blanks)
     if opening_quote(input) is some(quote) {
-      name = read_quoted(edit input, "", quote)
-      parts.push(input.text[name.from..name.end])
+      parts.push(read_quoted_name(edit input, quote))
     } else {
       name = input.eat_until_one_of(key_ends)
       if name.is_empty() { fail input.error("expected a key") }
@@ -82,7 +82,7 @@ fn read_yaml_key(edit input: Scanner) -> Text {
   }
 
   _ = read_spread_anchors(edit input)
-  if opening_quote(input) is not none { return read_key(edit input) }
+  if opening_quote(input) is some(quote) { return read_quoted_name(edit input, quote) }
 
   from = input.offset()
   loop {

@@ -2,11 +2,13 @@
 import scan { Scanner }
 import ./entries {
   Entry, blanks, is_at_line_end, joined, line_ends, opening_quote, read_bare, read_quoted,
-  skip_line,
+  skip_line, unescaped,
 }
 
 const env_key_ends = ascii_set("=# \t\r\n")
-const property_key_ends = ascii_set("=: \t\r\n")
+const property_blanks = ascii_set(" \t\u{c}")
+const property_key_ends = ascii_set("\\=: \t\u{c}\r\n")
+const property_escapes = ascii_set("fnrtu")
 const ini_key_ends = ascii_set("=:\r\n")
 const section_ends = ascii_set("]\r\n")
 const ini_comments = ascii_set("#;")
@@ -16,7 +18,7 @@ pub fn read_env(edit input: Scanner) -> List<Entry> {
   var entries = List<Entry>()
   while not input.is_at_end() {
     input.skip_while(blanks)
-    if input.eat("export ") { input.skip_while(blanks) }
+    if input.eat("export ") or input.eat("export\t") { input.skip_while(blanks) }
     key = input.eat_until_one_of(env_key_ends)
     input.skip_while(blanks)
     if input.eat("=") {
@@ -43,11 +45,11 @@ fn read_env_value(edit input: Scanner, key: Str) -> Entry {
 pub fn read_properties(edit input: Scanner) -> List<Entry> {
   var entries = List<Entry>()
   while not input.is_at_end() {
-    input.skip_while(blanks)
+    input.skip_while(property_blanks)
     if not is_at_line_end(input) and input.peek_byte() is not some('#' | '!') {
-      key = input.eat_until_one_of(property_key_ends)
-      input.skip_while(blanks)
-      if input.eat("=") or input.eat(":") { input.skip_while(blanks) }
+      key = read_property_key(edit input)
+      input.skip_while(property_blanks)
+      if input.eat("=") or input.eat(":") { input.skip_while(property_blanks) }
       var entry = read_bare(edit input, key, line_ends, no_comments)
       while is_continued(input) {
         skip_line(edit input)
@@ -61,6 +63,22 @@ pub fn read_properties(edit input: Scanner) -> List<Entry> {
   }
 
   entries
+}
+
+fn read_property_key(edit input: Scanner) -> Text {
+  var key = ""
+  loop {
+    key.add(input.eat_until_one_of(property_key_ends))
+    start = input.offset()
+    if not input.eat(`\`) { return unescaped(key, property_escapes) }
+    if is_at_line_end(input) {
+      skip_line(edit input)
+      input.skip_while(property_blanks)
+    } else {
+      _ = input.next()
+      key.add(input.text_since(start))
+    }
+  }
 }
 
 // A line goes on if it ends with an odd number of backslashes.

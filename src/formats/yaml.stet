@@ -4,7 +4,7 @@
 import scan { Scanner }
 import ./bracketed { read_anchors, read_value }
 import ./entries {
-  Entry, blanks, is_at_line_end, joined, line_ends, opening_quote, read_bare, read_quoted,
+  Entry, blanks, is_at_line_end, joined, line_ends, opening_quote, read_bare, read_quoted_name,
   skip_line, starts_with_mark,
 }
 
@@ -82,25 +82,29 @@ fn read_name(edit input: Scanner) -> Text? {
   _ = read_anchors(edit ahead)
   if ahead.peek_byte() is some('{' | '[') { return none }
 
-  var name = Entry { key: "", from: ahead.offset(), end: ahead.offset() }
-  if opening_quote(ahead) is some(quote) {
-    name = read_quoted(edit ahead, "", quote)
-    ahead.skip_while(blanks)
+  name = if opening_quote(ahead) is some(quote) {
+    read_quoted_name(edit ahead, quote)
   } else {
-    while not starts_with_mark(ahead.rest, ":") {
-      if is_at_line_end(ahead) or (ahead.peek_byte() == '#' and name.end < ahead.offset()) {
-        return none
-      }
-
-      _ = ahead.next()
-      name.end = ahead.offset()
-      ahead.skip_while(blanks)
-    }
+    try read_bare_name(edit ahead)
   }
 
+  ahead.skip_while(blanks)
   if not ahead.eat(":") { return none }
   input = ahead
-  copy input.text[name.from..name.end]
+  name
+}
+
+fn read_bare_name(edit input: Scanner) -> Text? {
+  from = input.offset()
+  var end = from
+  while not starts_with_mark(input.rest, ":") {
+    if is_at_line_end(input) or (input.peek_byte() == '#' and end < input.offset()) { return none }
+    _ = input.next()
+    end = input.offset()
+    input.skip_while(blanks)
+  }
+
+  copy input.text[from..end]
 }
 
 // Reads the value on this line, if there is one. Returns true if it's text that may go on below.
