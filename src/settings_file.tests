@@ -226,6 +226,18 @@ test "a missing or repeated key is refused" {
   expect value_in(:env, "T", "U=1\nU=2\nT=3") == "3"
 }
 
+test "a value is refused if a later key replaces the mapping that it's in" {
+  (format, text) = each(
+    (Format.json, `{"pay": {"t": 500}, "pay": {"u": 500}}`),
+    (Format.yaml, "pay:\n  t: 500\nport: 80\npay:\n  u: 500"),
+  )
+  expect value_in(format, "pay.t", text) fails KeyProblem.repeated
+  expect value_in(format, "pay.u", text) == "500"
+
+  // Readers of several documents merge them, so there the first still counts.
+  expect value_in(:yaml, "pay.t", "pay:\n  t: 500\n---\npay:\n  u: 1") == "500"
+}
+
 test "several values are edited at once, in any order" {
   edits = [Edit { key: "C", value: "3" }, Edit { key: "A", value: "1000" }]
   expect SettingsFile.parse("A=1\nB=2\nC=300", :env).edited(edits) == "A=1000\nB=2\nC=3"
