@@ -1,6 +1,6 @@
 #!/usr/bin/env python3
 """Writes files as people do, and not as a library would, and asks for keys that are there and keys
-that aren't. Just those at which another parser finds a number may be edited, and nothing else."""
+that aren't. A key may be edited just if it's written once, and another parser finds a number there."""
 import json
 import os
 import random
@@ -21,7 +21,7 @@ rng = random.Random(int(sys.argv[1]) if len(sys.argv) > 1 else 1)
 
 
 def names():
-    return rng.sample(NAMES, rng.randint(1, 3))
+    return rng.choices(NAMES, k=rng.randint(1, 3))
 
 
 def yaml_key(name):
@@ -58,7 +58,27 @@ def yaml_block(depth, indent=""):
     return text
 
 
-FORMATS = {"yaml": (yaml_block, yaml.safe_load)}
+def json_object(depth):
+    def value():
+        inner = json_object(depth - 1) if depth > 1 else "{}"
+        return rng.choice([OLD, inner, f"[{OLD}, {inner}]"])
+
+    return "{" + ", ".join(f'"{name}": {value()}' for name in names()) + "}"
+
+
+FORMATS = {"json": (json_object, json.loads), "yaml": (yaml_block, yaml.safe_load)}
+
+
+def written(node, path=()):
+    """Yields the dotted key of every value in the text, even one that a later one replaces."""
+    if isinstance(node, yaml.ScalarNode):
+        yield ".".join(path)
+    elif isinstance(node, yaml.MappingNode):
+        for name, inner in node.value:
+            yield from written(inner, (*path, name.value))
+    else:
+        for at, inner in enumerate(node.value):
+            yield from written(inner, (*path, str(at)))
 
 
 def places(value, path=""):
@@ -94,7 +114,8 @@ for extension, (write, load) in FORMATS.items():
         key, container, name = rng.choice(list(places(table)))
         result, saved = trim(f"a.{extension}", text, key)
         context = f"{key} in:\n{text}\n{result.stderr}"
-        if container is not None and container[name] == OLD:
+        is_written_once = list(written(yaml.compose(text))).count(key) == 1
+        if is_written_once and container is not None and container[name] == OLD:
             container[name] = NEW
             assert (result.returncode, load(saved)) == (0, table), context
         else:
