@@ -37,7 +37,8 @@
   no measured times, a key with two meanings, a timeout that's shared with a call beneath it, or a
   key in `pinned` or `in_seconds` that no call uses.
 - A value is refused if it's missing, set twice, negative or finer than a millisecond, or if it has a
-  leading zero or is a YAML anchor or alias. So is a timeout of 0, which often means "no limit".
+  leading zero or is a YAML anchor or alias. So is a timeout of 0, which often means "no limit", and
+  a value in a JSON or YAML mapping that a later key of the same name replaces.
 - A setting follows another in the same file through a YAML alias (even if a merge then overrides
   the value), `${key}`, `$KEY` in .env, or `%(key)s`, `${section:key}` or `[DEFAULT]` in an .ini
   file's sections. A reference from another file, or in any other notation, isn't seen.

@@ -34,7 +34,7 @@ pub type Files = Map<Text, SettingsFile>
 
 pub table KeyProblem | message: Str {
   missing            | "isn't set to a value in this file"
-  repeated           | "is set more than once, so it's unclear which one counts"
+  repeated           | "is set more than once, or is under a key that is, so it's unclear which one counts"
 }
 
 pub data Edit { key: Text, value: Text }
@@ -64,18 +64,18 @@ pub fn SettingsFile.parse(text: Str, format: Format) -> SettingsFile {
 
 fn SettingsFile.entry(self, key: Str) -> read Entry? {
   found = try @entries.get(key)
-  if found.size == 1 { found[0] } else { none }
+  if found.size == 1 and not found[0].is_replaced { found[0] } else { none }
 }
 
-// Returns none unless the key is set exactly once.
+// Returns none unless the key is set exactly once, and nothing later replaces it.
 pub fn SettingsFile.find(self, key: Str) -> Str? {
   entry = try @entry(key)
   @text.slice(entry.from, entry.end)
 }
 
 pub fn SettingsFile.value(self, key: Str) -> Str {
-  found = @entries.get(key) else fail KeyProblem.missing
-  if found.size > 1 { fail KeyProblem.repeated }
+  if not @entries.has(key) { fail KeyProblem.missing }
+  if @entry(key) is none { fail KeyProblem.repeated }
   @find(key) else panic("an entry is a part of the text")
 }
 

@@ -276,7 +276,9 @@ test "any text is read or refused, and its values never overlap" (format: Format
   file = SettingsFile.parse(text, format) catch _ { return }
   var edits = List<Edit>()
   for key, found in file.entries {
-    if found.size == 1 { edits.push(Edit { key, value: file.value(key) }) }
+    if found.size == 1 and not found[0].is_replaced {
+      edits.push(Edit { key, value: file.value(key) })
+    }
   }
 
   expect file.edited(edits) == text

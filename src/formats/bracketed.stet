@@ -1,8 +1,8 @@
 // Values that nest in braces and brackets, which are much the same in each format that has them.
 import scan { Scanner }
 import ./entries {
-  Entry, blanks, joined, opening_quote, read_bare, read_quoted, read_quoted_name, skip_line,
-  starts_with_mark,
+  Entry, Members, blanks, joined, opening_quote, read_bare, read_quoted, read_quoted_name,
+  skip_line, starts_with_mark,
 }
 
 pub table Dialect | separator: Str | comment: Str {
@@ -103,18 +103,24 @@ fn is_at_yaml_pair(input: Scanner) -> Bool {
   ahead.peek_byte() == ':'
 }
 
-// Reads `key = value` or `key: value`.
-pub fn read_member(edit input: Scanner, dialect: Dialect, parent: Str, edit entries: List<Entry>) {
+// Reads `name = value` or `name: value`, and returns the name.
+pub fn read_member(
+  edit input: Scanner,
+  dialect: Dialect,
+  parent: Str,
+  edit entries: List<Entry>,
+) -> Text {
   name = if dialect == :yaml { read_yaml_key(edit input) } else { read_key(edit input) }
   key = joined(parent, name)
   skip_filler(edit input, dialect)
   if not input.eat(dialect.separator) {
-    if dialect == :yaml { return }  // A key needn't have a value there.
+    if dialect == :yaml { return name }  // A key needn't have a value there.
     fail input.error("expected '{dialect.separator}'")
   }
 
   skip_filler(edit input, dialect)
   read_value(edit input, dialect, key, edit entries)
+  name
 }
 
 // Adds an entry for the value, or for each one inside it. A list's items are numbered from 0.
@@ -126,8 +132,11 @@ pub fn read_value(edit input: Scanner, dialect: Dialect, key: Str, edit entries:
   anchors: List<Text> = if dialect == :yaml { read_spread_anchors(edit input) } else { [] }
   has_properties = input.offset() > start
   if input.eat("\{") {
+    var members = Members()
     while has_item(edit input, dialect, "}") {
-      read_member(edit input, dialect, key, edit entries)
+      first_of_member = entries.size
+      name = read_member(edit input, dialect, key, edit entries)
+      members.add(name, first_of_member, edit entries)
       end_item(edit input, dialect, "}")
     }
   } else if input.eat("[") {
@@ -135,7 +144,7 @@ pub fn read_value(edit input: Scanner, dialect: Dialect, key: Str, edit entries:
     while has_item(edit input, dialect, "]") {
       item = joined(key, "{index}")
       if dialect == :yaml and is_at_yaml_pair(input) {
-        read_member(edit input, dialect, item, edit entries)
+        _ = read_member(edit input, dialect, item, edit entries)
       } else {
         read_value(edit input, dialect, item, edit entries)
       }

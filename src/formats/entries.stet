@@ -3,7 +3,30 @@ import scan { Scanner }
 
 // `key` is the value's path, joined with dots. `from..end` is its text, inside any quotes.
 // `anchors` names each YAML anchor that's on the value, or on a mapping or a list around it.
-pub data Entry { key: Text, from: Size, end: Size, anchors: List<Text> = [] }
+pub data Entry {
+  key: Text,
+  from: Size,
+  end: Size,
+  anchors: List<Text> = [],
+  is_replaced: Bool = false,  // It's under a name that the same mapping has again further on.
+}
+
+// The names in one mapping so far, and the position of each one's first entry.
+pub type Members { positions: Map<Text, Size> = Map(), first_entries: List<Size> = [] }
+
+pub fn Members.new() -> Members { Members {} }
+
+// If a name is repeated, most readers drop everything that was under it before.
+pub fn Members.add(edit self, name: Str, first_entry: Size, edit entries: List<Entry>) {
+  @first_entries.push(first_entry)
+  if @positions.get(name) is some(earlier) {
+    for edit entry in entries[@first_entries[earlier]..@first_entries[earlier + 1]] {
+      entry.is_replaced = true
+    }
+  }
+
+  @positions[name] = @first_entries.size - 1
+}
 
 pub const blanks = ascii_set(" \t")
 pub const line_ends = ascii_set("\r\n")

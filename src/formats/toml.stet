@@ -10,7 +10,7 @@ pub fn read_toml(edit input: Scanner) -> List<Entry> {
     if input.eat("[") {
       section = read_header(edit input, edit last_items)
     } else {
-      read_member(edit input, :toml, section, edit entries)
+      _ = read_member(edit input, :toml, section, edit entries)
     }
   }
 }

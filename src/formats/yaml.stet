@@ -4,8 +4,8 @@
 import scan { Scanner }
 import ./bracketed { read_anchors, read_value }
 import ./entries {
-  Entry, blanks, is_at_line_end, joined, line_ends, opening_quote, read_bare, read_quoted_name,
-  skip_line, starts_with_mark,
+  Entry, Members, blanks, is_at_line_end, joined, line_ends, opening_quote, read_bare,
+  read_quoted_name, skip_line, starts_with_mark,
 }
 
 // A key or a list item, whose value takes in the lines that are indented further.
@@ -14,6 +14,7 @@ type Parent {
   path: Text,
   is_item: Bool = false,
   item_count: Size = 0,
+  members: Members = Members(),
   anchors: List<Text> = [],
 }
 
@@ -34,7 +35,7 @@ pub fn read_yaml(edit input: Scanner) -> List<Entry> {
     } else if is_in_text and indent > parents[parents.size - 1].indent {
       entries[entries.size - 1].end = read_bare(edit input, "", line_ends, "#").end
     } else if not (indent == 0 and input.peek_byte() == '%') {
-      read_markers(edit input, line_start, edit parents)
+      read_markers(edit input, line_start, edit parents, edit entries)
       is_in_text = read_rest_of_line(edit input, edit parents, edit entries)
     }
 
@@ -46,7 +47,12 @@ pub fn read_yaml(edit input: Scanner) -> List<Entry> {
 
 // Reads any `- ` marks and the `key:` that begin a line, and leaves the innermost last in
 // `parents`.
-fn read_markers(edit input: Scanner, line_start: Size, edit parents: List<Parent>) {
+fn read_markers(
+  edit input: Scanner,
+  line_start: Size,
+  edit parents: List<Parent>,
+  edit entries: List<Entry>,
+) {
   while starts_with_mark(input.rest, "-") {
     indent = input.offset() - line_start
 
@@ -67,6 +73,7 @@ fn read_markers(edit input: Scanner, line_start: Size, edit parents: List<Parent
   indent = input.offset() - line_start
   name = read_name(edit input) else return
   while parents.last() is some(last) and last.indent >= indent { _ = parents.pop() }
+  parents[parents.size - 1].members.add(name, entries.size, edit entries)
   parents.push(Parent { indent, path: joined(parents[parents.size - 1].path, name) })
 }
 
