@@ -214,6 +214,15 @@ test "a placeholder follows the key that it names" {
   expect follower_in(:ini, "a.t", "[a]\nt=5\n[b]\nt=1\nu=%(t)s") is none
 }
 
+test "a placeholder is seen outside a section, with a dotted key, and in a list's notation" {
+  expect follower_in(:ini, "t", "t=5\nu=$\{t}") == "u"
+  expect follower_in(:ini, "a.t", "[a]\nt=5\ndsn=host=db ;timeout=%(t)s") == "a.dsn"
+  expect follower_in(:ini, "a.t", "[a]\nt=5 ; use it as %(t)s") is none
+  expect follower_in(:env, "a.t", "a.t=5\nU=$\{a.t}") == "U"
+  expect follower_in(:yaml, "a.0.t", "a:\n- t: 5\nu: $\{a[0].t}") == "u"
+  expect follower_in(:yaml, "t", "t: 5\nu: |\n  x\n# $\{t}\nv: x\n  # $\{t}") is none
+}
+
 test "an .ini section follows the defaults that it doesn't set" {
   expect follower_in(:ini, "DEFAULT.t", "\u{feff}[b]\n[DEFAULT]\nt=5\n[a]\nt=1") == "b.t"
   expect follower_in(:ini, "DEFAULT.t", "[DEFAULT]\nt=5\n[a]\nT=1") is none
