@@ -223,6 +223,31 @@ test "a placeholder is seen outside a section, with a dotted key, and in a list'
   expect follower_in(:yaml, "t", "t: 5\nu: |\n  x\n# $\{t}\nv: x\n  # $\{t}") is none
 }
 
+test "a placeholder with the map's own key follows it, in every format and anywhere in a value" {
+  // NAME is set to 5, under the given prefix, and § is inside the follower's value.
+  (format, prefix, follower, sample) = each(
+    (Format.env, "", "U", "NAME=5\nU=§"),
+    (Format.env, "", "U", "export NAME=5\nU=\"x\n # §\""),
+    (Format.properties, "", "u", "u=x \\\n # §\nNAME=5"),
+    (Format.ini, "", "u", "NAME=5\nu=§"),
+    (Format.ini, "", "b.u", "NAME=5\n[b]\nu=x\n  y # §"),
+    (Format.ini, "a.", "u", "u=§\n[a]\nNAME=5"),
+    (Format.ini, "a.", "a.u", "[a]\nNAME=5\nu=x ; §"),
+    (Format.ini, "a.", "b.u", "[b]\nu=§\n[a]\nNAME=5"),
+    (Format.json, "a.0.", "u.0", `{"a": [{"NAME": 5}], "u": ["x // §"]}`),
+    (Format.toml, "a.", "a.u", "[a]\n'NAME' = 5\nu = '''\n# §'''"),
+    (Format.yaml, "a.", "u", "a:\n  NAME: 5\nu: x\n  §"),
+    (Format.yaml, "", "u.0", "NAME: 5\nu: ['x # §']"),
+    (Format.yaml, "", "u", "NAME: 5\nu: |\n  x # §"),
+    (Format.yaml, "", "u", "u: !!str >-\n  x\n\n  # §\nNAME: 5"),
+  )
+  name = each("t", "T_2", "read-timeout", "pay.t", "pay[0].t", "délai")
+  for placeholder in [`${KEY}`, `${KEY:-1}`, `x${v:${KEY}}0`, `${ KEY }`] {
+    text = sample.replace("NAME", name).replace("§", placeholder.replace("KEY", prefix + name))
+    expect follower_in(format, prefix + name, text) == follower
+  }
+}
+
 test "an .ini section follows the defaults that it doesn't set" {
   expect follower_in(:ini, "DEFAULT.t", "\u{feff}[b]\n[DEFAULT]\nt=5\n[a]\nt=1") == "b.t"
   expect follower_in(:ini, "DEFAULT.t", "[DEFAULT]\nt=5\n[a]\nT=1") is none
