@@ -40,8 +40,8 @@
   leading zero or is a YAML anchor or alias. So is a timeout of 0, which often means "no limit", and
   a value in a JSON or YAML mapping that a later key of the same name replaces.
 - A setting follows another in the same file through a YAML alias (even if a merge then overrides
-  the value), `${key}`, `$KEY` in .env, or `%(key)s`, `${section:key}` or `[DEFAULT]` in an .ini
-  file's sections. A reference from another file, or in any other notation, isn't seen.
+  the value), `${key}` or `${list[0].key}`, `$KEY` in .env, or `%(key)s`, `${section:key}` or
+  `[DEFAULT]` in an .ini file. A reference from another file, or in any other notation, isn't seen.
 - The map names a key by what it stands for, so `"caf\u00e9"` in a file is the key `café`.
 - No number is found in a value that goes on after its closing quote or bracket, or under a YAML
   key that's on a line of its own after `?`.

@@ -8,6 +8,7 @@ pub data Entry {
   from: Size,
   end: Size,
   anchors: List<Text> = [],
+  section: Text = "",         // The section of an .ini file that it's in.
   is_replaced: Bool = false,  // It's under a name that the same mapping has again further on.
 }
 
@@ -30,6 +31,7 @@ pub fn Members.add(edit self, name: Str, first_entry: Size, edit entries: List<E
 
 pub const blanks = ascii_set(" \t")
 pub const line_ends = ascii_set("\r\n")
+pub const no_comments = ascii_set("")
 const quoted_escapes = ascii_set("bfnrtuxU")
 
 pub fn joined(parent: Str, name: Str) -> Text {

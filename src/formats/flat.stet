@@ -1,8 +1,8 @@
 // The formats that have one setting on each line: .env, .properties and .ini.
 import scan { Scanner }
 import ./entries {
-  Entry, blanks, is_at_line_end, joined, line_ends, opening_quote, read_bare, read_quoted,
-  skip_line, unescaped,
+  Entry, blanks, is_at_line_end, joined, line_ends, no_comments, opening_quote, read_bare,
+  read_quoted, skip_line, unescaped,
 }
 
 const env_key_ends = ascii_set("=# \t\r\n")
@@ -12,7 +12,6 @@ const property_escapes = ascii_set("fnrtu")
 const ini_key_ends = ascii_set("=:\r\n")
 const section_ends = ascii_set("]\r\n")
 const ini_comments = ascii_set("#;")
-const no_comments = ascii_set("")
 
 pub fn read_env(edit input: Scanner) -> List<Entry> {
   var entries = List<Entry>()
@@ -103,7 +102,7 @@ pub fn read_ini(edit input: Scanner) -> List<Entry> {
       key = joined(section, input.eat_until_one_of(ini_key_ends).trim())
       if input.eat("=") or input.eat(":") {
         input.skip_while(blanks)
-        entries.push(read_bare(edit input, key, line_ends, ini_comments))
+        entries.push(Entry { ..read_bare(edit input, key, line_ends, ini_comments), section })
         key_indent = indent
       }
     }

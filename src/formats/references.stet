@@ -1,7 +1,7 @@
 // Finds the settings that take their value from another in the same file. An edit to that one would
 // change them too, though none of their bytes would differ. Text that only looks like a reference
 // counts as one, since that errs toward leaving the file alone.
-import ./entries { Entry, joined }
+import ./entries { Entry, joined, line_ends }
 
 // `users` has the first key that refers to each name. A YAML anchor's name begins with `*`.
 pub type References { users: Map<Text, Text> = Map(), ignores_case: Bool = false }
@@ -14,13 +14,22 @@ fn names_between(value: Str, opener: Str, closer: Str) -> List<Text> {
   value.split_text(opener)[1..].map(rest => rest.cut_text(closer).0)
 }
 
+// One spelling for all the ways to write a name. `clients[0].t` is the key `clients.0.t`.
 fn References.folded(self, name: Str) -> Text {
-  if @ignores_case { name.lower_ascii() } else { name }
+  dotted = name.trim().replace("[", ".").replace("]", "")
+  if @ignores_case { dotted.lower_ascii() } else { dotted }
 }
 
-fn References.add(edit self, name: Str, user: Str) { _ = @users.get_or_insert(@folded(name), user) }
+fn References.add(edit self, name: Str, user: Str) {
+  if name != user { _ = @users.get_or_insert(@folded(name), user) }
+}
 
-// Finds `*anchor`, `${key}` and `${key:default}`.
+// Every format may have `${key}` and `${key:default}`.
+fn References.add_placeholders(edit self, value: Str, user: Str) {
+  for name in names_between(value, "$\{", "}") { @add(name.cut(':').0, user) }
+}
+
+// Finds placeholders and `*anchor`.
 pub fn References.find(text: Str, entries: [Entry]) -> References {
   var found = References {}
   for Entry { key, from, end, .. } in entries {
@@ -28,16 +37,17 @@ pub fn References.find(text: Str, entries: [Entry]) -> References {
       if word.starts_with("*") { found.add(word, key.trim_suffix(".<<")) }
     }
 
-    for name in names_between(text[from..end], "$\{", "}") { found.add(name.cut(':').0, key) }
+    found.add_placeholders(text[from..end], key)
   }
 
   found
 }
 
-// Finds `$KEY`, `${KEY}` and forms such as `${KEY:-default}`.
+// Finds placeholders, `$KEY` and forms such as `${KEY-default}`.
 pub fn References.find_in_env(text: Str, entries: [Entry]) -> References {
   var found = References {}
   for Entry { key, from, end, .. } in entries {
+    found.add_placeholders(text[from..end], key)
     for braced in names_between(text[from..end], "$", "}") {
       name = braced.trim_prefix("\{")
       found.add(name[..name.bytes.skip(0, variable_bytes)], key)
@@ -47,23 +57,26 @@ pub fn References.find_in_env(text: Str, entries: [Entry]) -> References {
   found
 }
 
-// Finds `%(key)s`, `${key}` and `${section:key}`, and what each section inherits from [DEFAULT].
+// Finds placeholders, `%(key)s` and `${section:key}`, and what each section inherits from
+// [DEFAULT].
 pub fn References.find_in_ini(text: Str, entries: [Entry]) -> References {
   var found = References { ignores_case: true }
-  sections: List<Text> = text.lines().filter_map(
+  sections: List<Text> = text.split_in(line_ends).filter_map(
     line => (try line.trim_prefix("\u{feff}").trim().strip_prefix("[")).cut(']').0.trim()
   )
   keys = Set.of(entries.map(entry => entry.key.lower_ascii()))
-  for Entry { key, from, end, .. } in entries {
-    value = text[from..end]
+  for Entry { key, from, end, section, .. } in entries {
+    // Python's reader keeps what follows a ; or a # as part of the value.
+    value = text[from..end + (text[end..].find_in(line_ends) else text.size - end)]
+    found.add_placeholders(value, key)
     names = names_between(value, "%(", ")") + names_between(value, "$\{", "}")
-    if names.is_empty() and not key.starts_with("DEFAULT.") { continue }
-    for section in sections {
-      if key.starts_with("{section}.") { found.add_in_section(section, names, key) }
-      inherited = joined(section, key.strip_prefix("DEFAULT.") else continue)
+    found.add_in_section(section, names, key)
+    if section != "DEFAULT" { continue }
+    for heir in sections {
+      inherited = joined(heir, key.trim_prefix("DEFAULT."))
       if not keys.has(inherited.lower_ascii()) {
         found.add(key, inherited)
-        found.add_in_section(section, names, inherited)
+        found.add_in_section(heir, names, inherited)
       }
     }
   }

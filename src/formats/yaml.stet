@@ -4,7 +4,7 @@
 import scan { Scanner }
 import ./bracketed { read_anchors, read_value }
 import ./entries {
-  Entry, Members, blanks, is_at_line_end, joined, line_ends, opening_quote, read_bare,
+  Entry, Members, blanks, is_at_line_end, joined, line_ends, no_comments, opening_quote, read_bare,
   read_quoted_name, skip_line, starts_with_mark,
 }
 
@@ -18,25 +18,30 @@ type Parent {
   anchors: List<Text> = [],
 }
 
+// Text without quotes may go on in the lines below. After `|` or `>`, a # there isn't a comment.
+type OpenText = plain | block
+
 const document = Parent { indent: -1, path: "" }
 
 pub fn read_yaml(edit input: Scanner) -> List<Entry> {
-  var entries = List<Entry>(), parents: List<Parent> = [document], is_in_text = false
+  var entries = List<Entry>(), parents: List<Parent> = [document], open_text: OpenText? = none
   while not input.is_at_end() {
     line_start = input.offset()
     indent = input.eat_while(blanks).size
-    if is_at_line_end(input) or input.peek_byte() == '#' {
+    goes_on = open_text is not none and indent > parents[parents.size - 1].indent
+    comments: AsciiSet = if goes_on and open_text == :block { no_comments } else { "#" }
+    if is_at_line_end(input) or comments.has(input.rest[0]) {
       // A blank line or a comment doesn't end a value.
     } else if indent == 0
         and (starts_with_mark(input.rest, "---") or starts_with_mark(input.rest, "...")) {
       parents = [document]
       _ = input.eat("---") or input.eat("...")
-      is_in_text = read_rest_of_line(edit input, edit parents, edit entries)
-    } else if is_in_text and indent > parents[parents.size - 1].indent {
-      entries[entries.size - 1].end = read_bare(edit input, "", line_ends, "#").end
+      open_text = read_rest_of_line(edit input, edit parents, edit entries)
+    } else if goes_on {
+      entries[entries.size - 1].end = read_bare(edit input, "", line_ends, comments).end
     } else if not (indent == 0 and input.peek_byte() == '%') {
       read_markers(edit input, line_start, edit parents, edit entries)
-      is_in_text = read_rest_of_line(edit input, edit parents, edit entries)
+      open_text = read_rest_of_line(edit input, edit parents, edit entries)
     }
 
     skip_line(edit input)
@@ -114,16 +119,16 @@ fn read_bare_name(edit input: Scanner) -> Text? {
   copy input.text[from..end]
 }
 
-// Reads the value on this line, if there is one. Returns true if it's text that may go on below.
+// Reads the value on this line, if there is one.
 fn read_rest_of_line(
   edit input: Scanner,
   edit parents: List<Parent>,
   edit entries: List<Entry>,
-) -> Bool {
+) -> OpenText? {
   input.skip_while(blanks)
   var ahead = copy input
   parents[parents.size - 1].anchors.append(read_anchors(edit ahead))
-  if is_at_line_end(ahead) or ahead.peek_byte() == '#' { return false }
+  if is_at_line_end(ahead) or ahead.peek_byte() == '#' { return none }
 
   key = parents[parents.size - 1].path
   first_entry = entries.size
@@ -144,5 +149,6 @@ fn read_rest_of_line(
 
   anchors = parents.flat_map(parent => parent.anchors)
   for edit entry in entries[first_entry..] { entry.anchors.extend(anchors) }
-  is_text
+  if not is_text { return none }
+  if ahead.peek_byte() is some('|' | '>') { :block } else { :plain }
 }
