@@ -43,6 +43,28 @@ test "every branch that can't fit is shown" {
   ]
 }
 
+test "a chain that can't fit isn't hidden by a slower one behind the same timeout" {
+  services = `"shop": {"settings": "all.env", "steps": [{"parallel": [`
+    + `{"call": "pay", "timeout": "T"}, {"call": "stock", "timeout": "T"}]}]},`
+    + `"pay": {"own_ms": 900}, "stock": {"steps": [{"call": "bank", "timeout": 800}]}, "bank": {}`
+  expect explain(network_of(services, "T=5s", 150)) == [
+    """
+      shop can't meet its deadline of 150 ms.
+        900 ms  shop, at its tightest
+        900 ms    in parallel
+        900 ms      calls pay with a timeout of 900 ms (the work of pay)
+        200 ms        which also has to cover the measured floor of pay
+        800 ms        which also has to cover the work of stock
+        900 ms      calls stock with a timeout of 900 ms (the work of pay)
+        900 ms  pay, at its tightest
+        900 ms    its own work
+        800 ms  stock, at its tightest
+        800 ms    calls bank with a timeout of 800 ms (fixed in the map)
+
+      """,
+  ]
+}
+
 test "a pinned timeout that's too short is explained once, however many calls use it" {
   call = `{"call": "pay", "timeout": "PAY"}`
   paragraphs = explained(`"pinned": ["PAY"], "steps": [` + "{call}, {call}]", 1000)
