@@ -1,5 +1,7 @@
+import ./call_map { CallMap }
 import ./fitting { fit }
 import ./samples { network_of }
+import ./settings_file { SettingsFile }
 
 const pay = `"pay": {"settings": "all.env", "own_ms": 30, "pinned": ["TRIES"], "steps": [`
   + `{"call": "bank", "timeout": "BANK", "attempts": "TRIES", "pause": 100}]},`
@@ -105,4 +107,40 @@ test "there's an explanation exactly when nothing fits" (calls: [Drawn; 3], dead
     deadline * 3,
   )
   expect explain(network).is_empty() == (fit(network.plan) is not none)
+}
+
+// Two levels of helpers, with a timeout that's shared on each.
+fn network_with(causes: Map<Text, Amount>, deadline: Int) -> Network {
+  var text = `{"entry": "shop", "deadline_ms": DEADLINE, "services": {`
+    + `"shop": {"settings": "all.env", "steps": [{"call": "pay", "timeout": "A"},`
+    + `{"parallel": [{"call": "stock", "timeout": "A"}, {"call": "tax", "timeout": "B"}]}]},`
+    + `"pay": {"settings": "all.env", "own_ms": <pay>, "steps": [{"call": "bank", "timeout": "B"}]},`
+    + `"stock": {"settings": "all.env", "own_ms": <stock>, "steps": [{"call": "bank", "timeout": "C"}]},`
+    + `"bank": {"own_ms": <bank>}, "tax": {"own_ms": <tax>}}}`
+  for name in called {
+    text = text.replace("<{name}>", "{causes["work of {name}"]}")
+  }
+
+  Network.of(
+    CallMap.parse(text.replace("DEADLINE", "{deadline}")),
+    Map.of_pairs([("all.env", SettingsFile.parse("A=1\nB=1\nC=1", :env))]),
+    Map.of(called, name => (name, causes["floor of {name}"])),
+  )
+}
+
+const called: List<Text> = ["pay", "stock", "bank", "tax"]
+
+test "it fits once all that was explained is mended" (times: [[Timeout; 2]; 4], deadline: Timeout) {
+  var causes = Map<Text, Amount>()
+  for at, name in called {
+    causes["floor of {name}"] = times[at][0]
+    causes["work of {name}"] = times[at][1]
+  }
+
+  explanation = explain(network_with(causes, deadline * 2)).join("")
+  for cause in causes.keys() {
+    if explanation.contains(cause) { causes[cause] = 0 }
+  }
+
+  expect fit(network_with(causes, deadline * 2).plan) is not none
 }
