@@ -4,7 +4,7 @@ import printf
 import unicode
 import ./changes { in_ms }
 import ./covering { cover }
-import ./network { Network, calls_in }
+import ./network { Need, Network, calls_in }
 import ./waits { Amount, Call, Step, too_long }
 
 // Returns a paragraph for each limit that can't be met.
@@ -62,12 +62,13 @@ fn Tightest.describe_pin(self, setting: Size) -> Text {
   "{number.place.describe()} is pinned"
 }
 
-// The rows that describe a chain, and the services that they have referred to so far.
+// The rows that describe a chain, and the services and timeouts that they have referred to so far.
 data Chain {
   excess: Amount,
   rows: List<List<Text>> = [],
   services: List<Size>,
   mentioned: Set<Size> = Set(),
+  timeouts: Set<Size> = Set(),
 }
 
 // Breaks down the work of a service that exceeds `limit`, and of each helper that adds to it.
@@ -92,7 +93,10 @@ fn Tightest.add_step(self, edit chain: Chain, step: Step, depth: Size) {
   wait = @wait_of(step)
   match step {
     :own_work(_) => if wait > 0 { chain.add_row(wait, depth, "its own work") }
-    :call(call) => chain.add_row(wait, depth, @describe_call(edit chain, call))
+    :call(call) => {
+      chain.add_row(wait, depth, @describe_call(edit chain, call))
+      @add_lesser_needs(edit chain, call.timeout, depth + 1)
+    }
     :sequence(steps) => for inner in steps { @add_step(edit chain, inner, depth) }
     :parallel(steps) => {
       chain.add_row(wait, depth, "in parallel")
@@ -110,17 +114,34 @@ fn Tightest.add_step(self, edit chain: Chain, step: Step, depth: Size) {
   }
 }
 
+// Lists what would still hold a timeout too high if its greatest need were mended.
+fn Tightest.add_lesser_needs(self, edit chain: Chain, timeout: Size, depth: Size) {
+  if @network.plan.settings[timeout].is_pinned or chain.timeouts.has(timeout) { return }
+  chain.timeouts.add(timeout)
+  greatest = @network.greatest_need(@values, timeout)
+  for need in @network.needs_of(timeout) {
+    time = @network.time_for(@values, need)
+    if need != greatest and time > max(@values[timeout] - chain.excess, 0) {
+      chain.add_row(time, depth, "which also has to cover {@mention(edit chain, need)}")
+    }
+  }
+}
+
+// Describes the need. If it's a helper's work, that's broken down further on.
+fn Tightest.mention(self, edit chain: Chain, need: Need) -> Text {
+  if need is :work_of(helper) and not chain.mentioned.has(helper) {
+    chain.mentioned.add(helper)
+    chain.services.push(helper)
+  }
+
+  @network.describe_need(need)
+}
+
 fn Tightest.describe_call(self, edit chain: Chain, call: Call) -> Text {
   reason = if @network.plan.settings[call.timeout].is_pinned {
     @describe_pin(call.timeout)
   } else {
-    need = @network.greatest_need(@values, call.timeout)
-    if need is :work_of(helper) and not chain.mentioned.has(helper) {
-      chain.mentioned.add(helper)
-      chain.services.push(helper)
-    }
-
-    @network.describe_need(need)
+    @mention(edit chain, @network.greatest_need(@values, call.timeout))
   }
 
   var text = "calls {@network.names[call.helper]} with a timeout of "

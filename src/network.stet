@@ -99,18 +99,23 @@ pub fn Network.floor_of(self, helper: Size) -> Amount {
 // What keeps a timeout from being any shorter. It may be shared by calls to several helpers.
 pub type Need = floor_of(Size) | work_of(Size)
 
-pub fn Network.greatest_need(self, values: [Amount], timeout: Size) -> Need {
-  Setting { helpers, floor, .. } = @plan.settings[timeout]
-  least = @plan.least_value(values, timeout)
-  need = if least == floor {
-    helpers.first_where(helper => @floor_of(helper) == least).map(helper => Need.floor_of(helper))
-  } else {
-    helpers
-      .first_where(helper => @plan.services[helper].worst_wait(values) == least)
-      .map(helper => Need.work_of(helper))
-  }
+// Floors come first, so that one is named if it ties with some work.
+pub fn Network.needs_of(self, timeout: Size) -> List<Need> {
+  helpers = @plan.settings[timeout].helpers
+  helpers.map(helper => Need.floor_of(helper)) + helpers.map(helper => Need.work_of(helper))
+}
 
-  need else panic("the least value comes from some helper")
+pub fn Network.time_for(self, values: [Amount], need: Need) -> Amount {
+  match need {
+    :floor_of(helper) => @floor_of(helper)
+    :work_of(helper) => @plan.services[helper].worst_wait(values)
+  }
+}
+
+pub fn Network.greatest_need(self, values: [Amount], timeout: Size) -> Need {
+  least = @plan.least_value(values, timeout)
+  @needs_of(timeout).first_where(need => @time_for(values, need) == least)
+    else panic("the least value comes from some helper")
 }
 
 pub fn Network.describe_need(self, need: Need) -> Text {
