@@ -40,6 +40,7 @@ pub fn save_all(folder: Folder, old_texts: Map<Text, Text>, new_texts: Map<Text,
     every wanted, _ in new_texts { stage(path: wanted) returned _ }
   }
 
+  claim if succeeds { file_changes.save_many returned _ }
   claim never uses files except [files.read, file_changes.save_many, stage, Folder.sync_all]
 
   for path, text in old_texts {
@@ -55,6 +56,8 @@ pub fn save_all(folder: Folder, old_texts: Map<Text, Text>, new_texts: Map<Text,
 }
 
 fn stage(edit batch: SaveBatch, folder: Folder, path: Str, text: Str) {
+  claim if succeeds { SaveBatch.stage returned _ }
+
   folder.with_parent(
     path,
     (parent, name) => batch.stage(parent, name, SaveOptions {}, add => add(text)),
