@@ -93,6 +93,7 @@ test "a part of one value isn't taken for another" {
 }
 
 test "a YAML pair is read as a pair, wherever it is and whatever its key" {
+  expect_found(:yaml, "a.t", "b: [x:#y]\n:c: 1\na: \{x:#y: 1, t: §}")
   expect_found(:yaml, "a.1", `a: [x: "p, 500, q", §]`)
   expect_found(:yaml, "a.1", "a: [x: [1, 500, 2]\n  , §]")
   expect_found(:yaml, "t", "a: [\"x\": 1, y: \{z: 1}]\nt: §\n? long\n: 1")

@@ -15,7 +15,7 @@ except ImportError as error:
     sys.exit(0)
 
 OLD, NEW = 7777, 100
-NAMES = ["t", "u", "a b", "x:y", "http://x", "a#b"]
+NAMES = ["t", "u", "a b", "x:y", "http://x", "a#b", "x:#y"]
 DECOYS = [f"p, {OLD}, q", f"p, t: {OLD}, q", f"], [{OLD}", f"}}, {{t: {OLD}"]
 rng = random.Random(int(sys.argv[1]) if len(sys.argv) > 1 else 1)
 
