@@ -15,7 +15,6 @@ const whitespace = ascii_set(" \t\r\n")
 const value_ends = ascii_set(",]}#/\r\n")
 const yaml_value_ends = ascii_set(",]}\r\n")
 const property_ends = ascii_set(",]} \t\r\n")
-const yaml_key_ends = ascii_set(":,]}\r\n")
 const after_yaml_colon = ascii_set(",[]\{} \t\r\n")
 const key_ends = ascii_set(".=:,[]\{}# \t\r\n")
 
@@ -85,11 +84,19 @@ fn read_yaml_key(edit input: Scanner) -> Text {
   if opening_quote(input) is some(quote) { return read_quoted_name(edit input, quote) }
 
   from = input.offset()
+  var end = from
   loop {
-    end = read_bare(edit input, "", yaml_key_ends, "#").end
-    goes_on = input.rest.bytes is [':', next, ..] and not after_yaml_colon.has(next)
-    if not goes_on { return input.text[from..end] }
-    _ = input.eat(":")
+    is_done = match input.rest.bytes {
+      [':', next, ..] => after_yaml_colon.has(next)
+      ['#', ..] => end < input.offset()
+      [byte, ..] => yaml_value_ends.has(byte)
+      [] => true
+    }
+
+    if is_done { return input.text[from..end] }
+    _ = input.next()
+    end = input.offset()
+    input.skip_while(blanks)
   }
 }
 
