@@ -217,6 +217,7 @@ test "a placeholder follows the key that it names" {
 
 test "a placeholder is seen outside a section, with a dotted key, and in a list's notation" {
   expect follower_in(:ini, "t", "t=5\nu=$\{t}") == "u"
+  expect follower_in(:ini, "t", "t=5\n[b]\nu=%(t)s") == "b.u"
   expect follower_in(:ini, "a.t", "[a]\nt=5\ndsn=host=db ;timeout=%(t)s") == "a.dsn"
   expect follower_in(:ini, "a.t", "[a]\nt=5 ; use it as %(t)s") is none
   expect follower_in(:env, "a.t", "a.t=5\nU=$\{a.t}") == "U"
