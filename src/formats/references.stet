@@ -86,6 +86,7 @@ pub fn References.find_in_ini(text: Str, entries: [Entry]) -> References {
 
 fn References.add_in_section(edit self, section: Str, names: [Text], user: Str) {
   for name in names {
+    @add(name, user)  // Some readers also look above the first section.
     @add(if name.has(':') { name.replace(":", ".") } else { joined(section, name) }, user)
   }
 }
