@@ -9,8 +9,22 @@
   gives up too early is raised if there's room, before its helpers are trimmed.
 - **If one call chain can't fit, should the others still be rewritten?** Taken as no.
 - **What if a value has to change, and another setting follows it,** as through a YAML alias? That
-  one's floor is unknown, so the command names both, exits with 2 and changes nothing. A followed
-  value that's pinned, or needn't change, is no obstacle.
+  one's floor is unknown, so the command names both, exits with 2 and changes nothing. It doesn't look
+  for another fit that spares the value, but pinning it does that. It also refuses if a YAML merge
+  overrides the value, or if the service's reader ignores `[DEFAULT]`. The alternative is to treat a
+  followed value as pinned.
+- **Should a reference from another file stop a change too?** Taken as no, since `${T}` in app.yaml
+  is often just how a .env file's `T` reaches its call. Any other user of `T` changes unreported.
+- **Can a service that has whole seconds read a fraction?** Taken as yes, so `10` may become `0.341`.
+  One that reads an integer would fail, or get 0. The alternative is to fit it in whole seconds.
+- **Does a `max_pause` of 0 mean no pause, or no limit?** Taken as no pause. If a client means no
+  limit, its wait is counted too short. The alternative is to refuse it, like a timeout of 0.
+- **How far may a timeout rise where the entry doesn't lead?** Taken as without limit, so it may
+  become years above a helper with many growing pauses. The alternative is to leave those alone.
+- **Does a pause grow from the last one before or after rounding?** Taken as after rounding up, which
+  errs long: ten pauses from 10 ms at 1.1 count as 187 ms, where exactly they're under 160.
+- **Is a .env file ever a shell script?** Taken as no: it has one setting on each line. A second one
+  after `;`, a line that's continued with `\`, and `$((T * 2))` aren't understood.
 
 ## Rules that must always hold
 1. No caller gives up while the work beneath it, with all its retries and pauses, may still be
@@ -23,7 +37,8 @@
 7. Nothing in my files changes but the timeouts and retry counts that the map names.
 
 ## Other rules
-- Every call keeps a first retry before any keeps a second, and cheaper retries are kept first.
+- Every call keeps a first retry before any keeps a second, unless its first can't fit. Cheaper
+  retries are kept first.
 - The timeouts that are most generous, in proportion to the least they could be, are trimmed first.
   A timeout is never raised further than it has to be, and pauses never change.
 - Calls that name the same key in the same file share one value, which has to suit them all. A pin

@@ -44,7 +44,7 @@ Add `--check` to see the changes without writing them.
 
 Another setting in the file may *follow* a value, through a YAML alias, a `${key}` or an .ini file's
 `[DEFAULT]`. If that value would change, the command names both and changes nothing. Give the other
-setting a value of its own, or pin the one that it follows.
+setting a value of its own in place of the alias or the placeholder, or pin the one that it follows.
 
 **Response times** are CSV with the columns `service` and `ms`, and a row for each response. A
 service's slowest response is the floor for every timeout on a call to it.
@@ -101,7 +101,9 @@ those values holds of the saved files because of this check.
 - That good inputs aren't refused as wrong, and that a run finishes. Drawn systems with pins and shared
   keys go through the whole command, and a separate model judges the saved files.
 - That no change could be smaller, which retries and spare time go first, the reports and the exit
-  codes.
-- Reading and writing the disk, and what happens after a crash, on a full disk or with two runs at once.
+  codes. That includes whether an explanation names everything that's in the way.
+- Reading and writing the disk, and what happens after a crash, on a full disk, with two runs at once
+  or when someone edits a file during a run.
 
-A thousand calls take about 2 seconds to fit, and three thousand about 30.
+A thousand calls take about 2 seconds to fit, and three thousand about 30. It takes longer if many of
+them are under limits of their own.
