@@ -171,6 +171,122 @@ test "a disk with room for only one of the files changes neither" with scenarios
   })
 }
 
+// Runs the command on checkout's one settings file, and returns that file's text afterward. The
+// floors of bank and stock are 300 ms. A second run has to find nothing to do.
+fn run_checkout(file: Str, text: Str, fields: Str, deadline: Int) -> (CommandResult, Text) {
+  map = `{"entry": "checkout", "deadline_ms": DEADLINE, "services": {"bank": {}, "stock": {},`
+    + `"checkout": {"settings": "FILE", FIELDS}}}`
+  write_file(
+    "calls.json",
+    map.replace("DEADLINE", "{deadline}").replace("FILE", file).replace("FIELDS", fields),
+  )
+  write_file("times.csv", "service,ms\nbank,300\nstock,300\n")
+  write_file("etc/{file}", text)
+  result = run_command(command)
+  if result.exit_code == 0 {
+    expect run_command(command).stdout.starts_with("The settings already fit.")
+  }
+
+  (result, read_file("etc/{file}") else "missing")
+}
+
+const bank_in_seconds = `"in_seconds": ["T"], "steps": [{"call": "bank", "timeout": "T"}]`
+
+test "whole seconds are trimmed to whole seconds" with scenarios {
+  with_shop(() => {
+    stdout = """
+      file          key  was  now  why
+      checkout.env  T      5    2  trimmed spare time
+
+      The worst wait for checkout goes from 5,000 ms to 2,000 ms. Its deadline is 2,500 ms.
+      Changed 1 file.
+
+      """
+    expect run_checkout("checkout.env", "T=5\n", bank_in_seconds, 2500)
+      == (CommandResult { stdout }, "T=2\n")
+    expect run_command(command).stdout
+      == "The settings already fit. The worst wait for checkout is 2,000 ms. Its deadline is 2,500 ms.\n"
+  })
+}
+
+test "a caller covers the whole seconds that are written beneath it" with scenarios {
+  with_shop(() => {
+    write_file("etc/checkout.env", "PAY_MS=1500\n")
+    write_file("etc/payment.json", `{"bankSeconds": 1}`)
+    write_file("times.csv", "service,ms\npayment,1300\nbank,1200\n")
+    write_file(
+      "calls.json",
+      `{"entry": "checkout", "deadline_ms": 3000, "services": {"bank": {},`
+        + `"checkout": {"settings": "checkout.env", "steps": [{"call": "payment", "timeout": "PAY_MS"}]},`
+        + `"payment": {"settings": "payment.json", "own_ms": 50, "in_seconds": ["bankSeconds"],`
+        + `"steps": [{"call": "bank", "timeout": "bankSeconds"}]}}}`,
+    )
+    stdout = """
+      file          key           was   now  why
+      checkout.env  PAY_MS       1500  2050  raised to cover the work of payment
+      payment.json  bankSeconds     1     2  raised to cover the measured floor of bank
+
+      The worst wait for checkout goes from 1,500 ms to 2,050 ms. Its deadline is 3,000 ms.
+      Changed 2 files.
+
+      """
+    expect run_command(command) == CommandResult { stdout }
+    expect read_file("etc/checkout.env") == "PAY_MS=2050\n"
+    expect read_file("etc/payment.json") == `{"bankSeconds": 2}`
+  })
+}
+
+test "a retry is cut where only a fraction of a second would have kept it" with scenarios {
+  // A count is still a count if it's listed in in_seconds.
+  fields = each(`"in_seconds": ["T"],`, `"in_seconds": ["T", "R"],`)
+    + `"steps": [{"call": "bank", "timeout": "T", "retries": "R"}]`
+  with_shop(() => {
+    stdout = """
+      file          key  was  now  why
+      checkout.env  R      2    1  cut 1 retry
+      checkout.env  T      5    1  trimmed spare time
+
+      The worst wait for checkout goes from 15,000 ms to 2,000 ms. Its deadline is 2,500 ms.
+      Changed 1 file.
+
+      """
+    expect run_checkout("checkout.env", "T=5\nR=2\n", fields, 2500)
+      == (CommandResult { stdout }, "T=1\nR=1\n")
+  })
+}
+
+test "time that whole seconds can't use stays with the other timeouts" with scenarios {
+  fields = `"in_seconds": ["BANK", "STOCK"], "steps": [`
+    + `{"call": "stock", "timeout": "STOCK"}, {"call": "bank", "timeout": "BANK"}]`
+  with_shop(() => {
+    stdout = """
+      file          key    was  now  why
+      checkout.env  BANK     5    1  trimmed spare time
+      checkout.env  STOCK  5.0  0.9  trimmed spare time
+
+      The worst wait for checkout goes from 10,000 ms to 1,900 ms. Its deadline is 1,900 ms.
+      Changed 1 file.
+
+      """
+    expect run_checkout("checkout.env", "BANK=5\nSTOCK=5.0\n", fields, 1900)
+      == (CommandResult { stdout }, "BANK=1\nSTOCK=0.9\n")
+  })
+}
+
+test "only seconds with no point and no unit have to stay whole" with scenarios {
+  (was, now) = each(
+    ("'5'", "'2'"),
+    ("1_0", "2"),
+    ("5.0", "2.5"),
+    ("5s", "2.5s"),
+    ("1m", "2.5s"),
+    ("5000ms", "2500ms"),
+  )
+  with_shop(() => {
+    expect run_checkout("checkout.env", "T={was}", bank_in_seconds, 2500).1 == "T={now}"
+  })
+}
+
 // The file and the key of each row in a report's table.
 fn reported_keys(output: Str) -> Set<Text> {
   rows = output.cut_text("\n\n").0.lines()
