@@ -317,6 +317,7 @@ test "the saved files keep every rule, with pins and shared keys" (seed: u64) wi
       expect reported_keys(result.stdout) == Set.of(changed.map(key => key.describe()))
       for key in changed {
         expect drawn.may_change(key)
+        if saved[key] < drawn.values[key] { expect not drawn.has_room_for_more(key, saved) }
         if key.is_count() {
           expect saved[key] < drawn.values[key]
             and not drawn.fits(drawn.tightest(keeps_retries: true))

@@ -31,26 +31,30 @@ data Service { file: Syntax, own_ms: Int, calls: List<Call>, is_parallel: Bool }
 pub type Values = Map<Key, Int>
 
 // Service 0 calls nothing, 1 and 2 are on level 1, and 3 and 4 on level 2. `pinned` and
-// `in_seconds` say which service lists each key.
+// `in_seconds` say which service lists each key. Times are multiplied by `scale`, so that in some
+// systems they're long enough for whole seconds to matter.
 pub data System {
   services: List<Service> = [],
   entry: Size,
+  scale: Int,
   deadline: Int = 1,
   floors: List<Int> = [],
   values: Values = Map(),
   pinned: Map<Key, Size> = Map(),
   in_seconds: Map<Key, Size> = Map(),
+  whole_seconds: Set<Key> = Set(),
   named: Set<Key> = Set(),
 }
 
 pub fn System.draw(seed: u64) -> System {
   var rng = random.new(seed)
-  var system = System { entry: 3 + rng.below(2) }
+  scale = if rng.below(2) == 0 { 1 } else { 100 }
+  var system = System { entry: 3 + rng.below(2), scale }
   files = [Syntax.all[rng.below(6)], Syntax.all[rng.below(6)]]
   for file in files {
     for name in keys {
       system.values[Key { file, name }] = match name[0] {
-        't' => 1 + rng.below(if name[1] == '1' { 60 } else { 900 })
+        't' => 1 + rng.below(scale * if name[1] == '1' { 60 } else { 900 })
         'a' => 1 + rng.below(3)
         else => rng.below(4)
       }
@@ -62,12 +66,12 @@ pub fn System.draw(seed: u64) -> System {
     calls = List.filled_by(if at == 0 { 0 } else { 3 }, _ => system.draw_call(edit rng, at, file))
     system.services.push(Service {
       file,
-      own_ms: rng.below(9),
+      own_ms: rng.below(9 * scale),
       calls,
       is_parallel: rng.below(2) == 0,
     })
 
-    system.floors.push(1 + rng.below(if at == 0 { 15 } else { 150 }))
+    system.floors.push(1 + rng.below(scale * if at == 0 { 15 } else { 150 }))
   }
 
   // Deadlines are most telling at the edge of what's possible.
@@ -76,7 +80,7 @@ pub fn System.draw(seed: u64) -> System {
     system.tightest(keeps_retries: true),
     system.values,
   ]
-  slack = [-1, 0, rng.below(300)]
+  slack = [-1, 0, rng.below(300 * scale)]
   system.deadline = system.work(system.entry, edges[rng.below(3)]) + slack[rng.below(3)]
   system
 }
@@ -87,7 +91,7 @@ fn System.draw_call(edit self, edit rng: Rng, caller: Size, file: Syntax) -> Cal
   count = Key { file, name: keys[4 + rng.below(3)] }
   call = Call {
     helper: rng.below(2 * level - 1),
-    timeout: if rng.below(8) == 0 { :fixed(20.pow(level)) } else { :key(timeout) },
+    timeout: if rng.below(8) == 0 { :fixed(20.pow(level) * @scale) } else { :key(timeout) },
     count: if rng.below(5) == 0 { :fixed(1) } else { :key(count) },
     extra_attempts: if count.name == "a0" { 0 } else { 1 },
     pause: if rng.below(2) == 0 { :fixed(2) } else { :key(Key { file, name: "pause" }) },
@@ -98,6 +102,12 @@ fn System.draw_call(edit self, edit rng: Rng, caller: Size, file: Syntax) -> Cal
     @named.add(key)
     if rng.below(12) == 0 { @pinned[key] = caller }
     if rng.below(8) == 0 and not key.is_count() { @in_seconds[key] = caller }
+  }
+
+  if call.timeout is :key(key) and @scale > 1 and rng.below(3) == 0 {
+    @in_seconds[key] = caller
+    @whole_seconds.add(key)
+    @values[key] = @values[key].round_up(1000)
   }
 
   call
@@ -140,11 +150,16 @@ fn System.map_text(self) -> Text {
   )
 }
 
+fn System.spell(self, key: Key, value: Int) -> Text {
+  if not @in_seconds.has(key) { return "{value}" }
+  if @whole_seconds.has(key) { return "{value / 1000}" }
+  if value % 1000 == 0 { "{value / 1000}.0" } else { "{F64(value) / 1000.0}" }
+}
+
 fn System.file_text(self, file: Syntax, values: Values) -> Text {
   lines = keys.map(name => {
     key = Key { file, name }
-    number = if @in_seconds.has(key) { "{F64(values[key]) / 1000.0}" } else { "{values[key]}" }
-    file.line.replace("KEY", name).replace("§", number)
+    file.line.replace("KEY", name).replace("§", @spell(key, values[key]))
   })
 
   "{file.opening}{lines.join("\n")}\n{file.closing}"
@@ -212,7 +227,11 @@ pub fn System.fits(self, values: Values) -> Bool {
 
 pub fn System.may_change(self, key: Key) -> Bool { @named.has(key) and not @pinned.has(key) }
 
-// The least that every value could be. The calls are in order of their level, lowest first.
+fn System.smallest_change(self, key: Key) -> Int {
+  if @whole_seconds.has(key) { 1000 } else { 1 }
+}
+
+// The least that every value could be.
 pub fn System.tightest(self, keeps_retries: Bool) -> Values {
   var values = copy @values
   for key in @named {
@@ -221,9 +240,21 @@ pub fn System.tightest(self, keeps_retries: Bool) -> Values {
     }
   }
 
+  @raise_to_needs(values)
+}
+
+// Whether the key could take its next larger value, if its callers were raised to cover that.
+pub fn System.has_room_for_more(self, key: Key, values: Values) -> Bool {
+  var more = copy values
+  more[key] += @smallest_change(key)
+  @fits(@raise_to_needs(more))
+}
+
+// The calls are in order of their level, lowest first.
+fn System.raise_to_needs(self, take values: Values) -> Values {
   for call in @calls() {
     if call.timeout is :key(key) and @may_change(key) {
-      values[key] = max(values[key], @need(call, values))
+      values[key] = max(values[key], @need(call, values).round_up(@smallest_change(key)))
     }
   }
 
@@ -231,9 +262,11 @@ pub fn System.tightest(self, keeps_retries: Bool) -> Values {
 }
 
 test "drawn systems often fit, need trimming, need retries cut, and can't fit" {
+  has_whole_seconds = each(false, true)
   var outcomes = [0; 4]
-  for seed in 0..200 {
+  for seed in 0..400 {
     system = System.draw(u64(seed))
+    if system.whole_seconds.is_empty() == has_whole_seconds { continue }
     tries = [
       system.values,
       system.tightest(keeps_retries: true),

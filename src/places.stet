@@ -56,6 +56,13 @@ pub spec fn text_at(files: Files, place: Place) -> Str? {
   (try files.get(place.file)).find(place.key)
 }
 
+// A timeout at this place takes only whole seconds, since it has no decimal point and no unit.
+pub spec fn is_in_whole_seconds(services: [Service], files: Files, place: Place) -> Bool {
+  is_in_seconds(services, place)
+    and text_at(files, place) is some(text)
+    and read_count(text) is not none
+}
+
 // What the files say at this place, in milliseconds or in retries.
 pub spec fn amount_at(services: [Service], files: Files, place: Place, role: Role) -> Amount? {
   text = try text_at(files, place)

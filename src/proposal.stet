@@ -11,7 +11,8 @@ import ./plan { fits }
 import ./problem { problem }
 import ./read_back { reads_back }
 import ./rules {
-  files_fit, has_no_more_retries, has_same_retries, is_safe_edit, keeps_the_rest, may_change,
+  files_fit, has_no_more_retries, has_same_retries, is_safe_edit, keeps_seconds_whole,
+  keeps_the_rest, may_change,
 }
 import ./settings_file { Files, SettingsFile, format_of }
 import ./waits { Amount }
@@ -37,6 +38,13 @@ pub fn propose(map: CallMap, texts: Map<Text, Text>, floors: Map<Text, Amount>) 
   // No other byte changes either.
   claim if succeeds and parse_all(texts, Map()) returns before {
     every path, text in result.new_texts { is_safe_edit(map.services, before, path, text) }
+  }
+
+  // Whole seconds are never given a fraction.
+  claim if succeeds {
+    parse_all(texts, Map()) returns before
+      and parse_all(result.new_texts, before) returns after
+      and keeps_seconds_whole(map.services, before, after)
   }
 
   // Files that already fit don't change.

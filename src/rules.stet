@@ -1,7 +1,7 @@
 // The spec's rules, in terms of the map, the settings files and the floors alone. Nothing here
 // knows of a Plan, so a slip in building one can't hide in them.
 import ./call_map { CallMap, MappedCall, Service, Source, Work }
-import ./places { Place, Role, amount_at, is_pinned, text_at }
+import ./places { Place, Role, amount_at, is_in_whole_seconds, is_pinned, text_at }
 import ./settings_file { Edit, Files }
 import ./waits { Amount, Pauses, exact_call_wait, largest, too_long }
 
@@ -147,6 +147,28 @@ pub spec fn keeps_the_rest(services: [Service], before: Files, after: Files) -> 
   every place: Place {
     may_change(services, place) or text_at(after, place) == text_at(before, place)
   }
+}
+
+// Each timeout that's written in whole seconds `before` is a whole number of seconds `after`.
+pub spec fn keeps_seconds_whole(services: [Service], before: Files, after: Files) -> Bool {
+  every caller in services {
+    every call: MappedCall {
+      if makes(caller, call) and takes_whole_seconds(services, before, caller, call) {
+        timeout_for(services, after, caller, call) % 1000 == 0
+      }
+    }
+  }
+}
+
+pub spec fn takes_whole_seconds(
+  services: [Service],
+  files: Files,
+  caller: Service,
+  call: MappedCall,
+) -> Bool {
+  caller.file is some(file)
+    and call.timeout is :key(key)
+    and is_in_whole_seconds(services, files, Place { file, key })
 }
 
 // The text is that file's, byte for byte, but for values that may change and that nothing follows.
