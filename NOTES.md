@@ -15,8 +15,6 @@
   followed value as pinned.
 - **Should a reference from another file stop a change too?** Taken as no, since `${T}` in app.yaml
   is often just how a .env file's `T` reaches its call. Any other user of `T` changes unreported.
-- **Can a service that has whole seconds read a fraction?** Taken as yes, so `10` may become `0.341`.
-  One that reads an integer would fail, or get 0. The alternative is to fit it in whole seconds.
 - **Does a `max_pause` of 0 mean no pause, or no limit?** Taken as no pause. If a client means no
   limit, its wait is counted too short. The alternative is to refuse it, like a timeout of 0.
 - **How far may a timeout rise where the entry doesn't lead?** Taken as without limit, so it may
@@ -35,19 +33,22 @@
 5. Settings that already fit don't change.
 6. I'm told that it can't fit only when no settings could, and then no file is touched.
 7. Nothing in my files changes but the timeouts and retry counts that the map names.
+8. A timeout in whole seconds is never given a fraction. Every rule about fitting speaks of the
+   values that each setting can take.
 
 ## Other rules
 - Every call keeps a first retry before any keeps a second, unless its first can't fit. Cheaper
   retries are kept first.
 - The timeouts that are most generous, in proportion to the least they could be, are trimmed first.
-  A timeout is never raised further than it has to be, and pauses never change.
+  No trimmed timeout is left where its next larger value would also fit. A timeout is never raised
+  further than it has to be, and pauses never change.
 - Calls that name the same key in the same file share one value, which has to suit them all. A pin
   by one service holds for all that share the file.
 - Services that the entry doesn't lead to are fitted too, with no deadline of their own.
 - Measured times and growing pauses are rounded up to whole milliseconds. A percentile is by nearest
   rank, no floor is below 1 ms, and times for services that aren't called are ignored.
 - A new value keeps the old one's notation where it can. `5s` may become `697ms`, but a value that
-  had a fraction or is listed in `in_seconds` stays in seconds, and may gain a fraction.
+  had a fraction or is listed in `in_seconds` stays in seconds.
 - The map is refused if it has an unknown field or service, calls in a circle, a called service with
   no measured times, a key with two meanings, a timeout that's shared with a call beneath it, or a
   key in `pinned` or `in_seconds` that no call uses.

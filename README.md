@@ -14,15 +14,16 @@ tmp/main tmp/settings --map example/calls.json --times example/times.csv
 ```
 ```text
 file           key                     was     now  why
-checkout.yaml  payment.timeout          1s  1515ms  raised to cover the work of payment
-checkout.yaml  shipping.timeout         5s   697ms  trimmed spare time
-checkout.yaml  stock.timeout            2s   431ms  trimmed spare time
-payment.toml   fraud.timeout_ms        400     145  trimmed spare time
-shipping.json  carrier.maxAttempts       3       2  cut 1 retry
-shipping.json  carrier.timeoutSeconds   10   0.341  trimmed spare time
+checkout.yaml  payment.timeout          1s  1519ms  raised to cover the work of payment
+checkout.yaml  shipping.retries          1       0  cut 1 retry
+checkout.yaml  shipping.timeout         5s  1441ms  trimmed spare time
+checkout.yaml  stock.timeout            2s   430ms  trimmed spare time
+payment.toml   fraud.timeout_ms        400     147  trimmed spare time
+shipping.json  carrier.maxAttempts       3       1  cut 2 retries
+shipping.json  carrier.timeoutSeconds   10       1  trimmed spare time
 stock.env      WAREHOUSE_TIMEOUT_MS     50      85  raised to cover the measured floor of warehouse
 
-The worst wait for checkout goes from 11,090 ms to 2,999 ms. Its deadline is 3,000 ms.
+The worst wait for checkout goes from 11,090 ms to 3,000 ms. Its deadline is 3,000 ms.
 Changed 4 files.
 ```
 
@@ -41,6 +42,10 @@ Add `--check` to see the changes without writing them.
 **Settings files** are in the folder that you name, and may be JSON, YAML, TOML, .env, .properties or
 .ini. A nested key is written with dots, as in `clients.0.timeout`. A duration looks like `250`,
 `250ms`, `1.5s` or `2m`.
+
+A timeout that's listed in `in_seconds`, and written with no decimal point and no unit, takes only
+*whole seconds*. So a retry may be cut, or nothing may fit, where a fraction would have fitted. Write
+`5.0` in place of `5` if the service can read fractions.
 
 Another setting in the file may *follow* a value, through a YAML alias, a `${key}` or an .ini file's
 `[DEFAULT]`. If that value would change, the command names both and changes nothing. Give the other
@@ -80,9 +85,11 @@ runs that finish. [src/rules.stet](src/rules.stet) states the rules in those ter
   share. Overflow can't make a wait look shorter than it is.
 - No timeout is below its helper's floor. A floor is the shortest time, of 1 ms or more, that covers
   all of the helper's responses, or the share of them that the map asks for.
+- A timeout in whole seconds is given a whole number of seconds. In the next two rules, a choice has
+  to give it one too.
 - No retry is added, and none is cut if some choice of timeouts would fit with all of them.
-- Pinned values and pauses stay, and files that already fit don't change.
 - The fitting gives up only if no choice of the unpinned timeouts and retries could fit.
+- Pinned values and pauses stay, and files that already fit don't change.
 - A new text is the old one byte for byte, but for the values of timeouts and retry counts that the map
   names and doesn't pin. A value isn't changed if another setting was found to follow it.
 - The texts that are handed over to be saved are the proposed ones, each with its own path. If a save
@@ -97,6 +104,7 @@ those values holds of the saved files because of this check.
 - Parsing the map, the times and the settings: where a key's value is, and which number its text means.
   The proofs and the check above rely on the same parsers, so they wouldn't notice a misreading. JSON,
   TOML and YAML are also tested against Python's parsers.
+- Telling that a number has no point and no unit, and that a new one keeps the old one's notation.
 - Finding the settings that follow another.
 - That good inputs aren't refused as wrong, and that a run finishes. Drawn systems with pins and shared
   keys go through the whole command, and a separate model judges the saved files.

@@ -9,7 +9,8 @@ import ./places { Place, amount_at }
 import ./plan { fits, is_linked, setting_fits }
 import ./rules {
   call_fits, files_fit, has_call, has_no_more_retries, has_same_retries, is_safe_edit, is_work_of,
-  keeps_the_rest, makes, may_change, pauses_for, retries_for, service_wait, work_wait,
+  keeps_seconds_whole, keeps_the_rest, makes, may_change, pauses_for, retries_for, service_wait,
+  takes_whole_seconds, timeout_for, work_wait,
 }
 import ./settings_file { Files }
 import ./waits { Amount, Call, Step, exact_wait, too_long }
@@ -34,7 +35,8 @@ pub proof fn fits_agree(
   values: [Amount],
 ) {
   require network.is_true_to(map, files) and holds(network.links(map, files), other, values)
-  claim fits(network.plan, values) == files_fit(map, other, network.floors)
+  claim fits(network.plan, values)
+    == (files_fit(map, other, network.floors) and keeps_seconds_whole(map.services, files, other))
 
   links = network.links(map, files)
   prove every at, service in map.services {
@@ -51,9 +53,19 @@ pub proof fn fits_agree(
     } by {
       plan_has_call(network, map, files, caller, call)
     }
+
+    prove every caller in map.services {
+      every call: MappedCall {
+        if makes(caller, call) and takes_whole_seconds(map.services, files, caller, call) {
+          timeout_for(map.services, other, caller, call) % 1000 == 0
+        }
+      }
+    } by {
+      plan_has_call(network, map, files, caller, call)
+    }
   }
 
-  if files_fit(map, other, network.floors) {
+  if files_fit(map, other, network.floors) and keeps_seconds_whole(map.services, files, other) {
     prove every at in 0..values.size { setting_fits(network.plan, values, at) }
   }
 }
@@ -91,7 +103,9 @@ pub proof fn fitting_files_have_values(network: Network, map: CallMap, files: Fi
   }
 
   claim every other: Files {
-    if keeps_the_rest(map.services, files, other) and files_fit(map, other, network.floors) {
+    if keeps_the_rest(map.services, files, other)
+        and keeps_seconds_whole(map.services, files, other)
+        and files_fit(map, other, network.floors) {
       any values: List<Amount> {
         fits(network.plan, values)
           and keeps_retries(network.plan, values) == has_same_retries(map.services, files, other)

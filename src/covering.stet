@@ -11,7 +11,8 @@ pub spec fn is_at_most(low: [Amount], high: [Amount], count: Int) -> Bool {
 }
 
 // Returns the least values that are no lower than `wishes`, cover their helpers and reach their
-// floors, except that a pinned value stays as it is.
+// floors, except that a pinned value stays as it is. A timeout in whole seconds gets no part of a
+// second that it only wishes for, so that time is left for the others.
 pub fn cover(plan: Plan, wishes: [Amount]) -> List<Amount> {
   require wishes.size == plan.settings.size
   claim result.size == wishes.size
@@ -28,7 +29,7 @@ pub fn cover(plan: Plan, wishes: [Amount]) -> List<Amount> {
     values[at] = if setting.is_pinned {
       setting.current
     } else {
-      max(wishes[at], plan.least_value(values, at))
+      max(setting.round_down(wishes[at]), setting.round_up(plan.least_value(values, at)))
     }
 
     prove every done in 0..at + 1 { is_raised(plan, wishes, values, done) } by {
@@ -46,13 +47,15 @@ pub spec fn is_raised(plan: Plan, wishes: [Amount], values: [Amount], at: Int) -
 
   setting = plan.settings[at]
   if setting.is_pinned { return values[at] == setting.current }
-  least = max(wishes[at], setting.floor)
+  least = max(setting.round_down(wishes[at]), setting.floor)
   values[at] >= least
+    and (setting.can_take(values[at]) or values[at] == too_long)
     and (every helper in setting.helpers {
       values[at] >= min(exact_wait(plan.services[helper], values), too_long)
     })
-    and (values[at] == least
-      or any helper in setting.helpers { values[at] <= exact_wait(plan.services[helper], values) })
+    and (values[at] <= setting.exact_round_up(least) or any helper in setting.helpers {
+      values[at] <= setting.exact_round_up(exact_wait(plan.services[helper], values))
+    })
 }
 
 // If any values that are no lower than `wishes` fit, then so do the raised ones.

@@ -56,6 +56,28 @@ test "the largest values are cut down" {
   expect two_in_a_row(settings, 2_000_000_000) == [999_999_999, 1, 999_999_999, 1]
 }
 
+fn whole_seconds(current: Amount, floor: Amount) -> Setting {
+  Setting { ..timeout(current, floor, 0), in_whole_seconds: true }
+}
+
+test "whole seconds are trimmed in their turn, and what they can't use is shared out" {
+  mixed = [retries(0), whole_seconds(5000, 300), retries(0), timeout(5000, 1000, 0)]
+  expect two_in_a_row(mixed, 3100) == [0, 1000, 0, 2100]
+  expect two_in_a_row(mixed, 4100) == [0, 2000, 0, 2100]
+
+  both = [retries(0), whole_seconds(5000, 300), retries(0), whole_seconds(5000, 300)]
+  expect two_in_a_row(both, 3999) == [0, 2000, 0, 1000]
+  expect two_in_a_row(both, 1999) is none
+}
+
+test "a floor above the last whole second can't be covered" {
+  last = too_long / 1000 * 1000
+  for (floor, is_covered) in [(last - 1, true), (last + 1, false)] {
+    plan = plan_of([retries(0), whole_seconds(1000, floor)], [call(0, 0)], too_long - 1)
+    expect fit(plan).map(values => values[1]) == if is_covered { last } else { none }
+  }
+}
+
 // A generated system has three layers of two calls. Each call goes to some layer beneath it.
 type Few = Int where 0 <= it <= 3
 type Short = Int where 1 <= it <= 40

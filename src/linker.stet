@@ -224,7 +224,15 @@ fn Linker.setting(edit self, caller: Service, source: Source, role: Role) -> Siz
     :key(key) => {
       number = @places.read(caller, key, role)
       if @setting_at.get(number.place) is some(at) { return at }
-      @add(Setting { kind, current: number.amount, is_pinned: number.is_pinned }, number)
+      @add(
+        Setting {
+          kind,
+          current: number.amount,
+          is_pinned: number.is_pinned,
+          in_whole_seconds: number.in_whole_seconds,
+        },
+        number,
+      )
     }
   }
 }

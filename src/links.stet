@@ -72,10 +72,11 @@ pub spec fn has_its_value(
   setting: Setting,
   number: Number?,
 ) -> Bool {
-  found = number else return setting.is_pinned
+  found = number else return setting.is_pinned and not setting.in_whole_seconds
   is_read(services, files, found)
     and setting.current == found.amount
     and setting.is_pinned == found.is_pinned
+    and setting.in_whole_seconds == found.in_whole_seconds
     and (setting.kind == :timeout) == (found.role == :timeout)
 }
 

@@ -36,7 +36,8 @@ test "a count has no unit or fraction" {
 test "a new value follows the old one's notation" {
   expect write_duration(1750, "5000", false) == "1750"
   expect write_duration(1750, "5000.0", false) == "1750.0"
-  expect write_duration(1750, "5", true) == "1.75"
+  expect write_duration(2000, "5", true) == "2"
+  expect write_duration(1750, "5.0", true) == "1.75"
   expect write_duration(2000, "5.5", true) == "2.0"
   expect write_duration(2000, "500 ms", false) == "2000 ms"
   expect write_duration(2000, "5s", false) == "2s"

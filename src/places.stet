@@ -23,6 +23,7 @@ pub data Number {
   text: Text,
   amount: Amount,
   in_seconds: Bool,
+  in_whole_seconds: Bool,
   is_pinned: Bool,
 }
 
@@ -78,6 +79,8 @@ pub spec fn is_read(services: [Service], files: Files, number: Number) -> Bool {
   amount_at(services, files, number.place, number.role) == number.amount
     and number.is_pinned == is_pinned(services, number.place)
     and number.in_seconds == is_in_seconds(services, number.place)
+    and number.in_whole_seconds
+      == (number.role == :timeout and is_in_whole_seconds(services, files, number.place))
 }
 
 pub type Places {
@@ -147,7 +150,8 @@ pub fn Places.read(edit self, service: Service, key: Str, role: Role) -> Number 
     fail problem("{place.file}: {key} is '{text}', {e.message}")
   }
 
-  Number { role, text, amount, in_seconds, is_pinned: @pinned.has(place), place }
+  in_whole_seconds = role == :timeout and in_seconds and read_count(text) is not none
+  Number { role, text, amount, in_seconds, in_whole_seconds, is_pinned: @pinned.has(place), place }
 }
 
 pub table Misreading | message: Str {

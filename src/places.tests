@@ -18,7 +18,7 @@ test "a number is read in its own unit, and spelled in it again" {
   all_files = files()
   var places = Places([shop], all_files)
   wait = places.read(shop, "WAIT", :timeout)
-  expect (wait.amount, wait.is_pinned, wait.spell(1250)) == (2000, false, "1.25")
+  expect (wait.amount, wait.is_pinned, wait.spell(3000)) == (2000, false, "3")
   tries = places.read(shop, "TRIES", :attempts)
   expect (tries.amount, tries.is_pinned, tries.spell(0)) == (2, true, "1")
   places.refuse_unused_keys()

@@ -9,8 +9,29 @@ pub data Setting {
   current: Amount,
   floor: Amount = 0,
   is_pinned: Bool = false,
+  in_whole_seconds: Bool = false,
   helpers: List<Size> = [],  // The services whose work this timeout has to cover.
-} where if kind == :retries { floor == 0 and helpers.is_empty() }
+}
+  where (if kind == :retries { floor == 0 and helpers.is_empty() and not in_whole_seconds })
+    and if in_whole_seconds { current % 1000 == 0 }
+
+pub fn Setting.can_take(self, value: Amount) -> Bool { not @in_whole_seconds or value % 1000 == 0 }
+
+// The last value that the setting can take, up to `time`.
+pub fn Setting.round_down(self, time: Amount) -> Amount {
+  if @in_whole_seconds { time - time % 1000 } else { time }
+}
+
+pub spec fn Setting.exact_round_up(self, time: Int) -> Int {
+  if @in_whole_seconds { (time + 999) / 1000 * 1000 } else { time }
+}
+
+// The first value that the setting can take, from `time` on, or else `too_long`.
+pub fn Setting.round_up(self, time: Amount) -> Amount {
+  claim result == min(@exact_round_up(time), too_long)
+
+  if @can_take(time) { time } else { @round_down(time).checked_add(1000) else too_long }
+}
 
 // `services` holds each service's own work and calls. A timeout is listed after every setting that
 // its helpers use, so one pass over the settings works upward from the deepest calls.
@@ -106,6 +127,7 @@ pub spec fn setting_fits(plan: Plan, values: [Amount], at: Int) -> Bool {
   0 <= at < plan.settings.size
     and at < values.size
     and plan.settings[at].floor <= values[at] < too_long
+    and plan.settings[at].can_take(values[at])
     and (if plan.settings[at].is_pinned { values[at] == plan.settings[at].current })
     and every helper in plan.settings[at].helpers {
       exact_wait(plan.services[helper], values) <= values[at]
@@ -121,7 +143,7 @@ pub spec fn fits(plan: Plan, values: [Amount]) -> Bool {
 
 pub fn Plan.worst_wait(self, values: [Amount]) -> Amount { @services[@entry].worst_wait(values) }
 
-// The least that a setting can be, given the values of those beneath it.
+// The least that a setting can be before it's rounded, given the values of those beneath it.
 pub fn Plan.least_value(self, values: [Amount], at: Size) -> Amount {
   require at < @settings.size
   claim result >= @settings[at].floor
@@ -143,7 +165,7 @@ pub fn Plan.accepts_setting(self, values: [Amount], at: Size) -> Bool {
 
   setting = @settings[at]
   if setting.is_pinned and values[at] != setting.current { return false }
-  @least_value(values, at) <= values[at] < too_long
+  setting.can_take(values[at]) and @least_value(values, at) <= values[at] < too_long
 }
 
 pub fn Plan.accepts(self, values: [Amount]) -> Bool {

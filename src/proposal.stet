@@ -56,6 +56,7 @@ pub fn propose(map: CallMap, texts: Map<Text, Text>, floors: Map<Text, Amount>) 
   claim every other: Files {
     if parse_all(texts, Map()) returns before
         and keeps_the_rest(map.services, before, other)
+        and keeps_seconds_whole(map.services, before, other)
         and files_fit(map, other, floors) {
       not (fails CannotFit)
         and if succeeds and has_same_retries(map.services, before, other) {

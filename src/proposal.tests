@@ -14,7 +14,7 @@ fn proposed(texts: Map<Text, Text>, deadline: Int) -> Proposal {
 fn texts_of(pay_s: Int, attempts: Int, bank_s: Int, retries: Int) -> Map<Text, Text> {
   Map.of_pairs([
     ("shop.yaml", "pay:\n  timeout: {pay_s}s  # {pay_s}\n  attempts: {attempts}\n"),
-    ("pay.toml", "timeout = {bank_s}\r\nretries = {retries}\r\n"),
+    ("pay.toml", "timeout = {bank_s}.0\r\nretries = {retries}\r\n"),
   ])
 }
 
@@ -35,9 +35,10 @@ test "a change that would reach a setting outside the map is refused" {
   }
 
   // It's no obstacle while it stays as it is.
-  texts["pay.toml"] = "timeout = 9\nretries = 0\n"
+  (was, now) = each(("9.0", "4.99"), ("9", "4"))
+  texts["pay.toml"] = "timeout = {was}\nretries = 0\n"
   expect proposed(texts, 5000).new_texts
-    == Map.of_pairs([("pay.toml", "timeout = 4.99\nretries = 0\n")])
+    == Map.of_pairs([("pay.toml", "timeout = {now}\nretries = 0\n")])
 }
 
 type Count = Int where 1 <= it <= 9

@@ -20,9 +20,9 @@ diff -r "$example/settings" settings
 expect_exit 0
 mkdir expected
 fitted() { sed "$2" "$example/settings/$1" >"expected/$1"; }
-fitted checkout.yaml 's/: 2s/: 431ms/; s/: 5s/: 697ms/; s/: 1s/: 1515ms/'
-fitted payment.toml 's/= 400/= 145/'
-fitted shipping.json 's/: 10,/: 0.341,/; s/: 3 /: 2 /'
+fitted checkout.yaml 's/: 2s/: 430ms/; s/: 5s/: 1441ms/; s/: 1s/: 1519ms/; s/retries: 1/retries: 0/'
+fitted payment.toml 's/= 400/= 147/'
+fitted shipping.json 's/: 10,/: 1,/; s/: 3 /: 1 /'
 fitted stock.env 's/=50/=85/'
 diff -r expected settings
 ls -l settings/stock.env | grep -q '^-rw-r-----'

@@ -15,18 +15,21 @@ def name(layer, index):
     return f"s{layer}-{index}"
 
 
-def generate():
+def generate(share_in_seconds):
     """Each service calls three of the next layer: one, and then two in parallel."""
     services, settings = {}, {}
 
     def call(caller, helper):
         key = f"to{len(settings[caller])}"
-        settings[caller][key] = {"ms": rng.randint(1, 60_000), "retries": rng.randint(0, 3)}
-        return {"call": helper, "timeout": f"{key}.ms", "retries": f"{key}.retries",
+        unit, longest = ("seconds", 60) if rng.random() < share_in_seconds else ("ms", 60_000)
+        settings[caller][key] = {unit: rng.randint(1, longest), "retries": rng.randint(0, 3)}
+        return {"call": helper, "timeout": f"{key}.{unit}", "retries": f"{key}.retries",
                 "pause": 10, "backoff": 2}
 
     def add(caller, steps):
-        services[caller] = {"settings": f"{caller}.json", "own_ms": rng.randint(0, 9), "steps": steps}
+        in_seconds = [f"{key}.seconds" for key, values in settings[caller].items() if "seconds" in values]
+        services[caller] = {"settings": f"{caller}.json", "own_ms": rng.randint(0, 9), "steps": steps,
+                            "in_seconds": in_seconds}
 
     settings["checkout"] = {}
     add("checkout", [{"parallel": [call("checkout", name(0, i)) for i in range(WIDTH)]}])
@@ -67,7 +70,9 @@ def check(services, old_settings, floors, deadline):
         if "parallel" in step:
             return max(wait_of(branch, caller, settings) for branch in step["parallel"])
         key = step["timeout"].split(".")[0]
-        ms, retries = settings[key]["ms"], settings[key]["retries"]
+        values = settings[key]
+        ms, retries = values["ms"] if "ms" in values else values["seconds"] * 1000, values["retries"]
+        assert isinstance(ms, int), (caller, key)
         assert ms >= floors[step["call"]] and ms >= work_of(step["call"]), (caller, key)
         assert 0 <= retries <= old_settings[caller][key]["retries"], (caller, key)
         return ms * (retries + 1) + sum(10 * 2**retry for retry in range(retries))
@@ -87,14 +92,15 @@ def run(services, deadline, *flags):
     return code
 
 
-services, settings = generate()
-floors = write_times([service for service in services if service != "checkout"])
 os.mkdir("etc")
-for service, values in settings.items():
-    with open(f"etc/{service}.json", "w") as file:
-        json.dump(values, file, indent=2)
+for share_in_seconds, deadline in [(0, 30_000), (0.5, 150_000)]:
+    services, settings = generate(share_in_seconds)
+    floors = write_times([service for service in services if service != "checkout"])
+    for service, values in settings.items():
+        with open(f"etc/{service}.json", "w") as file:
+            json.dump(values, file, indent=2)
 
-assert run(services, 100) == 1
-assert run(services, 30_000) == 0
-check(services, settings, floors, 30_000)
-assert run(services, 30_000, "--check") == 0
+    assert run(services, 100) == 1
+    assert run(services, deadline) == 0
+    check(services, settings, floors, deadline)
+    assert run(services, deadline, "--check") == 0
