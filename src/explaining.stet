@@ -141,7 +141,9 @@ fn Tightest.describe_call(self, edit chain: Chain, call: Call) -> Text {
   reason = if @network.plan.settings[call.timeout].is_pinned {
     @describe_pin(call.timeout)
   } else {
-    @mention(edit chain, @network.greatest_need(@values, call.timeout))
+    need = @network.greatest_need(@values, call.timeout)
+    is_rounded = @network.time_for(@values, need) < @values[call.timeout]
+    @mention(edit chain, need) + if is_rounded { ", rounded up to whole seconds" } else { "" }
   }
 
   var text = "calls {@network.names[call.helper]} with a timeout of "

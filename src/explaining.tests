@@ -83,6 +83,24 @@ test "a wait that overflows is explained, even where the entry doesn't lead to i
     == ["pay's call to bank would take longer than can be counted.\n"]
 }
 
+// The shop waits for pay with T, which is in whole seconds.
+fn explained_in_seconds(pay_fields: Str, deadline: Int, pinned: Str = "") -> Text {
+  services = `"shop": {"settings": "all.env", "in_seconds": ["T"], "pinned": [PINNED],`
+    + `"steps": [{"call": "pay", "timeout": "T"}]}, "pay": {PAY}, "stock": {}, "bank": {}`
+  network =
+    network_of(services.replace("PINNED", pinned).replace("PAY", pay_fields), "T=5", deadline)
+  explain(network).join("")
+}
+
+test "rounding is named only where it makes a timeout longer" {
+  (own_ms, pinned, ending) = each(
+    (1999, "", "2,000 ms (the work of pay, rounded up to whole seconds)"),
+    (2000, "", "2,000 ms (the work of pay)"),
+    (1999, `"T"`, "5,000 ms (T in all.env is pinned)"),
+  )
+  expect explained_in_seconds("\"own_ms\": {own_ms}", 1500, pinned).lines()[2].ends_with(ending)
+}
+
 type Timeout = Int where 1 <= it <= 700
 type Retries = Int where 0 <= it <= 2
 data Drawn { timeout: Timeout, retries: Retries, pins_timeout: Bool, pins_retries: Bool }

@@ -273,6 +273,21 @@ test "time that whole seconds can't use stays with the other timeouts" with scen
   })
 }
 
+test "nothing fits where only a fraction of a second would" with scenarios {
+  with_shop(() => {
+    stdout = """
+      checkout can't meet its deadline of 900 ms.
+        1,000 ms  checkout, at its tightest
+        1,000 ms    calls bank with a timeout of 1,000 ms (the measured floor of bank, rounded up to whole seconds)
+
+      Nothing was changed.
+
+      """
+    expect run_checkout("checkout.env", "T=5\n", bank_in_seconds, 900)
+      == (CommandResult { exit_code: 1, stdout }, "T=5\n")
+  })
+}
+
 test "only seconds with no point and no unit have to stay whole" with scenarios {
   (was, now) = each(
     ("'5'", "'2'"),
