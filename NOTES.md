@@ -64,7 +64,8 @@
 - Settings files are UTF-8, and are reached with no link, `.` or `..` in their paths. One file can't
   have two names in the map.
 - An explanation shows the tightest settings that are allowed, and leaves out the parallel branches,
-  floors and helpers' work that aren't in the way. Mending all that it shows is enough.
+  floors and helpers' work that aren't in the way. Mending all that it shows is enough, unless a
+  timeout in whole seconds would have to be under a second.
 - Each file is replaced whole and keeps its mode. A crash can leave some files old and some new, and
   the next run fits them from there. Runs on one folder take turns, and nothing is saved if someone
   else is found to have edited a file during the run.

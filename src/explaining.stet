@@ -64,25 +64,39 @@ fn Tightest.describe_pin(self, setting: Size) -> Text {
 
 // The rows that describe a chain, and the services and timeouts that they have referred to so far.
 data Chain {
-  excess: Amount,
+  excesses: Map<Size, Amount>,  // How much has to come off each service's work.
+  excess: Amount = 0,           // That of the service that's being broken down.
   rows: List<List<Text>> = [],
   services: List<Size>,
   mentioned: Set<Size> = Set(),
-  timeouts: Set<Size> = Set(),
+  listed_above: Map<Size, Amount> = Map(),  // Each timeout's needs above this have been listed.
 }
 
 // Breaks down the work of a service that exceeds `limit`, and of each helper that adds to it.
 fn Tightest.describe_chain(self, top: Size, limit: Amount) -> Text {
+  var excesses = Map<Size, Amount>()
+  excesses[top] = @wait_of(@network.plan.services[top]) - limit
+
+  // A later caller may need more off a helper that has already been broken down.
+  loop {
+    chain = @break_down(top, excesses)
+    if chain.excesses == excesses { return unicode.format_table(chain.rows, [:left, :right]) }
+    excesses = chain.excesses
+  }
+}
+
+fn Tightest.break_down(self, top: Size, excesses: Map<Size, Amount>) -> Chain {
   services = @network.plan.services
-  var chain = Chain { excess: @wait_of(services[top]) - limit, services: [top] }, done = 0
+  var chain = Chain { excesses, services: [top] }, done = 0
   while done < chain.services.size {
     service = chain.services[done]
+    chain.excess = chain.excesses[service]
     chain.add_row(@wait_of(services[service]), 0, "{@network.names[service]}, at its tightest")
     @add_step(edit chain, services[service], 1)
     done += 1
   }
 
-  unicode.format_table(chain.rows, [:left, :right])
+  chain
 }
 
 fn Chain.add_row(edit self, wait: Amount, depth: Size, text: Str) {
@@ -114,27 +128,52 @@ fn Tightest.add_step(self, edit chain: Chain, step: Step, depth: Size) {
   }
 }
 
+// What a timeout in whole seconds has to get down to, for `excess` to come off it. It's none for
+// any other timeout, or if only a fraction of a second would do.
+fn Tightest.second_to_reach(self, timeout: Size, excess: Amount) -> Amount? {
+  setting = @network.plan.settings[timeout]
+  second = setting.round_down(max(@values[timeout] - excess, 0))
+  if setting.in_whole_seconds and second > 0 { second } else { none }
+}
+
 // Lists what would still hold a timeout too high if its greatest need were mended.
 fn Tightest.add_lesser_needs(self, edit chain: Chain, timeout: Size, depth: Size) {
-  if @network.plan.settings[timeout].is_pinned or chain.timeouts.has(timeout) { return }
-  chain.timeouts.add(timeout)
+  limit = @second_to_reach(timeout, chain.excess) else max(@values[timeout] - chain.excess, 0)
+  listed_above = chain.listed_above.get(timeout) else too_long
+  if @network.plan.settings[timeout].is_pinned or limit >= listed_above { return }
+  chain.listed_above[timeout] = limit
   greatest = @network.greatest_need(@values, timeout)
   for need in @network.needs_of(timeout) {
     time = @network.time_for(@values, need)
-    if need != greatest and time > max(@values[timeout] - chain.excess, 0) {
-      chain.add_row(time, depth, "which also has to cover {@mention(edit chain, need)}")
+    if need != greatest and limit < time {
+      reason = @mention(edit chain, timeout, need)
+      if time <= listed_above {
+        chain.add_row(time, depth, "which also has to cover {reason}")
+      }
     }
   }
 }
 
-// Describes the need. If it's a helper's work, that's broken down further on.
-fn Tightest.mention(self, edit chain: Chain, need: Need) -> Text {
-  if need is :work_of(helper) and not chain.mentioned.has(helper) {
-    chain.mentioned.add(helper)
-    chain.services.push(helper)
+// Describes the timeout's need. If it's a helper's work, that's broken down further on.
+fn Tightest.mention(self, edit chain: Chain, timeout: Size, need: Need) -> Text {
+  if need is :work_of(helper) {
+    excess = match @second_to_reach(timeout, chain.excess) {
+      some(second) => @network.time_for(@values, need) - second
+      none => chain.excess
+    }
+
+    chain.add_helper(helper, excess)
   }
 
   @network.describe_need(need)
+}
+
+fn Chain.add_helper(edit self, helper: Size, excess: Amount) {
+  @excesses[helper] = max(excess, @excesses.get(helper) else 0)
+  if not @mentioned.has(helper) {
+    @mentioned.add(helper)
+    @services.push(helper)
+  }
 }
 
 fn Tightest.describe_call(self, edit chain: Chain, call: Call) -> Text {
@@ -143,7 +182,8 @@ fn Tightest.describe_call(self, edit chain: Chain, call: Call) -> Text {
   } else {
     need = @network.greatest_need(@values, call.timeout)
     is_rounded = @network.time_for(@values, need) < @values[call.timeout]
-    @mention(edit chain, need) + if is_rounded { ", rounded up to whole seconds" } else { "" }
+    @mention(edit chain, call.timeout, need)
+      + if is_rounded { ", rounded up to whole seconds" } else { "" }
   }
 
   var text = "calls {@network.names[call.helper]} with a timeout of "

@@ -1,3 +1,4 @@
+import random
 import ./call_map { CallMap }
 import ./fitting { fit }
 import ./samples { network_of }
@@ -101,6 +102,27 @@ test "rounding is named only where it makes a timeout longer" {
   expect explained_in_seconds("\"own_ms\": {own_ms}", 1500, pinned).lines()[2].ends_with(ending)
 }
 
+test "a timeout in whole seconds is held up by all that's above the second it has to get down to" {
+  steps = `"steps": [{"parallel": [{"call": "bank", "timeout": 1900},`
+    + `{"call": "stock", "timeout": 1001}, {"call": "stock", "timeout": 1000}]}]`
+  expect explained_in_seconds(steps, each(1000, 1999)).lines()[3..] == [
+    "  1,900 ms  pay, at its tightest",
+    "  1,900 ms    in parallel",
+    "  1,900 ms      calls bank with a timeout of 1,900 ms (fixed in the map)",
+    "  1,001 ms      calls stock with a timeout of 1,001 ms (fixed in the map)",
+  ]
+}
+
+test "a helper that's reached twice is explained for the caller that needs more off it" {
+  services = `"shop": {"settings": "all.env", "steps": [{"parallel": [`
+    + `{"call": "pay", "timeout": "A"}, {"call": "stock", "timeout": "B"}]}]},`
+    + `"stock": {"settings": "all.env", "in_seconds": ["C"], "steps": [{"call": "pay", "timeout": "C"}]},`
+    + `"pay": {"steps": [{"parallel": [{"call": "bank", "timeout": 1950}, {"call": "bank", "timeout": 1100}]}]},`
+    + `"bank": {}`
+  explanation = explain(network_of(services, "A=1\nB=1\nC=1", 1900))[0]
+  expect explanation.count("a timeout of 1,100 ms") == 1
+}
+
 type Timeout = Int where 1 <= it <= 700
 type Retries = Int where 0 <= it <= 2
 data Drawn { timeout: Timeout, retries: Retries, pins_timeout: Bool, pins_retries: Bool }
@@ -128,9 +150,9 @@ test "there's an explanation exactly when nothing fits" (calls: [Drawn; 3], dead
 }
 
 // Two levels of helpers, with a timeout that's shared on each.
-fn network_with(causes: Map<Text, Amount>, deadline: Int) -> Network {
+fn network_with(causes: Map<Text, Amount>, deadline: Int, in_seconds: Str = "") -> Network {
   var text = `{"entry": "shop", "deadline_ms": DEADLINE, "services": {`
-    + `"shop": {"settings": "all.env", "steps": [{"call": "pay", "timeout": "A"},`
+    + `"shop": {"settings": "all.env", "in_seconds": [SECONDS], "steps": [{"call": "pay", "timeout": "A"},`
     + `{"parallel": [{"call": "stock", "timeout": "A"}, {"call": "tax", "timeout": "B"}]}]},`
     + `"pay": {"settings": "all.env", "own_ms": <pay>, "steps": [{"call": "bank", "timeout": "B"}]},`
     + `"stock": {"settings": "all.env", "own_ms": <stock>, "steps": [{"call": "bank", "timeout": "C"}]},`
@@ -140,7 +162,7 @@ fn network_with(causes: Map<Text, Amount>, deadline: Int) -> Network {
   }
 
   Network.of(
-    CallMap.parse(text.replace("DEADLINE", "{deadline}")),
+    CallMap.parse(text.replace("DEADLINE", "{deadline}").replace("SECONDS", in_seconds)),
     Map.of_pairs([("all.env", SettingsFile.parse("A=1\nB=1\nC=1", :env))]),
     Map.of(called, name => (name, causes["floor of {name}"])),
   )
@@ -161,4 +183,26 @@ test "it fits once all that was explained is mended" (times: [[Timeout; 2]; 4], 
   }
 
   expect fit(network_with(causes, deadline * 2).plan) is not none
+}
+
+test "it fits once all that was explained is mended, with whole seconds too" (seed: u64) {
+  in_seconds = each(`"A"`, `"B"`, `"C"`, `"A", "B", "C"`)
+  var rng = random.new(seed), causes = Map<Text, Amount>()
+  for name in called {
+    causes["floor of {name}"] = 1 + rng.below(4000)
+    causes["work of {name}"] = 1 + rng.below(4000)
+  }
+
+  // No mending takes whole seconds below 1, so a deadline that needs a fraction is out of reach.
+  all_mended: Map<Text, Amount> = Map.of(causes.keys(), cause => (cause, 1))
+  for deadline in 100..16_000 by 900 {
+    explanation = explain(network_with(causes, deadline, in_seconds)).join("")
+    var mended = copy causes
+    for cause in causes.keys() {
+      if explanation.contains(cause) { mended[cause] = 1 }
+    }
+
+    expect (fit(network_with(mended, deadline, in_seconds).plan) is none)
+      == (fit(network_with(all_mended, deadline, in_seconds).plan) is none)
+  }
 }
