@@ -302,6 +302,27 @@ test "only seconds with no point and no unit have to stay whole" with scenarios 
   })
 }
 
+fn retrying_bank(max_pause: Str) -> Text {
+  `"steps": [{"call": "bank", "timeout": "T", "retries": "R", "pause": "P", "max_pause": LIMIT}]`.replace(
+    "LIMIT",
+    max_pause,
+  )
+}
+
+test "a max_pause of 0 is refused, as a key or as a number" with scenarios {
+  (max_pause, start) = each(
+    (`"CAP"`, "checkout.env: CAP gives checkout's call to bank a max_pause of 0"),
+    ("0", "the map gives checkout's call to bank a max_pause of 0"),
+  )
+  with_shop(() => {
+    text = "T=300\nR=2\nP=1000\nCAP=0\n"
+    stderr = "fit-timeouts: {start}, which could mean no pause or no limit, "
+      + "so leave it out of the map if there's no limit\n"
+    expect run_checkout("checkout.env", text, retrying_bank(max_pause), 1000)
+      == (CommandResult { exit_code: 2, stderr }, text)
+  })
+}
+
 // The file and the key of each row in a report's table.
 fn reported_keys(output: Str) -> Set<Text> {
   rows = output.cut_text("\n\n").0.lines()
