@@ -37,8 +37,8 @@ test "a shared timeout has to suit every helper that it's used for" {
     == Setting { kind: :timeout, current: 500, floor: 200, helpers: [1, 2] }
 }
 
-fn refusal(services: Str) -> Text {
-  _ = network_of(services, settings) catch Problem(e) { return e.message }
+fn refusal(services: Str, text: Str = settings) -> Text {
+  _ = network_of(services, text) catch Problem(e) { return e.message }
   "accepted"
 }
 
@@ -69,4 +69,16 @@ test "a timeout that would have to cover itself is refused" {
   expect refusal(
     [calling("shop", "pay", `"A"`), calling("pay", "bank", `"A"`), `"bank": {}`].join(",")
   ).ends_with("a call shares one with a call beneath it, through A in all.env")
+}
+
+test "a max_pause is refused just when it's 0, however it's written and whether or not it's used" {
+  digit = each("0", "1")
+  text = each("§", "§.0", "§ms", "'§ s'", "0.00§s", "§m").replace("§", digit)
+  others = each("", `"retries": 2, "pause": 0,`, `"retries": 2, "pause": "CAP",`)
+  services = `"shop": {}, "bank": {}, "pay": {"settings": "all.env", "steps": [`
+    + `{"parallel": [{"call": "bank", "timeout": 60, OTHERS "max_pause": "CAP"}]}]}`
+  answer = refusal(services.replace("OTHERS", others), "CAP={text}")
+  expect answer.starts_with(
+    if digit == "0" { "all.env: CAP gives pay's call to bank a max_pause of 0" } else { "accepted" }
+  )
 }

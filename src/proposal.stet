@@ -11,8 +11,8 @@ import ./plan { fits }
 import ./problem { problem }
 import ./read_back { reads_back }
 import ./rules {
-  files_fit, has_no_more_retries, has_same_retries, is_safe_edit, keeps_seconds_whole,
-  keeps_the_rest, may_change,
+  files_fit, has_clear_pauses, has_no_more_retries, has_same_retries, is_safe_edit,
+  keeps_seconds_whole, keeps_the_rest, may_change,
 }
 import ./settings_file { Files, SettingsFile, format_of }
 import ./waits { Amount }
@@ -45,6 +45,11 @@ pub fn propose(map: CallMap, texts: Map<Text, Text>, floors: Map<Text, Amount>) 
     parse_all(texts, Map()) returns before
       and parse_all(result.new_texts, before) returns after
       and keeps_seconds_whole(map.services, before, after)
+  }
+
+  // It doesn't say whether the files can fit if a client could read their pauses in another way.
+  claim if (succeeds or fails CannotFit) and parse_all(texts, Map()) returns before {
+    has_clear_pauses(map.services, before)
   }
 
   // Files that already fit don't change.

@@ -71,6 +71,16 @@ pub spec fn pauses_for(
   }
 }
 
+// Clients differ on whether a max_pause of 0 means no pause or no limit. Any other means the same
+// to them all.
+pub spec fn has_clear_pauses(services: [Service], files: Files) -> Bool {
+  every caller in services {
+    every call: MappedCall {
+      if makes(caller, call) { pauses_for(services, files, caller, call).longest > 0 }
+    }
+  }
+}
+
 pub spec fn timeout_for(
   services: [Service],
   files: Files,
