@@ -15,8 +15,6 @@
   followed value as pinned.
 - **Should a reference from another file stop a change too?** Taken as no, since `${T}` in app.yaml
   is often just how a .env file's `T` reaches its call. Any other user of `T` changes unreported.
-- **Does a `max_pause` of 0 mean no pause, or no limit?** Taken as no pause. If a client means no
-  limit, its wait is counted too short. The alternative is to refuse it, like a timeout of 0.
 - **How far may a timeout rise where the entry doesn't lead?** Taken as without limit, so it may
   become years above a helper with many growing pauses. The alternative is to leave those alone.
 - **Does a pause grow from the last one before or after rounding?** Taken as after rounding up, which

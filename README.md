@@ -74,6 +74,8 @@ service's slowest response is the floor for every timeout on a call to it.
 
 A call's timeout, retries, attempts and pauses are each a key in the caller's file, or else a number
 that's fixed. Its worst wait is every attempt running to its timeout, plus the pauses between them.
+A `max_pause` of 0 is refused, since it could mean no pause or no limit. Leave it out of the map if
+there's no limit.
 
 ## What's proved
 
@@ -89,6 +91,7 @@ runs that finish. [src/rules.stet](src/rules.stet) states the rules in those ter
   to give it one too.
 - No retry is added, and none is cut if some choice of timeouts would fit with all of them.
 - The fitting gives up only if no choice of the unpinned timeouts and retries could fit.
+- If any call has a `max_pause` of 0, the run says neither that the settings fit nor that they can't.
 - Pinned values and pauses stay, and files that already fit don't change.
 - A new text is the old one byte for byte, but for the values of timeouts and retry counts that the map
   names and doesn't pin. A value isn't changed if another setting was found to follow it.

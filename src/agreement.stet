@@ -8,9 +8,9 @@ import ./network { Network }
 import ./places { Place, amount_at }
 import ./plan { fits, is_linked, setting_fits }
 import ./rules {
-  call_fits, files_fit, has_call, has_no_more_retries, has_same_retries, is_safe_edit, is_work_of,
-  keeps_seconds_whole, keeps_the_rest, makes, may_change, pauses_for, retries_for, service_wait,
-  takes_whole_seconds, timeout_for, work_wait,
+  call_fits, files_fit, has_call, has_clear_pauses, has_no_more_retries, has_same_retries,
+  is_safe_edit, is_work_of, keeps_seconds_whole, keeps_the_rest, makes, may_change, pauses_for,
+  retries_for, service_wait, takes_whole_seconds, timeout_for, work_wait,
 }
 import ./settings_file { Files }
 import ./waits { Amount, Call, Step, exact_wait, too_long }
@@ -80,6 +80,19 @@ pub proof fn retries_agree(
   require network.is_true_to(map, files) and holds(network.links(map, files), other, values)
   claim if adds_no_retries(network.plan, values) { has_no_more_retries(map.services, other, files) }
   claim keeps_retries(network.plan, values) == has_same_retries(map.services, files, other)
+
+  prove every caller in map.services {
+    every call: MappedCall {
+      if makes(caller, call) { is_planned(network.links(map, files), caller, call) }
+    }
+  } by {
+    plan_has_call(network, map, files, caller, call)
+  }
+}
+
+pub proof fn pauses_are_clear(network: Network, map: CallMap, files: Files) {
+  require network.is_true_to(map, files)
+  claim has_clear_pauses(map.services, files)
 
   prove every caller in map.services {
     every call: MappedCall {

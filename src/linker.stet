@@ -170,16 +170,11 @@ fn Linker.link_call(edit self, caller: Service, call: MappedCall) -> Call {
 
   timeout = @setting(caller, call.timeout, :timeout)
   @add_helper(timeout, helper, floor)
-  Call {
-    helper,
-    timeout,
-    retries: @setting(caller, call.retries, call.count_role()),
-    pauses: Pauses {
-      first: @pause(caller, call.pause),
-      growth: call.growth,
-      longest: @pause(caller, call.max_pause),
-    },
-  }
+  retries = @setting(caller, call.retries, call.count_role())
+  first = @pause(caller, call.pause)
+  longest = @pause(caller, call.max_pause)
+  refuse_zero_limit(caller, call, longest)
+  Call { helper, timeout, retries, pauses: Pauses { first, growth: call.growth, longest } }
 }
 
 fn Linker.add_helper(edit self, timeout: Size, helper: Size, floor: Amount) {
@@ -269,4 +264,17 @@ fn Linker.pause(edit self, caller: Service, source: Source) -> Amount {
     :fixed(amount) => amount
     :key(key) => @places.read(caller, key, :pause).amount
   }
+}
+
+fn refuse_zero_limit(caller: Service, call: MappedCall, longest_pause: Amount) {
+  if longest_pause > 0 { return }
+  origin = match (caller.file, call.max_pause) {
+    (some(file), :key(key)) => "{file}: {key}"
+    else => "the map"
+  }
+
+  fail problem(
+    "{origin} gives {caller.name}'s call to {call.helper} a max_pause of 0, which could mean "
+      + "no pause or no limit, so leave it out of the map if there's no limit"
+  )
 }

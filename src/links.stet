@@ -40,6 +40,7 @@ pub spec fn Links.mirrors_call(self, caller: Service, mapped: MappedCall, call: 
     and @is_at(call.timeout, caller, mapped.timeout, :timeout)
     and @is_at(call.retries, caller, mapped.retries, mapped.count_role())
     and call.pauses == pauses_for(@services, @files, caller, mapped)
+    and call.pauses.longest > 0
     and @floors.get(mapped.helper) is some(floor)
     and floor <= @settings[call.timeout].floor
 }

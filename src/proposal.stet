@@ -1,6 +1,7 @@
 // The whole job as a pure function: from the settings files' text to their new text.
 import ./agreement {
-  changed_place_may_change, fits_agree, fitting_files_have_values, retries_agree, rewriting_is_safe,
+  changed_place_may_change, fits_agree, fitting_files_have_values, pauses_are_clear, retries_agree,
+  rewriting_is_safe,
 }
 import ./call_map { CallMap }
 import ./changes { list_changes, refuse_side_effects, report, rewrite }
@@ -73,6 +74,7 @@ pub fn propose(map: CallMap, texts: Map<Text, Text>, floors: Map<Text, Amount>) 
 
   files = parse_all(texts, Map())
   network = Network.of(map, files, floors)
+  proof pauses_are_clear(network, map, files)
   proof fitting_files_have_values(network, map, files)
   values = fit(network.plan) else fail CannotFit { explanation: explain(network).join("\n") }
   changes = list_changes(network, values)
