@@ -323,6 +323,23 @@ test "a max_pause of 0 is refused, as a key or as a number" with scenarios {
   })
 }
 
+test "a mapping that overrides a merged value is left as it is" with scenarios {
+  with_shop(() => {
+    text = "pay: &d\n  timeout: 5s\nreports:\n  <<: *d\n  timeout: 9s\n"
+    fields = `"steps": [{"call": "bank", "timeout": "pay.timeout"}]`
+    stdout = """
+      file           key          was  now  why
+      checkout.yaml  pay.timeout   5s   1s  trimmed spare time
+
+      The worst wait for checkout goes from 5,000 ms to 1,000 ms. Its deadline is 1,000 ms.
+      Changed 1 file.
+
+      """
+    expect run_checkout("checkout.yaml", text, fields, 1000)
+      == (CommandResult { stdout }, text.replace("5s", "1s"))
+  })
+}
+
 // The file and the key of each row in a report's table.
 fn reported_keys(output: Str) -> Set<Text> {
   rows = output.cut_text("\n\n").0.lines()
