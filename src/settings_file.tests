@@ -204,6 +204,70 @@ test "an alias follows nothing outside its anchor" {
   expect follower_in(:yaml, "a.t", text) is none
 }
 
+// In each of these, the key `t` of the mapping `&d` holds the value.
+const merged_values: List<(Text, Text)> = [
+  ("a.t", "a: &d\n  t: 5"),
+  ("a.t", "a: &d \{'t': 5}"),
+  ("a.t.u", "a: &d\n  t:\n    u: 5"),
+  ("a.t.0.u", "a: &d\n  t: [u: 5]"),
+  ("a.x.t", "a: &unused\n  x: &d\n    t: 5"),
+  ("a.0.t", "a: &d\n- t: 5"),
+  ("a.<<.t", "a: &d\n  <<:\n    t: 5"),
+]
+
+test "a mapping doesn't follow a merged key that it sets itself" {
+  merging = each(
+    "b:\n  <<: *d\n  t: 9",
+    "b:\n  t: 9\n  <<: *d # note\nc: 1",
+    "b: \{<<: *d, t}",
+    "b:\n  <<: *d\n  t:\n---\nc: 1",
+    "b:\n  <<: *d\n  \"\\x74\": \{}",
+    "b:\n  !!merge <<: *d\n  t:\n    other: 1",
+    "b:\n- <<: [*c, *d]\n  t: 9",
+    "b:\n  <<:\n  - *d\n  t: 9",
+    "b: &e \{<<: *d, t: 9}\nc: *e",
+    "b: \{<<: &e [*d], t: 9}\nc: \{<<: *e, t: 9}",
+    "b: \{<<: \{x: *d}, x: 9}",
+    "<<: *d\nt: 9",
+  )
+  for (key, anchored) in merged_values {
+    expect follower_in(:yaml, key, "{anchored}\n{merging}") is none
+  }
+}
+
+test "an override hides no other alias that reaches the value" {
+  (follower, merging) = each(
+    ("c", "b: \{<<: *d, t: 9}\nc: \{<<: *d}"),
+    ("b.t", "b: \{<<: *d, t: *d}"),
+    ("b", "b:\n  <<: *d\n  u: 9\n  t.u: 9\n  T: 9\n  0: 9\n  x:\n    t: 9\nt: 9"),
+    ("b", "b:\n  t: 9\nb:\n  <<: *d"),
+    ("b", "b:\n  <<: *d\n---\nb:\n  t: 9"),
+    ("b", "b:\n  <<: *d\nb.t: 9"),
+    ("b", "b:\n  '<<': *d\n  t: 9"),
+    ("b", "b: \{!!str <<: *d, t: 9}"),
+    ("b", "b.<<: *d\nb:\n  t: 9"),
+    ("b", "b:\n  t: 9\n  <<: *d\n  [x]: *d"),
+    ("b.0", "b: [<<: *d, t: 9]"),
+    ("b.0", "b:\n- <<: *d\n- t: 9"),
+    ("b.<<.x", "b: \{<<: \{x: *d}, t: 9}"),
+    ("c", "b: \{<<: &e [*d], t: 9}\nc: *e"),
+    ("c", "b:\n  <<: &e\n    <<: [*d, *e]\n  t: 9\nc: *e"),
+  )
+  for (key, anchored) in merged_values {
+    expect follower_in(:yaml, key, "{anchored}\n{merging}") == follower
+  }
+}
+
+test "a key that only looks like the merged one doesn't override it" {
+  (key, merged, own) = each(
+    ("a.404", "404: 5", "'404': 9"),
+    ("a.on", "'on': 5", "on: 9"),
+    ("a.t.u", "t.u: 5", "t: \{u: 9}"),
+    ("a.?.t", "? x\n  : \{t: 5}", "? y\n  : 9"),
+  )
+  expect follower_in(:yaml, key, "a: &d\n  {merged}\nb:\n  <<: *d\n  {own}") == "b"
+}
+
 test "a placeholder follows the key that it names" {
   expect follower_in(:env, "T", "T=5\nU=" + each("$T", `${T}0`, `"${V:-$T}"`, `${T-1}`)) == "U"
   expect follower_in(:env, "T", "T=5\nU=" + each("$TT", `${T_2}`, "T", "1 # $T")) is none
