@@ -10,9 +10,8 @@
 - **If one call chain can't fit, should the others still be rewritten?** Taken as no.
 - **What if a value has to change, and another setting follows it,** as through a YAML alias? That
   one's floor is unknown, so the command names both, exits with 2 and changes nothing. It doesn't look
-  for another fit that spares the value, but pinning it does that. It also refuses if a YAML merge
-  overrides the value, or if the service's reader ignores `[DEFAULT]`. The alternative is to treat a
-  followed value as pinned.
+  for another fit that spares the value, but pinning it does that. It also refuses if the service's
+  reader ignores `[DEFAULT]`. The alternative is to treat a followed value as pinned.
 - **Should a reference from another file stop a change too?** Taken as no, since `${T}` in app.yaml
   is often just how a .env file's `T` reaches its call. Any other user of `T` changes unreported.
 - **How far may a timeout rise where the entry doesn't lead?** Taken as without limit, so it may
@@ -33,6 +32,7 @@
 7. Nothing in my files changes but the timeouts and retry counts that the map names.
 8. A timeout in whole seconds is never given a fraction. Every rule about fitting speaks of the
    values that each setting can take.
+9. No other setting changes through a YAML alias or merge.
 
 ## Other rules
 - Every call keeps a first retry before any keeps a second, unless its first can't fit. Cheaper
@@ -53,9 +53,13 @@
 - A value is refused if it's missing, set twice, negative or finer than a millisecond, or if it has a
   leading zero or is a YAML anchor or alias. So is a timeout of 0, which often means "no limit", and
   a value in a JSON or YAML mapping that a later key of the same name replaces.
-- A setting follows another in the same file through a YAML alias (even if a merge then overrides
-  the value), `${key}` or `${list[0].key}`, `$KEY` in .env, or `%(key)s`, `${section:key}` or
-  `[DEFAULT]` in an .ini file. A reference from another file, or in any other notation, isn't seen.
+- A setting follows another in the same file through a YAML alias, `${key}` or `${list[0].key}`,
+  `$KEY` in .env, or `%(key)s`, `${section:key}` or `[DEFAULT]` in an .ini file. A reference from
+  another file, or in any other notation, isn't seen.
+- Only a mapping's own key overrides a merge, even with no value. An earlier mapping in
+  `<<: [*a, *b]` doesn't, nor does a key of another type (`"404"` for `404`) or one that's on a line
+  of its own after `?`. A quoted `"<<"` isn't a merge. No override is seen if either mapping has a
+  line that goes on after its closing quote or bracket, as in a template.
 - The map names a key by what it stands for, so `"caf\u00e9"` in a file is the key `café`.
 - No number is found in a value that goes on after its closing quote or bracket, or under a YAML
   key that's on a line of its own after `?`.

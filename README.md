@@ -50,6 +50,8 @@ A timeout that's listed in `in_seconds`, and written with no decimal point and n
 Another setting in the file may *follow* a value, through a YAML alias, a `${key}` or an .ini file's
 `[DEFAULT]`. If that value would change, the command names both and changes nothing. Give the other
 setting a value of its own in place of the alias or the placeholder, or pin the one that it follows.
+A YAML mapping doesn't follow a value through its `<<` if it sets, itself, the merged key that holds
+the value.
 
 **Response times** are CSV with the columns `service` and `ms`, and a row for each response. A
 service's slowest response is the floor for every timeout on a call to it.
@@ -108,7 +110,8 @@ those values holds of the saved files because of this check.
   The proofs and the check above rely on the same parsers, so they wouldn't notice a misreading. JSON,
   TOML and YAML are also tested against Python's parsers.
 - Telling that a number has no point and no unit, and that a new one keeps the old one's notation.
-- Finding the settings that follow another.
+- Finding the settings that follow another, and the merges that are overridden. Drawn YAML files are
+  judged by Python's parser.
 - That good inputs aren't refused as wrong, and that a run finishes. Drawn systems with pins and shared
   keys go through the whole command, and a separate model judges the saved files.
 - That no change could be smaller, which retries and spare time go first, the reports and the exit

@@ -1,9 +1,10 @@
 // Values that nest in braces and brackets, which are much the same in each format that has them.
 import scan { Scanner }
 import ./entries {
-  Entry, Members, blanks, joined, opening_quote, read_bare, read_quoted, read_quoted_name,
-  skip_line, starts_with_mark,
+  Entry, Members, add_layer, blanks, joined, opening_quote, read_bare, read_quoted,
+  read_quoted_name, skip_line, starts_with_mark,
 }
+import ./layers { Name }
 
 pub table Dialect | separator: Str | comment: Str {
   json            | ":"            | "//"
@@ -73,16 +74,23 @@ pub fn read_key(edit input: Scanner) -> Text {
   }
 }
 
-// A colon is part of a bare key if more of the key follows it, as in `http://host`.
-fn read_yaml_key(edit input: Scanner) -> Text {
+fn read_yaml_key(edit input: Scanner) -> Name {
   if starts_with_mark(input.rest, "?") {
     _ = input.eat("?")
     skip_filler(edit input, :yaml)
   }
 
+  start = input.offset()
   _ = read_spread_anchors(edit input)
-  if opening_quote(input) is some(quote) { return read_quoted_name(edit input, quote) }
+  properties = input.text_since(start)
+  match opening_quote(input) {
+    some(quote) => Name.in_yaml(properties, read_quoted_name(edit input, quote), is_quoted: true)
+    none => Name.in_yaml(properties, read_bare_yaml_key(edit input), is_quoted: false)
+  }
+}
 
+// A colon is part of a bare key if more of the key follows it, as in `http://host`.
+fn read_bare_yaml_key(edit input: Scanner) -> Text {
   from = input.offset()
   var end = from
   loop {
@@ -110,15 +118,28 @@ fn is_at_yaml_pair(input: Scanner) -> Bool {
   ahead.peek_byte() == ':'
 }
 
+fn read_yaml_pair(edit input: Scanner, parent: Str, edit entries: List<Entry>) {
+  first_entry = entries.size
+  name = read_member(edit input, :yaml, parent, edit entries)
+  var members = Members()
+  members.add(name, first_entry, edit entries)
+  members.add_layers(edit entries)
+}
+
 // Reads `name = value` or `name: value`, and returns the name.
 pub fn read_member(
   edit input: Scanner,
   dialect: Dialect,
   parent: Str,
   edit entries: List<Entry>,
-) -> Text {
-  name = if dialect == :yaml { read_yaml_key(edit input) } else { read_key(edit input) }
-  key = joined(parent, name)
+) -> Name {
+  name = if dialect == :yaml {
+    read_yaml_key(edit input)
+  } else {
+    Name { text: read_key(edit input) }
+  }
+
+  key = joined(parent, name.text)
   skip_filler(edit input, dialect)
   if not input.eat(dialect.separator) {
     if dialect == :yaml { return name }  // A key needn't have a value there.
@@ -146,12 +167,14 @@ pub fn read_value(edit input: Scanner, dialect: Dialect, key: Str, edit entries:
       members.add(name, first_of_member, edit entries)
       end_item(edit input, dialect, "}")
     }
+
+    if dialect == :yaml { members.add_layers(edit entries) }
   } else if input.eat("[") {
     var index = 0
     while has_item(edit input, dialect, "]") {
       item = joined(key, "{index}")
       if dialect == :yaml and is_at_yaml_pair(input) {
-        _ = read_member(edit input, dialect, item, edit entries)
+        read_yaml_pair(edit input, item, edit entries)
       } else {
         read_value(edit input, dialect, item, edit entries)
       }
@@ -164,9 +187,7 @@ pub fn read_value(edit input: Scanner, dialect: Dialect, key: Str, edit entries:
     entries.push(if has_properties { Entry { ..entry, from: start } } else { entry })
   }
 
-  for anchor in anchors {
-    for edit entry in entries[first_entry..] { entry.anchors.push(anchor) }
-  }
+  for anchor in anchors { add_layer(edit entries[first_entry..], :anchor(anchor)) }
 }
 
 fn read_scalar(edit input: Scanner, dialect: Dialect, key: Str) -> Entry {

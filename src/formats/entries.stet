@@ -1,32 +1,57 @@
 // What every format's reader produces: where each value is, so that it can be replaced in place.
 import scan { Scanner }
+import ./layers { Layer, Name }
 
 // `key` is the value's path, joined with dots. `from..end` is its text, inside any quotes.
-// `anchors` names each YAML anchor that's on the value, or on a mapping or a list around it.
+// `layers` has what's around a YAML value, innermost first.
 pub data Entry {
   key: Text,
   from: Size,
   end: Size,
-  anchors: List<Text> = [],
+  layers: List<Layer> = [],
   section: Text = "",         // The section of an .ini file that it's in.
   is_replaced: Bool = false,  // It's under a name that the same mapping has again further on.
 }
 
+pub fn add_layer(edit entries: [Entry], layer: Layer) {
+  for edit entry in entries {
+    // Of keys that are directly inside each other, only the outermost can be merged.
+    if layer is :key(_) and entry.layers.last() is some(:key(_)) { _ = entry.layers.pop() }
+    entry.layers.push(layer)
+  }
+}
+
 // The names in one mapping so far, and the position of each one's first entry.
-pub type Members { positions: Map<Text, Size> = Map(), first_entries: List<Size> = [] }
+pub type Members {
+  positions: Map<Text, Size> = Map(),
+  names: List<Name> = [],
+  first_entries: List<Size> = [],
+}
 
 pub fn Members.new() -> Members { Members {} }
 
 // If a name is repeated, most readers drop everything that was under it before.
-pub fn Members.add(edit self, name: Str, first_entry: Size, edit entries: List<Entry>) {
+pub fn Members.add(edit self, take name: Name, first_entry: Size, edit entries: List<Entry>) {
   @first_entries.push(first_entry)
-  if @positions.get(name) is some(earlier) {
+  if @positions.get(name.text) is some(earlier) {
     for edit entry in entries[@first_entries[earlier]..@first_entries[earlier + 1]] {
       entry.is_replaced = true
     }
   }
 
-  @positions[name] = @first_entries.size - 1
+  @positions[name.text] = @first_entries.size - 1
+  @names.push(name)
+}
+
+// Call this when a YAML mapping has ended, since a key overrides a merge from either side of it.
+pub fn Members.add_layers(self, edit entries: List<Entry>) {
+  if @names.is_empty() { return }
+  own_keys = Frozen.of(Set.of(@names))
+  for at, name in @names {
+    end = @first_entries.get(at + 1) else entries.size
+    layer: Layer = if name.is_merge() { :merge(own_keys) } else { :key(name) }
+    add_layer(edit entries[@first_entries[at]..end], layer)
+  }
 }
 
 pub const blanks = ascii_set(" \t")

@@ -2,9 +2,15 @@
 // change them too, though none of their bytes would differ. Text that only looks like a reference
 // counts as one, since that errs toward leaving the file alone.
 import ./entries { Entry, joined, line_ends }
+import ./layers { Carrier, gets_through, unknown_name }
 
-// `users` has the first key that refers to each name. A YAML anchor's name begins with `*`.
-pub type References { users: Map<Text, Text> = Map(), ignores_case: Bool = false }
+// `users` has the first key that refers to each name. `aliases` has every entry that refers to each
+// YAML anchor.
+pub type References {
+  users: Map<Text, Text> = Map(),
+  aliases: Map<Text, List<Entry>> = Map(),
+  ignores_case: Bool = false,
+}
 
 const alias_ends = ascii_set(",[]\{} \t\r\n")
 const variable_bytes = ascii_set_where(byte => byte.is_letter() or byte.is_digit() or byte == '_')
@@ -32,12 +38,15 @@ fn References.add_placeholders(edit self, value: Str, user: Str) {
 // Finds placeholders and `*anchor`.
 pub fn References.find(text: Str, entries: [Entry]) -> References {
   var found = References {}
-  for Entry { key, from, end, .. } in entries {
-    for word in text[from..end].split_in(alias_ends) {
-      if word.starts_with("*") { found.add(word, key.trim_suffix(".<<")) }
+  for entry in entries {
+    value = text[entry.from..entry.end]
+    for word in value.split_in(alias_ends) {
+      if word.strip_prefix("*") is some(anchor) {
+        found.aliases.get_or_insert(anchor, []).push(entry)
+      }
     }
 
-    found.add_placeholders(text[from..end], key)
+    found.add_placeholders(value, entry.key)
   }
 
   found
@@ -93,8 +102,23 @@ fn References.add_in_section(edit self, section: Str, names: [Text], user: Str) 
 
 // The key of a setting that would change along with this entry.
 pub fn References.follower_of(self, entry: Entry) -> Text? {
-  for name in entry.anchors.map(anchor => "*{anchor}") + [entry.key] {
-    if @users.get(@folded(name)) is some(user) { return copy user }
+  @alias_user_of(entry) else @users.get(@folded(entry.key))
+}
+
+fn References.alias_user_of(self, entry: Entry) -> Text? {
+  var around = Set<Carrier>()
+  _ = gets_through(entry.layers, unknown_name, edit around)
+
+  // The outermost anchor goes first. An alias that's overridden may still pass an anchor on its
+  // way, as in `<<: &both [*a, *b]`, so more can turn up.
+  var carriers = Set.of(around.keys().reversed()), done = 0
+  while done < carriers.size {
+    Carrier { anchor, holder } = copy carriers.key_at(done)
+    done += 1
+    aliases = @aliases.get(anchor) else continue
+    for alias in aliases {
+      if gets_through(alias.layers, holder, edit carriers) { return alias.key.trim_suffix(".<<") }
+    }
   }
 
   none

@@ -1,30 +1,33 @@
 // YAML's mappings and lists, by indentation or in brackets. Aliases aren't followed, but each entry
-// lists the anchors that it's under, since editing it would also change whatever refers to those.
-// An anchor just before a value stays in its text, so that value never reads as a number.
+// lists the layers that it's under, since editing it would also change whatever an alias gives it
+// to. An anchor just before a value stays in its text, so that value never reads as a number.
 import scan { Scanner }
 import ./bracketed { read_anchors, read_value }
 import ./entries {
-  Entry, Members, blanks, is_at_line_end, joined, line_ends, no_comments, opening_quote, read_bare,
-  read_quoted_name, skip_line, starts_with_mark,
+  Entry, Members, add_layer, blanks, is_at_line_end, joined, line_ends, no_comments, opening_quote,
+  read_bare, read_quoted_name, skip_line, starts_with_mark,
 }
+import ./layers { Name, unknown_name }
 
 // A key or a list item, whose value takes in the lines that are indented further.
 type Parent {
   indent: Int,
   path: Text,
+  first_entry: Size,
   is_item: Bool = false,
   item_count: Size = 0,
   members: Members = Members(),
   anchors: List<Text> = [],
+  is_unclear: Bool = false,  // A line wasn't understood, so `members` may be wrong.
 }
 
 // Text without quotes may go on in the lines below. After `|` or `>`, a # there isn't a comment.
 type OpenText = plain | block
 
-const document = Parent { indent: -1, path: "" }
+fn document(first_entry: Size) -> Parent { Parent { indent: -1, path: "", first_entry } }
 
 pub fn read_yaml(edit input: Scanner) -> List<Entry> {
-  var entries = List<Entry>(), parents: List<Parent> = [document], open_text: OpenText? = none
+  var entries = List<Entry>(), parents: List<Parent> = [document(0)], open_text: OpenText? = none
   while not input.is_at_end() {
     line_start = input.offset()
     indent = input.eat_while(blanks).size
@@ -34,7 +37,8 @@ pub fn read_yaml(edit input: Scanner) -> List<Entry> {
       // A blank line or a comment doesn't end a value.
     } else if indent == 0
         and (starts_with_mark(input.rest, "---") or starts_with_mark(input.rest, "...")) {
-      parents = [document]
+      close_while(edit parents, edit entries, _ => true)
+      parents.push(document(entries.size))
       _ = input.eat("---") or input.eat("...")
       open_text = read_rest_of_line(edit input, edit parents, edit entries)
     } else if goes_on {
@@ -47,7 +51,29 @@ pub fn read_yaml(edit input: Scanner) -> List<Entry> {
     skip_line(edit input)
   }
 
+  close_while(edit parents, edit entries, _ => true)
   entries
+}
+
+// Takes off the innermost parents that have ended, and adds their layers to the entries in them.
+fn close_while(
+  edit parents: List<Parent>,
+  edit entries: List<Entry>,
+  has_ended: fn(Parent) -> Bool,
+) {
+  while parents.last() is some(parent) and has_ended(parent) {
+    if parent.is_unclear {
+      add_layer(edit entries[parent.first_entry..], :key(unknown_name))
+    } else {
+      parent.members.add_layers(edit entries)
+    }
+
+    for anchor in parent.anchors {
+      add_layer(edit entries[parent.first_entry..], :anchor(anchor))
+    }
+
+    _ = parents.pop()
+  }
 }
 
 // Reads any `- ` marks and the `key:` that begin a line, and leaves the innermost last in
@@ -62,42 +88,45 @@ fn read_markers(
     indent = input.offset() - line_start
 
     // A list may be indented just as far as its key.
-    while parents.last() is some(last)
-        and (last.indent > indent or (last.indent == indent and last.is_item)) {
-      _ = parents.pop()
-    }
+    close_while(
+      edit parents,
+      edit entries,
+      last => last.indent > indent or (last.indent == indent and last.is_item),
+    )
 
     edit list = parents[parents.size - 1]
     path = joined(list.path, "{list.item_count}")
     list.item_count += 1
-    parents.push(Parent { indent, path, is_item: true })
+    parents.push(Parent { indent, path, first_entry: entries.size, is_item: true })
     _ = input.eat("-")
     input.skip_while(blanks)
   }
 
   indent = input.offset() - line_start
   name = read_name(edit input) else return
-  while parents.last() is some(last) and last.indent >= indent { _ = parents.pop() }
+  close_while(edit parents, edit entries, last => last.indent >= indent)
+  path = joined(parents[parents.size - 1].path, name.text)
   parents[parents.size - 1].members.add(name, entries.size, edit entries)
-  parents.push(Parent { indent, path: joined(parents[parents.size - 1].path, name) })
+  parents.push(Parent { indent, path, first_entry: entries.size })
 }
 
 // Reads `name:` if that's next, and otherwise nothing.
-fn read_name(edit input: Scanner) -> Text? {
+fn read_name(edit input: Scanner) -> Name? {
   // The key in `? key` and `: value` can be anything, so both halves go under the name "?".
   if starts_with_mark(input.rest, "?") or starts_with_mark(input.rest, ":") {
     _ = input.next()
-    return "?"
+    return unknown_name
   }
 
   var ahead = copy input
   _ = read_anchors(edit ahead)
   if ahead.peek_byte() is some('{' | '[') { return none }
 
+  properties = ahead.text_since(input.offset())
   name = if opening_quote(ahead) is some(quote) {
-    read_quoted_name(edit ahead, quote)
+    Name.in_yaml(properties, read_quoted_name(edit ahead, quote), is_quoted: true)
   } else {
-    try read_bare_name(edit ahead)
+    Name.in_yaml(properties, try read_bare_name(edit ahead), is_quoted: false)
   }
 
   ahead.skip_while(blanks)
@@ -144,11 +173,10 @@ fn read_rest_of_line(
     if not is_at_line_end(input) and input.peek_byte() != '#' {
       entries.truncate(first_entry)
       entries.push(Entry { ..read_bare(edit input, key, line_ends, "#"), from })
+      for edit parent in parents { parent.is_unclear = true }
     }
   }
 
-  anchors = parents.flat_map(parent => parent.anchors)
-  for edit entry in entries[first_entry..] { entry.anchors.extend(anchors) }
   if not is_text { return none }
   if ahead.peek_byte() is some('|' | '>') { :block } else { :plain }
 }

@@ -1,0 +1,53 @@
+// What's around a YAML value, as far as it decides where aliases and merges can take that value.
+
+// A key in a mapping. In YAML `404` and `"404"` are different keys, and only a bare `<<` merges, so
+// `tag` has the key's type. It's empty if that's up to the reader.
+pub data Name { text: Text, tag: Text = "" }
+
+// Stands for a key that wasn't read, which can't be known to equal any other.
+pub const unknown_name = Name { text: "?", tag: "?" }
+
+const typed_words: List<Text> = ["null", "true", "false", "yes", "no", "y", "n", "on", "off"]
+
+// `properties` has any anchor and tag that come before the key.
+pub fn Name.in_yaml(properties: Str, take text: Text, is_quoted: Bool) -> Name {
+  tag: Str = if properties.words().first_where(word => word.starts_with("!")) is some(written) {
+    written
+  } else if not is_quoted and text == "<<" {
+    "!!merge"
+  } else if not is_quoted and may_have_type(text) {
+    ""
+  } else {
+    "!!str"
+  }
+
+  Name { text, tag }
+}
+
+fn may_have_type(bare: Str) -> Bool {
+  bare.get(0) is none | some('0'..='9' | '+' | '-' | '.' | '~')
+    or typed_words.any(word => bare.equals_no_case_ascii(word))
+}
+
+pub fn Name.is_merge(self) -> Bool { @tag == "!!merge" }
+
+// A value is under an anchor, under a key, or under the `<<` of a mapping with these keys of its
+// own.
+pub type Layer = anchor(Text) | key(Name) | merge(Frozen<Set<Name>>)
+
+// An anchor that has the value, and the key that holds the value if that anchor is merged.
+pub data Carrier { anchor: Text, holder: Name }
+
+// Follows a value outward through the layers, from where `holder` has it, and adds the anchors that
+// it passes. Returns false if a mapping overrides it on the way.
+pub fn gets_through(layers: [Layer], take holder: Name, edit carriers: Set<Carrier>) -> Bool {
+  for layer in layers {
+    match layer {
+      :anchor(anchor) => carriers.add(Carrier { anchor, holder })
+      :key(name) => holder = name
+      :merge(own_keys) => if holder != unknown_name and own_keys.has(holder) { return false }
+    }
+  }
+
+  true
+}
