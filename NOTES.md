@@ -1,25 +1,7 @@
 # Notes
 
 ## Open questions about the spec
-- **What is a "measured floor"?** Taken as the helper's slowest measured response, since that is
-  the safest reading. The map can ask for a percentile instead.
-- **What if a pinned timeout is already below its floor?** Two rules collide, so the command
-  reports that the settings can't fit, and changes nothing.
-- **May a timeout go up?** Taken as yes, since each caller has to wait long enough. A caller that
-  gives up too early is raised if there's room, before its helpers are trimmed.
-- **If one call chain can't fit, should the others still be rewritten?** Taken as no.
-- **What if a value has to change, and another setting follows it,** as through a YAML alias? That
-  one's floor is unknown, so the command names both, exits with 2 and changes nothing. It doesn't look
-  for another fit that spares the value, but pinning it does that. It also refuses if the service's
-  reader ignores `[DEFAULT]`. The alternative is to treat a followed value as pinned.
-- **Should a reference from another file stop a change too?** Taken as no, since `${T}` in app.yaml
-  is often just how a .env file's `T` reaches its call. Any other user of `T` changes unreported.
-- **How far may a timeout rise where the entry doesn't lead?** Taken as without limit, so it may
-  become years above a helper with many growing pauses. The alternative is to leave those alone.
-- **Does a pause grow from the last one before or after rounding?** Taken as after rounding up, which
-  errs long: ten pauses from 10 ms at 1.1 count as 187 ms, where exactly they're under 160.
-- **Is a .env file ever a shell script?** Taken as no: it has one setting on each line. A second one
-  after `;`, a line that's continued with `\`, and `$((T * 2))` aren't understood.
+None.
 
 ## Rules that must always hold
 1. No caller gives up while the work beneath it, with all its retries and pauses, may still be
@@ -35,6 +17,9 @@
 9. No other setting changes through a YAML alias or merge.
 
 ## Other rules
+- If a pinned timeout is below its floor, the settings can't fit. If one call chain can't fit, the
+  others aren't rewritten either.
+- A caller that gives up too early is raised if there's room, before its helpers are trimmed.
 - Every call keeps a first retry before any keeps a second, unless its first can't fit. Cheaper
   retries are kept first.
 - The timeouts that are most generous, in proportion to the least they could be, are trimmed first.
@@ -42,9 +27,12 @@
   further than it has to be, and pauses never change.
 - Calls that name the same key in the same file share one value, which has to suit them all. A pin
   by one service holds for all that share the file.
-- Services that the entry doesn't lead to are fitted too, with no deadline of their own.
+- Services that the entry doesn't lead to are fitted too, with no deadline of their own, so a
+  timeout there may rise without limit.
 - Measured times and growing pauses are rounded up to whole milliseconds. A percentile is by nearest
   rank, no floor is below 1 ms, and times for services that aren't called are ignored.
+- Each pause grows from the last one after that's rounded up, so ten pauses from 10 ms at 1.1 count
+  as 187 ms.
 - A new value keeps the old one's notation where it can. `5s` may become `697ms`, but a value that
   had a fraction or is listed in `in_seconds` stays in seconds.
 - The map is refused if it has an unknown field or service, calls in a circle, a called service with
@@ -54,8 +42,9 @@
   leading zero or is a YAML anchor or alias. So is a timeout of 0, which often means "no limit", and
   a value in a JSON or YAML mapping that a later key of the same name replaces.
 - A setting follows another in the same file through a YAML alias, `${key}` or `${list[0].key}`,
-  `$KEY` in .env, or `%(key)s`, `${section:key}` or `[DEFAULT]` in an .ini file. A reference from
-  another file, or in any other notation, isn't seen.
+  `$KEY` in .env, or `%(key)s`, `${section:key}` or `[DEFAULT]` in an .ini file, even if the
+  service's reader ignores `[DEFAULT]`. A reference in any other notation isn't seen.
+- If a value that's followed would change, the command doesn't look for another fit that spares it.
 - Only a mapping's own key overrides a merge, even with no value. An earlier mapping in
   `<<: [*a, *b]` doesn't, nor does a key of another type (`"404"` for `404`) or one that's on a line
   of its own after `?`. A quoted `"<<"` isn't a merge. No override is seen if either mapping has a

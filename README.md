@@ -53,6 +53,13 @@ setting a value of its own in place of the alias or the placeholder, or pin the 
 A YAML mapping doesn't follow a value through its `<<` if it sets, itself, the merged key that holds
 the value.
 
+Two limits to know of:
+
+- A reference from another file isn't seen. If app.yaml uses a .env file's `T` as `${T}`, it changes
+  along with `T`, and that isn't reported.
+- A .env file isn't read as a shell script. It has one setting on each line, so a second one after
+  `;`, a line that's continued with `\`, and `$((T * 2))` aren't understood.
+
 **Response times** are CSV with the columns `service` and `ms`, and a row for each response. A
 service's slowest response is the floor for every timeout on a call to it.
 
@@ -112,8 +119,8 @@ those values holds of the saved files because of this check.
 - Telling that a number has no point and no unit, and that a new one keeps the old one's notation.
 - Finding the settings that follow another, and the merges that are overridden. Drawn YAML files are
   judged by Python's parser.
-- That good inputs aren't refused as wrong, and that a run finishes. Drawn systems with pins and shared
-  keys go through the whole command, and a separate model judges the saved files.
+- That good inputs aren't refused as wrong, and that a run finishes. Drawn systems with pins, shared
+  keys and whole seconds go through the whole command, and a separate model judges the saved files.
 - That no change could be smaller, which retries and spare time go first, the reports and the exit
   codes. That includes whether an explanation names everything that's in the way.
 - Reading and writing the disk, and what happens after a crash, on a full disk, with two runs at once
