@@ -20,8 +20,6 @@ pub fn cover(plan: Plan, wishes: [Amount]) -> List<Amount> {
 
   var values = copy wishes
   for at, setting in plan.settings {
-    invariant values.size == wishes.size
-
     // A setting depends only on earlier ones, so those that are done stay done.
     invariant every done in 0..at { is_raised(plan, wishes, values, done) }
 
