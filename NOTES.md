@@ -1,43 +1,56 @@
 # Notes
 
 ## Open questions about the spec
-None.
+- Should a "which also has to cover" row name the shared key too? I took "a call's reason" to be
+  the one in brackets on the call's own row, so those rows don't.
 
 ## Rules that must always hold
 1. No caller gives up while the work beneath it, with all its retries and pauses, may still be
-   running, and checkout meets its deadline.
+   running, and every entry meets its own deadline with the same files. A timeout covers each
+   operation that it's used for.
 2. No timeout is left below its measured floor.
 3. A pinned value stays as it is.
-4. Retries are never added, and none is taken away if trimming spare time is enough.
+4. Retries are never added, and none is taken away if trimming spare time meets all the deadlines.
 5. Settings that already fit don't change.
-6. I'm told that it can't fit only when no settings could, and then no file is touched.
+6. I'm told that it can't fit only when no settings could meet all the deadlines, and then no file
+   is touched.
 7. Nothing in my files changes but the timeouts and retry counts that the map names.
 8. A timeout in whole seconds is never given a fraction. Every rule about fitting speaks of the
    values that each setting can take.
 9. No other setting changes through a YAML alias or merge.
+10. The order of `entries` never changes a fitted value.
 
 ## Other rules
 - If a pinned timeout is below its floor, the settings can't fit. If one call chain can't fit, the
   others aren't rewritten either.
 - A caller that gives up too early is raised if there's room, before its helpers are trimmed.
 - Every call keeps a first retry before any keeps a second, unless its first can't fit. Cheaper
-  retries are kept first.
+  retries are kept first. A retry's cost is what it adds to all the entries' worst waits, summed,
+  at the tightest settings.
 - The timeouts that are most generous, in proportion to the least they could be, are trimmed first.
   No trimmed timeout is left where its next larger value would also fit. A timeout is never raised
   further than it has to be, and pauses never change.
 - Calls that name the same key in the same file share one value, which has to suit them all. A pin
   by one service holds for all that share the file.
-- Services that the entry doesn't lead to are fitted too, with no deadline of their own, so a
-  timeout there may rise without limit.
+- Operations that no entry leads to are fitted too, with no deadline of their own, so a timeout
+  there may rise without limit. A key that they share with an entry's calls has to suit them too.
+- An entry that's called by another meets its own deadline. Its callers cover its work and its floor,
+  and not that deadline.
+- `payment/refund` is only how an operation is shown. A service of that name is a different thing.
 - Measured times and growing pauses are rounded up to whole milliseconds. A percentile is by nearest
-  rank, no floor is below 1 ms, and times for services that aren't called are ignored.
+  rank, no floor is below 1 ms, and times for services that aren't called are ignored. So are rows
+  that name an operation that isn't among their service's `operations`. A blank cell names none.
 - Each pause grows from the last one after that's rounded up, so ten pauses from 10 ms at 1.1 count
   as 187 ms.
 - A new value keeps the old one's notation where it can. `5s` may become `697ms`, but a value that
   had a fraction or is listed in `in_seconds` stays in seconds.
-- The map is refused if it has an unknown field or service, calls in a circle, a called service with
-  no measured times, a key with two meanings, a timeout that's shared with a call beneath it, or a
-  key in `pinned` or `in_seconds` that no call uses.
+- The map is refused if it has an unknown field, service or operation, operations that call each
+  other in a circle, a called one with no measured times, a key with two meanings, a timeout that's
+  shared with a call beneath it, or a key in `pinned` or `in_seconds` that no call uses.
+- It's also refused for `entries` beside `entry` or `deadline_ms`, `operations` beside `own_ms` or
+  `steps`, empty `entries` or `operations`, an operation with an empty name, an entry that's listed
+  twice (even with another deadline), or a call or an entry that lacks a needed operation. So `entry`
+  can't name a service that has operations. Any of these fields counts as left out if it's `null`.
 - A value is refused if it's missing, set twice, negative or finer than a millisecond, or if it has a
   leading zero or is a YAML anchor or alias. So is a timeout of 0, which often means "no limit", and
   a value in a JSON or YAML mapping that a later key of the same name replaces.
@@ -57,6 +70,9 @@ None.
 - An explanation shows the tightest settings that are allowed, and leaves out the parallel branches,
   floors and helpers' work that aren't in the way. Mending all that it shows is enough, unless a
   timeout in whole seconds would have to be under a second.
+- The report has a line for each entry, and an explanation starts with a paragraph for each deadline
+  that can't be met, both in the listed order. Where a call's reason names a helper other than the
+  one that it calls, it also names the key that they share.
 - Each file is replaced whole and keeps its mode. A crash can leave some files old and some new, and
   the next run fits them from there. Runs on one folder take turns, and nothing is saved if someone
   else is found to have edited a file during the run.
