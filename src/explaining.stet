@@ -176,6 +176,13 @@ fn Chain.add_helper(edit self, helper: Size, excess: Amount) {
   }
 }
 
+// Names the key to split, if the need comes from another call's helper.
+fn Tightest.describe_sharing(self, call: Call, need: Need) -> Text {
+  if need == :floor_of(call.helper) or need == :work_of(call.helper) { return "" }
+  number = @network.numbers[call.timeout] else panic("only a key can be shared")
+  ", which shares {number.place.describe()}"
+}
+
 fn Tightest.describe_call(self, edit chain: Chain, call: Call) -> Text {
   reason = if @network.plan.settings[call.timeout].is_pinned {
     @describe_pin(call.timeout)
@@ -183,6 +190,7 @@ fn Tightest.describe_call(self, edit chain: Chain, call: Call) -> Text {
     need = @network.greatest_need(@values, call.timeout)
     is_rounded = @network.time_for(@values, need) < @values[call.timeout]
     @mention(edit chain, call.timeout, need)
+      + @describe_sharing(call, need)
       + if is_rounded { ", rounded up to whole seconds" } else { "" }
   }
 

@@ -58,7 +58,7 @@ test "a chain that can't fit isn't hidden by a slower one behind the same timeou
         900 ms      calls pay with a timeout of 900 ms (the work of pay)
         200 ms        which also has to cover the measured floor of pay
         800 ms        which also has to cover the work of stock
-        900 ms      calls stock with a timeout of 900 ms (the work of pay)
+        900 ms      calls stock with a timeout of 900 ms (the work of pay, which shares T in all.env)
         900 ms  pay, at its tightest
         900 ms    its own work
         800 ms  stock, at its tightest
@@ -100,6 +100,15 @@ test "rounding is named only where it makes a timeout longer" {
     (1999, `"T"`, "5,000 ms (T in all.env is pinned)"),
   )
   expect explained_in_seconds("\"own_ms\": {own_ms}", 1500, pinned).lines()[2].ends_with(ending)
+}
+
+test "a shared key is named before the rounding, and only for another helper's need" {
+  services = `"shop": {"settings": "all.env", "in_seconds": ["T"], "steps": [`
+    + `{"call": "stock", "timeout": "T"}, {"call": "pay", "timeout": "T"}]}, "pay": {}, "stock": {}`
+  expect explain(network_of(services, "T=5", 1999))[0].lines()[2..] == [
+    "  1,000 ms    calls stock with a timeout of 1,000 ms (the measured floor of pay, which shares T in all.env, rounded up to whole seconds)",
+    "  1,000 ms    calls pay with a timeout of 1,000 ms (the measured floor of pay, rounded up to whole seconds)",
+  ]
 }
 
 test "a timeout in whole seconds is held up by all that's above the second it has to get down to" {
