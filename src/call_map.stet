@@ -36,11 +36,15 @@ pub data Service {
   steps: List<Work>,
 }
 
-pub data CallMap { entry: Text, deadline: Amount, percentile: Percentile, services: List<Service> }
+pub data MappedEntry { name: Text, deadline: Amount }
+
+pub data CallMap { entries: List<MappedEntry>, percentile: Percentile, services: List<Service> }
 
 pub fn CallMap.parse(text: Str) -> CallMap {
   options = json.Options { allow_comments: true }
-  read_map(json.parse_with(text, options).root()) catch e { fail problem(describe(e, text)) }
+  read_map(json.parse_with(text, options).root()) catch json.Error(e) {
+    fail problem(describe(e, text))
+  }
 }
 
 // An Error's own text hides the services' names.
@@ -54,11 +58,10 @@ fn describe(error: json.Error, text: Str) -> Text {
 
 // Unknown names are refused throughout, since a misspelled "pinned" would otherwise pin nothing.
 fn read_map(root: Node) -> CallMap {
-  root.deny_unknown_names(["entry", "deadline_ms", "floor_percentile", "services"])
+  root.deny_unknown_names(["entries", "entry", "deadline_ms", "floor_percentile", "services"])
   percentile = root.at("floor_percentile")
   CallMap {
-    entry: root.at("entry").text(),
-    deadline: root.at("deadline_ms").int(1, too_long - 1),
+    entries: read_entries(root),
     percentile: if percentile.has_value() {
       percentile.decimal(1, slowest, places: 3)
     } else {
@@ -67,6 +70,30 @@ fn read_map(root: Node) -> CallMap {
     services: root.at("services").entries().map(member => read_service(member.name, member.value)),
   }
 }
+
+fn read_entries(root: Node) -> List<MappedEntry> {
+  listed = root.at("entries")
+  if not listed.has_value() {
+    return [MappedEntry { name: root.at("entry").text(), deadline: read_deadline(root) }]
+  }
+
+  if root.at("entry").has_value() or root.at("deadline_ms").has_value() {
+    fail listed.error("can't be given beside entry or deadline_ms")
+  }
+
+  var entries = List<MappedEntry>()
+  for node in listed.items() {
+    node.deny_unknown_names(["service", "deadline_ms"])
+    name = node.at("service").text()
+    if entries.any(entry => entry.name == name) { fail problem("entries: {name} is listed twice") }
+    entries.push(MappedEntry { name, deadline: read_deadline(node) })
+  }
+
+  if entries.is_empty() { fail listed.error("can't be empty") }
+  entries
+}
+
+fn read_deadline(node: Node) -> Amount { node.at("deadline_ms").int(1, too_long - 1) }
 
 fn read_service(name: Str, node: Node) -> Service {
   node.deny_unknown_names(["settings", "own_ms", "pinned", "in_seconds", "steps"])

@@ -13,8 +13,7 @@ test "a whole map is read" {
       + `"a": {"settings": "a.env", "own_ms": 5, "pinned": ["T"], "in_seconds": ["P"]}, "b": {}}}`
   )
   expect map == CallMap {
-    entry: "a",
-    deadline: 900,
+    entries: [MappedEntry { name: "a", deadline: 900 }],
     percentile: 99_900,
     services: [
       Service {
@@ -61,4 +60,23 @@ test "a mistake in a step is refused with its place" {
   expect refusal(`{"call": "b", "timeout": 1, "backoff": 0.5}`).contains("backoff")
   expect refusal(`{"call": "b", "timeout": 1, "retries": 1, "attempts": 2}`).contains("both")
   expect refusal(`{"sequence": [], "parallel": []}`).contains("parallel")
+}
+
+test "a mistake in the entries is refused with its place" {
+  beside = "entries: can't be given beside entry or deadline_ms"
+  (fields, message) = each(
+    (`"entries": [FIRST], "entry": "a"`, beside),
+    (`"entries": [FIRST], "deadline_ms": 9`, beside),
+    (`"entries": []`, "entries: can't be empty"),
+    (`"entries": [FIRST, {"service": "a", "deadline_ms": 5}]`, "entries: a is listed twice"),
+    (`"entries": [{"service": "a"}]`, "entries[0].deadline_ms: is needed"),
+    (
+      `"entries": [{"service": "a", "deadline": 5}]`,
+      "entries[0].deadline: isn't allowed here. Did you mean deadline_ms?",
+    ),
+  )
+  entries = fields.replace("FIRST", `{"service": "a", "deadline_ms": 9}`)
+  expect CallMap.parse(`{"services": {"a": {}}, ` + entries + "}") fails Problem {
+    message: "{message}",
+  }
 }

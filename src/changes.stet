@@ -110,12 +110,20 @@ pub fn in_ms(wait: Amount) -> Text {
 
 pub fn report(network: Network, values: [Amount]) -> Text {
   plan = network.plan
-  entry = printf.replace_control_chars(network.names[plan.entry])
-  before = in_ms(plan.worst_wait(plan.current_values()))
-  deadline = "Its deadline is {in_ms(plan.deadline)}."
+  current = plan.current_values()
   changes = list_changes(network, values)
+  var waits = ""
+  for entry in plan.entries {
+    name = printf.replace_control_chars(network.names[entry.service])
+    before = in_ms(plan.worst_wait(entry, current))
+    after = in_ms(plan.worst_wait(entry, values))
+    wait = if changes.is_empty() { "is {before}" } else { "goes from {before} to {after}" }
+    waits.add("The worst wait for {name} {wait}. Its deadline is {in_ms(entry.deadline)}.\n")
+  }
+
   if changes.is_empty() {
-    return "The settings already fit. The worst wait for {entry} is {before}. {deadline}\n"
+    separator = if plan.entries.size > 1 { "\n" } else { " " }
+    return "The settings already fit.{separator}{waits}"
   }
 
   var rows: List<List<Text>> = [["file", "key", "was", "now", "why"]]
@@ -123,7 +131,5 @@ pub fn report(network: Network, values: [Amount]) -> Text {
     rows.push([place.file, place.key, was, now, reason])
   }
 
-  after = in_ms(plan.worst_wait(values))
-  unicode.format_table(rows, [:left, :left, :right, :right])
-    + "\nThe worst wait for {entry} goes from {before} to {after}. {deadline}\n"
+  unicode.format_table(rows, [:left, :left, :right, :right]) + "\n{waits}"
 }

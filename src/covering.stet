@@ -64,7 +64,12 @@ pub proof fn raised_values_fit(plan: Plan, wishes: [Amount], values: [Amount], o
   claim fits(plan, values)
 
   raised_values_are_least(plan, wishes, values, other, values.size)
-  never_waits_longer(plan.services[plan.entry], plan.settings, values, other, values.size)
+  prove every entry in plan.entries {
+    exact_wait(plan.services[entry.service], values) <= entry.deadline
+  } by {
+    never_waits_longer(plan.services[entry.service], plan.settings, values, other, values.size)
+  }
+
   prove every at in 0..values.size { setting_fits(plan, values, at) } by {
     helpers_never_wait_longer(plan, values, other, at)
   }

@@ -5,25 +5,19 @@ import unicode
 import ./changes { in_ms }
 import ./covering { cover }
 import ./network { Need, Network, calls_in }
+import ./plan { Entry }
 import ./waits { Amount, Call, Step, too_long }
 
 // Returns a paragraph for each limit that can't be met.
 pub fn explain(network: Network) -> List<Text> {
   plan = network.plan
   tightest = Tightest { network, values: cover(plan, List<Amount>.filled(plan.settings.size, 0)) }
-  var paragraphs = List<Text>()
-  if plan.worst_wait(tightest.values) > plan.deadline {
-    paragraphs.push(
-      line("{network.names[plan.entry]} can't meet its deadline of {in_ms(plan.deadline)}.")
-        + tightest.describe_chain(plan.entry, plan.deadline)
-    )
-  }
-
+  var about_calls = Set<Text>()
   for caller, step in plan.services {
-    for call in calls_in(step) { paragraphs.extend(tightest.explain_call(caller, call)) }
+    for call in calls_in(step) { about_calls.extend(tightest.explain_call(caller, call)) }
   }
 
-  Set.of(paragraphs).keys()
+  plan.entries.filter_map(entry => tightest.explain_entry(entry)) + about_calls.keys()
 }
 
 fn line(text: Str) -> Text { printf.replace_control_chars(text) + "\n" }
@@ -31,6 +25,12 @@ fn line(text: Str) -> Text { printf.replace_control_chars(text) + "\n" }
 data Tightest { network: read Network, values: List<Amount> }
 
 fn Tightest.wait_of(self, step: Step) -> Amount { step.worst_wait(@values) }
+
+fn Tightest.explain_entry(self, entry: Entry) -> Text? {
+  if @network.plan.worst_wait(entry, @values) <= entry.deadline { return none }
+  line("{@network.names[entry.service]} can't meet its deadline of {in_ms(entry.deadline)}.")
+    + @describe_chain(entry.service, entry.deadline)
+}
 
 fn Tightest.explain_call(self, caller: Size, call: Call) -> List<Text> {
   timeout = @values[call.timeout]

@@ -1,7 +1,7 @@
 import random
 import ./call_map { CallMap }
 import ./fitting { fit }
-import ./samples { network_of }
+import ./samples { network_of, network_under }
 import ./settings_file { SettingsFile }
 
 const pay = `"pay": {"settings": "all.env", "own_ms": 30, "pinned": ["TRIES"], "steps": [`
@@ -75,6 +75,18 @@ test "a pinned timeout that's too short is explained once, however many calls us
   expect paragraphs.map(paragraph => copy paragraph.lines()[0])
     == ["{start} is below pay's measured floor of 200 ms.", "{start} can't cover pay's work."]
   expect paragraphs[1].contains("380 ms  pay, at its tightest")
+}
+
+test "each missed deadline is explained in the listed order, before anything else" {
+  entries = `"entries": [{"service": "pay", "deadline_ms": 379},`
+    + `{"service": "bank", "deadline_ms": 1}, {"service": "shop", "deadline_ms": 98}]`
+  services = `"shop": {"steps": [{"call": "stock", "timeout": 99}]},` + helpers
+  paragraphs = explain(network_under(entries, services, settings))
+  expect paragraphs.map(paragraph => copy paragraph.lines()[0]) == [
+    "pay can't meet its deadline of 379 ms.",
+    "shop can't meet its deadline of 98 ms.",
+    "shop's call to stock has a timeout of 99 ms (fixed in the map), which is below stock's measured floor of 100 ms.",
+  ]
 }
 
 test "a wait that overflows is explained, even where the entry doesn't lead to it" {

@@ -94,12 +94,14 @@ fn can_grant(plan: Plan, wishes: [Amount]) -> Bool {
 data Share { at: Size, weight: Amount }
 
 // Every call gets a first retry before any gets a second. Cheap retries go first, so more are kept.
+// A retry costs what it adds to the sum of the entries' worst waits.
 fn retry_shares(plan: Plan) -> List<Share> {
-  var costs = List<(Amount, Size)>(), wishes = List<Amount>.filled(plan.settings.size, 0)
+  var costs = List<(i128, Size)>(), wishes = List<Amount>.filled(plan.settings.size, 0)
   for at, setting in plan.settings {
     if setting.kind != :retries or setting.is_pinned or setting.current == 0 { continue }
     wishes[at] = 1
-    costs.push((plan.worst_wait(cover(plan, wishes)), at))
+    values = cover(plan, wishes)
+    costs.push((plan.entries.sum(entry => i128(plan.worst_wait(entry, values))), at))
     wishes[at] = 0
   }
 

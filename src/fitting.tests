@@ -1,4 +1,4 @@
-import ./plan { Setting }
+import ./plan { Entry, Setting }
 import ./samples { call, plan_of, retries, timeout }
 import ./waits { Call, Pauses, Step }
 
@@ -44,6 +44,25 @@ test "a caller is raised to cover its helper, unless it's pinned" {
       5000,
     )
   ) == [1, 150, 0, 300]
+}
+
+test "a retry costs what it adds to all the entries' waits, however long those are" {
+  // Only one retry fits. The first adds 100 ms to two entries, and the second adds to just one.
+  (second, expected) = each((199, [0, 1]), (201, [1, 0]))
+  own_time = each(0, too_long - 300)
+  both = Entry { service: 1, deadline: 100 + 2 * second }
+  first_only = Entry { service: 2, deadline: too_long - 1 }
+  plan = Plan.of(
+    [retries(1), timeout(100, 100, 0), retries(1), timeout(second, second, 0)],
+    [
+      :own_work(0),
+      :sequence([call(0, 0), call(0, 1)]),
+      :sequence([:own_work(own_time), call(0, 0)]),
+    ],
+    each([both, first_only], [first_only, both]),
+  ) else panic("the plan is in order")
+
+  expect fit(plan) == [expected[0], 100, expected[1], second]
 }
 
 test "the largest values are cut down" {

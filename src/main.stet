@@ -8,7 +8,7 @@ import ./proposal { CannotFit, propose }
 import ./storage { read_all, save_all }
 
 // Rewrites the timeouts and retry counts in services' settings files, so that each caller waits
-// long enough for its helpers and the whole request meets its deadline.
+// long enough for its helpers and every entry meets its deadline.
 data Options {
   folder: cli.File,  // the folder that the map's settings files are in
   map: cli.File,     // the map of calls, in JSON

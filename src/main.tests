@@ -340,6 +340,33 @@ test "a mapping that overrides a merged value is left as it is" with scenarios {
   })
 }
 
+test "an entry meets its own deadline, and another that calls it covers its work" with scenarios {
+  with_shop(() => {
+    write_file("etc/checkout.yaml", "stock:\n  timeout: 500ms\n")
+    write_file("etc/stock.toml", "warehouse_s = 4\n")
+    write_file("times.csv", "service,ms\nstock,120\nwarehouse,100\n")
+    write_file(
+      "calls.json",
+      `{"entries": [{"service": "stock", "deadline_ms": 2500}, {"service": "checkout", "deadline_ms": 5000}],`
+        + `"services": {"warehouse": {},`
+        + `"checkout": {"settings": "checkout.yaml", "steps": [{"call": "stock", "timeout": "stock.timeout"}]},`
+        + `"stock": {"settings": "stock.toml", "own_ms": 10, "in_seconds": ["warehouse_s"],`
+        + `"steps": [{"call": "warehouse", "timeout": "warehouse_s"}]}}}`,
+    )
+    stdout = """
+      file           key              was     now  why
+      checkout.yaml  stock.timeout  500ms  2010ms  raised to cover the work of stock
+      stock.toml     warehouse_s        4       2  trimmed spare time
+
+      The worst wait for stock goes from 4,010 ms to 2,010 ms. Its deadline is 2,500 ms.
+      The worst wait for checkout goes from 500 ms to 2,010 ms. Its deadline is 5,000 ms.
+      This would change 2 files.
+
+      """
+    expect run_command("{command} --check") == CommandResult { exit_code: 3, stdout }
+  })
+}
+
 // The file and the key of each row in a report's table.
 fn reported_keys(output: Str) -> Set<Text> {
   rows = output.cut_text("\n\n").0.lines()

@@ -4,7 +4,7 @@ import ./call_map { CallMap }
 import ./linker { Linker }
 import ./links { Links, is_renumbered, mirrors_after_renumbering }
 import ./places { Number }
-import ./plan { Plan, Setting }
+import ./plan { Entry, Plan, Setting }
 import ./problem { problem }
 import ./rules { is_pause, position_of }
 import ./settings_file { Files }
@@ -29,11 +29,14 @@ pub spec fn Network.links(self, map: CallMap, files: Files) -> Links {
   }
 }
 
-// The plan has the map's entry, deadline and calls, with the files' values, the map's pins and the
-// helpers' floors. It asks for nothing more, and none of its settings is a pause.
+// The plan has the map's entries, deadlines and calls, with the files' values, the map's pins and
+// the helpers' floors. It asks for nothing more, and none of its settings is a pause.
 pub spec fn Network.is_true_to(self, map: CallMap, files: Files) -> Bool {
-  position_of(map.services, map.entry) == @plan.entry
-    and @plan.deadline == map.deadline
+  @plan.entries.size == map.entries.size
+    and (every at, entry in map.entries {
+      position_of(map.services, entry.name) == @plan.entries[at].service
+        and entry.deadline == @plan.entries[at].deadline
+    })
     and @plan.services.size == map.services.size
     and (every at, service in map.services {
       @links(map, files).mirrors_service(service, @plan.services[at])
@@ -52,7 +55,11 @@ pub fn Network.of(map: CallMap, files: Files, floors: Map<Text, Amount>) -> Netw
 
   names: List<Text> = map.services.map(service => service.name)
   var linker = Linker(map.services, files, floors)
-  entry = linker.position_of(map.entry)
+  entries = map.entries.map(entry => Entry {
+    service: linker.position_of(entry.name),
+    deadline: entry.deadline,
+  })
+
   steps = linker.link_services(map.services)
   linker.places.refuse_unused_keys()
 
@@ -62,8 +69,7 @@ pub fn Network.of(map: CallMap, files: Files, floors: Map<Text, Amount>) -> Netw
   plan = Plan.of(
     order.map(was => linker.settings[was]),
     steps.map(step => renumbered(step, new_positions)),
-    entry,
-    map.deadline,
+    entries,
   ) else panic("the settings were put in order")
 
   network = Network { plan, names, floors, numbers: order.map(was => linker.numbers[was]) }

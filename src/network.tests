@@ -17,7 +17,8 @@ test "keys and fixed numbers both count toward the worst wait" {
       + `"bank": {}`,
     settings,
   )
-  expect network.plan.worst_wait(network.plan.current_values()) == 7 + 3 * 2000 + 10 + 25 + 120
+  expect network.plan.worst_wait(network.plan.entries[0], network.plan.current_values())
+    == 7 + 3 * 2000 + 10 + 25 + 120
   expect setting_for(network, "TRIES") == Setting { kind: :retries, current: 2 }
   expect setting_for(network, "A")
     == Setting { kind: :timeout, current: 500, floor: 50, is_pinned: true, helpers: [2] }

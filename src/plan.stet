@@ -33,15 +33,17 @@ pub fn Setting.round_up(self, time: Amount) -> Amount {
   if @can_take(time) { time } else { @round_down(time).checked_add(1000) else too_long }
 }
 
+// The position of a service, and how long its work may take.
+pub data Entry { service: Size, deadline: Amount }
+
 // `services` holds each service's own work and calls. A timeout is listed after every setting that
 // its helpers use, so one pass over the settings works upward from the deepest calls.
 pub type Plan {
   pub readonly settings: List<Setting>,
   pub readonly services: List<Step>,
-  pub readonly entry: Size,
-  pub readonly deadline: Amount,
+  pub readonly entries: List<Entry>,
 }
-  claim @entry < @services.size and @deadline < too_long
+  claim every entry in @entries { entry.service < @services.size and entry.deadline < too_long }
   claim every step in @services { is_linked(step, @settings, @settings.size) }
   claim every at in 0..@settings.size { is_in_order(@settings, @services, at) }
 
@@ -86,23 +88,21 @@ fn check_links(step: Step, settings: [Setting], count: Size) -> Bool {
 pub fn Plan.of(
   take settings: List<Setting>,
   take services: List<Step>,
-  entry: Size,
-  deadline: Amount,
+  take entries: List<Entry>,
 ) -> Plan? {
   claim if result is some(plan) {
-    plan.settings == settings
-      and plan.services == services
-      and plan.entry == entry
-      and plan.deadline == deadline
+    plan.settings == settings and plan.services == services and plan.entries == entries
   }
 
   claim (result is not none)
-    == (entry < services.size
-      and deadline < too_long
+    == ((every entry in entries { entry.service < services.size and entry.deadline < too_long })
       and (every step in services { is_linked(step, settings, settings.size) })
       and every at in 0..settings.size { is_in_order(settings, services, at) })
 
-  if entry >= services.size or deadline == too_long { return none }
+  for entry in entries {
+    if entry.service >= services.size or entry.deadline == too_long { return none }
+  }
+
   for step in services {
     if not check_links(step, settings, settings.size) { return none }
   }
@@ -113,7 +113,7 @@ pub fn Plan.of(
     }
   }
 
-  Plan { settings, services, entry, deadline }
+  Plan { settings, services, entries }
 }
 
 pub fn Plan.current_values(self) -> List<Amount> {
@@ -138,10 +138,14 @@ pub spec fn setting_fits(plan: Plan, values: [Amount], at: Int) -> Bool {
 pub spec fn fits(plan: Plan, values: [Amount]) -> Bool {
   values.size == plan.settings.size
     and (every at in 0..values.size { setting_fits(plan, values, at) })
-    and exact_wait(plan.services[plan.entry], values) <= plan.deadline
+    and every entry in plan.entries {
+      exact_wait(plan.services[entry.service], values) <= entry.deadline
+    }
 }
 
-pub fn Plan.worst_wait(self, values: [Amount]) -> Amount { @services[@entry].worst_wait(values) }
+pub fn Plan.worst_wait(self, entry: Entry, values: [Amount]) -> Amount {
+  @services[entry.service].worst_wait(values)
+}
 
 // The least that a setting can be before it's rounded, given the values of those beneath it.
 pub fn Plan.least_value(self, values: [Amount], at: Size) -> Amount {
@@ -172,7 +176,10 @@ pub fn Plan.accepts(self, values: [Amount]) -> Bool {
   require values.size == @settings.size
   claim result == fits(self, values)
 
-  if @worst_wait(values) > @deadline { return false }
+  for entry in @entries {
+    if @worst_wait(entry, values) > entry.deadline { return false }
+  }
+
   for at in 0..values.size {
     if not @accepts_setting(values, at) { return false }
   }

@@ -14,8 +14,10 @@ const settings: List<Setting> = [
   Setting { kind: :timeout, current: 410, floor: 150, helpers: [1] },
 ]
 
+const checkout = Entry { service: 2, deadline: 840 }
+
 test "values fit only if they keep every rule, to the millisecond" {
-  plan = Plan.of(settings, services, 2, 840) else panic("the plan is in order")
+  plan = Plan.of(settings, services, [checkout]) else panic("the plan is in order")
   expect plan.accepts(plan.current_values())
   expect plan.accepts([0, 100, 1, 150])
   expect not plan.accepts([1, 200, 1, 411])  // past the deadline
@@ -25,13 +27,13 @@ test "values fit only if they keep every rule, to the millisecond" {
 }
 
 test "a plan is refused if it's out of order or a timeout leaves out a helper" {
-  expect Plan.of(settings, services, 3, 840) is none
+  expect Plan.of(settings, services, [checkout, Entry { service: 3, deadline: 840 }]) is none
 
   var unlisted = copy settings
   unlisted[3].helpers.clear()
-  expect Plan.of(unlisted, services, 2, 840) is none
+  expect Plan.of(unlisted, services, [checkout]) is none
 
   var circular = copy settings
   circular[1].helpers.push(1)
-  expect Plan.of(circular, services, 2, 840) is none
+  expect Plan.of(circular, services, [checkout]) is none
 }

@@ -134,13 +134,16 @@ pub spec fn call_fits(
     and is_done_within(services, files, call.helper, timeout)
 }
 
-// The entry meets its deadline, and every timeout covers its helper's work and its floor.
+// Every entry meets its deadline, and every timeout covers its helper's work and its floor.
 pub spec fn files_fit(map: CallMap, files: Files, floors: Map<Text, Amount>) -> Bool {
-  is_done_within(map.services, files, map.entry, map.deadline) and every caller in map.services {
-    every call: MappedCall {
-      if makes(caller, call) { call_fits(map.services, files, floors, caller, call) }
+  (every entry in map.entries {
+    is_done_within(map.services, files, entry.name, entry.deadline)
+  })
+    and every caller in map.services {
+      every call: MappedCall {
+        if makes(caller, call) { call_fits(map.services, files, floors, caller, call) }
+      }
     }
-  }
 }
 
 // It's some call's timeout or count of retries, and is neither pinned nor a pause.

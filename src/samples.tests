@@ -1,7 +1,7 @@
 // Plans for the tests of several modules.
 import ./call_map { CallMap }
 import ./network { Network }
-import ./plan { Plan, Setting }
+import ./plan { Entry, Plan, Setting }
 import ./settings_file { SettingsFile }
 import ./waits { Amount, Call, Step }
 
@@ -22,15 +22,19 @@ pub fn call(helper: Size, pair: Size) -> Step {
 pub fn plan_of(settings: [Setting], callers: [Step], deadline: Amount) -> Plan {
   var services: List<Step> = [:own_work(0)]
   services.extend(callers)
-  Plan.of(settings, services, callers.size, deadline) else panic("the sample is in order")
+  Plan.of(settings, services, [Entry { service: callers.size, deadline }])
+    else panic("the sample is in order")
 }
 
 // `services` is the inside of the map's object of services, and the entry is `shop`. They can use
 // one settings file, all.env. The floors are 100 for stock, 200 for pay and 50 for bank.
 pub fn network_of(services: Str, settings: Str, deadline: Int = 1000) -> Network {
-  map = CallMap.parse(
-    `{"entry": "shop", "deadline_ms": ` + "{deadline}, \"services\": \{{services}}}"
-  )
+  network_under(`"entry": "shop", "deadline_ms": ` + "{deadline}", services, settings)
+}
+
+// The same, with `entries` as the fields that give the map's entries and their deadlines.
+pub fn network_under(entries: Str, services: Str, settings: Str) -> Network {
+  map = CallMap.parse("\{{entries}, \"services\": \{{services}}}")
   files: Map<Text, SettingsFile> = Map.of_pairs([("all.env", SettingsFile.parse(settings, :env))])
   Network.of(map, files, Map.of_pairs([("stock", 100), ("pay", 200), ("bank", 50)]))
 }
