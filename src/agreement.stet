@@ -1,6 +1,6 @@
 // Proves that a plan's rules and the files' rules agree, if the plan is true to the map. So what's
 // proved of the fitted values holds of any files that have those values.
-import ./call_map { CallMap, MappedCall, Service, Work }
+import ./call_map { CallMap, MappedCall, Operation, Work }
 import ./changes { Change, is_changed, is_followed, is_rewritten }
 import ./fitting { adds_no_retries, keeps_retries }
 import ./links { Links }
@@ -10,19 +10,19 @@ import ./plan { fits, is_linked, setting_fits }
 import ./rules {
   call_fits, files_fit, has_call, has_clear_pauses, has_no_more_retries, has_same_retries,
   is_safe_edit, is_work_of, keeps_seconds_whole, keeps_the_rest, makes, may_change, pauses_for,
-  retries_for, service_wait, takes_whole_seconds, timeout_for, work_wait,
+  retries_for, operation_wait, takes_whole_seconds, timeout_for, work_wait,
 }
 import ./settings_file { Files }
 import ./waits { Amount, Call, Step, exact_wait, too_long }
 
 pub spec fn value_in(links: Links, other: Files, at: Int) -> Amount {
   some(some(number)) = links.numbers.get(at) else return links.settings.get(at)?.current else 0
-  amount_at(links.services, other, number.place, number.role) else too_long
+  amount_at(links.operations, other, number.place, number.role) else too_long
 }
 
 // The other files have these values for the settings, and differ in nothing that mustn't change.
 pub spec fn holds(links: Links, other: Files, values: [Amount]) -> Bool {
-  keeps_the_rest(links.services, links.files, other)
+  keeps_the_rest(links.operations, links.files, other)
     and values.size == links.settings.size
     and every at, value in values { value == value_in(links, other, at) }
 }
@@ -36,28 +36,31 @@ pub proof fn fits_agree(
 ) {
   require network.is_true_to(map, files) and holds(network.links(map, files), other, values)
   claim fits(network.plan, values)
-    == (files_fit(map, other, network.floors) and keeps_seconds_whole(map.services, files, other))
+    == (files_fit(map, other, network.floors) and keeps_seconds_whole(map.operations, files, other))
 
   links = network.links(map, files)
-  prove every at, service in map.services {
-    exact_wait(network.plan.services[at], values) == service_wait(map.services, other, service)
+  prove every at, operation in map.operations {
+    exact_wait(network.plan.operations[at], values)
+      == operation_wait(map.operations, other, operation)
   } by {
-    service_waits_agree(links, other, values, service, network.plan.services[at])
+    operation_waits_agree(links, other, values, operation, network.plan.operations[at])
   }
 
   if fits(network.plan, values) {
-    prove every caller in map.services {
+    prove every caller in map.operations {
       every call: MappedCall {
-        if makes(caller, call) { call_fits(map.services, other, network.floors, caller, call) }
+        if makes(caller, call) {
+          call_fits(map.operations, other, network.floors, caller, call)
+        }
       }
     } by {
       plan_has_call(network, map, files, caller, call)
     }
 
-    prove every caller in map.services {
+    prove every caller in map.operations {
       every call: MappedCall {
-        if makes(caller, call) and takes_whole_seconds(map.services, files, caller, call) {
-          timeout_for(map.services, other, caller, call) % 1000 == 0
+        if makes(caller, call) and takes_whole_seconds(map.operations, files, caller, call) {
+          timeout_for(map.operations, other, caller, call) % 1000 == 0
         }
       }
     } by {
@@ -65,7 +68,7 @@ pub proof fn fits_agree(
     }
   }
 
-  if files_fit(map, other, network.floors) and keeps_seconds_whole(map.services, files, other) {
+  if files_fit(map, other, network.floors) and keeps_seconds_whole(map.operations, files, other) {
     prove every at in 0..values.size { setting_fits(network.plan, values, at) }
   }
 }
@@ -78,10 +81,13 @@ pub proof fn retries_agree(
   values: [Amount],
 ) {
   require network.is_true_to(map, files) and holds(network.links(map, files), other, values)
-  claim if adds_no_retries(network.plan, values) { has_no_more_retries(map.services, other, files) }
-  claim keeps_retries(network.plan, values) == has_same_retries(map.services, files, other)
+  claim if adds_no_retries(network.plan, values) {
+    has_no_more_retries(map.operations, other, files)
+  }
 
-  prove every caller in map.services {
+  claim keeps_retries(network.plan, values) == has_same_retries(map.operations, files, other)
+
+  prove every caller in map.operations {
     every call: MappedCall {
       if makes(caller, call) { is_planned(network.links(map, files), caller, call) }
     }
@@ -92,9 +98,9 @@ pub proof fn retries_agree(
 
 pub proof fn pauses_are_clear(network: Network, map: CallMap, files: Files) {
   require network.is_true_to(map, files)
-  claim has_clear_pauses(map.services, files)
+  claim has_clear_pauses(map.operations, files)
 
-  prove every caller in map.services {
+  prove every caller in map.operations {
     every call: MappedCall {
       if makes(caller, call) { is_planned(network.links(map, files), caller, call) }
     }
@@ -116,12 +122,12 @@ pub proof fn fitting_files_have_values(network: Network, map: CallMap, files: Fi
   }
 
   claim every other: Files {
-    if keeps_the_rest(map.services, files, other)
-        and keeps_seconds_whole(map.services, files, other)
+    if keeps_the_rest(map.operations, files, other)
+        and keeps_seconds_whole(map.operations, files, other)
         and files_fit(map, other, network.floors) {
       any values: List<Amount> {
         fits(network.plan, values)
-          and keeps_retries(network.plan, values) == has_same_retries(map.services, files, other)
+          and keeps_retries(network.plan, values) == has_same_retries(map.operations, files, other)
       }
     }
   } by {
@@ -143,7 +149,7 @@ pub proof fn changed_place_may_change(
 ) {
   require network.is_true_to(map, files) and fits(network.plan, values)
   require is_changed(network, values, place)
-  claim may_change(map.services, place)
+  claim may_change(map.operations, place)
 }
 
 pub proof fn rewriting_is_safe(
@@ -155,26 +161,26 @@ pub proof fn rewriting_is_safe(
 ) {
   require is_rewritten(files, path, text, changes)
   require every change in changes {
-    may_change(map.services, change.place) and not is_followed(files, change.place)
+    may_change(map.operations, change.place) and not is_followed(files, change.place)
   }
 
-  claim is_safe_edit(map.services, files, path, text)
+  claim is_safe_edit(map.operations, files, path, text)
 }
 
-proof fn service_waits_agree(
+proof fn operation_waits_agree(
   links: Links,
   other: Files,
   values: [Amount],
-  service: Service,
+  operation: Operation,
   step: Step,
 ) {
   require holds(links, other, values)
-    and links.services.has(service)
-    and links.mirrors_service(service, step)
-  claim exact_wait(step, values) == service_wait(links.services, other, service)
+    and links.operations.has(operation)
+    and links.mirrors_operation(operation, step)
+  claim exact_wait(step, values) == operation_wait(links.operations, other, operation)
 
   if step is :sequence([_, calls]) {
-    waits_agree(links, other, values, service, :sequence(service.steps), calls)
+    waits_agree(links, other, values, operation, :sequence(operation.steps), calls)
   }
 }
 
@@ -182,23 +188,23 @@ proof fn waits_agree(
   links: Links,
   other: Files,
   values: [Amount],
-  caller: Service,
+  caller: Operation,
   work: Work,
   step: Step,
 ) {
   require holds(links, other, values)
-    and is_work_of(links.services, caller, work)
+    and is_work_of(links.operations, caller, work)
     and links.mirrors(caller, work, step)
-  claim exact_wait(step, values) == work_wait(links.services, other, caller, work)
+  claim exact_wait(step, values) == work_wait(links.operations, other, caller, work)
 
   if work is :call(call) {
-    prove pauses_for(links.services, other, caller, call)
-      == pauses_for(links.services, links.files, caller, call)
+    prove pauses_for(links.operations, other, caller, call)
+      == pauses_for(links.operations, links.files, caller, call)
   }
 
   if (work, step) is (:sequence(works), :sequence(steps)) | (:parallel(works), :parallel(steps)) {
     prove every at, inner in works {
-      exact_wait(steps[at], values) == work_wait(links.services, other, caller, inner)
+      exact_wait(steps[at], values) == work_wait(links.operations, other, caller, inner)
     } by {
       waits_agree(links, other, values, caller, inner, steps[at])
     }
@@ -206,7 +212,7 @@ proof fn waits_agree(
 }
 
 // The plan has this call, and its timeout has to cover the helper.
-spec fn is_planned(links: Links, caller: Service, mapped: MappedCall) -> Bool {
+spec fn is_planned(links: Links, caller: Operation, mapped: MappedCall) -> Bool {
   any call: Call {
     links.mirrors_call(caller, mapped, call)
       and links.settings[call.timeout].helpers.has(call.helper)
@@ -217,18 +223,19 @@ proof fn plan_has_call(
   network: Network,
   map: CallMap,
   files: Files,
-  caller: Service,
+  caller: Operation,
   call: MappedCall,
 ) {
-  require network.is_true_to(map, files) and map.services.has(caller) and makes(caller, call)
+  require network.is_true_to(map, files) and map.operations.has(caller) and makes(caller, call)
   claim is_planned(network.links(map, files), caller, call)
 
-  if map.services.find(caller) is some(at) and network.plan.services[at] is :sequence([_, calls]) {
+  if map.operations.find(caller) is some(at)
+      and network.plan.operations[at] is :sequence([_, calls]) {
     step_has_call(network.links(map, files), caller, :sequence(caller.steps), calls, call)
   }
 }
 
-proof fn step_has_call(links: Links, caller: Service, work: Work, step: Step, call: MappedCall) {
+proof fn step_has_call(links: Links, caller: Operation, work: Work, step: Step, call: MappedCall) {
   require links.mirrors(caller, work, step)
     and has_call(work, call)
     and is_linked(step, links.settings, links.settings.size)

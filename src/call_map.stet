@@ -27,7 +27,8 @@ pub fn MappedCall.count_role(self) -> Role {
 
 pub type Work = call(MappedCall) | sequence(List<Work>) | parallel(List<Work>)
 
-pub data Service {
+// Something that a service does. `file`, `pinned` and `in_seconds` are the service's.
+pub data Operation {
   name: Text,
   file: Text?,
   own_time: Amount,
@@ -38,7 +39,7 @@ pub data Service {
 
 pub data MappedEntry { name: Text, deadline: Amount }
 
-pub data CallMap { entries: List<MappedEntry>, percentile: Percentile, services: List<Service> }
+pub data CallMap { entries: List<MappedEntry>, percentile: Percentile, operations: List<Operation> }
 
 pub fn CallMap.parse(text: Str) -> CallMap {
   options = json.Options { allow_comments: true }
@@ -67,7 +68,9 @@ fn read_map(root: Node) -> CallMap {
     } else {
       slowest
     },
-    services: root.at("services").entries().map(member => read_service(member.name, member.value)),
+    operations: root.at("services")
+      .entries()
+      .map(member => read_service(member.name, member.value)),
   }
 }
 
@@ -95,9 +98,9 @@ fn read_entries(root: Node) -> List<MappedEntry> {
 
 fn read_deadline(node: Node) -> Amount { node.at("deadline_ms").int(1, too_long - 1) }
 
-fn read_service(name: Str, node: Node) -> Service {
+fn read_service(name: Str, node: Node) -> Operation {
   node.deny_unknown_names(["settings", "own_ms", "pinned", "in_seconds", "steps"])
-  Service {
+  Operation {
     name,
     file: node.at("settings").opt_text(),
     own_time: node.at("own_ms").opt_int(min: 0) else 0,

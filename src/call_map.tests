@@ -15,8 +15,8 @@ test "a whole map is read" {
   expect map == CallMap {
     entries: [MappedEntry { name: "a", deadline: 900 }],
     percentile: 99_900,
-    services: [
-      Service {
+    operations: [
+      Operation {
         name: "a",
         file: "a.env",
         own_time: 5,
@@ -24,7 +24,7 @@ test "a whole map is read" {
         in_seconds: ["P"],
         steps: [],
       },
-      Service { name: "b", file: none, own_time: 0, pinned: [], in_seconds: [], steps: [] },
+      Operation { name: "b", file: none, own_time: 0, pinned: [], in_seconds: [], steps: [] },
     ],
   }
 }
@@ -44,7 +44,7 @@ test "steps nest, and a call's numbers are keys or fixed" {
   }
 
   expect map.percentile == slowest
-  expect map.services[0].steps == [:parallel([:sequence([:call(call)])])]
+  expect map.operations[0].steps == [:parallel([:sequence([:call(call)])])]
 }
 
 fn refusal(step: Str) -> Text {

@@ -49,10 +49,10 @@ pub spec fn is_raised(plan: Plan, wishes: [Amount], values: [Amount], at: Int) -
   values[at] >= least
     and (setting.can_take(values[at]) or values[at] == too_long)
     and (every helper in setting.helpers {
-      values[at] >= min(exact_wait(plan.services[helper], values), too_long)
+      values[at] >= min(exact_wait(plan.operations[helper], values), too_long)
     })
     and (values[at] <= setting.exact_round_up(least) or any helper in setting.helpers {
-      values[at] <= setting.exact_round_up(exact_wait(plan.services[helper], values))
+      values[at] <= setting.exact_round_up(exact_wait(plan.operations[helper], values))
     })
 }
 
@@ -65,9 +65,9 @@ pub proof fn raised_values_fit(plan: Plan, wishes: [Amount], values: [Amount], o
 
   raised_values_are_least(plan, wishes, values, other, values.size)
   prove every entry in plan.entries {
-    exact_wait(plan.services[entry.service], values) <= entry.deadline
+    exact_wait(plan.operations[entry.operation], values) <= entry.deadline
   } by {
-    never_waits_longer(plan.services[entry.service], plan.settings, values, other, values.size)
+    never_waits_longer(plan.operations[entry.operation], plan.settings, values, other, values.size)
   }
 
   prove every at in 0..values.size { setting_fits(plan, values, at) } by {
@@ -96,9 +96,9 @@ proof fn raised_values_are_least(
 proof fn helpers_never_wait_longer(plan: Plan, low: [Amount], high: [Amount], at: Int) {
   require 0 <= at < plan.settings.size and is_at_most(low, high, at)
   claim every helper in plan.settings[at].helpers {
-    exact_wait(plan.services[helper], low) <= exact_wait(plan.services[helper], high)
+    exact_wait(plan.operations[helper], low) <= exact_wait(plan.operations[helper], high)
   } by {
-    never_waits_longer(plan.services[helper], plan.settings, low, high, at)
+    never_waits_longer(plan.operations[helper], plan.settings, low, high, at)
   }
 }
 

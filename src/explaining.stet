@@ -13,7 +13,7 @@ pub fn explain(network: Network) -> List<Text> {
   plan = network.plan
   tightest = Tightest { network, values: cover(plan, List<Amount>.filled(plan.settings.size, 0)) }
   var about_calls = Set<Text>()
-  for caller, step in plan.services {
+  for caller, step in plan.operations {
     for call in calls_in(step) { about_calls.extend(tightest.explain_call(caller, call)) }
   }
 
@@ -28,8 +28,8 @@ fn Tightest.wait_of(self, step: Step) -> Amount { step.worst_wait(@values) }
 
 fn Tightest.explain_entry(self, entry: Entry) -> Text? {
   if @network.plan.worst_wait(entry, @values) <= entry.deadline { return none }
-  line("{@network.names[entry.service]} can't meet its deadline of {in_ms(entry.deadline)}.")
-    + @describe_chain(entry.service, entry.deadline)
+  line("{@network.names[entry.operation]} can't meet its deadline of {in_ms(entry.deadline)}.")
+    + @describe_chain(entry.operation, entry.deadline)
 }
 
 fn Tightest.explain_call(self, caller: Size, call: Call) -> List<Text> {
@@ -48,7 +48,7 @@ fn Tightest.explain_call(self, caller: Size, call: Call) -> List<Text> {
     paragraphs.push(line("{start}, which is below {helper}'s measured floor of {in_ms(floor)}."))
   }
 
-  if timeout < @wait_of(@network.plan.services[call.helper]) {
+  if timeout < @wait_of(@network.plan.operations[call.helper]) {
     paragraphs.push(
       line("{start}, which can't cover {helper}'s work.") + @describe_chain(call.helper, timeout)
     )
@@ -62,20 +62,21 @@ fn Tightest.describe_pin(self, setting: Size) -> Text {
   "{number.place.describe()} is pinned"
 }
 
-// The rows that describe a chain, and the services and timeouts that they have referred to so far.
+// The rows that describe a chain, and the operations and timeouts that they have referred to so
+// far.
 data Chain {
-  excesses: Map<Size, Amount>,  // How much has to come off each service's work.
-  excess: Amount = 0,           // That of the service that's being broken down.
+  excesses: Map<Size, Amount>,  // How much has to come off each operation's work.
+  excess: Amount = 0,           // That of the operation that's being broken down.
   rows: List<List<Text>> = [],
-  services: List<Size>,
+  operations: List<Size>,
   mentioned: Set<Size> = Set(),
   listed_above: Map<Size, Amount> = Map(),  // Each timeout's needs above this have been listed.
 }
 
-// Breaks down the work of a service that exceeds `limit`, and of each helper that adds to it.
+// Breaks down the work of an operation that exceeds `limit`, and of each helper that adds to it.
 fn Tightest.describe_chain(self, top: Size, limit: Amount) -> Text {
   var excesses = Map<Size, Amount>()
-  excesses[top] = @wait_of(@network.plan.services[top]) - limit
+  excesses[top] = @wait_of(@network.plan.operations[top]) - limit
 
   // A later caller may need more off a helper that has already been broken down.
   loop {
@@ -86,13 +87,17 @@ fn Tightest.describe_chain(self, top: Size, limit: Amount) -> Text {
 }
 
 fn Tightest.break_down(self, top: Size, excesses: Map<Size, Amount>) -> Chain {
-  services = @network.plan.services
-  var chain = Chain { excesses, services: [top] }, done = 0
-  while done < chain.services.size {
-    service = chain.services[done]
-    chain.excess = chain.excesses[service]
-    chain.add_row(@wait_of(services[service]), 0, "{@network.names[service]}, at its tightest")
-    @add_step(edit chain, services[service], 1)
+  operations = @network.plan.operations
+  var chain = Chain { excesses, operations: [top] }, done = 0
+  while done < chain.operations.size {
+    operation = chain.operations[done]
+    chain.excess = chain.excesses[operation]
+    chain.add_row(
+      @wait_of(operations[operation]),
+      0,
+      "{@network.names[operation]}, at its tightest",
+    )
+    @add_step(edit chain, operations[operation], 1)
     done += 1
   }
 
@@ -172,7 +177,7 @@ fn Chain.add_helper(edit self, helper: Size, excess: Amount) {
   @excesses[helper] = max(excess, @excesses.get(helper) else 0)
   if not @mentioned.has(helper) {
     @mentioned.add(helper)
-    @services.push(helper)
+    @operations.push(helper)
   }
 }
 

@@ -50,8 +50,8 @@ test "a retry costs what it adds to all the entries' waits, however long those a
   // Only one retry fits. The first adds 100 ms to two entries, and the second adds to just one.
   (second, expected) = each((199, [0, 1]), (201, [1, 0]))
   own_time = each(0, too_long - 300)
-  both = Entry { service: 1, deadline: 100 + 2 * second }
-  first_only = Entry { service: 2, deadline: too_long - 1 }
+  both = Entry { operation: 1, deadline: 100 + 2 * second }
+  first_only = Entry { operation: 2, deadline: too_long - 1 }
   plan = Plan.of(
     [retries(1), timeout(100, 100, 0), retries(1), timeout(second, second, 0)],
     [

@@ -1,6 +1,6 @@
 // Turns the map's calls into a plan's steps, and collects their settings in the order that the
 // calls mention them.
-import ./call_map { MappedCall, Service, Source, Work }
+import ./call_map { MappedCall, Operation, Source, Work }
 import ./links { Links, mirrors_after_more }
 import ./places { Number, Place, Places, Role, amount_of }
 import ./plan { Setting }
@@ -20,7 +20,7 @@ pub type Linker {
 
 pub spec fn Linker.links(self) -> Links {
   Links {
-    services: @places.services,
+    operations: @places.operations,
     files: @places.files,
     floors: @floors,
     settings: @settings,
@@ -30,7 +30,7 @@ pub spec fn Linker.links(self) -> Links {
 
 pub spec fn Linker.is_sound(self) -> Bool {
   @links().adds_nothing()
-    and (every name, at in @positions { position_of(@places.services, name) == at })
+    and (every name, at in @positions { position_of(@places.operations, name) == at })
     and (every place, at in @setting_at { at < @numbers.size and @numbers[at]?.place == place })
     and every number in @numbers {
       if number is some(found) { @places.roles.get(found.place) == found.role }
@@ -45,7 +45,7 @@ pub spec fn Linker.follows(self, earlier: Linker) -> Bool {
 }
 
 // The work's pauses have been read as pauses, so none of them can be a setting too.
-pub spec fn Linker.knows_pauses(self, caller: Service, work: Work) -> Bool {
+pub spec fn Linker.knows_pauses(self, caller: Operation, work: Work) -> Bool {
   every call: MappedCall {
     every place: Place {
       if has_call(work, call) and pauses_by(caller, call, place) {
@@ -55,66 +55,67 @@ pub spec fn Linker.knows_pauses(self, caller: Service, work: Work) -> Bool {
   }
 }
 
-// `files` has every file that the services name.
-pub fn Linker.new(services: [Service], files: Files, floors: Map<Text, Amount>) -> Linker {
+// `files` has every file that the operations name.
+pub fn Linker.new(operations: [Operation], files: Files, floors: Map<Text, Amount>) -> Linker {
   claim if succeeds {
     result.is_sound()
-      and identical(result.links(), Links { services, files, floors, settings: [], numbers: [] })
+      and identical(result.links(), Links { operations, files, floors, settings: [], numbers: [] })
   }
 
   var positions = Map<Text, Size>()
-  for at, service in services {
-    invariant every name, found in positions { position_of(services[..at], name) == found }
+  for at, operation in operations {
+    invariant every name, found in positions { position_of(operations[..at], name) == found }
 
-    positions[service.name] = at
+    positions[operation.name] = at
   }
 
-  Linker { floors, places: Places(services, files), positions }
+  Linker { floors, places: Places(operations, files), positions }
 }
 
 pub fn Linker.position_of(self, name: Str) -> Size {
   @positions.get(name) else fail problem("the map's services don't include {name}")
 }
 
-pub fn Linker.link_services(edit self, services: [Service]) -> List<Step> {
-  proved require @is_sound() and services == @places.services
-  claim if succeeds { @follows(old self) and result.size == services.size }
+pub fn Linker.link_operations(edit self, operations: [Operation]) -> List<Step> {
+  proved require @is_sound() and operations == @places.operations
+  claim if succeeds { @follows(old self) and result.size == operations.size }
   claim if succeeds {
-    every at, service in services { @links().mirrors_service(service, result[at]) }
+    every at, operation in operations { @links().mirrors_operation(operation, result[at]) }
   }
 
   claim if succeeds {
-    every service in services {
-      every work in service.steps { @knows_pauses(service, work) }
+    every operation in operations {
+      every work in operation.steps { @knows_pauses(operation, work) }
     }
   }
 
   var linked = List<Step>()
-  for at, service in services {
+  for at, operation in operations {
     invariant @follows(old self) and linked.size == at
-    invariant every done in services[..at] {
+    invariant every done in operations[..at] {
       every work in done.steps { @knows_pauses(done, work) }
     }
 
-    // Settings are only added and floors only rise, so a service that's linked stays linked.
-    invariant every done in 0..at { @links().mirrors_service(services[done], linked[done]) }
+    // Settings are only added and floors only rise, so an operation that's linked stays linked.
+    invariant every done in 0..at { @links().mirrors_operation(operations[done], linked[done]) }
 
     spec before = @links()
-    steps = @link_all(service, service.steps)
-    prove every done in 0..at { @links().mirrors_service(services[done], linked[done]) } by {
+    steps = @link_all(operation, operation.steps)
+    prove every done in 0..at { @links().mirrors_operation(operations[done], linked[done]) } by {
       if linked[done] is :sequence([_, :sequence(inner)]) {
-        mirrors_after_more(before, @links(), services[done], services[done].steps, inner)
+        mirrors_after_more(before, @links(), operations[done], operations[done].steps, inner)
       }
     }
 
-    linked.push(:sequence([:own_work(service.own_time), :sequence(steps)]))
+    linked.push(:sequence([:own_work(operation.own_time), :sequence(steps)]))
   }
 
   linked
 }
 
-fn Linker.link_all(edit self, caller: Service, works: [Work]) -> List<Step> {
-  proved require @is_sound() and every work in works { is_work_of(@places.services, caller, work) }
+fn Linker.link_all(edit self, caller: Operation, works: [Work]) -> List<Step> {
+  proved require @is_sound()
+    and every work in works { is_work_of(@places.operations, caller, work) }
   claim if succeeds {
     @follows(old self) and @links().mirrors_all(caller, works, result)
   }
@@ -137,8 +138,8 @@ fn Linker.link_all(edit self, caller: Service, works: [Work]) -> List<Step> {
   steps
 }
 
-fn Linker.link(edit self, caller: Service, work: Work) -> Step {
-  proved require @is_sound() and is_work_of(@places.services, caller, work)
+fn Linker.link(edit self, caller: Operation, work: Work) -> Step {
+  proved require @is_sound() and is_work_of(@places.operations, caller, work)
   claim if succeeds {
     @follows(old self) and @links().mirrors(caller, work, result)
   }
@@ -152,8 +153,8 @@ fn Linker.link(edit self, caller: Service, work: Work) -> Step {
   }
 }
 
-fn Linker.link_call(edit self, caller: Service, call: MappedCall) -> Call {
-  proved require @is_sound() and @places.services.has(caller) and makes(caller, call)
+fn Linker.link_call(edit self, caller: Operation, call: MappedCall) -> Call {
+  proved require @is_sound() and @places.operations.has(caller) and makes(caller, call)
   claim if succeeds {
     @follows(old self) and @links().mirrors_call(caller, call, result)
   }
@@ -180,13 +181,13 @@ fn Linker.link_call(edit self, caller: Service, call: MappedCall) -> Call {
 fn Linker.add_helper(edit self, timeout: Size, helper: Size, floor: Amount) {
   proved require @is_sound() and timeout < @settings.size
   proved require links.waits_for(
-    @places.services,
+    @places.operations,
     @settings[timeout].current,
     @numbers[timeout],
     helper,
   )
-  proved require helper < @places.services.size
-    and @floors.get(@places.services[helper].name) == floor
+  proved require helper < @places.operations.size
+    and @floors.get(@places.operations[helper].name) == floor
   claim @follows(old self) and @settings[timeout].floor >= floor
 
   edit setting = @settings[timeout]
@@ -195,8 +196,8 @@ fn Linker.add_helper(edit self, timeout: Size, helper: Size, floor: Amount) {
 }
 
 // Calls that name the same key in the same file share one setting.
-fn Linker.setting(edit self, caller: Service, source: Source, role: Role) -> Size {
-  proved require @is_sound() and @places.services.has(caller)
+fn Linker.setting(edit self, caller: Operation, source: Source, role: Role) -> Size {
+  proved require @is_sound() and @places.operations.has(caller)
   proved require any call: MappedCall {
     makes(caller, call)
       and ((source == call.timeout and role == :timeout)
@@ -234,7 +235,7 @@ fn Linker.setting(edit self, caller: Service, source: Source, role: Role) -> Siz
 
 fn Linker.add(edit self, take setting: Setting, take number: Number?) -> Size {
   proved require @is_sound()
-    and links.is_called_for(@places.services, @places.files, @floors, setting, number)
+    and links.is_called_for(@places.operations, @places.files, @floors, setting, number)
   proved require if number is some(found) { @places.roles.get(found.place) == found.role }
   claim @follows(old self)
     and result < @settings.size
@@ -247,11 +248,11 @@ fn Linker.add(edit self, take setting: Setting, take number: Number?) -> Size {
   @settings.size - 1
 }
 
-fn Linker.pause(edit self, caller: Service, source: Source) -> Amount {
+fn Linker.pause(edit self, caller: Operation, source: Source) -> Amount {
   proved require @is_sound()
   claim if succeeds {
     @follows(old self)
-      and result == amount_for(@places.services, @places.files, caller, source, :pause)
+      and result == amount_for(@places.operations, @places.files, caller, source, :pause)
   }
 
   claim if succeeds {
@@ -266,7 +267,7 @@ fn Linker.pause(edit self, caller: Service, source: Source) -> Amount {
   }
 }
 
-fn refuse_zero_limit(caller: Service, call: MappedCall, longest_pause: Amount) {
+fn refuse_zero_limit(caller: Operation, call: MappedCall, longest_pause: Amount) {
   if longest_pause > 0 { return }
   origin = match (caller.file, call.max_pause) {
     (some(file), :key(key)) => "{file}: {key}"

@@ -1,6 +1,6 @@
 // What it means for a plan's parts to be true to the map: each call is there as the map has it, and
 // nothing is asked of a setting that no call asks.
-import ./call_map { MappedCall, Service, Source, Work }
+import ./call_map { MappedCall, Operation, Source, Work }
 import ./places { Number, Role, is_read }
 import ./plan { Setting }
 import ./rules { makes, names_place, pauses_for, position_of }
@@ -9,7 +9,7 @@ import ./waits { Amount, Call, Step }
 
 // The inputs, and the settings that were found in them.
 pub spec data Links {
-  services: List<Service>,
+  operations: List<Operation>,
   files: Files,
   floors: Map<Text, Amount>,
   settings: List<Setting>,
@@ -20,7 +20,7 @@ pub spec data Links {
 pub spec fn stands_for(
   current: Amount,
   number: Number?,
-  caller: Service,
+  caller: Operation,
   source: Source,
   role: Role,
 ) -> Bool {
@@ -30,23 +30,23 @@ pub spec fn stands_for(
   }
 }
 
-pub spec fn Links.is_at(self, at: Size, caller: Service, source: Source, role: Role) -> Bool {
+pub spec fn Links.is_at(self, at: Size, caller: Operation, source: Source, role: Role) -> Bool {
   at < @settings.size == @numbers.size
     and stands_for(@settings[at].current, @numbers[at], caller, source, role)
 }
 
-pub spec fn Links.mirrors_call(self, caller: Service, mapped: MappedCall, call: Call) -> Bool {
-  position_of(@services, mapped.helper) == call.helper
+pub spec fn Links.mirrors_call(self, caller: Operation, mapped: MappedCall, call: Call) -> Bool {
+  position_of(@operations, mapped.helper) == call.helper
     and @is_at(call.timeout, caller, mapped.timeout, :timeout)
     and @is_at(call.retries, caller, mapped.retries, mapped.count_role())
-    and call.pauses == pauses_for(@services, @files, caller, mapped)
+    and call.pauses == pauses_for(@operations, @files, caller, mapped)
     and call.pauses.longest > 0
     and @floors.get(mapped.helper) is some(floor)
     and floor <= @settings[call.timeout].floor
 }
 
 // The step has the work's calls, in the same arrangement.
-pub spec fn Links.mirrors(self, caller: Service, work: Work, step: Step) -> Bool {
+pub spec fn Links.mirrors(self, caller: Operation, work: Work, step: Step) -> Bool {
   match (work, step) {
     (:call(mapped), :call(call)) => @mirrors_call(caller, mapped, call)
     (:sequence(works), :sequence(steps)) | (:parallel(works), :parallel(steps)) => works.size
@@ -56,33 +56,33 @@ pub spec fn Links.mirrors(self, caller: Service, work: Work, step: Step) -> Bool
   }
 }
 
-pub spec fn Links.mirrors_all(self, caller: Service, works: [Work], steps: [Step]) -> Bool {
+pub spec fn Links.mirrors_all(self, caller: Operation, works: [Work], steps: [Step]) -> Bool {
   works.size == steps.size and every at, work in works { @mirrors(caller, work, steps[at]) }
 }
 
-pub spec fn Links.mirrors_service(self, service: Service, step: Step) -> Bool {
+pub spec fn Links.mirrors_operation(self, operation: Operation, step: Step) -> Bool {
   step is :sequence([:own_work(time), :sequence(steps)])
-    and time == service.own_time
-    and @mirrors_all(service, service.steps, steps)
+    and time == operation.own_time
+    and @mirrors_all(operation, operation.steps, steps)
 }
 
 // The setting has its file's value and the map's pin. A number that's fixed in the map is pinned.
 pub spec fn has_its_value(
-  services: [Service],
+  operations: [Operation],
   files: Files,
   setting: Setting,
   number: Number?,
 ) -> Bool {
   found = number else return setting.is_pinned and not setting.in_whole_seconds
-  is_read(services, files, found)
+  is_read(operations, files, found)
     and setting.current == found.amount
     and setting.is_pinned == found.is_pinned
     and setting.in_whole_seconds == found.in_whole_seconds
     and (setting.kind == :timeout) == (found.role == :timeout)
 }
 
-pub spec fn is_used(services: [Service], current: Amount, number: Number?) -> Bool {
-  any caller in services {
+pub spec fn is_used(operations: [Operation], current: Amount, number: Number?) -> Bool {
+  any caller in operations {
     any call: MappedCall {
       makes(caller, call)
         and (stands_for(current, number, caller, call.timeout, :timeout)
@@ -92,40 +92,45 @@ pub spec fn is_used(services: [Service], current: Amount, number: Number?) -> Bo
 }
 
 // Some call to this helper has the setting as its timeout.
-pub spec fn waits_for(services: [Service], current: Amount, number: Number?, helper: Size) -> Bool {
-  any caller in services {
+pub spec fn waits_for(
+  operations: [Operation],
+  current: Amount,
+  number: Number?,
+  helper: Size,
+) -> Bool {
+  any caller in operations {
     any call: MappedCall {
       makes(caller, call)
         and stands_for(current, number, caller, call.timeout, :timeout)
-        and position_of(services, call.helper) == helper
+        and position_of(operations, call.helper) == helper
     }
   }
 }
 
 // All that the setting says comes from some call in the map.
 pub spec fn is_called_for(
-  services: [Service],
+  operations: [Operation],
   files: Files,
   floors: Map<Text, Amount>,
   setting: Setting,
   number: Number?,
 ) -> Bool {
-  has_its_value(services, files, setting, number)
-    and is_used(services, setting.current, number)
-    and (every helper in setting.helpers { waits_for(services, setting.current, number, helper) })
+  has_its_value(operations, files, setting, number)
+    and is_used(operations, setting.current, number)
+    and (every helper in setting.helpers { waits_for(operations, setting.current, number, helper) })
     and (setting.floor == 0 or any helper in setting.helpers {
-      helper < services.size and floors.get(services[helper].name) == setting.floor
+      helper < operations.size and floors.get(operations[helper].name) == setting.floor
     })
 }
 
 pub spec fn Links.adds_nothing(self) -> Bool {
   @settings.size == @numbers.size and every at, setting in @settings {
-    is_called_for(@services, @files, @floors, setting, @numbers[at])
+    is_called_for(@operations, @files, @floors, setting, @numbers[at])
   }
 }
 
 pub spec fn Links.has_inputs_of(self, other: Links) -> Bool {
-  @services == other.services
+  @operations == other.operations
     and identical(@files, other.files)
     and identical(@floors, other.floors)
 }
@@ -146,7 +151,7 @@ pub spec fn Links.extends(self, earlier: Links) -> Bool {
 pub proof fn mirrors_after_more(
   earlier: Links,
   later: Links,
-  caller: Service,
+  caller: Operation,
   works: [Work],
   steps: [Step],
 ) {
@@ -161,7 +166,7 @@ pub proof fn mirrors_after_more(
 proof fn step_mirrors_after_more(
   earlier: Links,
   later: Links,
-  caller: Service,
+  caller: Operation,
   work: Work,
   step: Step,
 ) {
@@ -200,21 +205,21 @@ pub proof fn mirrors_after_renumbering(
   earlier: Links,
   later: Links,
   positions: [Size],
-  service: Service,
+  operation: Operation,
   before: Step,
   after: Step,
 ) {
   require later.reorders(earlier, positions) and is_renumbered(before, after, positions)
-  require earlier.mirrors_service(service, before)
-  claim later.mirrors_service(service, after)
+  require earlier.mirrors_operation(operation, before)
+  claim later.mirrors_operation(operation, after)
 
   if (before, after) is (:sequence([_, calls]), :sequence([_, moved])) {
     step_mirrors_after_renumbering(
       earlier,
       later,
       positions,
-      service,
-      :sequence(service.steps),
+      operation,
+      :sequence(operation.steps),
       calls,
       moved,
     )
@@ -225,7 +230,7 @@ proof fn step_mirrors_after_renumbering(
   earlier: Links,
   later: Links,
   positions: [Size],
-  caller: Service,
+  caller: Operation,
   work: Work,
   before: Step,
   after: Step,

@@ -81,7 +81,7 @@ fn run(options: Options) -> Exit {
   path = options.folder.path()
   folder = if options.check { Folder.open_to_read(path) } else { Folder.open_to_edit(path) }
   _lock = folder.lock(shared: options.check)
-  texts = read_all(folder, map.services.filter_map(service => service.file))
+  texts = read_all(folder, map.operations.filter_map(operation => operation.file))
   proposal = propose(map, texts, floors)
   if not options.check {
     save_all(folder, texts, proposal.new_texts) catch e {

@@ -10,8 +10,8 @@ import ./rules { is_pause, position_of }
 import ./settings_file { Files }
 import ./waits { Amount, Call, Step }
 
-// `names` has each of the plan's services. `numbers` has where each of its settings is written, or
-// none for one that's fixed in the map.
+// `names` has each of the plan's operations. `numbers` has where each of its settings is written,
+// or none for one that's fixed in the map.
 pub data Network {
   plan: Plan,
   names: List<Text>,
@@ -21,7 +21,7 @@ pub data Network {
 
 pub spec fn Network.links(self, map: CallMap, files: Files) -> Links {
   Links {
-    services: map.services,
+    operations: map.operations,
     files,
     floors: @floors,
     settings: @plan.settings,
@@ -34,16 +34,16 @@ pub spec fn Network.links(self, map: CallMap, files: Files) -> Links {
 pub spec fn Network.is_true_to(self, map: CallMap, files: Files) -> Bool {
   @plan.entries.size == map.entries.size
     and (every at, entry in map.entries {
-      position_of(map.services, entry.name) == @plan.entries[at].service
+      position_of(map.operations, entry.name) == @plan.entries[at].operation
         and entry.deadline == @plan.entries[at].deadline
     })
-    and @plan.services.size == map.services.size
-    and (every at, service in map.services {
-      @links(map, files).mirrors_service(service, @plan.services[at])
+    and @plan.operations.size == map.operations.size
+    and (every at, operation in map.operations {
+      @links(map, files).mirrors_operation(operation, @plan.operations[at])
     })
     and @links(map, files).adds_nothing()
     and every number in @numbers {
-      if number is some(found) { not is_pause(map.services, found.place) }
+      if number is some(found) { not is_pause(map.operations, found.place) }
     }
 }
 
@@ -53,14 +53,14 @@ pub fn Network.of(map: CallMap, files: Files, floors: Map<Text, Amount>) -> Netw
     result.is_true_to(map, files) and identical(result.floors, floors)
   }
 
-  names: List<Text> = map.services.map(service => service.name)
-  var linker = Linker(map.services, files, floors)
+  names: List<Text> = map.operations.map(operation => operation.name)
+  var linker = Linker(map.operations, files, floors)
   entries = map.entries.map(entry => Entry {
-    service: linker.position_of(entry.name),
+    operation: linker.position_of(entry.name),
     deadline: entry.deadline,
   })
 
-  steps = linker.link_services(map.services)
+  steps = linker.link_operations(map.operations)
   linker.places.refuse_unused_keys()
 
   refuse_circles(steps, names)
@@ -80,16 +80,16 @@ pub fn Network.of(map: CallMap, files: Files, floors: Map<Text, Amount>) -> Netw
     sorted.keeps(linker.links(), was, new_positions[was])
   }
 
-  prove every at, service in map.services {
-    sorted.mirrors_service(service, network.plan.services[at])
+  prove every at, operation in map.operations {
+    sorted.mirrors_operation(operation, network.plan.operations[at])
   } by {
     mirrors_after_renumbering(
       linker.links(),
       sorted,
       new_positions,
-      service,
+      operation,
       steps[at],
-      network.plan.services[at],
+      network.plan.operations[at],
     )
   }
 
@@ -114,7 +114,7 @@ pub fn Network.needs_of(self, timeout: Size) -> List<Need> {
 pub fn Network.time_for(self, values: [Amount], need: Need) -> Amount {
   match need {
     :floor_of(helper) => @floor_of(helper)
-    :work_of(helper) => @plan.services[helper].worst_wait(values)
+    :work_of(helper) => @plan.operations[helper].worst_wait(values)
   }
 }
 
@@ -139,8 +139,9 @@ pub fn calls_in(step: Step) -> List<Call> {
   }
 }
 
-fn refuse_circles(services: [Step], names: [Text]) {
-  calls = Graph.of(services, (edges, step) => for call in calls_in(step) { edges.add(call.helper) })
+fn refuse_circles(operations: [Step], names: [Text]) {
+  calls =
+    Graph.of(operations, (edges, step) => for call in calls_in(step) { edges.add(call.helper) })
   _ = calls.reverse_toposort() catch graph.Cycle { nodes } {
     circle = nodes.map(node => names[node]).join(" > ")
     fail problem("the map's calls go round in a circle: {circle} > {names[nodes[0]]}")
@@ -148,15 +149,15 @@ fn refuse_circles(services: [Step], names: [Text]) {
 }
 
 // Lists the settings so that each timeout comes after all that its helpers use.
-fn deepest_first(services: [Step], settings: [Setting], numbers: [Number?]) -> List<Size> {
+fn deepest_first(operations: [Step], settings: [Setting], numbers: [Number?]) -> List<Size> {
   claim if succeeds {
     every at in 0..settings.size { result.has(at) }
   }
 
-  // The graph's nodes are the settings, and then the services.
+  // The graph's nodes are the settings, and then the operations.
   var needs: List<List<Int>> =
     settings.map(setting => setting.helpers.map(helper => settings.size + helper))
-  for step in services {
+  for step in operations {
     calls = calls_in(step)
     needs.push(calls.map(call => Int(call.retries)) + calls.map(call => Int(call.timeout)))
   }

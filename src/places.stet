@@ -1,5 +1,5 @@
 // The numbers in the settings files that the map's calls use.
-import ./call_map { Service }
+import ./call_map { Operation }
 import ./notation { read_count, read_duration, write_duration }
 import ./problem { problem }
 import ./settings_file { Files }
@@ -43,13 +43,15 @@ pub fn Number.amount_in(self, files: Files) -> Amount? {
 }
 
 // Services may share a file. What one of them says of a key then holds for them all.
-pub spec fn is_pinned(services: [Service], place: Place) -> Bool {
-  any service in services { service.file == place.file and service.pinned.has(place.key) }
+pub spec fn is_pinned(operations: [Operation], place: Place) -> Bool {
+  any operation in operations {
+    operation.file == place.file and operation.pinned.has(place.key)
+  }
 }
 
-pub spec fn is_in_seconds(services: [Service], place: Place) -> Bool {
-  any service in services {
-    service.file == place.file and service.in_seconds.has(place.key)
+pub spec fn is_in_seconds(operations: [Operation], place: Place) -> Bool {
+  any operation in operations {
+    operation.file == place.file and operation.in_seconds.has(place.key)
   }
 }
 
@@ -58,86 +60,86 @@ pub spec fn text_at(files: Files, place: Place) -> Str? {
 }
 
 // A timeout at this place takes only whole seconds, since it has no decimal point and no unit.
-pub spec fn is_in_whole_seconds(services: [Service], files: Files, place: Place) -> Bool {
-  is_in_seconds(services, place)
+pub spec fn is_in_whole_seconds(operations: [Operation], files: Files, place: Place) -> Bool {
+  is_in_seconds(operations, place)
     and text_at(files, place) is some(text)
     and read_count(text) is not none
 }
 
 // What the files say at this place, in milliseconds or in retries.
-pub spec fn amount_at(services: [Service], files: Files, place: Place, role: Role) -> Amount? {
+pub spec fn amount_at(operations: [Operation], files: Files, place: Place, role: Role) -> Amount? {
   text = try text_at(files, place)
   match role {
-    :timeout | :pause => read_duration(text, is_in_seconds(services, place))
+    :timeout | :pause => read_duration(text, is_in_seconds(operations, place))
     :retries => read_count(text)
     :attempts => Amount.of((try read_count(text)) - 1)
   }
 }
 
 // The number is as the map and the files have it.
-pub spec fn is_read(services: [Service], files: Files, number: Number) -> Bool {
-  amount_at(services, files, number.place, number.role) == number.amount
-    and number.is_pinned == is_pinned(services, number.place)
-    and number.in_seconds == is_in_seconds(services, number.place)
+pub spec fn is_read(operations: [Operation], files: Files, number: Number) -> Bool {
+  amount_at(operations, files, number.place, number.role) == number.amount
+    and number.is_pinned == is_pinned(operations, number.place)
+    and number.in_seconds == is_in_seconds(operations, number.place)
     and number.in_whole_seconds
-      == (number.role == :timeout and is_in_whole_seconds(services, files, number.place))
+      == (number.role == :timeout and is_in_whole_seconds(operations, files, number.place))
 }
 
 pub type Places {
-  pub readonly services: ProofOnly<List<Service>>,
+  pub readonly operations: ProofOnly<List<Operation>>,
   pub readonly files: read Files,
   pinned: Set<Place>,
   in_seconds: Set<Place>,
   pub readonly roles: Map<Place, Role>,
 }
-  claim every place: Place { @pinned.has(place) == is_pinned(@services, place) }
-  claim every place: Place { @in_seconds.has(place) == is_in_seconds(@services, place) }
+  claim every place: Place { @pinned.has(place) == is_pinned(@operations, place) }
+  claim every place: Place { @in_seconds.has(place) == is_in_seconds(@operations, place) }
 
-// `files` has every file that the services name.
-pub fn Places.new(services: [Service], files: Files) -> Places {
+// `files` has every file that the operations name.
+pub fn Places.new(operations: [Operation], files: Files) -> Places {
   claim if succeeds {
-    result.services == services and identical(result.files, files)
+    result.operations == operations and identical(result.files, files)
   }
 
   var pinned = Set<Place>(), in_seconds = Set<Place>()
-  for service in services {
-    add_places(edit pinned, service, service.pinned)
-    add_places(edit in_seconds, service, service.in_seconds)
+  for operation in operations {
+    add_places(edit pinned, operation, operation.pinned)
+    add_places(edit in_seconds, operation, operation.in_seconds)
   }
 
-  Places { services: proof_only(services), files, pinned, in_seconds, roles: Map() }
+  Places { operations: proof_only(operations), files, pinned, in_seconds, roles: Map() }
 }
 
-fn add_places(edit places: Set<Place>, service: Service, keys: [Text]) {
+fn add_places(edit places: Set<Place>, operation: Operation, keys: [Text]) {
   claim if succeeds {
     every place: Place {
       places.has(place)
-        == ((old places).has(place) or (service.file == place.file and keys.has(place.key)))
+        == ((old places).has(place) or (operation.file == place.file and keys.has(place.key)))
     }
   }
 
-  for key in keys { places.add(place_of(service, key)) }
+  for key in keys { places.add(place_of(operation, key)) }
 }
 
-fn place_of(service: Service, key: Str) -> Place {
-  file = service.file
-    else fail problem("the map names the key {key}, but gives {service.name} no settings file")
+fn place_of(operation: Operation, key: Str) -> Place {
+  file = operation.file
+    else fail problem("the map names the key {key}, but gives {operation.name} no settings file")
   Place { file, key }
 }
 
-pub fn Places.read(edit self, service: Service, key: Str, role: Role) -> Number {
+pub fn Places.read(edit self, operation: Operation, key: Str, role: Role) -> Number {
   claim if succeeds {
-    service.file == result.place.file
+    operation.file == result.place.file
       and result.place.key == key
       and result.role == role
-      and is_read(@services, @files, result)
+      and is_read(@operations, @files, result)
   }
 
   // A key keeps the one meaning that it was first read with.
   claim if succeeds { @roles.get(result.place) == role }
   claim every known, meaning in old @roles { @roles.get(known) == meaning }
 
-  place = place_of(service, key)
+  place = place_of(operation, key)
   first_role = @roles.get_or_insert(place, role)
   if first_role != role {
     fail problem("the map uses {place.describe()} as both {first_role.noun} and {role.noun}")

@@ -1,7 +1,7 @@
 import ./problem { Problem }
 import ./settings_file { SettingsFile }
 
-const shop = Service {
+const shop = Operation {
   name: "shop",
   file: "shop.env",
   own_time: 0,
@@ -26,16 +26,16 @@ test "a number is read in its own unit, and spelled in it again" {
 
 test "a pin holds for every service that shares the file" {
   all_files = files()
-  other = Service { ..shop, name: "other", pinned: [] }
+  other = Operation { ..shop, name: "other", pinned: [] }
   var places = Places([other, shop], all_files)
   expect places.read(other, "TRIES", :retries).is_pinned
 }
 
-fn refusal(service: Service, uses: [(Str, Role)]) -> Text {
+fn refusal(operation: Operation, uses: [(Str, Role)]) -> Text {
   {
     all_files = files()
-    var places = Places([service], all_files)
-    for (key, role) in uses { _ = places.read(service, key, role) }
+    var places = Places([operation], all_files)
+    for (key, role) in uses { _ = places.read(operation, key, role) }
     places.refuse_unused_keys()
   } catch Problem { message } {
     return message
@@ -59,6 +59,6 @@ test "a mistake in the map's keys is refused" {
     == "the map lists TRIES in shop.env, but no call uses that key"
   expect refusal(shop, [("TRIES", :retries)])
     == "the map lists WAIT in shop.env, but no call uses that key"
-  expect refusal(Service { ..shop, file: none }, [])
+  expect refusal(Operation { ..shop, file: none }, [])
     == "the map names the key TRIES, but gives shop no settings file"
 }

@@ -10,7 +10,7 @@ pub data Setting {
   floor: Amount = 0,
   is_pinned: Bool = false,
   in_whole_seconds: Bool = false,
-  helpers: List<Size> = [],  // The services whose work this timeout has to cover.
+  helpers: List<Size> = [],  // The operations whose work this timeout has to cover.
 }
   where (if kind == :retries { floor == 0 and helpers.is_empty() and not in_whole_seconds })
     and if in_whole_seconds { current % 1000 == 0 }
@@ -33,19 +33,21 @@ pub fn Setting.round_up(self, time: Amount) -> Amount {
   if @can_take(time) { time } else { @round_down(time).checked_add(1000) else too_long }
 }
 
-// The position of a service, and how long its work may take.
-pub data Entry { service: Size, deadline: Amount }
+// The position of an operation, and how long its work may take.
+pub data Entry { operation: Size, deadline: Amount }
 
-// `services` holds each service's own work and calls. A timeout is listed after every setting that
-// its helpers use, so one pass over the settings works upward from the deepest calls.
+// `operations` holds each operation's own work and calls. A timeout is listed after every setting
+// that its helpers use, so one pass over the settings works upward from the deepest calls.
 pub type Plan {
   pub readonly settings: List<Setting>,
-  pub readonly services: List<Step>,
+  pub readonly operations: List<Step>,
   pub readonly entries: List<Entry>,
 }
-  claim every entry in @entries { entry.service < @services.size and entry.deadline < too_long }
-  claim every step in @services { is_linked(step, @settings, @settings.size) }
-  claim every at in 0..@settings.size { is_in_order(@settings, @services, at) }
+  claim every entry in @entries {
+    entry.operation < @operations.size and entry.deadline < too_long
+  }
+  claim every step in @operations { is_linked(step, @settings, @settings.size) }
+  claim every at in 0..@settings.size { is_in_order(@settings, @operations, at) }
 
 // Each call in the step uses only the first `count` settings, and its timeout lists its helper.
 pub spec fn is_linked(step: Step, settings: [Setting], count: Int) -> Bool {
@@ -60,9 +62,9 @@ pub spec fn is_linked(step: Step, settings: [Setting], count: Int) -> Bool {
   }
 }
 
-pub spec fn is_in_order(settings: [Setting], services: [Step], at: Int) -> Bool {
+pub spec fn is_in_order(settings: [Setting], operations: [Step], at: Int) -> Bool {
   0 <= at < settings.size and every helper in settings[at].helpers {
-    helper < services.size and is_linked(services[helper], settings, at)
+    helper < operations.size and is_linked(operations[helper], settings, at)
   }
 }
 
@@ -87,33 +89,35 @@ fn check_links(step: Step, settings: [Setting], count: Size) -> Bool {
 // Returns none if the parts don't meet Plan's claims.
 pub fn Plan.of(
   take settings: List<Setting>,
-  take services: List<Step>,
+  take operations: List<Step>,
   take entries: List<Entry>,
 ) -> Plan? {
   claim if result is some(plan) {
-    plan.settings == settings and plan.services == services and plan.entries == entries
+    plan.settings == settings and plan.operations == operations and plan.entries == entries
   }
 
   claim (result is not none)
-    == ((every entry in entries { entry.service < services.size and entry.deadline < too_long })
-      and (every step in services { is_linked(step, settings, settings.size) })
-      and every at in 0..settings.size { is_in_order(settings, services, at) })
+    == ((every entry in entries {
+      entry.operation < operations.size and entry.deadline < too_long
+    })
+      and (every step in operations { is_linked(step, settings, settings.size) })
+      and every at in 0..settings.size { is_in_order(settings, operations, at) })
 
   for entry in entries {
-    if entry.service >= services.size or entry.deadline == too_long { return none }
+    if entry.operation >= operations.size or entry.deadline == too_long { return none }
   }
 
-  for step in services {
+  for step in operations {
     if not check_links(step, settings, settings.size) { return none }
   }
 
   for at, setting in settings {
     for helper in setting.helpers {
-      if not check_links(try services.get(helper), settings, at) { return none }
+      if not check_links(try operations.get(helper), settings, at) { return none }
     }
   }
 
-  Plan { settings, services, entries }
+  Plan { settings, operations, entries }
 }
 
 pub fn Plan.current_values(self) -> List<Amount> {
@@ -130,7 +134,7 @@ pub spec fn setting_fits(plan: Plan, values: [Amount], at: Int) -> Bool {
     and plan.settings[at].can_take(values[at])
     and (if plan.settings[at].is_pinned { values[at] == plan.settings[at].current })
     and every helper in plan.settings[at].helpers {
-      exact_wait(plan.services[helper], values) <= values[at]
+      exact_wait(plan.operations[helper], values) <= values[at]
     }
 }
 
@@ -139,12 +143,12 @@ pub spec fn fits(plan: Plan, values: [Amount]) -> Bool {
   values.size == plan.settings.size
     and (every at in 0..values.size { setting_fits(plan, values, at) })
     and every entry in plan.entries {
-      exact_wait(plan.services[entry.service], values) <= entry.deadline
+      exact_wait(plan.operations[entry.operation], values) <= entry.deadline
     }
 }
 
 pub fn Plan.worst_wait(self, entry: Entry, values: [Amount]) -> Amount {
-  @services[entry.service].worst_wait(values)
+  @operations[entry.operation].worst_wait(values)
 }
 
 // The least that a setting can be before it's rounded, given the values of those beneath it.
@@ -152,14 +156,14 @@ pub fn Plan.least_value(self, values: [Amount], at: Size) -> Amount {
   require at < @settings.size
   claim result >= @settings[at].floor
   claim every helper in @settings[at].helpers {
-    result >= min(exact_wait(@services[helper], values), too_long)
+    result >= min(exact_wait(@operations[helper], values), too_long)
   }
 
   claim result == @settings[at].floor
-    or any helper in @settings[at].helpers { result <= exact_wait(@services[helper], values) }
+    or any helper in @settings[at].helpers { result <= exact_wait(@operations[helper], values) }
 
   var least = @settings[at].floor
-  for helper in @settings[at].helpers { least = max(least, @services[helper].worst_wait(values)) }
+  for helper in @settings[at].helpers { least = max(least, @operations[helper].worst_wait(values)) }
   least
 }
 
@@ -193,8 +197,8 @@ pub spec fn never_gives_up_early(plan: Plan, values: [Amount], step: Step) -> Bo
   match step {
     :own_work(_) => true
     :call(call) => call.timeout < values.size == plan.settings.size
-      and call.helper < plan.services.size
-      and values[call.timeout] >= exact_wait(plan.services[call.helper], values)
+      and call.helper < plan.operations.size
+      and values[call.timeout] >= exact_wait(plan.operations[call.helper], values)
       and values[call.timeout] >= plan.settings[call.timeout].floor
     :sequence(steps) | :parallel(steps) => every inner in steps {
       never_gives_up_early(plan, values, inner)
@@ -208,7 +212,7 @@ pub proof fn fitting_covers_every_call(plan: Plan, values: [Amount], step: Step)
 
   match step {
     :own_work(_) => {}
-    :call(call) => prove setting_fits(plan, values, call.timeout) and is_in_order(plan.settings, plan.services, call.timeout)
+    :call(call) => prove setting_fits(plan, values, call.timeout) and is_in_order(plan.settings, plan.operations, call.timeout)
     :sequence(steps) | :parallel(steps) => {
       prove every inner in steps { never_gives_up_early(plan, values, inner) } by {
         fitting_covers_every_call(plan, values, inner)

@@ -1,7 +1,7 @@
 import ./waits { Call }
 
 // Checkout works for 20 ms and calls payment, which works for 10 ms and calls the bank.
-const services: List<Step> = [
+const operations: List<Step> = [
   :sequence([]),
   :sequence([:own_work(10), :call(Call { helper: 0, timeout: 1, retries: 0 })]),
   :sequence([:own_work(20), :call(Call { helper: 1, timeout: 3, retries: 2 })]),
@@ -14,10 +14,10 @@ const settings: List<Setting> = [
   Setting { kind: :timeout, current: 410, floor: 150, helpers: [1] },
 ]
 
-const checkout = Entry { service: 2, deadline: 840 }
+const checkout = Entry { operation: 2, deadline: 840 }
 
 test "values fit only if they keep every rule, to the millisecond" {
-  plan = Plan.of(settings, services, [checkout]) else panic("the plan is in order")
+  plan = Plan.of(settings, operations, [checkout]) else panic("the plan is in order")
   expect plan.accepts(plan.current_values())
   expect plan.accepts([0, 100, 1, 150])
   expect not plan.accepts([1, 200, 1, 411])  // past the deadline
@@ -27,13 +27,13 @@ test "values fit only if they keep every rule, to the millisecond" {
 }
 
 test "a plan is refused if it's out of order or a timeout leaves out a helper" {
-  expect Plan.of(settings, services, [checkout, Entry { service: 3, deadline: 840 }]) is none
+  expect Plan.of(settings, operations, [checkout, Entry { operation: 3, deadline: 840 }]) is none
 
   var unlisted = copy settings
   unlisted[3].helpers.clear()
-  expect Plan.of(unlisted, services, [checkout]) is none
+  expect Plan.of(unlisted, operations, [checkout]) is none
 
   var circular = copy settings
   circular[1].helpers.push(1)
-  expect Plan.of(circular, services, [checkout]) is none
+  expect Plan.of(circular, operations, [checkout]) is none
 }

@@ -32,25 +32,25 @@ pub fn propose(map: CallMap, texts: Map<Text, Text>, floors: Map<Text, Amount>) 
     parse_all(texts, Map()) returns before
       and parse_all(result.new_texts, before) returns after
       and files_fit(map, after, floors)
-      and has_no_more_retries(map.services, after, before)
-      and keeps_the_rest(map.services, before, after)
+      and has_no_more_retries(map.operations, after, before)
+      and keeps_the_rest(map.operations, before, after)
   }
 
   // No other byte changes either.
   claim if succeeds and parse_all(texts, Map()) returns before {
-    every path, text in result.new_texts { is_safe_edit(map.services, before, path, text) }
+    every path, text in result.new_texts { is_safe_edit(map.operations, before, path, text) }
   }
 
   // Whole seconds are never given a fraction.
   claim if succeeds {
     parse_all(texts, Map()) returns before
       and parse_all(result.new_texts, before) returns after
-      and keeps_seconds_whole(map.services, before, after)
+      and keeps_seconds_whole(map.operations, before, after)
   }
 
   // It doesn't say whether the files can fit if a client could read their pauses in another way.
   claim if (succeeds or fails CannotFit) and parse_all(texts, Map()) returns before {
-    has_clear_pauses(map.services, before)
+    has_clear_pauses(map.operations, before)
   }
 
   // Files that already fit don't change.
@@ -61,13 +61,13 @@ pub fn propose(map: CallMap, texts: Map<Text, Text>, floors: Map<Text, Amount>) 
   // If some allowed edit would fit, it doesn't give up. If that one cuts no retry, nor does this.
   claim every other: Files {
     if parse_all(texts, Map()) returns before
-        and keeps_the_rest(map.services, before, other)
-        and keeps_seconds_whole(map.services, before, other)
+        and keeps_the_rest(map.operations, before, other)
+        and keeps_seconds_whole(map.operations, before, other)
         and files_fit(map, other, floors) {
       not (fails CannotFit)
-        and if succeeds and has_same_retries(map.services, before, other) {
+        and if succeeds and has_same_retries(map.operations, before, other) {
           parse_all(result.new_texts, before) returns after
-            and has_same_retries(map.services, before, after)
+            and has_same_retries(map.operations, before, after)
         }
     }
   }
@@ -83,11 +83,11 @@ pub fn propose(map: CallMap, texts: Map<Text, Text>, floors: Map<Text, Amount>) 
   prove if files_fit(map, files, floors) { fits(network.plan, network.plan.current_values()) }
   prove if files_fit(map, files, floors) { values == network.plan.current_values() }
   prove if files_fit(map, files, floors) { changes.is_empty() }
-  prove every change in changes { may_change(map.services, change.place) } by {
+  prove every change in changes { may_change(map.operations, change.place) } by {
     changed_place_may_change(network, map, files, values, change.place)
   }
 
-  prove every path, text in new_texts { is_safe_edit(map.services, files, path, text) } by {
+  prove every path, text in new_texts { is_safe_edit(map.operations, files, path, text) } by {
     rewriting_is_safe(map, files, path, text, changes)
   }
 

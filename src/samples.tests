@@ -18,11 +18,11 @@ pub fn call(helper: Size, pair: Size) -> Step {
   :call(Call { helper, retries: 2 * pair, timeout: 2 * pair + 1 })
 }
 
-// Service 0 does nothing, and the last service is the entry.
+// Operation 0 does nothing, and the last one is the entry.
 pub fn plan_of(settings: [Setting], callers: [Step], deadline: Amount) -> Plan {
-  var services: List<Step> = [:own_work(0)]
-  services.extend(callers)
-  Plan.of(settings, services, [Entry { service: callers.size, deadline }])
+  var operations: List<Step> = [:own_work(0)]
+  operations.extend(callers)
+  Plan.of(settings, operations, [Entry { operation: callers.size, deadline }])
     else panic("the sample is in order")
 }
 

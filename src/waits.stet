@@ -14,7 +14,7 @@ pub type Growth = Int where it >= 100
 // The pauses between a call's attempts.
 pub data Pauses { first: Amount = 0, growth: Growth = 100, longest: Amount = too_long }
 
-// `helper` is the position of a service, and the other two are positions in the list of values.
+// `helper` is the position of an operation, and the other two are positions in the list of values.
 pub data Call { helper: Size, timeout: Size, retries: Size, pauses: Pauses = Pauses {} }
 
 pub type Step = own_work(Amount) | call(Call) | sequence(List<Step>) | parallel(List<Step>)
