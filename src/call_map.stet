@@ -2,6 +2,7 @@
 import json { Node }
 import scan
 import ./floors { Percentile, slowest }
+import ./naming { Name }
 import ./places { Role }
 import ./problem { problem }
 import ./waits { Amount, Growth, too_long }
@@ -10,7 +11,7 @@ import ./waits { Amount, Growth, too_long }
 pub type Source = key(Text) | fixed(Amount)
 
 pub data MappedCall {
-  helper: Text,
+  helper: Name,
   timeout: Source,
   retries: Source,
   counts_first_attempt: Bool,  // The number in `retries` was given as attempts.
@@ -29,7 +30,7 @@ pub type Work = call(MappedCall) | sequence(List<Work>) | parallel(List<Work>)
 
 // Something that a service does. `file`, `pinned` and `in_seconds` are the service's.
 pub data Operation {
-  name: Text,
+  name: Name,
   file: Text?,
   own_time: Amount,
   pinned: List<Text>,
@@ -37,7 +38,7 @@ pub data Operation {
   steps: List<Work>,
 }
 
-pub data MappedEntry { name: Text, deadline: Amount }
+pub data MappedEntry { name: Name, deadline: Amount }
 
 pub data CallMap { entries: List<MappedEntry>, percentile: Percentile, operations: List<Operation> }
 
@@ -68,16 +69,15 @@ fn read_map(root: Node) -> CallMap {
     } else {
       slowest
     },
-    operations: root.at("services")
-      .entries()
-      .map(member => read_service(member.name, member.value)),
+    operations: read_services(root.at("services")),
   }
 }
 
 fn read_entries(root: Node) -> List<MappedEntry> {
   listed = root.at("entries")
   if not listed.has_value() {
-    return [MappedEntry { name: root.at("entry").text(), deadline: read_deadline(root) }]
+    name = Name { service: root.at("entry").text() }
+    return [MappedEntry { name, deadline: read_deadline(root) }]
   }
 
   if root.at("entry").has_value() or root.at("deadline_ms").has_value() {
@@ -86,8 +86,8 @@ fn read_entries(root: Node) -> List<MappedEntry> {
 
   var entries = List<MappedEntry>()
   for node in listed.items() {
-    node.deny_unknown_names(["service", "deadline_ms"])
-    name = node.at("service").text()
+    node.deny_unknown_names(["service", "operation", "deadline_ms"])
+    name = read_name(node, "service")
     if entries.any(entry => entry.name == name) { fail problem("entries: {name} is listed twice") }
     entries.push(MappedEntry { name, deadline: read_deadline(node) })
   }
@@ -96,17 +96,48 @@ fn read_entries(root: Node) -> List<MappedEntry> {
   entries
 }
 
+fn read_name(node: Node, service_field: Str) -> Name {
+  Name { service: node.at(service_field).text(), operation: node.at("operation").opt_text() }
+}
+
 fn read_deadline(node: Node) -> Amount { node.at("deadline_ms").int(1, too_long - 1) }
 
-fn read_service(name: Str, node: Node) -> Operation {
-  node.deny_unknown_names(["settings", "own_ms", "pinned", "in_seconds", "steps"])
+fn read_services(node: Node) -> List<Operation> {
+  var operations = List<Operation>()
+  for member in node.entries() { operations.append(read_service(member.name, member.value)) }
+  operations
+}
+
+fn read_service(service: Str, node: Node) -> List<Operation> {
+  node.deny_unknown_names(["settings", "own_ms", "pinned", "in_seconds", "steps", "operations"])
+  listed = node.at("operations")
+  if not listed.has_value() { return [read_operation(Name { service }, node, node)] }
+  if node.at("own_ms").has_value() or node.at("steps").has_value() {
+    fail listed.error("can't be given beside own_ms or steps")
+  }
+
+  var operations = List<Operation>()
+  for member in listed.entries() {
+    if member.name.is_empty() {
+      fail listed.error("can't have an operation with an empty name")
+    }
+
+    member.value.deny_unknown_names(["own_ms", "steps"])
+    operations.push(read_operation(Name { service, operation: member.name }, node, member.value))
+  }
+
+  if operations.is_empty() { fail listed.error("can't be empty") }
+  operations
+}
+
+fn read_operation(take name: Name, service: Node, work: Node) -> Operation {
   Operation {
     name,
-    file: node.at("settings").opt_text(),
-    own_time: node.at("own_ms").opt_int(min: 0) else 0,
-    pinned: read_keys(node.at("pinned")),
-    in_seconds: read_keys(node.at("in_seconds")),
-    steps: if node.at("steps").has_value() { read_steps(node.at("steps")) } else { [] },
+    file: service.at("settings").opt_text(),
+    own_time: work.at("own_ms").opt_int(min: 0) else 0,
+    pinned: read_keys(service.at("pinned")),
+    in_seconds: read_keys(service.at("in_seconds")),
+    steps: if work.at("steps").has_value() { read_steps(work.at("steps")) } else { [] },
   }
 }
 
@@ -130,7 +161,7 @@ fn read_step(node: Node) -> Work {
 
 fn read_call(node: Node) -> MappedCall {
   node.deny_unknown_names([
-    "call", "timeout", "retries", "attempts", "pause", "backoff", "max_pause",
+    "call", "operation", "timeout", "retries", "attempts", "pause", "backoff", "max_pause",
   ])
   attempts = read_source(node.at("attempts"))
   retries = read_source(node.at("retries"))
@@ -140,7 +171,7 @@ fn read_call(node: Node) -> MappedCall {
 
   backoff = node.at("backoff")
   MappedCall {
-    helper: node.at("call").text(),
+    helper: read_name(node, "call"),
     timeout: read_source(node.at("timeout")) else fail node.error("needs a timeout"),
     counts_first_attempt: attempts is not none,
     retries: attempts else retries else :fixed(0),

@@ -13,18 +13,25 @@ test "a whole map is read" {
       + `"a": {"settings": "a.env", "own_ms": 5, "pinned": ["T"], "in_seconds": ["P"]}, "b": {}}}`
   )
   expect map == CallMap {
-    entries: [MappedEntry { name: "a", deadline: 900 }],
+    entries: [MappedEntry { name: Name { service: "a" }, deadline: 900 }],
     percentile: 99_900,
     operations: [
       Operation {
-        name: "a",
+        name: Name { service: "a" },
         file: "a.env",
         own_time: 5,
         pinned: ["T"],
         in_seconds: ["P"],
         steps: [],
       },
-      Operation { name: "b", file: none, own_time: 0, pinned: [], in_seconds: [], steps: [] },
+      Operation {
+        name: Name { service: "b" },
+        file: none,
+        own_time: 0,
+        pinned: [],
+        in_seconds: [],
+        steps: [],
+      },
     ],
   }
 }
@@ -34,7 +41,7 @@ test "steps nest, and a call's numbers are keys or fixed" {
     `{"parallel": [{"sequence": [{"call": "b", "timeout": "T", "attempts": 3, "pause": "P", "backoff": 1.5, "max_pause": 80}]}]}`
   )
   call = MappedCall {
-    helper: "b",
+    helper: Name { service: "b" },
     timeout: :key("T"),
     retries: :fixed(3),
     counts_first_attempt: true,
@@ -79,4 +86,40 @@ test "a mistake in the entries is refused with its place" {
   expect CallMap.parse(`{"services": {"a": {}}, ` + entries + "}") fails Problem {
     message: "{message}",
   }
+}
+
+fn with_service(fields: Str) -> CallMap {
+  CallMap.parse(
+    `{"entry": "a", "deadline_ms": 900, "services": {"a": {FIELDS}}}`.replace("FIELDS", fields)
+  )
+}
+
+test "operations have their own work, and share the rest of their service" {
+  map = with_service(
+    `"settings": "a.env", "pinned": ["T"], "in_seconds": ["P"], "operations": {`
+      + `"look": {}, "save": {"own_ms": 5, "steps": [{"parallel": []}]}}`
+  )
+  look = Operation {
+    name: Name { service: "a", operation: "look" },
+    file: "a.env",
+    own_time: 0,
+    pinned: ["T"],
+    in_seconds: ["P"],
+    steps: [],
+  }
+
+  name = Name { service: "a", operation: "save" }
+  expect map.operations == [look, Operation { ..look, name, own_time: 5, steps: [:parallel([])] }]
+}
+
+test "a mistake in the operations is refused with its place" {
+  (fields, ending) = each(
+    (`"operations": {"x": {}}, "own_ms": 0`, ": can't be given beside own_ms or steps"),
+    (`"operations": {"x": {}}, "steps": []`, ": can't be given beside own_ms or steps"),
+    (`"operations": {}`, ": can't be empty"),
+    (`"operations": {"": {}}`, ": can't have an operation with an empty name"),
+    (`"operations": {"x": {"pinned": []}}`, ".x.pinned: isn't allowed here"),
+    (`"operations": {"x": 5}`, ".x: must be an object"),
+  )
+  expect with_service(fields) fails Problem { message: "services.a.operations{ending}" }
 }

@@ -114,7 +114,7 @@ pub fn report(network: Network, values: [Amount]) -> Text {
   changes = list_changes(network, values)
   var waits = ""
   for entry in plan.entries {
-    name = printf.replace_control_chars(network.names[entry.operation])
+    name = printf.replace_control_chars("{network.names[entry.operation]}")
     before = in_ms(plan.worst_wait(entry, current))
     after = in_ms(plan.worst_wait(entry, values))
     wait = if changes.is_empty() { "is {before}" } else { "goes from {before} to {after}" }

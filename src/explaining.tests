@@ -89,6 +89,13 @@ test "each missed deadline is explained in the listed order, before anything els
   ]
 }
 
+test "two entries that are shown alike each have a paragraph" {
+  entries = `"entries": [{"service": "pay/refund", "deadline_ms": 1},`
+    + `{"service": "pay", "operation": "refund", "deadline_ms": 1}]`
+  services = `"pay/refund": {"own_ms": 2}, "pay": {"operations": {"refund": {"own_ms": 2}}}`
+  expect explain(network_under(entries, services, "")).size == 2
+}
+
 test "a wait that overflows is explained, even where the entry doesn't lead to it" {
   unused = `"shop": {}, "bank": {},`
     + `"pay": {"steps": [{"call": "bank", "timeout": 60, "retries": 9223372036854775807}]}`

@@ -2,6 +2,7 @@
 // calls mention them.
 import ./call_map { MappedCall, Operation, Source, Work }
 import ./links { Links, mirrors_after_more }
+import ./naming { Name }
 import ./places { Number, Place, Places, Role, amount_of }
 import ./plan { Setting }
 import ./problem { problem }
@@ -12,7 +13,7 @@ import ./waits { Amount, Call, Pauses, Step }
 pub type Linker {
   floors: read Map<Text, Amount>,
   pub readonly places: Places,
-  positions: Map<Text, Size>,
+  positions: Map<Name, Size>,
   pub readonly settings: List<Setting> = [],
   pub readonly numbers: List<Number?> = [],
   setting_at: Map<Place, Size> = Map(),
@@ -62,7 +63,7 @@ pub fn Linker.new(operations: [Operation], files: Files, floors: Map<Text, Amoun
       and identical(result.links(), Links { operations, files, floors, settings: [], numbers: [] })
   }
 
-  var positions = Map<Text, Size>()
+  var positions = Map<Name, Size>()
   for at, operation in operations {
     invariant every name, found in positions { position_of(operations[..at], name) == found }
 
@@ -72,8 +73,19 @@ pub fn Linker.new(operations: [Operation], files: Files, floors: Map<Text, Amoun
   Linker { floors, places: Places(operations, files), positions }
 }
 
-pub fn Linker.position_of(self, name: Str) -> Size {
-  @positions.get(name) else fail problem("the map's services don't include {name}")
+// `subject` describes the call or the entry that gives the name.
+pub fn Linker.position_of(self, name: Name, subject: Str) -> Size {
+  @positions.get(name) else fail problem(@describe_unknown(name, subject))
+}
+
+fn Linker.describe_unknown(self, name: Name, subject: Str) -> Text {
+  if not @positions.any((known, _) => known.service == name.service) {
+    "the map's services don't include {name.service}"
+  } else if name.operation is none {
+    "{subject} has to name one of {name.service}'s operations"
+  } else {
+    "{subject} names {name}, but {name.service} has no such operation"
+  }
 }
 
 pub fn Linker.link_operations(edit self, operations: [Operation]) -> List<Step> {
@@ -165,8 +177,8 @@ fn Linker.link_call(edit self, caller: Operation, call: MappedCall) -> Call {
     }
   }
 
-  helper = @position_of(call.helper)
-  floor = @floors.get(call.helper)
+  helper = @position_of(call.helper, "a call by {caller.name}")
+  floor = @floors.get(call.helper.service)
     else fail problem("there are no response times for {call.helper}, which {caller.name} calls")
 
   timeout = @setting(caller, call.timeout, :timeout)
@@ -187,7 +199,7 @@ fn Linker.add_helper(edit self, timeout: Size, helper: Size, floor: Amount) {
     helper,
   )
   proved require helper < @places.operations.size
-    and @floors.get(@places.operations[helper].name) == floor
+    and @floors.get(@places.operations[helper].name.service) == floor
   claim @follows(old self) and @settings[timeout].floor >= floor
 
   edit setting = @settings[timeout]

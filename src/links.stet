@@ -41,7 +41,7 @@ pub spec fn Links.mirrors_call(self, caller: Operation, mapped: MappedCall, call
     and @is_at(call.retries, caller, mapped.retries, mapped.count_role())
     and call.pauses == pauses_for(@operations, @files, caller, mapped)
     and call.pauses.longest > 0
-    and @floors.get(mapped.helper) is some(floor)
+    and @floors.get(mapped.helper.service) is some(floor)
     and floor <= @settings[call.timeout].floor
 }
 
@@ -119,7 +119,7 @@ pub spec fn is_called_for(
     and is_used(operations, setting.current, number)
     and (every helper in setting.helpers { waits_for(operations, setting.current, number, helper) })
     and (setting.floor == 0 or any helper in setting.helpers {
-      helper < operations.size and floors.get(operations[helper].name) == setting.floor
+      helper < operations.size and floors.get(operations[helper].name.service) == setting.floor
     })
 }
 

@@ -367,6 +367,37 @@ test "an entry meets its own deadline, and another that calls it covers its work
   })
 }
 
+test "an operation may be called from beneath another of its service" with scenarios {
+  with_shop(() => {
+    write_file("etc/orders.env", "PAY_MS=100\nDB_MS=200\n")
+    write_file("etc/payment.env", "ORDERS_MS=100\n")
+    write_file("times.csv", "service,ms\norders,50\npayment,80\ndb,30\n")
+    write_file(
+      "calls.json",
+      `{"entries": [{"service": "orders", "operation": "cancel", "deadline_ms": 1000}], "services": {`
+        + `"db": {}, "orders": {"settings": "orders.env", "pinned": ["DB_MS"], "operations": {`
+        + `"cancel": {"steps": [{"call": "payment", "timeout": "PAY_MS"}]},`
+        + `"look": {"own_ms": 5, "steps": [{"call": "db", "timeout": "DB_MS"}]}}},`
+        + `"payment": {"settings": "payment.env", "own_ms": 20,`
+        + `"steps": [{"call": "orders", "operation": "look", "timeout": "ORDERS_MS"}]}}}`,
+    )
+    stdout = """
+      file         key        was  now  why
+      orders.env   PAY_MS     100  225  raised to cover the work of payment
+      payment.env  ORDERS_MS  100  205  raised to cover the work of orders/look
+
+      The worst wait for orders/cancel goes from 100 ms to 225 ms. Its deadline is 1,000 ms.
+      Changed 2 files.
+
+      """
+    expect run_command(command) == CommandResult { stdout }
+    expect read_file("etc/orders.env") == "PAY_MS=225\nDB_MS=200\n"
+    expect read_file("etc/payment.env") == "ORDERS_MS=205\n"
+    expect run_command(command).stdout
+      == "The settings already fit. The worst wait for orders/cancel is 225 ms. Its deadline is 1,000 ms.\n"
+  })
+}
+
 // The file and the key of each row in a report's table.
 fn reported_keys(output: Str) -> Set<Text> {
   rows = output.cut_text("\n\n").0.lines()

@@ -3,6 +3,7 @@ import graph { Graph }
 import ./call_map { CallMap }
 import ./linker { Linker }
 import ./links { Links, is_renumbered, mirrors_after_renumbering }
+import ./naming { Name }
 import ./places { Number }
 import ./plan { Entry, Plan, Setting }
 import ./problem { problem }
@@ -14,7 +15,7 @@ import ./waits { Amount, Call, Step }
 // or none for one that's fixed in the map.
 pub data Network {
   plan: Plan,
-  names: List<Text>,
+  names: List<Name>,
   numbers: List<Number?>,
   floors: Map<Text, Amount>,
 }
@@ -53,10 +54,10 @@ pub fn Network.of(map: CallMap, files: Files, floors: Map<Text, Amount>) -> Netw
     result.is_true_to(map, files) and identical(result.floors, floors)
   }
 
-  names: List<Text> = map.operations.map(operation => operation.name)
+  names: List<Name> = map.operations.map(operation => operation.name)
   var linker = Linker(map.operations, files, floors)
   entries = map.entries.map(entry => Entry {
-    operation: linker.position_of(entry.name),
+    operation: linker.position_of(entry.name, "an entry"),
     deadline: entry.deadline,
   })
 
@@ -99,7 +100,7 @@ pub fn Network.of(map: CallMap, files: Files, floors: Map<Text, Amount>) -> Netw
 }
 
 pub fn Network.floor_of(self, helper: Size) -> Amount {
-  @floors.get(@names[helper]) else panic("every helper was measured")
+  @floors.get(@names[helper].service) else panic("every helper was measured")
 }
 
 // What keeps a timeout from being any shorter. It may be shared by calls to several helpers.
@@ -139,11 +140,11 @@ pub fn calls_in(step: Step) -> List<Call> {
   }
 }
 
-fn refuse_circles(operations: [Step], names: [Text]) {
+fn refuse_circles(operations: [Step], names: [Name]) {
   calls =
     Graph.of(operations, (edges, step) => for call in calls_in(step) { edges.add(call.helper) })
   _ = calls.reverse_toposort() catch graph.Cycle { nodes } {
-    circle = nodes.map(node => names[node]).join(" > ")
+    circle = nodes.map(node => "{names[node]}").join(" > ")
     fail problem("the map's calls go round in a circle: {circle} > {names[nodes[0]]}")
   }
 }

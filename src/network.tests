@@ -1,5 +1,5 @@
 import ./problem { Problem }
-import ./samples { network_of }
+import ./samples { network_of, network_under }
 
 const settings = "A=500\nB=2s\nTRIES=3\nPAUSE=10\n"
 
@@ -82,4 +82,38 @@ test "a max_pause is refused just when it's 0, however it's written and whether 
   expect answer.starts_with(
     if digit == "0" { "all.env: CAP gives pay's call to bank a max_pause of 0" } else { "accepted" }
   )
+}
+
+test "a call or an entry gives an operation exactly when its service has them" {
+  (target, ending) = each(
+    (`"pay"`, "has to name one of pay's operations"),
+    (`"pay", "operation": "void"`, "names pay/void, but pay has no such operation"),
+    (`"bank", "operation": "refund"`, "names bank/refund, but bank has no such operation"),
+    (`"bank", "operation": ""`, "names bank/, but bank has no such operation"),
+  )
+  helpers = `"pay": {"operations": {"refund": {}}}, "bank": {}`
+  shop = `"shop": {"steps": [{"call": TARGET, "timeout": 500}]},`.replace("TARGET", target)
+  expect refusal(shop + helpers) == "a call by shop {ending}"
+  entries = `"entries": [{"service": TARGET, "deadline_ms": 9}]`.replace("TARGET", target)
+  expect network_under(entries, helpers, "") fails Problem { message: "an entry {ending}" }
+}
+
+test "neither the old entry nor a slash can name an operation" {
+  expect refusal(`"shop": {"operations": {"buy": {}}}`)
+    == "an entry has to name one of shop's operations"
+  expect refusal(calling("shop", "pay/refund", "500") + `, "pay": {"operations": {"refund": {}}}`)
+    == "the map's services don't include pay/refund"
+}
+
+test "circles are judged by operation" {
+  (called_back, key, ending) = each(
+    ("look", "B", "accepted"),
+    ("look", "A", "a call shares one with a call beneath it, through A in all.env"),
+    ("cancel", "B", "go round in a circle: stock/cancel > pay > stock/cancel"),
+  )
+  services = `"shop": {}, "bank": {}, "stock": {"settings": "all.env", "operations": {`
+    + `"cancel": {"steps": [{"call": "pay", "timeout": "A"}]},`
+    + `"look": {"steps": [{"call": "bank", "timeout": "KEY"}]}}},`
+    + `"pay": {"steps": [{"call": "stock", "operation": "BACK", "timeout": 500}]}`
+  expect refusal(services.replace("KEY", key).replace("BACK", called_back)).ends_with(ending)
 }

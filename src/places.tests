@@ -1,8 +1,9 @@
+import ./naming { Name }
 import ./problem { Problem }
 import ./settings_file { SettingsFile }
 
 const shop = Operation {
-  name: "shop",
+  name: Name { service: "shop" },
   file: "shop.env",
   own_time: 0,
   pinned: ["TRIES"],
@@ -26,7 +27,7 @@ test "a number is read in its own unit, and spelled in it again" {
 
 test "a pin holds for every service that shares the file" {
   all_files = files()
-  other = Operation { ..shop, name: "other", pinned: [] }
+  other = Operation { ..shop, name: Name { service: "other" }, pinned: [] }
   var places = Places([other, shop], all_files)
   expect places.read(other, "TRIES", :retries).is_pinned
 }

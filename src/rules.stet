@@ -1,6 +1,7 @@
 // The spec's rules, in terms of the map, the settings files and the floors alone. Nothing here
 // knows of a Plan, so a slip in building one can't hide in them.
 import ./call_map { CallMap, MappedCall, Operation, Source, Work }
+import ./naming { Name }
 import ./places { Place, Role, amount_at, is_in_whole_seconds, is_pinned, text_at }
 import ./settings_file { Edit, Files }
 import ./waits { Amount, Pauses, exact_call_wait, largest, too_long }
@@ -23,7 +24,7 @@ pub spec fn is_work_of(operations: [Operation], caller: Operation, work: Work) -
   }
 }
 
-pub spec fn position_of(operations: [Operation], name: Text) -> Int? {
+pub spec fn position_of(operations: [Operation], name: Name) -> Int? {
   operations.find_last_where(operation => operation.name == name)
 }
 
@@ -116,7 +117,7 @@ pub spec fn operation_wait(operations: [Operation], files: Files, operation: Ope
 }
 
 // The operation with this name has finished all its work within the limit.
-pub spec fn is_done_within(operations: [Operation], files: Files, name: Text, limit: Int) -> Bool {
+pub spec fn is_done_within(operations: [Operation], files: Files, name: Name, limit: Int) -> Bool {
   position_of(operations, name) is some(at)
     and operation_wait(operations, files, operations[at]) <= limit
 }
@@ -129,7 +130,7 @@ pub spec fn call_fits(
   call: MappedCall,
 ) -> Bool {
   timeout = timeout_for(operations, files, caller, call)
-  floors.get(call.helper) is some(floor)
+  floors.get(call.helper.service) is some(floor)
     and floor <= timeout < too_long
     and retries_for(operations, files, caller, call) < too_long
     and is_done_within(operations, files, call.helper, timeout)
