@@ -1,6 +1,7 @@
 import random
 import ./call_map { CallMap }
 import ./fitting { fit }
+import ./floors { Rows }
 import ./samples { network_of, network_under }
 import ./settings_file { SettingsFile }
 
@@ -192,7 +193,7 @@ fn network_with(causes: Map<Text, Amount>, deadline: Int, in_seconds: Str = "") 
   Network.of(
     CallMap.parse(text.replace("DEADLINE", "{deadline}").replace("SECONDS", in_seconds)),
     Map.of_pairs([("all.env", SettingsFile.parse("A=1\nB=1\nC=1", :env))]),
-    Map.of(called, name => (name, causes["floor of {name}"])),
+    Map.of(called, name => (Rows.all_of(name), causes["floor of {name}"])),
   )
 }
 

@@ -1,5 +1,6 @@
-// Turns measured response times into the least timeout that each service's callers may have.
+// Turns measured response times into the least timeout that each operation's callers may have.
 import csv
+import ./naming { Name }
 import ./problem { problem }
 import ./waits { Amount }
 
@@ -7,21 +8,42 @@ import ./waits { Amount }
 pub type Percentile = Int where 1 <= it <= slowest
 pub const slowest = 100_000
 
-// Reads CSV with the columns `service` and `ms`, and one response in each row.
-pub fn read_floors(text: Str, percentile: Percentile) -> Map<Text, Amount> {
+// All of a service's rows, or those whose operation is the given one, which is "" for none.
+pub type Rows = all_of(service: Text) | naming(service: Text, operation: Text)
+
+// The floor of each group of rows that has any.
+pub type Floors = Map<Rows, Amount>
+
+pub spec fn floor_for(floors: Floors, name: Name) -> Amount? {
+  match name.operation {
+    some(own) if floors.has(:naming(name.service, own)) => floors.get(:naming(name.service, own))
+    some(_) => floors.get(:naming(name.service, ""))
+    none => floors.get(:all_of(name.service))
+  }
+}
+
+pub fn find_floor(floors: Floors, name: Name) -> Amount? {
+  claim result == floor_for(floors, name)
+
+  operation = name.operation else return floors.get(:all_of(name.service))
+  floors.get(:naming(name.service, operation)) else floors.get(:naming(name.service, ""))
+}
+
+// Reads CSV with the columns `service`, `ms` and perhaps `operation`, and one response in each row.
+pub fn read_floors(text: Str, percentile: Percentile) -> Floors {
   claim succeeds == (read_samples(text) succeeds)
   claim if succeeds and read_samples(text) returns samples {
-    every service: Text {
-      match samples.get(service) {
-        some(times) => result.get(service) is some(floor) and is_floor(floor, times, percentile)
-        none => not result.has(service)
+    every rows: Rows {
+      match samples.get(rows) {
+        some(times) => result.get(rows) is some(floor) and is_floor(floor, times, percentile)
+        none => not result.has(rows)
       }
     }
   }
 
-  var floors = Map<Text, Amount>()
+  var floors = Map<Rows, Amount>()
   samples = read_samples(text) catch csv.ParseError(e) { fail problem("{e}") }
-  for service, times in samples { floors[service] = floor_of(times, percentile) }
+  for rows, times in samples { floors[rows] = floor_of(times, percentile) }
   floors
 }
 
@@ -56,15 +78,19 @@ fn rank(count: Size, percentile: Percentile) -> Int {
   Int((i128(count) * percentile + slowest - 1) / slowest)
 }
 
-fn read_samples(text: Str) -> Map<Text, List<Amount>> {
-  var reader = csv.named_reader(text, ','), samples = Map<Text, List<Amount>>()
+fn read_samples(text: Str) -> Map<Rows, List<Amount>> {
+  var reader = csv.named_reader(text, ','), samples = Map<Rows, List<Amount>>()
   service_column = find_column(reader.names, "service")
   time_column = find_column(reader.names, "ms")
+  operation_column = reader.names.find_where(name => name.trim() == "operation")
   while reader.next() {
     cell = reader.row[time_column].trim()
     time = read_rounding_up(cell)
       else fail problem("line {reader.line}: '{cell}' isn't a number of milliseconds")
-    samples.get_or_insert(reader.row[service_column].trim(), []).push(time)
+    service = reader.row[service_column].trim()
+    operation = if operation_column is some(column) { reader.row[column].trim() } else { "" }
+    samples.get_or_insert(:all_of(service), []).push(time)
+    samples.get_or_insert(:naming(service, operation), []).push(time)
   }
 
   samples

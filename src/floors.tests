@@ -2,15 +2,22 @@ import ./problem { Problem }
 
 test "a floor is the slowest response, rounded up, and never 0" {
   text = "\u{feff}at, ms, service\r\n1, 80, stock\n2,120.001,stock\n3,90,stock\n\n4,7.000,bank\n5,0,cache\n"
-  expect read_floors(text, slowest) == Map.of_pairs([("stock", 121), ("bank", 7), ("cache", 1)])
+  expect read_floors(text, slowest) == Map.of_pairs([
+    (Rows.all_of("stock"), 121),
+    (Rows.naming("stock", ""), 121),
+    (Rows.all_of("bank"), 7),
+    (Rows.naming("bank", ""), 7),
+    (Rows.all_of("cache"), 1),
+    (Rows.naming("cache", ""), 1),
+  ])
 }
 
 test "a percentile leaves out only the responses beyond it" {
   var text = "service,ms\n"
   for time in reverse 1..=200 { text.add("stock,{time}\n") }
-  expect read_floors(text, 99_000).get("stock") == 198
-  expect read_floors(text, 99_001).get("stock") == 199
-  expect read_floors(text, 1).get("stock") == 1
+  expect read_floors(text, 99_000).get(:all_of("stock")) == 198
+  expect read_floors(text, 99_001).get(:all_of("stock")) == 199
+  expect read_floors(text, 1).get(:all_of("stock")) == 1
 }
 
 test "bad measurements are refused" {
@@ -40,9 +47,29 @@ test "a floor is the least that covers its own service's share" (
     var least = 1
     while own.count(row => row.1 <= least * 10) * 100_000 < own.size * percentile { least += 1 }
     expect if own.is_empty() {
-      not floors.has(service.name)
+      not floors.has(:all_of(service.name))
     } else {
-      floors.get(service.name) == least
+      floors.get(:all_of(service.name)) == least
     }
   }
+}
+
+type Named = look | save | nothing
+
+test "an operation's floor is from its own rows, or else from those that name none" (
+  rows: List<(Measured, Named, u8)>,
+  percentile: Percentile,
+) {
+  lines = rows.map(((service, named, ms)) => "{service.name}, {named.name} ,{ms}\n")
+  floors =
+    read_floors("service, operation,ms\n" + lines.join("").replace("nothing", ""), percentile)
+  of_pay = rows.filter(row => row.0 == :pay)
+  source: Named = if of_pay.any(row => row.1 == :look) { :look } else { :nothing }
+  (name, used) = each(
+    (Name { service: "pay" }, of_pay),
+    (Name { service: "pay", operation: "look" }, of_pay.filter(row => row.1 == source)),
+  )
+  var least = 1
+  while used.count(row => row.2 <= least) * 100_000 < used.size * percentile { least += 1 }
+  expect find_floor(floors, name) == if used.is_empty() { none } else { least }
 }

@@ -1,6 +1,7 @@
 // Turns the map's calls into a plan's steps, and collects their settings in the order that the
 // calls mention them.
 import ./call_map { MappedCall, Operation, Source, Work }
+import ./floors { Floors, find_floor, floor_for }
 import ./links { Links, mirrors_after_more }
 import ./naming { Name }
 import ./places { Number, Place, Places, Role, amount_of }
@@ -11,7 +12,7 @@ import ./settings_file { Files }
 import ./waits { Amount, Call, Pauses, Step }
 
 pub type Linker {
-  floors: read Map<Text, Amount>,
+  floors: read Floors,
   pub readonly places: Places,
   positions: Map<Name, Size>,
   pub readonly settings: List<Setting> = [],
@@ -57,7 +58,7 @@ pub spec fn Linker.knows_pauses(self, caller: Operation, work: Work) -> Bool {
 }
 
 // `files` has every file that the operations name.
-pub fn Linker.new(operations: [Operation], files: Files, floors: Map<Text, Amount>) -> Linker {
+pub fn Linker.new(operations: [Operation], files: Files, floors: Floors) -> Linker {
   claim if succeeds {
     result.is_sound()
       and identical(result.links(), Links { operations, files, floors, settings: [], numbers: [] })
@@ -178,7 +179,7 @@ fn Linker.link_call(edit self, caller: Operation, call: MappedCall) -> Call {
   }
 
   helper = @position_of(call.helper, "a call by {caller.name}")
-  floor = @floors.get(call.helper.service)
+  floor = find_floor(@floors, call.helper)
     else fail problem("there are no response times for {call.helper}, which {caller.name} calls")
 
   timeout = @setting(caller, call.timeout, :timeout)
@@ -199,7 +200,7 @@ fn Linker.add_helper(edit self, timeout: Size, helper: Size, floor: Amount) {
     helper,
   )
   proved require helper < @places.operations.size
-    and @floors.get(@places.operations[helper].name.service) == floor
+    and floor_for(@floors, @places.operations[helper].name) == floor
   claim @follows(old self) and @settings[timeout].floor >= floor
 
   edit setting = @settings[timeout]

@@ -1,6 +1,7 @@
 // What it means for a plan's parts to be true to the map: each call is there as the map has it, and
 // nothing is asked of a setting that no call asks.
 import ./call_map { MappedCall, Operation, Source, Work }
+import ./floors { Floors, floor_for }
 import ./places { Number, Role, is_read }
 import ./plan { Setting }
 import ./rules { makes, names_place, pauses_for, position_of }
@@ -11,7 +12,7 @@ import ./waits { Amount, Call, Step }
 pub spec data Links {
   operations: List<Operation>,
   files: Files,
-  floors: Map<Text, Amount>,
+  floors: Floors,
   settings: List<Setting>,
   numbers: List<Number?>,
 }
@@ -41,7 +42,7 @@ pub spec fn Links.mirrors_call(self, caller: Operation, mapped: MappedCall, call
     and @is_at(call.retries, caller, mapped.retries, mapped.count_role())
     and call.pauses == pauses_for(@operations, @files, caller, mapped)
     and call.pauses.longest > 0
-    and @floors.get(mapped.helper.service) is some(floor)
+    and floor_for(@floors, mapped.helper) is some(floor)
     and floor <= @settings[call.timeout].floor
 }
 
@@ -111,7 +112,7 @@ pub spec fn waits_for(
 pub spec fn is_called_for(
   operations: [Operation],
   files: Files,
-  floors: Map<Text, Amount>,
+  floors: Floors,
   setting: Setting,
   number: Number?,
 ) -> Bool {
@@ -119,7 +120,7 @@ pub spec fn is_called_for(
     and is_used(operations, setting.current, number)
     and (every helper in setting.helpers { waits_for(operations, setting.current, number, helper) })
     and (setting.floor == 0 or any helper in setting.helpers {
-      helper < operations.size and floors.get(operations[helper].name.service) == setting.floor
+      helper < operations.size and floor_for(floors, operations[helper].name) == setting.floor
     })
 }
 

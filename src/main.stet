@@ -12,7 +12,7 @@ import ./storage { read_all, save_all }
 data Options {
   folder: cli.File,  // the folder that the map's settings files are in
   map: cli.File,     // the map of calls, in JSON
-  times: cli.File,   // measured response times, in CSV with the columns service and ms
+  times: cli.File,   // response times, in CSV with the columns service, ms and perhaps operation
   check: Bool,       // report what would change, but write nothing
 }
 

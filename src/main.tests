@@ -398,6 +398,144 @@ test "an operation may be called from beneath another of its service" with scena
   })
 }
 
+test "each operation has its own floor, and a service without any has one" with scenarios {
+  with_shop(() => {
+    write_file("etc/checkout.env", "LOOK=10\nRESERVE=10\nTAX=10\n")
+    write_file(
+      "times.csv",
+      "service,ms,operation\nstock,40,look\nstock,60,look\nstock,300,\nstock,9000,export\ntax,70,\ntax,90,quote\n",
+    )
+    write_file(
+      "calls.json",
+      `{"entry": "checkout", "deadline_ms": 2000, "services": {`
+        + `"checkout": {"settings": "checkout.env", "steps": [`
+        + `{"call": "stock", "operation": "look", "timeout": "LOOK"},`
+        + `{"call": "stock", "operation": "reserve", "timeout": "RESERVE"},`
+        + `{"call": "tax", "timeout": "TAX"}]},`
+        + `"stock": {"operations": {"look": {}, "reserve": {}}}, "tax": {}}}`,
+    )
+    stdout = """
+      file          key      was  now  why
+      checkout.env  LOOK      10   60  raised to cover the measured floor of stock/look
+      checkout.env  RESERVE   10  300  raised to cover the measured floor of stock/reserve
+      checkout.env  TAX       10   90  raised to cover the measured floor of tax
+
+      The worst wait for checkout goes from 30 ms to 450 ms. Its deadline is 2,000 ms.
+      Changed 1 file.
+
+      """
+    expect run_command(command) == CommandResult { stdout }
+    expect read_file("etc/checkout.env") == "LOOK=60\nRESERVE=300\nTAX=90\n"
+  })
+}
+
+const unfitted_web = "CHARGE_MS=5000\nREFUND_MS=12000\n"
+const unfitted_payment = "BANK_MS=3000\nBANK_RETRIES=2\n"
+
+// Checkouts and returns both reach the bank through BANK_MS and BANK_RETRIES.
+fn write_returns(checkout_deadline: Int, return_deadline: Int) {
+  map = `{"entries": [{"service": "web", "operation": "checkout", "deadline_ms": FIRST},`
+    + `{"service": "web", "operation": "return", "deadline_ms": SECOND}], "services": {`
+    + `"web": {"settings": "web.env", "operations": {`
+    + `"checkout": {"own_ms": 50, "steps": [{"call": "payment", "operation": "charge", "timeout": "CHARGE_MS"}]},`
+    + `"return": {"steps": [{"call": "payment", "operation": "refund", "timeout": "REFUND_MS"}]}}},`
+    + `"payment": {"settings": "payment.env", "operations": {`
+    + `"charge": {"steps": [{"call": "bank", "operation": "charge", "timeout": "BANK_MS", "retries": "BANK_RETRIES"}]},`
+    + `"refund": {"steps": [{"call": "bank", "operation": "refund", "timeout": "BANK_MS", "retries": "BANK_RETRIES"}]}}},`
+    + `"bank": {"operations": {"charge": {}, "refund": {}}}}}`
+  write_file(
+    "calls.json",
+    map.replace("FIRST", "{checkout_deadline}").replace("SECOND", "{return_deadline}"),
+  )
+  write_file(
+    "times.csv",
+    "service,operation,ms\npayment,charge,500\npayment,refund,1600\nbank,charge,400\nbank,refund,1500\n",
+  )
+  write_file("etc/web.env", unfitted_web)
+  write_file("etc/payment.env", unfitted_payment)
+}
+
+fn are_returns_unfitted() -> Bool {
+  read_file("etc/web.env") == unfitted_web and read_file("etc/payment.env") == unfitted_payment
+}
+
+test "one fit suits two entries that share settings" with scenarios {
+  with_shop(() => {
+    write_returns(3050, 10_000)
+    stdout = """
+      file         key             was    now  why
+      payment.env  BANK_MS        3000   1500  trimmed spare time
+      payment.env  BANK_RETRIES      2      1  cut 1 retry
+      web.env      CHARGE_MS      5000   3000  trimmed spare time
+      web.env      REFUND_MS     12000  10000  trimmed spare time
+
+      The worst wait for web/checkout goes from 5,050 ms to 3,050 ms. Its deadline is 3,050 ms.
+      The worst wait for web/return goes from 12,000 ms to 10,000 ms. Its deadline is 10,000 ms.
+      Changed 2 files.
+
+      """
+    expect run_command(command) == CommandResult { stdout }
+    expect run_command(command) == CommandResult {
+      stdout: """
+        The settings already fit.
+        The worst wait for web/checkout is 3,050 ms. Its deadline is 3,050 ms.
+        The worst wait for web/return is 10,000 ms. Its deadline is 10,000 ms.
+
+        """,
+    }
+
+    expect read_file("etc/web.env") == "CHARGE_MS=3000\nREFUND_MS=10000\n"
+    expect read_file("etc/payment.env") == "BANK_MS=1500\nBANK_RETRIES=1\n"
+  })
+}
+
+test "two deadlines that can't be met are both explained, with the key to split" with scenarios {
+  with_shop(() => {
+    write_returns(1200, 1550)
+    stdout = """
+      web/checkout can't meet its deadline of 1,200 ms.
+        1,550 ms  web/checkout, at its tightest
+           50 ms    its own work
+        1,500 ms    calls payment/charge with a timeout of 1,500 ms (the work of payment/charge)
+        1,500 ms  payment/charge, at its tightest
+        1,500 ms    calls bank/charge with a timeout of 1,500 ms (the measured floor of bank/refund, which shares BANK_MS in payment.env)
+
+      web/return can't meet its deadline of 1,550 ms.
+        1,600 ms  web/return, at its tightest
+        1,600 ms    calls payment/refund with a timeout of 1,600 ms (the measured floor of payment/refund)
+
+      Nothing was changed.
+
+      """
+    expect run_command(command) == CommandResult { exit_code: 1, stdout }
+    expect are_returns_unfitted()
+  })
+}
+
+test "a call is refused if it lacks an operation, or times for its operation" with scenarios {
+  (path, was, now, message) = each(
+    (
+      "calls.json",
+      `"bank", "operation": "refund"`,
+      `"bank"`,
+      "a call by payment/refund has to name one of bank's operations",
+    ),
+    (
+      "times.csv",
+      "bank,refund,1500\n",
+      "",
+      "there are no response times for bank/refund, which payment/refund calls",
+    ),
+  )
+  with_shop(() => {
+    write_returns(3050, 10_000)
+    write_file(path, (read_file(path) else panic("it was just written")).replace(was, now))
+    expect run_command(command)
+      == CommandResult { exit_code: 2, stderr: "fit-timeouts: {message}\n" }
+    expect are_returns_unfitted()
+  })
+}
+
 // The file and the key of each row in a report's table.
 fn reported_keys(output: Str) -> Set<Text> {
   rows = output.cut_text("\n\n").0.lines()

@@ -1,6 +1,7 @@
 // Joins the map, the settings files and the floors into a plan, and keeps the names that it drops.
 import graph { Graph }
 import ./call_map { CallMap }
+import ./floors { Floors, find_floor }
 import ./linker { Linker }
 import ./links { Links, is_renumbered, mirrors_after_renumbering }
 import ./naming { Name }
@@ -13,12 +14,7 @@ import ./waits { Amount, Call, Step }
 
 // `names` has each of the plan's operations. `numbers` has where each of its settings is written,
 // or none for one that's fixed in the map.
-pub data Network {
-  plan: Plan,
-  names: List<Name>,
-  numbers: List<Number?>,
-  floors: Map<Text, Amount>,
-}
+pub data Network { plan: Plan, names: List<Name>, numbers: List<Number?>, floors: Floors }
 
 pub spec fn Network.links(self, map: CallMap, files: Files) -> Links {
   Links {
@@ -49,7 +45,7 @@ pub spec fn Network.is_true_to(self, map: CallMap, files: Files) -> Bool {
 }
 
 // `files` has every file that the map names.
-pub fn Network.of(map: CallMap, files: Files, floors: Map<Text, Amount>) -> Network {
+pub fn Network.of(map: CallMap, files: Files, floors: Floors) -> Network {
   claim if succeeds {
     result.is_true_to(map, files) and identical(result.floors, floors)
   }
@@ -100,7 +96,7 @@ pub fn Network.of(map: CallMap, files: Files, floors: Map<Text, Amount>) -> Netw
 }
 
 pub fn Network.floor_of(self, helper: Size) -> Amount {
-  @floors.get(@names[helper].service) else panic("every helper was measured")
+  find_floor(@floors, @names[helper]) else panic("every helper was measured")
 }
 
 // What keeps a timeout from being any shorter. It may be shared by calls to several helpers.

@@ -7,6 +7,7 @@ import ./call_map { CallMap }
 import ./changes { list_changes, refuse_side_effects, report, rewrite }
 import ./explaining { explain }
 import ./fitting { fit }
+import ./floors { Floors }
 import ./network { Network }
 import ./plan { fits }
 import ./problem { problem }
@@ -16,7 +17,6 @@ import ./rules {
   keeps_seconds_whole, keeps_the_rest, may_change,
 }
 import ./settings_file { Files, SettingsFile, format_of }
-import ./waits { Amount }
 
 // `new_texts` has only the files that change, by their paths.
 pub data Proposal { report: Text, new_texts: Map<Text, Text> }
@@ -24,7 +24,7 @@ pub data Proposal { report: Text, new_texts: Map<Text, Text> }
 pub data CannotFit { explanation: Text }
 
 // `texts` has every file that the map names, by its path.
-pub fn propose(map: CallMap, texts: Map<Text, Text>, floors: Map<Text, Amount>) -> Proposal {
+pub fn propose(map: CallMap, texts: Map<Text, Text>, floors: Floors) -> Proposal {
   claim if succeeds { fit returned some(_) }
 
   // The files fit once the new texts are in place, with no retry added, and no other value changed.

@@ -8,7 +8,7 @@ const calls = `{"entry": "shop", "deadline_ms": DEADLINE, "services": {"bank": {
 
 fn proposed(texts: Map<Text, Text>, deadline: Int) -> Proposal {
   map = CallMap.parse(calls.replace("DEADLINE", "{deadline}"))
-  propose(map, texts, Map.of_pairs([("pay", 100), ("bank", 50)]))
+  propose(map, texts, Map.of_pairs([(:all_of("pay"), 100), (:all_of("bank"), 50)]))
 }
 
 fn texts_of(pay_s: Int, attempts: Int, bank_s: Int, retries: Int) -> Map<Text, Text> {

@@ -1,6 +1,7 @@
 // The spec's rules, in terms of the map, the settings files and the floors alone. Nothing here
 // knows of a Plan, so a slip in building one can't hide in them.
 import ./call_map { CallMap, MappedCall, Operation, Source, Work }
+import ./floors { Floors, floor_for }
 import ./naming { Name }
 import ./places { Place, Role, amount_at, is_in_whole_seconds, is_pinned, text_at }
 import ./settings_file { Edit, Files }
@@ -125,19 +126,19 @@ pub spec fn is_done_within(operations: [Operation], files: Files, name: Name, li
 pub spec fn call_fits(
   operations: [Operation],
   files: Files,
-  floors: Map<Text, Amount>,
+  floors: Floors,
   caller: Operation,
   call: MappedCall,
 ) -> Bool {
   timeout = timeout_for(operations, files, caller, call)
-  floors.get(call.helper.service) is some(floor)
+  floor_for(floors, call.helper) is some(floor)
     and floor <= timeout < too_long
     and retries_for(operations, files, caller, call) < too_long
     and is_done_within(operations, files, call.helper, timeout)
 }
 
 // Every entry meets its deadline, and every timeout covers its helper's work and its floor.
-pub spec fn files_fit(map: CallMap, files: Files, floors: Map<Text, Amount>) -> Bool {
+pub spec fn files_fit(map: CallMap, files: Files, floors: Floors) -> Bool {
   (every entry in map.entries {
     is_done_within(map.operations, files, entry.name, entry.deadline)
   })

@@ -1,5 +1,6 @@
 // Plans for the tests of several modules.
 import ./call_map { CallMap }
+import ./floors { read_floors, slowest }
 import ./network { Network }
 import ./plan { Entry, Plan, Setting }
 import ./settings_file { SettingsFile }
@@ -36,5 +37,5 @@ pub fn network_of(services: Str, settings: Str, deadline: Int = 1000) -> Network
 pub fn network_under(entries: Str, services: Str, settings: Str) -> Network {
   map = CallMap.parse("\{{entries}, \"services\": \{{services}}}")
   files: Map<Text, SettingsFile> = Map.of_pairs([("all.env", SettingsFile.parse(settings, :env))])
-  Network.of(map, files, Map.of_pairs([("stock", 100), ("pay", 200), ("bank", 50)]))
+  Network.of(map, files, read_floors("service,ms\nstock,100\npay,200\nbank,50\n", slowest))
 }
