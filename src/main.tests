@@ -1,7 +1,7 @@
 import server/scenarios {
   CommandResult, check_concurrent, main_host, read_file, run_command, write_file,
 }
-import ./model { System }
+import ./model { System, Values }
 
 const calls = `{"entry": "shop", "deadline_ms": DEADLINE, "services": {"bank": {},`
   + `"shop": {"settings": "shop.env", "steps": [{"call": "pay", "timeout": "PAY", "retries": "RETRIES"}]},`
@@ -536,14 +536,14 @@ test "a call is refused if it lacks an operation, or times for its operation" wi
   })
 }
 
-// The file and the key of each row in a report's table.
+// The file and the key of each row in a report's table, if it has one.
 fn reported_keys(output: Str) -> Set<Text> {
-  rows = output.cut_text("\n\n").0.lines()
-  Set.of(rows[1..].map(row => row.words().list()[..2].join(" ")))
+  (rows, some(_)) = output.cut_text("\n\n") else return Set()
+  Set.of(rows.lines()[1..].map(row => row.words().list()[..2].join(" ")))
 }
 
 test "the saved files keep every rule, with pins and shared keys" (seed: u64) with scenarios {
-  drawn = System.draw(seed)
+  drawn = System.draw(seed, is_grouped: each(false, true))
   files = drawn.files(drawn.values)
   scenarios.run(
     main,
@@ -574,4 +574,20 @@ test "the saved files keep every rule, with pins and shared keys" (seed: u64) wi
       }
     },
   )
+}
+
+test "the order of the entries changes no value" (seed: u64) with scenarios {
+  var drawn = System.draw(seed, is_grouped: true), outcomes = List<(Int, Values)>()
+  with_shop(() => {
+    // These swaps go through every order of up to three entries.
+    for turn in 0..6 {
+      drawn.entries.swap(0, (1 + turn % 2) % drawn.entries.size)
+      for (path, text) in drawn.files(drawn.values) { write_file(path, text) }
+      result = run_command(command)
+      outcomes.push((result.exit_code, drawn.read_values(path => read_file(path))))
+    }
+  })
+
+  expect outcomes[0].0 is 0 | 1
+  expect outcomes.all(outcome => outcome == outcomes[0])
 }

@@ -25,19 +25,21 @@ pub fn Key.describe(self) -> Text { "{@file.path} {@name}" }
 // A call makes `extra_attempts` more than its `count` says.
 data Call { helper: Size, timeout: Number, count: Number, extra_attempts: Int, pause: Number }
 
-// A service makes its first two calls in a row, and its third either beside them or afterward.
-data Service { file: Syntax, own_ms: Int, calls: List<Call>, is_parallel: Bool }
+// An operation makes its first two calls in a row, and its third either beside them or afterward.
+data Operation { file: Syntax, own_ms: Int, calls: List<Call>, is_parallel: Bool }
+
+pub data Entry { operation: Size, deadline: Int }
 
 pub type Values = Map<Key, Int>
 
-// Service 0 calls nothing, 1 and 2 are on level 1, and 3 and 4 on level 2. `pinned` and
-// `in_seconds` say which service lists each key. Times are multiplied by `scale`, so that in some
+// Operation 0 calls nothing, 1 and 2 are on level 1, and 3 and 4 on level 2. `pinned` and
+// `in_seconds` say whose service lists each key. Times are multiplied by `scale`, so that in some
 // systems they're long enough for whole seconds to matter.
 pub data System {
-  services: List<Service> = [],
-  entry: Size,
+  operations: List<Operation> = [],
+  is_grouped: Bool,  // Whether there's a service for each file, and not for each operation.
   scale: Int,
-  deadline: Int = 1,
+  entries: List<Entry> = [],
   floors: List<Int> = [],
   values: Values = Map(),
   pinned: Map<Key, Size> = Map(),
@@ -46,10 +48,10 @@ pub data System {
   named: Set<Key> = Set(),
 }
 
-pub fn System.draw(seed: u64) -> System {
+pub fn System.draw(seed: u64, is_grouped: Bool) -> System {
   var rng = random.new(seed)
   scale = if rng.below(2) == 0 { 1 } else { 100 }
-  var system = System { entry: 3 + rng.below(2), scale }
+  var system = System { is_grouped, scale }, entries: List<Size> = [3 + rng.below(2)]
   files = [Syntax.all[rng.below(6)], Syntax.all[rng.below(6)]]
   for file in files {
     for name in keys {
@@ -64,7 +66,7 @@ pub fn System.draw(seed: u64) -> System {
   for at in 0..5 {
     file = files[rng.below(2)]
     calls = List.filled_by(if at == 0 { 0 } else { 3 }, _ => system.draw_call(edit rng, at, file))
-    system.services.push(Service {
+    system.operations.push(Operation {
       file,
       own_ms: rng.below(9 * scale),
       calls,
@@ -81,7 +83,21 @@ pub fn System.draw(seed: u64) -> System {
     system.values,
   ]
   slack = [-1, 0, rng.below(300 * scale)]
-  system.deadline = system.work(system.entry, edges[rng.below(3)]) + slack[rng.below(3)]
+  if is_grouped {
+    for _ in 0..2 { _ = entries.push_unique(1 + rng.below(4)) }
+  }
+
+  // Entries often have the same edge and slack, or it would be rare for them all to fit already.
+  var edge = 0, spare = 0
+  for at, operation in entries {
+    if at == 0 or rng.below(2) == 0 {
+      edge = rng.below(3)
+      spare = slack[rng.below(3)]
+    }
+
+    system.entries.push(Entry { operation, deadline: system.work(operation, edges[edge]) + spare })
+  }
+
   system
 }
 
@@ -113,8 +129,8 @@ fn System.draw_call(edit self, edit rng: Rng, caller: Size, file: Syntax) -> Cal
   call
 }
 
-fn quoted_keys(listed: Map<Key, Size>, service: Size) -> Text {
-  listed.keys().filter(key => listed[key] == service).map(key => "'{key.name}'").join(", ")
+fn quoted_keys(listed: Map<Key, Size>, members: [Size]) -> Text {
+  listed.keys().filter(key => members.has(listed[key])).map(key => "'{key.name}'").join(", ")
 }
 
 fn Number.json(self) -> Text {
@@ -124,30 +140,74 @@ fn Number.json(self) -> Text {
   }
 }
 
-fn Call.json(self) -> Text {
+fn Call.json(self, target: Str) -> Text {
   count_name = if @extra_attempts == 0 { "attempts" } else { "retries" }
-  "\{'call': 's{@helper}', 'timeout': {@timeout.json()}, '{count_name}': {@count.json()}, "
+  "\{'call': {target}, 'timeout': {@timeout.json()}, '{count_name}': {@count.json()}, "
     + "'pause': {@pause.json()}, 'backoff': 2, 'max_pause': 5}"
+}
+
+fn System.service_of(self, at: Size) -> Text {
+  if @is_grouped { @operations[at].file.name } else { "s{at}" }
+}
+
+// How a call or an entry names the operation.
+fn System.target(self, at: Size) -> Text {
+  "'{@service_of(at)}'" + if @is_grouped { ", 'operation': 's{at}'" } else { "" }
+}
+
+fn System.work_fields(self, at: Size) -> Text {
+  operation = @operations[at]
+  steps: Text = match operation.calls.map(call => call.json(@target(call.helper))) {
+    [a, b, c] if operation.is_parallel => "\{'parallel': [\{'sequence': [{a}, {b}]}, {c}]}"
+    calls => calls.join(", ")
+  }
+
+  "'own_ms': {operation.own_ms}, 'steps': [{steps}]"
+}
+
+fn System.entry_fields(self) -> Text {
+  if not @is_grouped {
+    return "'entry': {@target(@entries[0].operation)}, 'deadline_ms': {@entries[0].deadline}"
+  }
+
+  listed = @entries.map(
+    entry => "\{'service': {@target(entry.operation)}, 'deadline_ms': {entry.deadline}}"
+  )
+  "'entries': [{listed.join(", ")}]"
 }
 
 fn System.map_text(self) -> Text {
   var services = List<Text>()
-  for at, service in reverse @services {
-    steps: Text = match service.calls.map(call => call.json()) {
-      [a, b, c] if service.is_parallel => "\{'parallel': [\{'sequence': [{a}, {b}]}, {c}]}"
-      calls => calls.join(", ")
+  callers_first: List<Size> = [4, 3, 2, 1, 0]
+  for name, members in callers_first.group_by(at => @service_of(at)) {
+    work = if @is_grouped {
+      "'operations': \{{members.map(at => "'s{at}': \{{@work_fields(at)}}").join(", ")}}"
+    } else {
+      @work_fields(members[0])
     }
 
     services.push(
-      "'s{at}': \{'settings': '{service.file.path}', 'own_ms': {service.own_ms}, 'steps': [{steps}], "
-        + "'pinned': [{quoted_keys(@pinned, at)}], 'in_seconds': [{quoted_keys(@in_seconds, at)}]}"
+      "'{name}': \{'settings': '{@operations[members[0]].file.path}', {work}, "
+        + "'pinned': [{quoted_keys(@pinned, members)}], 'in_seconds': [{quoted_keys(@in_seconds, members)}]}"
     )
   }
 
-  "\{'entry': 's{@entry}', 'deadline_ms': {@deadline}, 'services': \{{services.join(",\n")}}}".replace(
-    "'",
-    `"`,
-  )
+  "\{{@entry_fields()}, 'services': \{{services.join(",\n")}}}".replace("'", `"`)
+}
+
+// In a service with operations, the rows of operation 0 name none.
+fn System.times_text(self) -> Text {
+  var times: Text = if @is_grouped { "service,operation,ms\n" } else { "service,ms\n" }
+  for at, floor in @floors {
+    var name = @service_of(at)
+    if @is_grouped {
+      name.add(if at == 0 { "," } else { ",s{at}" })
+    }
+
+    times.add("{name},{floor}\n{name},{floor / 2}\n")
+  }
+
+  times
 }
 
 fn System.spell(self, key: Key, value: Int) -> Text {
@@ -167,9 +227,7 @@ fn System.file_text(self, file: Syntax, values: Values) -> Text {
 
 // Every input's path and text, when the settings have these values.
 pub fn System.files(self, values: Values) -> List<(Text, Text)> {
-  var times = "service,ms\n"
-  for at, floor in @floors { times.add("s{at},{floor}\ns{at},{floor / 2}\n") }
-  var files: List<(Text, Text)> = [("calls.json", @map_text()), ("times.csv", times)]
+  var files: List<(Text, Text)> = [("calls.json", @map_text()), ("times.csv", @times_text())]
   for file in Set.of(values.map((key, _) => key.file)) {
     files.push(("etc/{file.path}", @file_text(file, values)))
   }
@@ -209,19 +267,19 @@ fn Call.wait(self, values: Values) -> Int {
 }
 
 fn System.work(self, at: Size, values: Values) -> Int {
-  service = @services[at]
-  [a, b, c] = service.calls.map(call => call.wait(values)) else return service.own_ms
-  service.own_ms + if service.is_parallel { max(a + b, c) } else { a + b + c }
+  operation = @operations[at]
+  [a, b, c] = operation.calls.map(call => call.wait(values)) else return operation.own_ms
+  operation.own_ms + if operation.is_parallel { max(a + b, c) } else { a + b + c }
 }
 
-fn System.calls(self) -> List<Call> { @services.flat_map(service => service.calls) }
+fn System.calls(self) -> List<Call> { @operations.flat_map(operation => operation.calls) }
 
 fn System.need(self, call: Call, values: Values) -> Int {
   max(@floors[call.helper], @work(call.helper, values))
 }
 
 pub fn System.fits(self, values: Values) -> Bool {
-  @work(@entry, values) <= @deadline
+  @entries.all(entry => @work(entry.operation, values) <= entry.deadline)
     and @calls().all(call => call.timeout.among(values) >= @need(call, values))
 }
 
@@ -263,9 +321,10 @@ fn System.raise_to_needs(self, take values: Values) -> Values {
 
 test "drawn systems often fit, need trimming, need retries cut, and can't fit" {
   has_whole_seconds = each(false, true)
+  is_grouped = each(false, true)
   var outcomes = [0; 4]
   for seed in 0..400 {
-    system = System.draw(u64(seed))
+    system = System.draw(u64(seed), is_grouped)
     if system.whole_seconds.is_empty() == has_whole_seconds { continue }
     tries = [
       system.values,
