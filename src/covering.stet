@@ -1,6 +1,6 @@
 // Raises timeouts just enough to cover the work beneath them. Since less never waits longer, this
 // finds values that fit whenever there are any.
-import ./plan { Plan, Setting, fits, is_in_order, is_linked, setting_fits }
+import ./plan { Plan, Setting, fits, is_in_order, is_linked, is_up_to_date, setting_fits }
 import ./waits {
   Amount, Pauses, Step, exact_call_wait, exact_pauses, exact_wait, largest, too_long,
 }
@@ -18,20 +18,32 @@ pub fn cover(plan: Plan, wishes: [Amount]) -> List<Amount> {
   claim result.size == wishes.size
   claim every at in 0..result.size { is_raised(plan, wishes, result, at) }
 
-  var values = copy wishes
+  var values = copy wishes, known = plan.no_known_waits()
   for at, setting in plan.settings {
     // A setting depends only on earlier ones, so those that are done stay done.
     invariant every done in 0..at { is_raised(plan, wishes, values, done) }
+    invariant is_up_to_date(plan, known, values)
+    invariant every operation, wait in known {
+      wait is none or any done in 0..at { plan.settings[done].helpers.has(operation) }
+    }
 
     spec before = values
     values[at] = if setting.is_pinned {
       setting.current
     } else {
-      max(setting.round_down(wishes[at]), setting.round_up(plan.least_value(values, at)))
+      max(
+        setting.round_down(wishes[at]),
+        setting.round_up(plan.least_value(values, at, edit known)),
+      )
     }
 
-    prove every done in 0..at + 1 { is_raised(plan, wishes, values, done) } by {
+    prove every done in 0..at + 1 {
+      every helper in plan.settings[done].helpers {
+        exact_wait(plan.operations[helper], values) == exact_wait(plan.operations[helper], before)
+      }
+    } by {
       helpers_never_wait_longer(plan, before, values, done)
+      helpers_never_wait_longer(plan, values, before, done)
     }
   }
 

@@ -116,7 +116,8 @@ pub fn Network.time_for(self, values: [Amount], need: Need) -> Amount {
 }
 
 pub fn Network.greatest_need(self, values: [Amount], timeout: Size) -> Need {
-  least = @plan.least_value(values, timeout)
+  var known = @plan.no_known_waits()
+  least = @plan.least_value(values, timeout, edit known)
   @needs_of(timeout).first_where(need => @time_for(values, need) == least)
     else panic("the least value comes from some helper")
 }

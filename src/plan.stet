@@ -151,9 +151,26 @@ pub fn Plan.worst_wait(self, entry: Entry, values: [Amount]) -> Amount {
   @operations[entry.operation].worst_wait(values)
 }
 
+// The worst wait of each operation, once it's been worked out. Many timeouts may have to cover one.
+pub type KnownWaits = List<Amount?>
+
+pub fn Plan.no_known_waits(self) -> KnownWaits { List<Amount?>.filled(@operations.size, none) }
+
+pub spec fn is_up_to_date(plan: Plan, known: KnownWaits, values: [Amount]) -> Bool {
+  known.size == plan.operations.size and every at, wait in known {
+    wait is none or wait == min(exact_wait(plan.operations[at], values), too_long)
+  }
+}
+
 // The least that a setting can be before it's rounded, given the values of those beneath it.
-pub fn Plan.least_value(self, values: [Amount], at: Size) -> Amount {
+pub fn Plan.least_value(self, values: [Amount], at: Size, edit known: KnownWaits) -> Amount {
   require at < @settings.size
+  proved require is_up_to_date(self, known, values)
+  claim is_up_to_date(self, known, values)
+  claim every operation, wait in known {
+    wait == (old known)[operation] or @settings[at].helpers.has(operation)
+  }
+
   claim result >= @settings[at].floor
   claim every helper in @settings[at].helpers {
     result >= min(exact_wait(@operations[helper], values), too_long)
@@ -163,17 +180,23 @@ pub fn Plan.least_value(self, values: [Amount], at: Size) -> Amount {
     or any helper in @settings[at].helpers { result <= exact_wait(@operations[helper], values) }
 
   var least = @settings[at].floor
-  for helper in @settings[at].helpers { least = max(least, @operations[helper].worst_wait(values)) }
+  for helper in @settings[at].helpers {
+    wait = known[helper] else @operations[helper].worst_wait(values)
+    known[helper] = wait
+    least = max(least, wait)
+  }
+
   least
 }
 
-pub fn Plan.accepts_setting(self, values: [Amount], at: Size) -> Bool {
+fn Plan.accepts_setting(self, values: [Amount], at: Size, edit known: KnownWaits) -> Bool {
   require at < @settings.size and values.size == @settings.size
-  claim result == setting_fits(self, values, at)
+  proved require is_up_to_date(self, known, values)
+  claim result == setting_fits(self, values, at) and is_up_to_date(self, known, values)
 
   setting = @settings[at]
   if setting.is_pinned and values[at] != setting.current { return false }
-  setting.can_take(values[at]) and @least_value(values, at) <= values[at] < too_long
+  setting.can_take(values[at]) and @least_value(values, at, edit known) <= values[at] < too_long
 }
 
 pub fn Plan.accepts(self, values: [Amount]) -> Bool {
@@ -184,8 +207,9 @@ pub fn Plan.accepts(self, values: [Amount]) -> Bool {
     if @worst_wait(entry, values) > entry.deadline { return false }
   }
 
+  var known = @no_known_waits()
   for at in 0..values.size {
-    if not @accepts_setting(values, at) { return false }
+    if not @accepts_setting(values, at, edit known) { return false }
   }
 
   true

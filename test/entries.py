@@ -12,8 +12,8 @@ ENTRIES, SERVICES, WIDTH = 20, 12, int(sys.argv[1]) if len(sys.argv) > 1 else 10
 rng = random.Random(1)
 
 
-def generate():
-    """Each entry calls WIDTH operations, which make four calls each. Some call an entry too."""
+def generate(has_hub):
+    """Entries call operations of their own, or all call one large one. Some call an entry too."""
     services, settings, floors = {}, {}, {}
 
     def add(service, operation, steps):
@@ -33,12 +33,16 @@ def generate():
                 "retries": f"{key}.retries", "pause": 10}
 
     leaves = [add(f"db{index % SERVICES}", f"op{index}", []) for index in range(200)]
+    if has_hub:
+        calls = [call("hub", leaf, False) for leaf in rng.choices(leaves, k=60 * WIDTH)]
+        helper = add("hub", "all", [{"parallel": calls}])
     for entry in range(ENTRIES):
         steps = [call("web", ("web", f"op{entry - 1}"), False)] if entry % 5 == 4 else []
         for index in range(WIDTH):
-            service = f"s{rng.randrange(SERVICES)}"
-            calls = [call(service, leaf, True) for leaf in rng.sample(leaves, 4)]
-            helper = add(service, f"op{entry}-{index}", calls[:2] + [{"parallel": calls[2:]}])
+            if not has_hub:
+                service = f"s{rng.randrange(SERVICES)}"
+                calls = [call(service, leaf, True) for leaf in rng.sample(leaves, 4)]
+                helper = add(service, f"op{entry}-{index}", calls[:2] + [{"parallel": calls[2:]}])
             steps.append(call("web", helper, False))
         add("web", f"op{entry}", steps[:3] + [{"parallel": steps[3:]}])
     return services, settings, floors
@@ -79,18 +83,19 @@ def run(entries):
 
 
 os.mkdir("etc")
-services, settings, floors = generate()
-with open("times.csv", "w") as file:
-    file.write("service,operation,ms\n")
-    file.writelines(f"{service},{operation},{ms}\n" for (service, operation), ms in floors.items())
-entries = [{"service": "web", "operation": f"op{entry}", "deadline_ms": rng.randint(30_000, 90_000)}
-           for entry in range(ENTRIES)]
+for has_hub in [False, True]:
+    services, settings, floors = generate(has_hub)
+    with open("times.csv", "w") as file:
+        file.write("service,operation,ms\n")
+        file.writelines(f"{service},{operation},{ms}\n" for (service, operation), ms in floors.items())
+    entries = [{"service": "web", "operation": f"op{entry}", "deadline_ms": rng.randint(30_000, 90_000)}
+               for entry in range(ENTRIES)]
 
-result, after = run([{**entry, "deadline_ms": 100} for entry in entries])
-assert result.returncode == 1 and after == settings
-assert result.stdout.count("can't meet its deadline") == ENTRIES
+    result, after = run([{**entry, "deadline_ms": 100} for entry in entries])
+    assert result.returncode == 1 and after == settings
+    assert result.stdout.count("can't meet its deadline") == ENTRIES
 
-result, fitted = run(entries)
-assert result.returncode == 0 and "cut 1 retry" in result.stdout
-check(fitted, entries)
-assert run(entries[::-1])[1] == fitted
+    result, fitted = run(entries)
+    assert result.returncode == 0 and "cut 1 retry" in result.stdout
+    check(fitted, entries)
+    assert run(entries[::-1])[1] == fitted
