@@ -1,11 +1,11 @@
 // Turns the map's calls into a plan's steps, and collects their settings in the order that the
 // calls mention them.
-import ./call_map { MappedCall, Operation, Source, Work }
+import ./call_map { MappedCall, MappedEntry, Operation, Source, Work }
 import ./floors { Floors, find_floor, floor_for }
 import ./links { Links, mirrors_after_more }
 import ./naming { Name }
 import ./places { Number, Place, Places, Role, amount_of }
-import ./plan { Setting }
+import ./plan { Entry, Setting }
 import ./problem { problem }
 import ./rules { amount_for, has_call, is_work_of, makes, names_place, pauses_by, position_of }
 import ./settings_file { Files }
@@ -75,7 +75,7 @@ pub fn Linker.new(operations: [Operation], files: Files, floors: Floors) -> Link
 }
 
 // `subject` describes the call or the entry that gives the name.
-pub fn Linker.position_of(self, name: Name, subject: Str) -> Size {
+fn Linker.position_of(self, name: Name, subject: Str) -> Size {
   @positions.get(name) else fail problem(@describe_unknown(name, subject))
 }
 
@@ -87,6 +87,23 @@ fn Linker.describe_unknown(self, name: Name, subject: Str) -> Text {
   } else {
     "{subject} names {name}, but {name.service} has no such operation"
   }
+}
+
+pub fn Linker.link_entries(self, entries: [MappedEntry]) -> List<Entry> {
+  proved require @is_sound()
+  claim if succeeds {
+    result.size == entries.size and every at, entry in entries {
+      position_of(@places.operations, entry.name) == result[at].operation
+        and entry.deadline == result[at].deadline
+    }
+  }
+
+  var linked = List<Entry>()
+  for MappedEntry { name, deadline } in entries {
+    linked.push(Entry { operation: @position_of(name, "an entry"), deadline })
+  }
+
+  linked
 }
 
 pub fn Linker.link_operations(edit self, operations: [Operation]) -> List<Step> {

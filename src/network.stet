@@ -6,7 +6,7 @@ import ./linker { Linker }
 import ./links { Links, is_renumbered, mirrors_after_renumbering }
 import ./naming { Name }
 import ./places { Number }
-import ./plan { Entry, Plan, Setting }
+import ./plan { Plan, Setting }
 import ./problem { problem }
 import ./rules { is_pause, position_of }
 import ./settings_file { Files }
@@ -52,11 +52,7 @@ pub fn Network.of(map: CallMap, files: Files, floors: Floors) -> Network {
 
   names: List<Name> = map.operations.map(operation => operation.name)
   var linker = Linker(map.operations, files, floors)
-  entries = map.entries.map(entry => Entry {
-    operation: linker.position_of(entry.name, "an entry"),
-    deadline: entry.deadline,
-  })
-
+  entries = linker.link_entries(map.entries)
   steps = linker.link_operations(map.operations)
   linker.places.refuse_unused_keys()
 
