@@ -22,6 +22,8 @@ pub fn cover(plan: Plan, wishes: [Amount]) -> List<Amount> {
   for at, setting in plan.settings {
     // A setting depends only on earlier ones, so those that are done stay done.
     invariant every done in 0..at { is_raised(plan, wishes, values, done) }
+
+    // A known wait stays right, since it's a helper's whose settings are all done.
     invariant is_up_to_date(plan, known, values)
     invariant every operation, wait in known {
       wait is none or any done in 0..at { plan.settings[done].helpers.has(operation) }
