@@ -1,9 +1,9 @@
 # fit-timeouts
 
 Rewrites the timeouts and retry counts in services' settings files, so that each caller waits long
-enough for its helpers and checkout still meets its deadline. It raises timeouts that are too short,
-trims spare time, and cuts retries only if that isn't enough. If nothing can fit, it explains the
-call chain and changes no file.
+enough for its helpers and each entry, such as checkout, still meets its deadline. It raises timeouts
+that are too short, trims spare time, and cuts retries only if that isn't enough. If any deadline
+can't be met, it explains the call chain and changes no file.
 
 ## Run it
 
@@ -61,21 +61,28 @@ Two limits to know of:
   `;`, a line that's continued with `\`, and `$((T * 2))` aren't understood.
 
 **Response times** are CSV with the columns `service` and `ms`, and a row for each response. A
-service's slowest response is the floor for every timeout on a call to it.
+service's slowest response is the floor for every timeout on a call to it. There may be a column
+`operation` too. An operation's floor comes from its own rows, or if it has none, from its service's
+rows that name no operation. A service without `operations` uses all its rows.
 
 **The map** is JSON, and may have comments. See [example/calls.json](example/calls.json).
 
 | In | Field | Meaning |
 |-|-|-|
 | the map | `entry`, `deadline_ms` | The service that takes the order, and how long it may take |
+| | `entries` | In place of those two, a list of entries. It's needed to name an operation |
 | | `floor_percentile` | Optional. A percentile such as 99.9 to use in place of the slowest response |
 | | `services` | Every service by its name. One that calls nothing can be `{}` |
+| an entry | `service`, `deadline_ms` | A service that takes requests, and how long it may take |
+| | `operation` | Which of its operations. It's given exactly when the service has them |
 | a service | `settings` | Its file's path in the folder |
 | | `own_ms` | The time it spends outside its calls. The default is 0 |
 | | `steps` | What it does, in order: calls, `{"parallel": [steps]}` and `{"sequence": [steps]}` |
+| | `operations` | In place of those two, its operations by name, each with its `own_ms` and `steps` |
 | | `pinned` | Keys that mustn't change |
 | | `in_seconds` | Keys whose bare numbers are seconds, and not milliseconds |
 | a call | `call` | The helper's name |
+| | `operation` | Which of its operations. It's given exactly when the helper has them |
 | | `timeout` | The limit on each attempt |
 | | `retries` or `attempts` | Optional. `attempts` counts the first try too |
 | | `pause`, `max_pause` | Optional. The pause before the first retry, and the longest pause |
@@ -86,20 +93,54 @@ that's fixed. Its worst wait is every attempt running to its timeout, plus the p
 A `max_pause` of 0 is refused, since it could mean no pause or no limit. Leave it out of the map if
 there's no limit.
 
+## Several deadlines
+
+Checkout and returns share settings here, and one run fits them both:
+
+```json
+{
+  "entries": [
+    { "service": "web", "operation": "checkout", "deadline_ms": 3000 },
+    { "service": "web", "operation": "return", "deadline_ms": 10000 }
+  ],
+  "services": {
+    "web": {
+      "settings": "web.env",
+      "operations": {
+        "checkout": { "own_ms": 50, "steps": [{ "call": "bank", "operation": "charge", "timeout": "BANK_MS" }] },
+        "return": { "steps": [{ "call": "bank", "operation": "refund", "timeout": "BANK_MS" }] }
+      }
+    },
+    "bank": { "operations": { "charge": {}, "refund": {} } }
+  }
+}
+```
+
+Operations share their service's `settings`, `pinned` and `in_seconds`. `BANK_MS` has one value, which
+has to cover a refund and still let checkout meet its deadline. If it can't, the explanation names the
+key to split: "the measured floor of bank/refund, which shares BANK_MS in web.env".
+
+One entry may call another, and then covers its work and floor, not its deadline. Operations that no
+entry leads to are fitted too.
+
 ## What's proved
 
 The proofs start from the map, the response times and the settings as they were parsed, and cover
 runs that finish. [src/rules.stet](src/rules.stet) states the rules in those terms.
 
 - With the fitted values, every timeout covers the worst wait of the work beneath it, with its retries
-  and pauses, and the entry meets its deadline. That's for every call in the map, whichever keys they
-  share. Overflow can't make a wait look shorter than it is.
+  and pauses, and every entry meets its own deadline. That's for every call in the map and the
+  operation that it names, whichever keys they share. Overflow can't make a wait look shorter than
+  it is.
 - No timeout is below its helper's floor. A floor is the shortest time, of 1 ms or more, that covers
-  all of the helper's responses, or the share of them that the map asks for.
+  all of the helper's responses, or the share of them that the map asks for. An operation takes the
+  floor of the rows that name none only if it has no rows of its own.
 - A timeout in whole seconds is given a whole number of seconds. In the next two rules, a choice has
   to give it one too.
-- No retry is added, and none is cut if some choice of timeouts would fit with all of them.
-- The fitting gives up only if no choice of the unpinned timeouts and retries could fit.
+- No retry is added, and none is cut if some choice of timeouts would keep them all and meet every
+  deadline.
+- The fitting gives up only if no choice of the unpinned timeouts and retries could fit all the
+  deadlines together.
 - If any call has a `max_pause` of 0, the run says neither that the settings fit nor that they can't.
 - Pinned values and pauses stay, and files that already fit don't change.
 - A new text is the old one byte for byte, but for the values of timeouts and retry counts that the map
@@ -116,15 +157,17 @@ those values holds of the saved files because of this check.
 - Parsing the map, the times and the settings: where a key's value is, and which number its text means.
   The proofs and the check above rely on the same parsers, so they wouldn't notice a misreading. JSON,
   TOML and YAML are also tested against Python's parsers.
+- Grouping the response times by service and operation, and that the order of `entries` changes no value.
 - Telling that a number has no point and no unit, and that a new one keeps the old one's notation.
 - Finding the settings that follow another, and the merges that are overridden. Drawn YAML files are
   judged by Python's parser.
 - That good inputs aren't refused as wrong, and that a run finishes. Drawn systems with pins, shared
-  keys and whole seconds go through the whole command, and a separate model judges the saved files.
+  keys, whole seconds, operations and several entries go through the whole command, and a separate
+  model judges the saved files.
 - That no change could be smaller, which retries and spare time go first, the reports and the exit
   codes. That includes whether an explanation names everything that's in the way.
 - Reading and writing the disk, and what happens after a crash, on a full disk, with two runs at once
   or when someone edits a file during a run.
 
-A thousand calls take about 2 seconds to fit, and three thousand about 30. It takes longer if many of
-them are under limits of their own.
+A thousand calls take a second or two to fit, under one entry or twenty, and three thousand about 15.
+It takes longer if many of them are under limits of their own.
