@@ -1,8 +1,9 @@
 # Notes
 
 ## Open questions about the spec
-- Should a "which also has to cover" row name the shared key too? I took "a call's reason" to be
-  the one in brackets on the call's own row, so those rows don't.
+- What if a call already has fewer retries than its `min_retries`? The minimum would have it raised,
+  but retries are never added, and settings that fit don't change. So the call keeps all that it has,
+  and the run neither fails nor warns. Should it say so?
 
 ## Rules that must always hold
 1. No caller gives up while the work beneath it, with all its retries and pauses, may still be
@@ -12,26 +13,29 @@
 3. A pinned value stays as it is.
 4. Retries are never added, and none is taken away if trimming spare time meets all the deadlines.
 5. Settings that already fit don't change.
-6. I'm told that it can't fit only when no settings could meet all the deadlines, and then no file
-   is touched.
+6. I'm told that it can't fit only when no settings that keep the minimums' retries could meet all
+   the deadlines, and then no file is touched.
 7. Nothing in my files changes but the timeouts and retry counts that the map names.
 8. A timeout in whole seconds is never given a fraction. Every rule about fitting speaks of the
    values that each setting can take.
 9. No other setting changes through a YAML alias or merge.
 10. The order of `entries` never changes a fitted value.
+11. A fit never costs me a retry that a minimum asks for.
 
 ## Other rules
 - If a pinned timeout is below its floor, the settings can't fit. If one call chain can't fit, the
   others aren't rewritten either.
 - A caller that gives up too early is raised if there's room, before its helpers are trimmed.
 - Every call keeps a first retry before any keeps a second, unless its first can't fit. Cheaper
-  retries are kept first. A retry's cost is what it adds to all the entries' worst waits, summed,
-  at the tightest settings.
+  retries are kept first. Those that a minimum holds count as the call's first, second and so on.
+- All of a call's retries are ranked by the cost of its first, even if a minimum holds that one. The
+  cost is what it adds to all the entries' worst waits, summed, at the tightest settings, which
+  include the other calls' minimums.
 - The timeouts that are most generous, in proportion to the least they could be, are trimmed first.
   No trimmed timeout is left where its next larger value would also fit. A timeout is never raised
   further than it has to be, and pauses never change.
-- Calls that name the same key in the same file share one value, which has to suit them all. A pin
-  by one service holds for all that share the file.
+- Calls that name the same key in the same file share one value, which has to suit them all, so
+  the largest of their minimums holds. A pin by one service holds for all that share the file.
 - Operations that no entry leads to are fitted too, with no deadline of their own, so a timeout
   there may rise without limit. A key that they share with an entry's calls has to suit them too.
 - An entry that's called by another meets its own deadline. Its callers cover its work and its floor,
@@ -51,6 +55,8 @@
   `steps`, empty `entries` or `operations`, an operation with an empty name, an entry that's listed
   twice (even with another deadline), or a call or an entry that lacks a needed operation. So `entry`
   can't name a service that has operations. Any of these fields counts as left out if it's `null`.
+- A `min_retries` is refused if it's negative, fractional or text, or on a call with neither `retries`
+  nor `attempts`, even if it's 0. `null` counts as left out.
 - A value is refused if it's missing, set twice, negative or finer than a millisecond, or if it has a
   leading zero or is a YAML anchor or alias. So is a timeout of 0, which often means "no limit", and
   a value in a JSON or YAML mapping that a later key of the same name replaces.
@@ -71,8 +77,10 @@
   floors and helpers' work that aren't in the way. Mending all that it shows is enough, unless a
   timeout in whole seconds would have to be under a second.
 - The report has a line for each entry, and an explanation starts with a paragraph for each deadline
-  that can't be met, both in the listed order. Where a call's reason names a helper other than the
-  one that it calls, it also names the key that they share.
+  that can't be met, both in the listed order. Where a call's reason, or a "which also has to cover"
+  row under it, names a helper other than the one that it calls, it also names the key that they share.
+- An explanation gives a call's retries as "the minimum for KEY in FILE", unless the count is pinned
+  or fixed in the map. That's so even where the call has fewer than its minimum.
 - Each file is replaced whole and keeps its mode. A crash can leave some files old and some new, and
   the next run fits them from there. Runs on one folder take turns, and nothing is saved if someone
   else is found to have edited a file during the run.
