@@ -114,7 +114,7 @@ fn Tightest.add_step(self, edit chain: Chain, step: Step, depth: Size) {
     :own_work(_) => if wait > 0 { chain.add_row(wait, depth, "its own work") }
     :call(call) => {
       chain.add_row(wait, depth, @describe_call(edit chain, call))
-      @add_lesser_needs(edit chain, call.timeout, depth + 1)
+      @add_lesser_needs(edit chain, call, depth + 1)
     }
     :sequence(steps) => for inner in steps { @add_step(edit chain, inner, depth) }
     :parallel(steps) => {
@@ -141,8 +141,9 @@ fn Tightest.second_to_reach(self, timeout: Size, excess: Amount) -> Amount? {
   if setting.in_whole_seconds and second > 0 { second } else { none }
 }
 
-// Lists what would still hold a timeout too high if its greatest need were mended.
-fn Tightest.add_lesser_needs(self, edit chain: Chain, timeout: Size, depth: Size) {
+// Lists what would still hold the call's timeout too high if its greatest need were mended.
+fn Tightest.add_lesser_needs(self, edit chain: Chain, call: Call, depth: Size) {
+  timeout = call.timeout
   limit = @second_to_reach(timeout, chain.excess) else max(@values[timeout] - chain.excess, 0)
   listed_above = chain.listed_above.get(timeout) else too_long
   if @network.plan.settings[timeout].is_pinned or limit >= listed_above { return }
@@ -151,7 +152,7 @@ fn Tightest.add_lesser_needs(self, edit chain: Chain, timeout: Size, depth: Size
   for need in @network.needs_of(timeout) {
     time = @network.time_for(@values, need)
     if need != greatest and limit < time {
-      reason = @mention(edit chain, timeout, need)
+      reason = @mention(edit chain, timeout, need) + @describe_sharing(call, need)
       if time <= listed_above {
         chain.add_row(time, depth, "which also has to cover {reason}")
       }

@@ -58,7 +58,7 @@ test "a chain that can't fit isn't hidden by a slower one behind the same timeou
         900 ms    in parallel
         900 ms      calls pay with a timeout of 900 ms (the work of pay)
         200 ms        which also has to cover the measured floor of pay
-        800 ms        which also has to cover the work of stock
+        800 ms        which also has to cover the work of stock, which shares T in all.env
         900 ms      calls stock with a timeout of 900 ms (the work of pay, which shares T in all.env)
         900 ms  pay, at its tightest
         900 ms    its own work

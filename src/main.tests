@@ -512,6 +512,30 @@ test "two deadlines that can't be met are both explained, with the key to split"
   })
 }
 
+test "a lesser need of another helper names the key that they share" with scenarios {
+  with_shop(() => {
+    write_file("etc/web.env", "HTTP_MS=2000\n")
+    write_file("times.csv", "service,ms\nbank,1200\ncarrier,900\n")
+    write_file(
+      "calls.json",
+      `{"entries": [{"service": "web", "operation": "checkout", "deadline_ms": 800}], "services": {`
+        + `"bank": {}, "carrier": {}, "web": {"settings": "web.env", "operations": {`
+        + `"checkout": {"steps": [{"call": "bank", "timeout": "HTTP_MS"}]},`
+        + `"track": {"steps": [{"call": "carrier", "timeout": "HTTP_MS"}]}}}}}`,
+    )
+    stdout = """
+      web/checkout can't meet its deadline of 800 ms.
+        1,200 ms  web/checkout, at its tightest
+        1,200 ms    calls bank with a timeout of 1,200 ms (the measured floor of bank)
+          900 ms      which also has to cover the measured floor of carrier, which shares HTTP_MS in web.env
+
+      Nothing was changed.
+
+      """
+    expect run_command(command) == CommandResult { exit_code: 1, stdout }
+  })
+}
+
 test "a call is refused if it lacks an operation, or times for its operation" with scenarios {
   (path, was, now, message) = each(
     (
