@@ -1,16 +1,17 @@
-// Chooses the values. It starts from the least of everything, and gives back as much as fits: first
-// the retries, and then the timeouts' spare time.
+// Chooses the values. It starts from the least that's allowed, and gives back as much as fits:
+// first the retries, and then the timeouts' spare time.
 import ./covering { cover, is_at_most, raised_values_fit }
 import ./plan { Plan, fits }
 import ./waits { Amount, too_long }
 
-// Returns values that fit, or none if there aren't any.
+// Returns values that fit and keep the minimums, or none if there aren't any.
 pub fn fit(plan: Plan) -> List<Amount>? {
   claim if result is some(values) { fits(plan, values) and adds_no_retries(plan, values) }
+  claim if result is some(values) { keeps_minimums(plan, values) }
 
-  // It gives up only if nothing could fit.
+  // It gives up only if nothing that keeps the minimums could fit.
   claim every other: List<Amount> {
-    if fits(plan, other) { result is not none }
+    if fits(plan, other) and keeps_minimums(plan, other) { result is not none }
   }
 
   // No retry is cut if some choice of timeouts would fit with all of them.
@@ -26,8 +27,8 @@ pub fn fit(plan: Plan) -> List<Amount>? {
   current = plan.current_values()
   if plan.accepts(current) { return current }
 
-  nothing = List<Amount>.filled(current.size, 0)
-  if not can_grant(plan, nothing) { return none }
+  held = plan.held_retries()
+  if not can_grant(plan, held) { return none }
 
   all_retries: List<Amount> =
     plan.settings.map(setting => if setting.kind == :retries { setting.current } else { 0 })
@@ -37,8 +38,27 @@ pub fn fit(plan: Plan) -> List<Amount>? {
     }
   }
 
-  kept_retries = widen(plan, nothing, all_retries, retry_shares(plan))
-  restore_spare_time(plan, kept_retries)
+  restore_spare_time(plan, restore_retries(plan, held, all_retries))
+}
+
+// Every call gets a first retry before any gets a second. So one whose minimum holds some retries
+// gets no more until the others have caught up with it, or can go no further.
+fn restore_retries(plan: Plan, held: [Amount], goal: [Amount]) -> List<Amount> {
+  require held.size == goal.size == plan.settings.size
+  proved require can_grant(plan, held) and is_at_most(held, goal, goal.size)
+  claim is_between(held, result, goal) and can_grant(plan, result)
+  claim if can_grant(plan, goal) { result == goal }
+
+  var wishes = copy held, shares = retry_shares(plan, held)
+  for count in Set.of(held).keys().sorted() {
+    invariant is_between(held, wishes, goal) and can_grant(plan, wishes)
+
+    caught_up: List<Amount> = List.filled_by(goal.size, at => max(wishes[at], min(goal[at], count)))
+    wishes = widen(plan, wishes, caught_up, shares)
+    shares.retain(share => wishes[share.at] >= count)
+  }
+
+  widen(plan, wishes, goal, shares)
 }
 
 // Keeps the wishes' retries, and raises their timeouts toward what they were, as far as fits.
@@ -71,6 +91,13 @@ pub spec fn keeps_retries(plan: Plan, values: [Amount]) -> Bool {
   }
 }
 
+// No count is cut to less than its minimum.
+pub spec fn keeps_minimums(plan: Plan, values: [Amount]) -> Bool {
+  values.size == plan.settings.size and every at, setting in plan.settings {
+    values[at] >= setting.min_retries or values[at] >= setting.current
+  }
+}
+
 // Whether any values fit that are no lower than these.
 fn can_grant(plan: Plan, wishes: [Amount]) -> Bool {
   require wishes.size == plan.settings.size
@@ -93,19 +120,27 @@ fn can_grant(plan: Plan, wishes: [Amount]) -> Bool {
 // list of shares are first to get what can't be shared evenly.
 data Share { at: Size, weight: Amount }
 
-// Every call gets a first retry before any gets a second. Cheap retries go first, so more are kept.
-// A retry costs what it adds to the sum of the entries' worst waits.
-fn retry_shares(plan: Plan) -> List<Share> {
-  var costs = List<(i128, Size)>(), wishes = List<Amount>.filled(plan.settings.size, 0)
+// Cheap retries go first, so more are kept. A call is ranked by what its first retry adds to the
+// total wait, even if that one is held, so that its minimum doesn't change its own cost.
+fn retry_shares(plan: Plan, held: [Amount]) -> List<Share> {
+  tightest = total_wait(plan, held)
+  var costs = List<(i128, Size)>(), wishes = copy held
   for at, setting in plan.settings {
     if setting.kind != :retries or setting.is_pinned or setting.current == 0 { continue }
-    wishes[at] = 1
-    values = cover(plan, wishes)
-    costs.push((plan.entries.sum(entry => i128(plan.worst_wait(entry, values))), at))
     wishes[at] = 0
+    with_none = if held[at] == 0 { tightest } else { total_wait(plan, wishes) }
+    wishes[at] = 1
+    costs.push((total_wait(plan, wishes) - with_none, at))
+    wishes[at] = held[at]
   }
 
   costs.sorted().map(((_, at)) => Share { at, weight: 1 })
+}
+
+// The sum of the entries' worst waits, at the least values that grant the wishes.
+fn total_wait(plan: Plan, wishes: [Amount]) -> i128 {
+  values = cover(plan, wishes)
+  plan.entries.sum(entry => i128(plan.worst_wait(entry, values)))
 }
 
 // Each timeout grows in proportion to the least that it can be, so the most generous are trimmed

@@ -27,6 +27,53 @@ test "each call keeps a first retry before any keeps a second, and cheap ones go
   expect two_in_a_row(settings, 700) == [0, 300, 3, 100]
 }
 
+test "a minimum is kept before any cheaper retry, or else nothing fits" {
+  settings = [retries(3, min_retries: 1), timeout(300, 300, 0), retries(3), timeout(100, 100, 0)]
+  expect two_in_a_row(settings, 700) == [1, 300, 0, 100]
+  expect two_in_a_row(settings, 699) is none
+}
+
+test "a minimum above the count keeps every retry, and adds none" {
+  held = retries(1, is_pinned: each(false, true), min_retries: each(2, too_long))
+  settings = [held, timeout(300, 300, 0), retries(3), timeout(100, 100, 0)]
+  expect two_in_a_row(settings, 9000) == [1, 300, 3, 100]
+  expect two_in_a_row(settings, 700) == [1, 300, 0, 100]
+  expect two_in_a_row(settings, 699) is none
+}
+
+test "the retries that a minimum holds count as the call's first and second" {
+  settings = [retries(3), timeout(300, 300, 0), retries(4, min_retries: 2), timeout(100, 100, 0)]
+  expect two_in_a_row(settings, 900) == [1, 300, 2, 100]
+  expect two_in_a_row(settings, 1200) == [2, 300, 2, 100]
+  expect two_in_a_row(settings, 1500) == [2, 300, 4, 100]
+  expect two_in_a_row(settings, 1100) == [1, 300, 4, 100]  // The other's second can't fit.
+}
+
+test "a minimum doesn't move its call in the order, even where pauses grow" {
+  // Only one gets a second retry. The first call's retries cost 200 ms and then 400 ms.
+  (other, expected) = each((199, [1, 2]), (201, [2, 1]))
+  growing = Call { helper: 0, retries: 0, timeout: 1, pauses: Pauses { first: 100, growth: 300 } }
+  plan = plan_of(
+    [
+      retries(2, min_retries: each(0, 1)),
+      timeout(100, 100, 0),
+      retries(2),
+      timeout(other, other, 0),
+    ],
+    [:sequence([:call(growing), call(0, 1)])],
+    700 + 2 * other,
+  )
+  expect fit(plan) == [expected[0], 100, expected[1], other]
+}
+
+test "a retry costs the retries that are held beneath it too" {
+  // Only one more retry fits. That of the middle call costs 200 ms, and not 100 ms.
+  inner = [retries(1, min_retries: 1), timeout(100, 100, 0)]
+  outer = [retries(1), timeout(200, 1, 1), retries(1), timeout(150, 150, 0)]
+  plan = plan_of(inner[..] + outer, [call(0, 0), :sequence([call(1, 1), call(0, 2)])], 550)
+  expect fit(plan) == [1, 100, 0, 200, 1, 150]
+}
+
 test "a parallel branch that isn't in the way is left alone" {
   settings = [retries(1), timeout(450, 10, 0), retries(0), timeout(9000, 500, 0)]
   expect fit(plan_of(settings, [:parallel([call(0, 0), call(0, 1)])], 1000)) == [1, 450, 0, 1000]
@@ -73,6 +120,43 @@ test "the largest values are cut down" {
     timeout(too_long, 1, 0),
   ]
   expect two_in_a_row(settings, 2_000_000_000) == [999_999_999, 1, 999_999_999, 1]
+}
+
+test "the others catch up with a huge minimum at once" {
+  held = retries(too_long, min_retries: 1_500_000_000)
+  settings = [held, timeout(1, 1, 0), retries(too_long), timeout(1, 1, 0)]
+  expect two_in_a_row(settings, 2_000_000_002) == [1_500_000_000, 1, 500_000_000, 1]
+  expect two_in_a_row(settings, 4_000_000_002) == [2_000_000_000, 1, 2_000_000_000, 1]
+}
+
+data InRow { timeout: Short, retries: Several, min_retries: Several }
+type Several = Int where 0 <= it <= 6
+
+test "retries are kept as if they were handed out one at a time" (
+  calls: [InRow; 4],
+  spare: Deadline,
+) {
+  var counts: List<Int> = calls.map(drawn => min(drawn.retries, drawn.min_retries))
+  var left: Int = spare
+  positions = [0, 1, 2, 3]
+  deadline = spare + positions.sum(at => calls[at].timeout * (counts[at] + 1))
+  for nth in 1..=6 {
+    for at in positions.sorted_by(at => calls[at].timeout) {
+      if counts[at] == nth - 1 and nth <= calls[at].retries and calls[at].timeout <= left {
+        counts[at] = nth
+        left -= calls[at].timeout
+      }
+    }
+  }
+
+  var settings = List<Setting>()
+  for drawn in calls {
+    settings.push(retries(drawn.retries, min_retries: drawn.min_retries))
+    settings.push(timeout(drawn.timeout, drawn.timeout, 0))
+  }
+
+  plan = plan_of(settings, [:sequence(positions.map(at => call(0, at)))], deadline)
+  expect fit(plan).map(values => positions.map(at => Int(values[2 * at]))) == counts
 }
 
 fn whole_seconds(current: Amount, floor: Amount) -> Setting {

@@ -11,8 +11,10 @@ pub data Setting {
   is_pinned: Bool = false,
   in_whole_seconds: Bool = false,
   helpers: List<Size> = [],  // The operations whose work this timeout has to cover.
+  min_retries: Amount = 0,   // The largest minimum of the calls that have this count.
 }
   where (if kind == :retries { floor == 0 and helpers.is_empty() and not in_whole_seconds })
+    and (if kind == :timeout { min_retries == 0 })
     and if in_whole_seconds { current % 1000 == 0 }
 
 pub fn Setting.can_take(self, value: Amount) -> Bool { not @in_whole_seconds or value % 1000 == 0 }
@@ -125,6 +127,12 @@ pub fn Plan.current_values(self) -> List<Amount> {
   claim every at, setting in @settings { result[at] == setting.current }
 
   @settings.map(setting => setting.current)
+}
+
+// The retries that the minimums hold, and 0 for each timeout. Retries are never added, so a minimum
+// holds no more than there are.
+pub fn Plan.held_retries(self) -> List<Amount> {
+  @settings.map(setting => min(setting.min_retries, setting.current))
 }
 
 pub spec fn setting_fits(plan: Plan, values: [Amount], at: Int) -> Bool {

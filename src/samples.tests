@@ -10,8 +10,8 @@ pub fn timeout(current: Amount, floor: Amount, helper: Size, is_pinned: Bool = f
   Setting { kind: :timeout, current, floor, is_pinned, helpers: [helper] }
 }
 
-pub fn retries(current: Amount, is_pinned: Bool = false) -> Setting {
-  Setting { kind: :retries, current, is_pinned }
+pub fn retries(current: Amount, is_pinned: Bool = false, min_retries: Amount = 0) -> Setting {
+  Setting { kind: :retries, current, is_pinned, min_retries }
 }
 
 // The call whose retries and timeout are the given pair of settings, counting from 0.
