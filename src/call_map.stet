@@ -15,6 +15,7 @@ pub data MappedCall {
   timeout: Source,
   retries: Source,
   counts_first_attempt: Bool,  // The number in `retries` was given as attempts.
+  min_retries: Amount,         // It counts retries even then.
   pause: Source,
   growth: Growth,
   max_pause: Source,
@@ -161,12 +162,18 @@ fn read_step(node: Node) -> Work {
 
 fn read_call(node: Node) -> MappedCall {
   node.deny_unknown_names([
-    "call", "operation", "timeout", "retries", "attempts", "pause", "backoff", "max_pause",
+    "call", "operation", "timeout", "retries", "attempts", "min_retries", "pause", "backoff",
+    "max_pause",
   ])
   attempts = read_source(node.at("attempts"))
   retries = read_source(node.at("retries"))
   if attempts is not none and retries is not none {
     fail node.error("can't have both retries and attempts")
+  }
+
+  minimum = node.at("min_retries")
+  if minimum.has_value() and attempts is none and retries is none {
+    fail minimum.error("can't be given without retries or attempts")
   }
 
   backoff = node.at("backoff")
@@ -175,6 +182,7 @@ fn read_call(node: Node) -> MappedCall {
     timeout: read_source(node.at("timeout")) else fail node.error("needs a timeout"),
     counts_first_attempt: attempts is not none,
     retries: attempts else retries else :fixed(0),
+    min_retries: read_minimum(minimum),
     pause: read_source(node.at("pause")) else :fixed(0),
     growth: if backoff.has_value() {
       backoff.decimal(100, Int.max_value(), places: 2)
@@ -182,6 +190,15 @@ fn read_call(node: Node) -> MappedCall {
       100
     },
     max_pause: read_source(node.at("max_pause")) else :fixed(too_long),
+  }
+}
+
+// `int` alone would accept a huge number in quotes.
+fn read_minimum(node: Node) -> Amount {
+  match node.value() {
+    :missing | :null => 0
+    :number(_) => node.int(min: 0)
+    else => fail node.error("must be a number")
   }
 }
 

@@ -38,13 +38,14 @@ test "a whole map is read" {
 
 test "steps nest, and a call's numbers are keys or fixed" {
   map = with_step(
-    `{"parallel": [{"sequence": [{"call": "b", "timeout": "T", "attempts": 3, "pause": "P", "backoff": 1.5, "max_pause": 80}]}]}`
+    `{"parallel": [{"sequence": [{"call": "b", "timeout": "T", "attempts": 3, "min_retries": 1, "pause": "P", "backoff": 1.5, "max_pause": 80}]}]}`
   )
   call = MappedCall {
     helper: Name { service: "b" },
     timeout: :key("T"),
     retries: :fixed(3),
     counts_first_attempt: true,
+    min_retries: 1,
     pause: :key("P"),
     growth: 150,
     max_pause: :fixed(80),
@@ -67,6 +68,19 @@ test "a mistake in a step is refused with its place" {
   expect refusal(`{"call": "b", "timeout": 1, "backoff": 0.5}`).contains("backoff")
   expect refusal(`{"call": "b", "timeout": 1, "retries": 1, "attempts": 2}`).contains("both")
   expect refusal(`{"sequence": [], "parallel": []}`).contains("parallel")
+}
+
+test "a minimum has to be a whole number of 0 or more" {
+  value = each("-1", "1.5", `"1"`, `"R"`, `"9007199254740993"`, "true", "[1]")
+  step = `{"call": "b", "timeout": 1, "retries": "R", "min_retries": N}`.replace("N", value)
+  expect refusal(step).starts_with("services.a.steps[0].min_retries: must be")
+}
+
+test "a minimum needs retries or attempts, unless it's null" {
+  step = `{"call": "b", "timeout": 1, "min_retries": N}`
+  expect refusal(step.replace("N", each("0", "1")))
+    == "services.a.steps[0].min_retries: can't be given without retries or attempts"
+  expect with_step(step.replace("N", "null")) == with_step(`{"call": "b", "timeout": 1}`)
 }
 
 test "a mistake in the entries is refused with its place" {

@@ -11,7 +11,7 @@ import ./waits { Amount, Call, Step, too_long }
 // Returns a paragraph for each limit that can't be met.
 pub fn explain(network: Network) -> List<Text> {
   plan = network.plan
-  tightest = Tightest { network, values: cover(plan, List<Amount>.filled(plan.settings.size, 0)) }
+  tightest = Tightest { network, values: cover(plan, plan.held_retries()) }
   var about_calls = Set<Text>()
   for caller, step in plan.operations {
     for call in calls_in(step) { about_calls.extend(tightest.explain_call(caller, call)) }
@@ -60,6 +60,13 @@ fn Tightest.explain_call(self, caller: Size, call: Call) -> List<Text> {
 fn Tightest.describe_pin(self, setting: Size) -> Text {
   number = @network.numbers[setting] else return "fixed in the map"
   "{number.place.describe()} is pinned"
+}
+
+// Why even the tightest settings have some of these retries.
+fn Tightest.describe_kept_retries(self, setting: Size) -> Text {
+  if @network.plan.settings[setting].is_pinned { return @describe_pin(setting) }
+  number = @network.numbers[setting] else panic("a fixed number is pinned")
+  "the minimum for {number.place.describe()}"
 }
 
 // The rows that describe a chain, and the operations and timeouts that they have referred to so
@@ -204,7 +211,7 @@ fn Tightest.describe_call(self, edit chain: Chain, call: Call) -> Text {
     + "{in_ms(@values[call.timeout])} ({reason})"
   retries = @values[call.retries]
   if retries > 0 {
-    text.add(", {retries.with_noun("retry", "retries")} ({@describe_pin(call.retries)})")
+    text.add(", {retries.with_noun("retry", "retries")} ({@describe_kept_retries(call.retries)})")
   }
 
   pauses = call.pauses.total(retries)

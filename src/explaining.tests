@@ -78,6 +78,35 @@ test "a pinned timeout that's too short is explained once, however many calls us
   expect paragraphs[1].contains("380 ms  pay, at its tightest")
 }
 
+test "retries are put down to a minimum, unless their count is pinned or fixed" {
+  (count, minimum, pinned, ending) = each(
+    (`"TRIES"`, 1, "", "1 retry (the minimum for TRIES in all.env)"),
+    (`"TRIES"`, 9, "", "2 retries (the minimum for TRIES in all.env)"),
+    (`"TRIES"`, 1, `"TRIES"`, "2 retries (TRIES in all.env is pinned)"),
+    ("3", 1, "", "2 retries (fixed in the map)"),
+    ("2", 9, "", "1 retry (fixed in the map)"),
+  )
+  services = `"stock": {}, "shop": {"settings": "all.env", "pinned": [`
+    + pinned
+    + `], "steps": [{"call": "stock", "timeout": "STOCK", "attempts": `
+    + "{count}, \"min_retries\": {minimum}}]}"
+  expect explain(network_of(services, settings, 199))[0].lines()[2].ends_with(ending)
+}
+
+test "a minimum that a pinned timeout can't cover is explained" {
+  services = `"shop": {"steps": [{"call": "pay", "timeout": 200}]}, "stock": {},`
+    + `"pay": {"settings": "all.env", "steps": [`
+    + `{"call": "stock", "timeout": "STOCK", "retries": "TRIES", "min_retries": 2}]}`
+  expect explain(network_of(services, settings)) == [
+    """
+      shop's call to pay has a timeout of 200 ms (fixed in the map), which can't cover pay's work.
+        300 ms  pay, at its tightest
+        300 ms    calls stock with a timeout of 100 ms (the measured floor of stock), 2 retries (the minimum for TRIES in all.env)
+
+      """,
+  ]
+}
+
 test "each missed deadline is explained in the listed order, before anything else" {
   entries = `"entries": [{"service": "pay", "deadline_ms": 379},`
     + `{"service": "bank", "deadline_ms": 1}, {"service": "shop", "deadline_ms": 98}]`

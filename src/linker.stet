@@ -202,6 +202,7 @@ fn Linker.link_call(edit self, caller: Operation, call: MappedCall) -> Call {
   timeout = @setting(caller, call.timeout, :timeout)
   @add_helper(timeout, helper, floor)
   retries = @setting(caller, call.retries, call.count_role())
+  @add_minimum(retries, call.min_retries)
   first = @pause(caller, call.pause)
   longest = @pause(caller, call.max_pause)
   refuse_zero_limit(caller, call, longest)
@@ -223,6 +224,11 @@ fn Linker.add_helper(edit self, timeout: Size, helper: Size, floor: Amount) {
   edit setting = @settings[timeout]
   setting.floor = max(setting.floor, floor)
   _ = setting.helpers.push_unique(helper)
+}
+
+fn Linker.add_minimum(edit self, retries: Size, minimum: Amount) {
+  edit setting = @settings[retries]
+  setting.min_retries = max(setting.min_retries, minimum)
 }
 
 // Calls that name the same key in the same file share one setting.

@@ -38,6 +38,15 @@ test "a shared timeout has to suit every helper that it's used for" {
     == Setting { kind: :timeout, current: 500, floor: 200, helpers: [1, 2] }
 }
 
+test "a shared count has the largest of its calls' minimums" {
+  steps = each([2, 1, 0], [0, 2, 1], [1, 0, 2]).map(
+    minimum => `{"call": "pay", "timeout": "A", "attempts": "TRIES", "min_retries": ` + "{minimum}}"
+  )
+  shop = `"shop": {"settings": "all.env", "steps": [STEPS]}`.replace("STEPS", steps.join(","))
+  expect setting_for(network_of(shop + `, "pay": {}`, settings), "TRIES")
+    == Setting { kind: :retries, current: 2, min_retries: 2 }
+}
+
 fn refusal(services: Str, text: Str = settings) -> Text {
   _ = network_of(services, text) catch Problem(e) { return e.message }
   "accepted"
