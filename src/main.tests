@@ -718,7 +718,7 @@ fn reported_keys(output: Str) -> Set<Text> {
 }
 
 test "the saved files keep every rule, with pins and shared keys" (seed: u64) with scenarios {
-  drawn = System.draw(seed, is_grouped: each(false, true))
+  drawn = System.draw(seed, is_grouped: each(false, true), has_minimums: each(false, true))
   files = drawn.files(drawn.values)
   scenarios.run(
     main,
@@ -736,7 +736,7 @@ test "the saved files keep every rule, with pins and shared keys" (seed: u64) wi
         return
       }
 
-      expect result.exit_code == 0 and drawn.fits(saved)
+      expect result.exit_code == 0 and drawn.fits(saved) and drawn.keeps_minimums(saved)
       expect changed.is_empty() == drawn.fits(drawn.values)
       expect reported_keys(result.stdout) == Set.of(changed.map(key => key.describe()))
       for key in changed {
@@ -752,7 +752,8 @@ test "the saved files keep every rule, with pins and shared keys" (seed: u64) wi
 }
 
 test "the order of the entries changes no value" (seed: u64) with scenarios {
-  var drawn = System.draw(seed, is_grouped: true), outcomes = List<(Int, Values)>()
+  var drawn = System.draw(seed, is_grouped: true, has_minimums: each(false, true))
+  var outcomes = List<(Int, Values)>()
   with_shop(() => {
     // These swaps go through every order of up to three entries.
     for turn in 0..6 {

@@ -23,7 +23,14 @@ pub fn Key.is_count(self) -> Bool { @name[0] is 'r' | 'a' }
 pub fn Key.describe(self) -> Text { "{@file.path} {@name}" }
 
 // A call makes `extra_attempts` more than its `count` says.
-data Call { helper: Size, timeout: Number, count: Number, extra_attempts: Int, pause: Number }
+data Call {
+  helper: Size,
+  timeout: Number,
+  count: Number,
+  extra_attempts: Int,
+  min_retries: Int? = none,
+  pause: Number,
+}
 
 // An operation makes its first two calls in a row, and its third either beside them or afterward.
 data Operation { file: Syntax, own_ms: Int, calls: List<Call>, is_parallel: Bool }
@@ -48,7 +55,7 @@ pub data System {
   named: Set<Key> = Set(),
 }
 
-pub fn System.draw(seed: u64, is_grouped: Bool) -> System {
+pub fn System.draw(seed: u64, is_grouped: Bool, has_minimums: Bool) -> System {
   var rng = random.new(seed)
   scale = if rng.below(2) == 0 { 1 } else { 100 }
   var system = System { is_grouped, scale }, entries: List<Size> = [3 + rng.below(2)]
@@ -75,6 +82,8 @@ pub fn System.draw(seed: u64, is_grouped: Bool) -> System {
 
     system.floors.push(1 + rng.below(scale * if at == 0 { 15 } else { 150 }))
   }
+
+  if has_minimums { system.draw_minimums(seed) }
 
   // Deadlines are most telling at the edge of what's possible.
   edges = [
@@ -129,6 +138,16 @@ fn System.draw_call(edit self, edit rng: Rng, caller: Size, file: Syntax) -> Cal
   call
 }
 
+// These have their own generator, so that a seed gives the same calls with them and without.
+fn System.draw_minimums(edit self, seed: u64) {
+  var rng = random.new(~seed)
+  for edit operation in @operations {
+    for edit call in operation.calls {
+      if rng.below(4) == 0 { call.min_retries = rng.below(3) }
+    }
+  }
+}
+
 fn quoted_keys(listed: Map<Key, Size>, members: [Size]) -> Text {
   listed.keys().filter(key => members.has(listed[key])).map(key => "'{key.name}'").join(", ")
 }
@@ -142,8 +161,9 @@ fn Number.json(self) -> Text {
 
 fn Call.json(self, target: Str) -> Text {
   count_name = if @extra_attempts == 0 { "attempts" } else { "retries" }
+  minimum = if @min_retries is some(count) { "'min_retries': {count}, " } else { "" }
   "\{'call': {target}, 'timeout': {@timeout.json()}, '{count_name}': {@count.json()}, "
-    + "'pause': {@pause.json()}, 'backoff': 2, 'max_pause': 5}"
+    + "{minimum}'pause': {@pause.json()}, 'backoff': 2, 'max_pause': 5}"
 }
 
 fn System.service_of(self, at: Size) -> Text {
@@ -289,6 +309,16 @@ fn System.smallest_change(self, key: Key) -> Int {
   if @whole_seconds.has(key) { 1000 } else { 1 }
 }
 
+// A call that's short of its minimum may only be so because it was before.
+pub fn System.keeps_minimums(self, values: Values) -> Bool {
+  @calls().all(call => call.keeps_minimum(@values, values))
+}
+
+fn Call.keeps_minimum(self, before: Values, after: Values) -> Bool {
+  minimum = @min_retries else return true
+  @count.among(after) + @extra_attempts > minimum or @count.among(after) >= @count.among(before)
+}
+
 // The least that every value could be.
 pub fn System.tightest(self, keeps_retries: Bool) -> Values {
   var values = copy @values
@@ -296,6 +326,11 @@ pub fn System.tightest(self, keeps_retries: Bool) -> Values {
     if @may_change(key) and not (keeps_retries and key.is_count()) {
       values[key] = if key.name == "a0" { 1 } else { 0 }
     }
+  }
+
+  for call in @calls() {
+    :key(key) = call.count else continue
+    while not call.keeps_minimum(@values, values) { values[key] += 1 }
   }
 
   @raise_to_needs(values)
@@ -322,9 +357,10 @@ fn System.raise_to_needs(self, take values: Values) -> Values {
 test "drawn systems often fit, need trimming, need retries cut, and can't fit" {
   has_whole_seconds = each(false, true)
   is_grouped = each(false, true)
+  has_minimums = each(false, true)
   var outcomes = [0; 4]
   for seed in 0..400 {
-    system = System.draw(u64(seed), is_grouped)
+    system = System.draw(u64(seed), is_grouped, has_minimums)
     if system.whole_seconds.is_empty() == has_whole_seconds { continue }
     tries = [
       system.values,
