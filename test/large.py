@@ -15,7 +15,7 @@ def name(layer, index):
     return f"s{layer}-{index}"
 
 
-def generate(share_in_seconds):
+def generate(share_in_seconds, share_with_minimum):
     """Each service calls three of the next layer: one, and then two in parallel."""
     services, settings = {}, {}
 
@@ -23,8 +23,11 @@ def generate(share_in_seconds):
         key = f"to{len(settings[caller])}"
         unit, longest = ("seconds", 60) if rng.random() < share_in_seconds else ("ms", 60_000)
         settings[caller][key] = {unit: rng.randint(1, longest), "retries": rng.randint(0, 3)}
-        return {"call": helper, "timeout": f"{key}.{unit}", "retries": f"{key}.retries",
+        step = {"call": helper, "timeout": f"{key}.{unit}", "retries": f"{key}.retries",
                 "pause": 10, "backoff": 2}
+        if share_with_minimum and rng.random() < share_with_minimum:
+            step["min_retries"] = rng.randint(1, 2)
+        return step
 
     def add(caller, steps):
         in_seconds = [f"{key}.seconds" for key, values in settings[caller].items() if "seconds" in values]
@@ -74,7 +77,8 @@ def check(services, old_settings, floors, deadline):
         ms, retries = values["ms"] if "ms" in values else values["seconds"] * 1000, values["retries"]
         assert isinstance(ms, int), (caller, key)
         assert ms >= floors[step["call"]] and ms >= work_of(step["call"]), (caller, key)
-        assert 0 <= retries <= old_settings[caller][key]["retries"], (caller, key)
+        had = old_settings[caller][key]["retries"]
+        assert min(step.get("min_retries", 0), had) <= retries <= had, (caller, key)
         return ms * (retries + 1) + sum(10 * 2**retry for retry in range(retries))
 
     for service in services:
@@ -93,8 +97,8 @@ def run(services, deadline, *flags):
 
 
 os.mkdir("etc")
-for share_in_seconds, deadline in [(0, 30_000), (0.5, 150_000)]:
-    services, settings = generate(share_in_seconds)
+for share_in_seconds, share_with_minimum, deadline in [(0, 0, 30_000), (0.5, 0, 150_000), (0, 0.3, 500_000)]:
+    services, settings = generate(share_in_seconds, share_with_minimum)
     floors = write_times([service for service in services if service != "checkout"])
     for service, values in settings.items():
         with open(f"etc/{service}.json", "w") as file:
