@@ -2,15 +2,15 @@
 // proved of the fitted values holds of any files that have those values.
 import ./call_map { CallMap, MappedCall, Operation, Work }
 import ./changes { Change, is_changed, is_followed, is_rewritten }
-import ./fitting { adds_no_retries, keeps_retries }
+import ./fitting { adds_no_retries, keeps_minimums, keeps_retries }
 import ./links { Links }
 import ./network { Network }
 import ./places { Place, amount_at }
 import ./plan { fits, is_linked, setting_fits }
 import ./rules {
   call_fits, files_fit, has_call, has_clear_pauses, has_no_more_retries, has_same_retries,
-  is_safe_edit, is_work_of, keeps_seconds_whole, keeps_the_rest, makes, may_change, pauses_for,
-  retries_for, operation_wait, takes_whole_seconds, timeout_for, work_wait,
+  is_safe_edit, is_work_of, keeps_seconds_whole, keeps_the_rest, loses_no_needed_retry, makes,
+  may_change, pauses_for, retries_for, operation_wait, takes_whole_seconds, timeout_for, work_wait,
 }
 import ./settings_file { Files }
 import ./waits { Amount, Call, Step, exact_wait, too_long }
@@ -86,6 +86,7 @@ pub proof fn retries_agree(
   }
 
   claim keeps_retries(network.plan, values) == has_same_retries(map.operations, files, other)
+  claim keeps_minimums(network.plan, values) == loses_no_needed_retry(map.operations, files, other)
 
   prove every caller in map.operations {
     every call: MappedCall {
@@ -128,6 +129,8 @@ pub proof fn fitting_files_have_values(network: Network, map: CallMap, files: Fi
       any values: List<Amount> {
         fits(network.plan, values)
           and keeps_retries(network.plan, values) == has_same_retries(map.operations, files, other)
+          and keeps_minimums(network.plan, values)
+            == loses_no_needed_retry(map.operations, files, other)
       }
     }
   } by {

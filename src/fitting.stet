@@ -38,7 +38,12 @@ pub fn fit(plan: Plan) -> List<Amount>? {
     }
   }
 
-  restore_spare_time(plan, restore_retries(plan, held, all_retries))
+  kept_retries = restore_retries(plan, held, all_retries)
+  prove every other: List<Amount> {
+    if fits(plan, other) and keeps_retries(plan, other) { kept_retries == all_retries }
+  }
+
+  restore_spare_time(plan, kept_retries)
 }
 
 // Every call gets a first retry before any gets a second. So one whose minimum holds some retries
@@ -47,7 +52,9 @@ fn restore_retries(plan: Plan, held: [Amount], goal: [Amount]) -> List<Amount> {
   require held.size == goal.size == plan.settings.size
   proved require can_grant(plan, held) and is_at_most(held, goal, goal.size)
   claim is_between(held, result, goal) and can_grant(plan, result)
-  claim if can_grant(plan, goal) { result == goal }
+  claim every other: List<Amount> {
+    if fits(plan, other) and is_at_most(goal, other, other.size) { result == goal }
+  }
 
   var wishes = copy held, shares = retry_shares(plan, held)
   for count in Set.of(held).keys().sorted() {

@@ -126,7 +126,7 @@ pub fn Linker.link_operations(edit self, operations: [Operation]) -> List<Step> 
       every work in done.steps { @knows_pauses(done, work) }
     }
 
-    // Settings are only added and floors only rise, so an operation that's linked stays linked.
+    // Settings are only added, and floors and minimums only rise, so what's linked stays linked.
     invariant every done in 0..at { @links().mirrors_operation(operations[done], linked[done]) }
 
     spec before = @links()
@@ -227,6 +227,15 @@ fn Linker.add_helper(edit self, timeout: Size, helper: Size, floor: Amount) {
 }
 
 fn Linker.add_minimum(edit self, retries: Size, minimum: Amount) {
+  proved require @is_sound() and retries < @settings.size
+  proved require links.asks_for(
+    @places.operations,
+    @settings[retries].current,
+    @numbers[retries],
+    minimum,
+  )
+  claim @follows(old self) and @settings[retries].min_retries >= minimum
+
   edit setting = @settings[retries]
   setting.min_retries = max(setting.min_retries, minimum)
 }

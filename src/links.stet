@@ -40,6 +40,7 @@ pub spec fn Links.mirrors_call(self, caller: Operation, mapped: MappedCall, call
   position_of(@operations, mapped.helper) == call.helper
     and @is_at(call.timeout, caller, mapped.timeout, :timeout)
     and @is_at(call.retries, caller, mapped.retries, mapped.count_role())
+    and mapped.min_retries <= @settings[call.retries].min_retries
     and call.pauses == pauses_for(@operations, @files, caller, mapped)
     and call.pauses.longest > 0
     and floor_for(@floors, mapped.helper) is some(floor)
@@ -108,6 +109,22 @@ pub spec fn waits_for(
   }
 }
 
+// Some call with this minimum has the setting as its count of retries.
+pub spec fn asks_for(
+  operations: [Operation],
+  current: Amount,
+  number: Number?,
+  minimum: Amount,
+) -> Bool {
+  any caller in operations {
+    any call: MappedCall {
+      makes(caller, call)
+        and stands_for(current, number, caller, call.retries, call.count_role())
+        and call.min_retries == minimum
+    }
+  }
+}
+
 // All that the setting says comes from some call in the map.
 pub spec fn is_called_for(
   operations: [Operation],
@@ -122,6 +139,8 @@ pub spec fn is_called_for(
     and (setting.floor == 0 or any helper in setting.helpers {
       helper < operations.size and floor_for(floors, operations[helper].name) == setting.floor
     })
+    and (setting.min_retries == 0
+      or asks_for(operations, setting.current, number, setting.min_retries))
 }
 
 pub spec fn Links.adds_nothing(self) -> Bool {
@@ -136,13 +155,14 @@ pub spec fn Links.has_inputs_of(self, other: Links) -> Bool {
     and identical(@floors, other.floors)
 }
 
-// The earlier setting at `was` is now at `at`, and its floor is no lower.
+// The earlier setting at `was` is now at `at`, and its floor and its minimum are no lower.
 pub spec fn Links.keeps(self, earlier: Links, was: Int, at: Int) -> Bool {
   0 <= was < earlier.settings.size == earlier.numbers.size
     and 0 <= at < @settings.size == @numbers.size
     and @numbers[at] == earlier.numbers[was]
     and @settings[at].current == earlier.settings[was].current
     and @settings[at].floor >= earlier.settings[was].floor
+    and @settings[at].min_retries >= earlier.settings[was].min_retries
 }
 
 pub spec fn Links.extends(self, earlier: Links) -> Bool {

@@ -27,7 +27,7 @@ pub spec fn Network.links(self, map: CallMap, files: Files) -> Links {
 }
 
 // The plan has the map's entries, deadlines and calls, with the files' values, the map's pins and
-// the helpers' floors. It asks for nothing more, and none of its settings is a pause.
+// minimums, and the helpers' floors. It asks for nothing more, and none of its settings is a pause.
 pub spec fn Network.is_true_to(self, map: CallMap, files: Files) -> Bool {
   @plan.entries.size == map.entries.size
     and (every at, entry in map.entries {

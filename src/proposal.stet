@@ -14,7 +14,7 @@ import ./problem { problem }
 import ./read_back { reads_back }
 import ./rules {
   files_fit, has_clear_pauses, has_no_more_retries, has_same_retries, is_safe_edit,
-  keeps_seconds_whole, keeps_the_rest, may_change,
+  keeps_seconds_whole, keeps_the_rest, loses_no_needed_retry, may_change,
 }
 import ./settings_file { Files, SettingsFile, format_of }
 
@@ -34,6 +34,13 @@ pub fn propose(map: CallMap, texts: Map<Text, Text>, floors: Floors) -> Proposal
       and files_fit(map, after, floors)
       and has_no_more_retries(map.operations, after, before)
       and keeps_the_rest(map.operations, before, after)
+  }
+
+  // It never costs a retry that a minimum asks for.
+  claim if succeeds {
+    parse_all(texts, Map()) returns before
+      and parse_all(result.new_texts, before) returns after
+      and loses_no_needed_retry(map.operations, before, after)
   }
 
   // No other byte changes either.
@@ -63,6 +70,7 @@ pub fn propose(map: CallMap, texts: Map<Text, Text>, floors: Floors) -> Proposal
     if parse_all(texts, Map()) returns before
         and keeps_the_rest(map.operations, before, other)
         and keeps_seconds_whole(map.operations, before, other)
+        and loses_no_needed_retry(map.operations, before, other)
         and files_fit(map, other, floors) {
       not (fails CannotFit)
         and if succeeds and has_same_retries(map.operations, before, other) {

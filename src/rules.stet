@@ -213,3 +213,15 @@ pub spec fn has_no_more_retries(operations: [Operation], fewer: Files, more: Fil
 pub spec fn has_same_retries(operations: [Operation], before: Files, after: Files) -> Bool {
   has_no_more_retries(operations, before, after) and has_no_more_retries(operations, after, before)
 }
+
+// Each call has its minimum of retries `after`, or else has lost none that it had `before`.
+pub spec fn loses_no_needed_retry(operations: [Operation], before: Files, after: Files) -> Bool {
+  every caller in operations {
+    every call: MappedCall {
+      if makes(caller, call) and retries_for(operations, after, caller, call) < call.min_retries {
+        retries_for(operations, after, caller, call)
+          >= retries_for(operations, before, caller, call)
+      }
+    }
+  }
+}
