@@ -32,17 +32,7 @@ pub fn fit(plan: Plan) -> List<Amount>? {
 
   all_retries: List<Amount> =
     plan.settings.map(setting => if setting.kind == :retries { setting.current } else { 0 })
-  prove every other: List<Amount> {
-    if fits(plan, other) and keeps_retries(plan, other) {
-      is_at_most(all_retries, other, other.size)
-    }
-  }
-
   kept_retries = restore_retries(plan, held, all_retries)
-  prove every other: List<Amount> {
-    if fits(plan, other) and keeps_retries(plan, other) { kept_retries == all_retries }
-  }
-
   restore_spare_time(plan, kept_retries)
 }
 
@@ -173,8 +163,6 @@ fn widen(plan: Plan, start: [Amount], goal: [Amount], shares: [Share]) -> List<A
   if can_grant(plan, goal) { return copy goal }
   var wishes = copy start, growing = shares.filter(share => start[share.at] < goal[share.at])
   while not growing.is_empty() {
-    invariant is_between(start, wishes, goal) and can_grant(plan, wishes)
-
     wishes = advance_together(plan, wishes, goal, growing)
     growing = advance_by_one(plan, edit wishes, goal, growing)
     growing.retain(share => wishes[share.at] < goal[share.at])

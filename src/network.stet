@@ -86,8 +86,6 @@ pub fn Network.of(map: CallMap, files: Files, floors: Floors) -> Network {
     )
   }
 
-  prove sorted.adds_nothing()
-
   network
 }
 

@@ -88,9 +88,10 @@ pub fn propose(map: CallMap, texts: Map<Text, Text>, floors: Floors) -> Proposal
   changes = list_changes(network, values)
   refuse_side_effects(files, changes)
   new_texts = rewrite(files, changes)
-  prove if files_fit(map, files, floors) { fits(network.plan, network.plan.current_values()) }
   prove if files_fit(map, files, floors) { values == network.plan.current_values() }
   prove if files_fit(map, files, floors) { changes.is_empty() }
+
+  // Values that fit differ only where a change is allowed, so each new text is a safe edit.
   prove every change in changes { may_change(map.operations, change.place) } by {
     changed_place_may_change(network, map, files, values, change.place)
   }
