@@ -85,6 +85,7 @@ rows that name no operation. A service without `operations` uses all its rows.
 | | `operation` | Which of its operations. It's given exactly when the helper has them |
 | | `timeout` | The limit on each attempt |
 | | `retries` or `attempts` | Optional. `attempts` counts the first try too |
+| | `min_retries` | Optional. How many of its retries a fit has to keep. It needs `retries` or `attempts` |
 | | `pause`, `max_pause` | Optional. The pause before the first retry, and the longest pause |
 | | `backoff` | Optional. A number that multiplies each pause to give the next |
 
@@ -92,6 +93,22 @@ A call's timeout, retries, attempts and pauses are each a key in the caller's fi
 that's fixed. Its worst wait is every attempt running to its timeout, plus the pauses between them.
 A `max_pause` of 0 is refused, since it could mean no pause or no limit. Leave it out of the map if
 there's no limit.
+
+## Retries that a call needs
+
+Cheap retries are kept first, so a slow call may lose all of its own. To have it keep one:
+
+```json
+{ "call": "payment", "timeout": "PAY_MS", "retries": "PAY_RETRIES", "min_retries": 1 }
+```
+
+The time is then found elsewhere. If it can't be, nothing changes, and the explanation shows
+"1 retry (the minimum for PAY_RETRIES in checkout.env)".
+
+- `min_retries` is a whole number of 0 or more. It counts retries even where the call has `attempts`,
+  so a minimum of 1 means 2 attempts.
+- Where calls share a key, the largest of their minimums holds.
+- Retries are never added. A call that already has fewer than its minimum keeps all that it has.
 
 ## Several deadlines
 
@@ -135,12 +152,13 @@ runs that finish. [src/rules.stet](src/rules.stet) states the rules in those ter
 - No timeout is below its helper's floor. A floor is the shortest time, of 1 ms or more, that covers
   all of the helper's responses, or the share of them that the map asks for. An operation takes the
   floor of the rows that name none only if it has no rows of its own.
-- A timeout in whole seconds is given a whole number of seconds. In the next two rules, a choice has
+- A timeout in whole seconds is given a whole number of seconds. In the rules below, a choice has
   to give it one too.
 - No retry is added, and none is cut if some choice of timeouts would keep them all and meet every
   deadline.
-- The fitting gives up only if no choice of the unpinned timeouts and retries could fit all the
-  deadlines together.
+- Every call is left with at least its `min_retries`, or with all its retries if it had fewer.
+- The fitting gives up only if no choice of the unpinned timeouts and retries could keep those retries
+  and fit all the deadlines together.
 - If any call has a `max_pause` of 0, the run says neither that the settings fit nor that they can't.
 - Pinned values and pauses stay, and files that already fit don't change.
 - A new text is the old one byte for byte, but for the values of timeouts and retry counts that the map
@@ -162,8 +180,8 @@ those values holds of the saved files because of this check.
 - Finding the settings that follow another, and the merges that are overridden. Drawn YAML files are
   judged by Python's parser.
 - That good inputs aren't refused as wrong, and that a run finishes. Drawn systems with pins, shared
-  keys, whole seconds, operations and several entries go through the whole command, and a separate
-  model judges the saved files.
+  keys, whole seconds, minimums, operations and several entries go through the whole command, and a
+  separate model judges the saved files.
 - That no change could be smaller, which retries and spare time go first, the reports and the exit
   codes. That includes whether an explanation names everything that's in the way.
 - Reading and writing the disk, and what happens after a crash, on a full disk, with two runs at once
