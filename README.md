@@ -145,30 +145,31 @@ entry leads to are fitted too.
 The proofs start from the map, the response times and the settings as they were parsed, and cover
 runs that finish. [src/rules.stet](src/rules.stet) states the rules in those terms.
 
-- With the fitted values, every timeout covers the worst wait of the work beneath it, with its retries
-  and pauses, and every entry meets its own deadline. That's for every call in the map and the
-  operation that it names, whichever keys they share. Overflow can't make a wait look shorter than
-  it is.
+- After a fit, every timeout covers the worst wait of the work beneath it, with its retries and pauses,
+  and every entry meets its own deadline. That holds whichever keys are shared, and however long the
+  waits are.
 - No timeout is below its helper's floor. A floor is the shortest time, of 1 ms or more, that covers
-  all of the helper's responses, or the share of them that the map asks for. An operation takes the
-  floor of the rows that name none only if it has no rows of its own.
-- A timeout in whole seconds is given a whole number of seconds. In the rules below, a choice has
-  to give it one too.
-- No retry is added, and none is cut if some choice of timeouts would keep them all and meet every
-  deadline.
-- Every call is left with at least its `min_retries`, or with all its retries if it had fewer.
-- The fitting gives up only if no choice of the unpinned timeouts and retries could keep those retries
-  and fit all the deadlines together.
+  all of the helper's responses, or the share of them that the map asks for. An operation falls back on
+  its service's rows with no operation only if it has no rows of its own.
+- A timeout in whole seconds is given a whole number of seconds.
+- Pinned values and pauses stay.
+- No retry is added. Every call is left with at least its `min_retries`, or with all its retries if it
+  had fewer.
+- No retry is cut if changing timeouts alone could meet all the rules above.
+- You're told that the settings can't fit only if no timeouts and retry counts could meet all those
+  rules together.
+- If the whole system already fits, no file changes.
+- A value isn't changed if another setting was found to follow it. The run is refused, even where a
+  different fit would have spared that value. Pin the value to get that fit.
 - If any call has a `max_pause` of 0, the run says neither that the settings fit nor that they can't.
-- Pinned values and pauses stay, and files that already fit don't change.
-- A new text is the old one byte for byte, but for the values of timeouts and retry counts that the map
-  names and doesn't pin. A value isn't changed if another setting was found to follow it.
-- The texts that are handed over to be saved are the proposed ones, each with its own path. If a save
-  fails, the run doesn't end as a fit. Nothing is saved under `--check`, or when nothing fits.
+- A file's new text is the old one byte for byte, but for the values of timeouts and retry counts that
+  the map names and doesn't pin.
+- Each new text is handed over to be saved under its own file's path. If a save fails, the run doesn't
+  end as a fit. Nothing is saved under `--check`, or when nothing fits.
 
-**Checked on every run:** that a new value is spelled and placed correctly. The new text is parsed again
-before it's saved, and has to hold the fitted values, with every other key as it was. What's proved of
-those values holds of the saved files because of this check.
+**Checked on every run:** that a new value is spelled and placed correctly. The new text is parsed again,
+and nothing is saved unless it holds the fitted values, with every other key as it was. The rules above
+rely on this check to get from the fitted numbers to the files' text.
 
 **Only tested:**
 
@@ -178,12 +179,13 @@ those values holds of the saved files because of this check.
 - Grouping the response times by service and operation, and that the order of `entries` changes no value.
 - Telling that a number has no point and no unit, and that a new one keeps the old one's notation.
 - Finding the settings that follow another, and the merges that are overridden. Drawn YAML files are
-  judged by Python's parser.
+  judged by Python's parser. A setting that's missed changes along with the one that it follows.
 - That good inputs aren't refused as wrong, and that a run finishes. Drawn systems with pins, shared
   keys, whole seconds, minimums, operations and several entries go through the whole command, and a
   separate model judges the saved files.
-- That no change could be smaller, which retries and spare time go first, the reports and the exit
-  codes. That includes whether an explanation names everything that's in the way.
+- Which retries and spare time go first, and that no single value changes further than it has to.
+- The reports and the exit codes, and whether an explanation shows just what's in the way.
+  [REVIEWS.md](REVIEWS.md) has two cases where it doesn't.
 - Reading and writing the disk, and what happens after a crash, on a full disk, with two runs at once
   or when someone edits a file during a run.
 
