@@ -1,9 +1,7 @@
 # Notes
 
 ## Open questions about the spec
-- What if a call already has fewer retries than its `min_retries`? The minimum would have it raised,
-  but retries are never added, and settings that fit don't change. So the call keeps all that it has,
-  and the run neither fails nor warns. Should it say so?
+None.
 
 ## Rules that must always hold
 1. No caller gives up while the work beneath it, with all its retries and pauses, may still be

@@ -108,7 +108,8 @@ The time is then found elsewhere. If it can't be, nothing changes, and the expla
 - `min_retries` is a whole number of 0 or more. It counts retries even where the call has `attempts`,
   so a minimum of 1 means 2 attempts.
 - Where calls share a key, the largest of their minimums holds.
-- Retries are never added. A call that already has fewer than its minimum keeps all that it has.
+- Retries are never added. A call that already has fewer than its minimum keeps all that it has,
+  with no warning.
 
 ## Several deadlines
 
