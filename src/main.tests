@@ -55,7 +55,7 @@ test "the files are fitted, and a second run changes nothing" with scenarios {
 
 test "--check writes nothing" with scenarios {
   with_shop(() => {
-    expect run_command("{command} --check")
+    expect run_command(command + each(" --check", " --check --check"))
       == CommandResult { exit_code: 3, stdout: "{report}This would change 2 files.\n" }
     expect settings_files() == old_files
   })
@@ -92,6 +92,19 @@ test "a mistake in any input is reported with its file, and nothing is written" 
     expect run_command(command)
       == CommandResult { exit_code: 2, stderr: "fit-timeouts: {message}\n" }
     expect settings_files() == before
+  })
+}
+
+test "a repeated --times or --map is refused, and nothing is written" with scenarios {
+  (option, value) =
+    each(("--times", " more.csv"), ("--times", "=times.csv"), ("--map", " calls.json"))
+  with_shop(() => {
+    write_file("times.csv", "service,ms\npay,4000\nbank,80\n")
+    write_file("more.csv", "service,ms\npay,100\nbank,80\n")
+    result = run_command("{command} {option}{value}")
+    expect result.exit_code == 2 and result.stdout == ""
+    expect result.stderr.contains("{option} was given twice")
+    expect settings_files() == old_files
   })
 }
 
