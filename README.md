@@ -27,7 +27,8 @@ The worst wait for checkout goes from 11,090 ms to 3,000 ms. Its deadline is 3,0
 Changed 4 files.
 ```
 
-Add `--check` to see the changes without writing them.
+Add `--check` to see the changes without writing them. `--map` and `--times` are refused if they're
+given twice, so put all the response times in one file.
 
 | Exit code | Meaning |
 |-|-|

@@ -32,7 +32,7 @@ claim never uses files except [files.read, Folder.open_to_edit, Folder.lock, sav
 claim never uses save_all except [run]
 
 fn main() -> u8 {
-  options = cli.read<Options>("fit-timeouts") catch e { return cli.report(e) }
+  options = cli.read<Options>("fit-timeouts", reject_repeats: true) catch e { return cli.report(e) }
   exit = run(options) catch e {
     match e {
       CannotFit(failure) => finish(:cannot_fit, "{failure.explanation}\nNothing was changed.\n")
