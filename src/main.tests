@@ -119,6 +119,20 @@ test "the map's percentile lowers the floors" with scenarios {
   })
 }
 
+test "a percentile that's written as a fraction is refused" with scenarios {
+  fields = "\"floor_percentile\": {each("0.99", "1")}, \"services\""
+  with_shop(() => {
+    write_file("calls.json", map_with(1000).replace(`"services"`, fields))
+    write_file("times.csv", "service,ms\npay,100\npay,4000\npay,4000\npay,4000\nbank,80\n")
+    expect run_command(each(command, "{command} --check")) == CommandResult {
+      exit_code: 2,
+      stderr: "fit-timeouts: calls.json: floor_percentile: must be above 1, since it's a percentage such as 99\n",
+    }
+
+    expect settings_files() == old_files
+  })
+}
+
 test "a value that another setting follows stops the run, until it's pinned" with scenarios {
   with_shop(() => {
     followed = "PAY=250\nRETRIES=2\nREPORT_RETRIES=$RETRIES\n"
