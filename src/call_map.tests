@@ -36,6 +36,22 @@ test "a whole map is read" {
   }
 }
 
+fn percentile_of(number: Str) -> Percentile {
+  text = `{"entry": "a", "deadline_ms": 900, "floor_percentile": N, "services": {"a": {}}}`
+  CallMap.parse(text.replace("N", number)).percentile
+}
+
+test "a percentile has to be above 1, however it's written" {
+  for number in ["1", "1.000", "0.9999", "99e-2", "0.001", "0", "-5", `"0.9900000000000000"`] {
+    expect percentile_of(number) fails Problem {
+      message: "floor_percentile: must be above 1, since it's a percentage such as 99",
+    }
+  }
+
+  expect percentile_of("1.001") == 1001 and percentile_of("100") == slowest
+  expect percentile_of(each("1.0001", "100.001", `"99"`)) fails Problem { .. }
+}
+
 test "steps nest, and a call's numbers are keys or fixed" {
   map = with_step(
     `{"parallel": [{"sequence": [{"call": "b", "timeout": "T", "attempts": 3, "min_retries": 1, "pause": "P", "backoff": 1.5, "max_pause": 80}]}]}`

@@ -4,8 +4,10 @@ import ./naming { Name }
 import ./problem { problem }
 import ./waits { Amount }
 
-// In thousandths of a percent, so 99.9% is 99,900.
-pub type Percentile = Int where 1 <= it <= slowest
+// In thousandths of a percent, so 99.9% is 99,900. It's above 1%, because whoever writes 0.99 or 1
+// probably means 99% or 100%.
+pub type Percentile = Int where one_percent < it <= slowest
+pub const one_percent = 1000
 pub const slowest = 100_000
 
 // All of a service's rows, or those whose operation is the given one, which is "" for none.

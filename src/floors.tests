@@ -17,7 +17,7 @@ test "a percentile leaves out only the responses beyond it" {
   for time in reverse 1..=200 { text.add("stock,{time}\n") }
   expect read_floors(text, 99_000).get(:all_of("stock")) == 198
   expect read_floors(text, 99_001).get(:all_of("stock")) == 199
-  expect read_floors(text, 1).get(:all_of("stock")) == 1
+  expect read_floors(text, 1001).get(:all_of("stock")) == 3
 }
 
 test "bad measurements are refused" {
