@@ -72,7 +72,7 @@ rows that name no operation. A service without `operations` uses all its rows.
 |-|-|-|
 | the map | `entry`, `deadline_ms` | The service that takes the order, and how long it may take |
 | | `entries` | In place of those two, a list of entries. It's needed to name an operation |
-| | `floor_percentile` | Optional. A percentile such as 99.9 to use in place of the slowest response |
+| | `floor_percentile` | Optional. A percentile such as 99.9 to use in place of the slowest response. It's a percentage, above 1 and at most 100, so 0.99 is refused |
 | | `services` | Every service by its name. One that calls nothing can be `{}` |
 | an entry | `service`, `deadline_ms` | A service that takes requests, and how long it may take |
 | | `operation` | Which of its operations. It's given exactly when the service has them |

@@ -1,7 +1,7 @@
 // The map of calls, as the user writes it in JSON. README.md describes its fields.
 import json { Node }
 import scan
-import ./floors { Percentile, slowest }
+import ./floors { Percentile, one_percent, slowest }
 import ./naming { Name }
 import ./places { Role }
 import ./problem { problem }
@@ -62,16 +62,23 @@ fn describe(error: json.Error, text: Str) -> Text {
 // Unknown names are refused throughout, since a misspelled "pinned" would otherwise pin nothing.
 fn read_map(root: Node) -> CallMap {
   root.deny_unknown_names(["entries", "entry", "deadline_ms", "floor_percentile", "services"])
-  percentile = root.at("floor_percentile")
   CallMap {
     entries: read_entries(root),
-    percentile: if percentile.has_value() {
-      percentile.decimal(1, slowest, places: 3)
-    } else {
-      slowest
-    },
+    percentile: read_percentile(root.at("floor_percentile")),
     operations: read_services(root.at("services")),
   }
+}
+
+fn read_percentile(node: Node) -> Percentile {
+  if not node.has_value() { return slowest }
+
+  // `decimal` accepts a long number in quotes too.
+  written = node.as_float() else (node.as_text() else "").to_float()
+  if written is some(number) and number <= 1.0 {
+    fail node.error("must be above 1, since it's a percentage such as 99")
+  }
+
+  node.decimal(one_percent + 1, slowest, places: 3)
 }
 
 fn read_entries(root: Node) -> List<MappedEntry> {
