@@ -174,6 +174,26 @@ test "two runs at once take turns" with scenarios {
   })
 }
 
+// Writes a map that trims `key` to 1,000 ms in each of the files, and returns the command for it.
+fn prepare_trim(folder: Str, key: Str, paths: [Text]) -> Text {
+  entries = paths.map(path => "\{'service': '{path}', 'deadline_ms': 1000}")
+  steps = "[\{'call': 'bank', 'timeout': '{key}'}]"
+  services = paths.map(path => "'{path}': \{'settings': '{path}', 'steps': {steps}}")
+  map = "\{'entries': [{entries.join(",")}], 'services': \{'bank': \{}, {services.join(",")}}}"
+  write_file("{key}.json", map.replace("'", `"`))
+  "{folder} --map {key}.json --times times.csv"
+}
+
+test "runs on a folder and on one inside it don't lose each other's saves" with scenarios {
+  with_shop(() => {
+    write_file("etc/pay/a.env", "A=5000\nB=5000\n")
+    outer = prepare_trim("etc", "A", ["pay/a.env"])
+    inner = prepare_trim("etc/pay", "B", ["a.env"])
+    (first, second) = each((outer, inner), (inner, outer))
+    check_concurrent(first, second, busy: ["run this again"])
+  })
+}
+
 test "after a crash each file is old or new, and another run finishes the job" with scenarios {
   with_shop(() => {
     result = simulate(() => run_command(command))
