@@ -1,5 +1,6 @@
+import random
 import server/scenarios {
-  CommandResult, check_concurrent, main_host, read_file, run_command, write_file,
+  CommandResult, check_concurrent, main_host, read_file, run_command, start_command, write_file,
 }
 import ./model { System, Values }
 
@@ -191,6 +192,36 @@ test "runs on a folder and on one inside it don't lose each other's saves" with 
     inner = prepare_trim("etc/pay", "B", ["a.env"])
     (first, second) = each((outer, inner), (inner, outer))
     check_concurrent(first, second, busy: ["run this again"])
+  })
+}
+
+const nested_folders: List<Text> = ["etc", "etc/pay", "etc/pay/eu", "etc/pay/us"]
+
+test "overlapping runs all end, and each one's changes last if it exits with 0" (seed: u64)
+    with scenarios {
+  var rng = random.new(seed), runs = List<(Text, List<Text>, Text)>()
+  all_files: List<Text> = nested_folders.map(folder => "{folder}/a.env")
+  with_shop(() => {
+    for file in all_files { write_file(file, "A=5000\nB=5000\nC=5000\n") }
+    for key in ["A", "B", "C"] {
+      folder = nested_folders[rng.below(3)]
+      var files = all_files.filter(file => file.starts_with("{folder}/"))
+      rng.shuffle(edit files)
+      files.truncate(1 + rng.below(4))
+      paths: List<Text> = files.map(file => copy file.trim_prefix("{folder}/"))
+      runs.push((key, files, prepare_trim(folder, key, paths)))
+    }
+
+    exit_codes = simulate(only: [:slow], () => {
+      runs.map(started => start_command(started.2)).map(process => process.wait_for_exit(1h))
+    })
+
+    expect exit_codes.has(0)
+    for at, (key, files, _) in runs {
+      if exit_codes[at] == 4 { continue }
+      expect exit_codes[at] == 0
+      for file in files { expect read_file(file)?.contains("{key}=1000") == true }
+    }
   })
 }
 
