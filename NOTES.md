@@ -19,6 +19,8 @@ None.
 9. No other setting changes through a YAML alias or merge.
 10. The order of `entries` never changes a fitted value.
 11. A fit never costs me a retry that a minimum asks for.
+12. A run that exits 0 has saved its changes, and an overlapping run never undoes one to a key that
+    its own map doesn't name.
 
 ## Other rules
 - If a pinned timeout is below its floor, the settings can't fit. If one call chain can't fit, the
@@ -80,5 +82,7 @@ None.
 - An explanation gives a call's retries as "the minimum for KEY in FILE", unless the count is pinned
   or fixed in the map. That's so even where the call has fewer than its minimum.
 - Each file is replaced whole and keeps its mode. A crash can leave some files old and some new, and
-  the next run fits them from there. Runs on one folder take turns, and nothing is saved if someone
-  else is found to have edited a file during the run.
+  the next run fits them from there. Nothing more is saved once someone else is found to have edited
+  a file during the run.
+- Runs on one folder take turns. Before a run saves in a folder inside its own, it waits for any other
+  run there. If that one changed a file that it had read, it exits with 4 and says to run it again.

@@ -212,7 +212,7 @@ test "overlapping runs all end, and each one's changes last if it exits with 0" 
       runs.push((key, files, prepare_trim(folder, key, paths)))
     }
 
-    exit_codes = simulate(only: [:slow], () => {
+    exit_codes = simulate(only: [], () => {
       runs.map(started => start_command(started.2)).map(process => process.wait_for_exit(1h))
     })
 
