@@ -418,6 +418,37 @@ test "a mapping that overrides a merged value is left as it is" with scenarios {
   })
 }
 
+test "a placeholder with an escape in it stops the run" with scenarios {
+  (file, key, text) = each(
+    ("a.properties", "pay.timeout", "pay.timeout=5000\nrefund=$\{pay.timeout\\:3000}\n"),
+    ("a.properties", "pay.timeout", "pay.timeout=5000\nrefund=$\{pay.\\\n  timeout}\n"),
+    ("a.json", "café", `{"caf\u00e9": 5000, "refund": "${caf\u00e9}"}`),
+  )
+  with_shop(() => {
+    fields = `"steps": [{"call": "bank", "timeout": "KEY"}]`.replace("KEY", key)
+    stderr = "fit-timeouts: {file}: changing {key} from 5000 to 1000 would change refund too, "
+      + "so give that a value of its own, or pin {key}\n"
+    expect run_checkout(file, text, fields, 1000) == (CommandResult { exit_code: 2, stderr }, text)
+  })
+}
+
+test "a placeholder that goes on to name another key doesn't stop the run" with scenarios {
+  with_shop(() => {
+    text = "pay.timeout=5000\nrefund.timeout=$\{pay.timeout\\\n  .slow\\:3000}\n"
+    fields = `"steps": [{"call": "bank", "timeout": "pay.timeout"}]`
+    stdout = """
+      file            key           was   now  why
+      app.properties  pay.timeout  5000  1000  trimmed spare time
+
+      The worst wait for checkout goes from 5,000 ms to 1,000 ms. Its deadline is 1,000 ms.
+      Changed 1 file.
+
+      """
+    expect run_checkout("app.properties", text, fields, 1000)
+      == (CommandResult { stdout }, text.replace("5000", "1000"))
+  })
+}
+
 test "an entry meets its own deadline, and another that calls it covers its work" with scenarios {
   with_shop(() => {
     write_file("etc/checkout.yaml", "stock:\n  timeout: 500ms\n")
