@@ -1,3 +1,5 @@
+import random
+
 // In a sample, § stands for the value that `key` names. Every other 500 is a decoy.
 fn expect_found(format: Format, key: Str, sample: Str) {
   for text in [copy sample, "\u{feff}" + sample.replace("\n", "\r\n") + "\r\n"] {
@@ -312,6 +314,74 @@ test "a placeholder with the map's own key follows it, in every format and anywh
     text = sample.replace("NAME", name).replace("§", placeholder.replace("KEY", prefix + name))
     expect follower_in(format, prefix + name, text) == follower
   }
+}
+
+// Text that may have escapes: its format, a file with KEY and TEXT in it, and how a line goes on.
+const escaped_samples: List<(Format, Text, Text)> = [
+  (:properties, "KEY=5\nu=TEXT", "\\\n \u{c}"),
+  (:properties, "u : TEXT\r\nKEY=5", "\\\r\n"),
+  (:json, `{"KEY": 5, "u": "TEXT"}`, ""),
+  (:toml, "\"KEY\" = 5\nu = \"TEXT\"", ""),
+  (:toml, "\"KEY\" = 5\nu = \"\"\"TEXT\"\"\"", "\\ \r\n\n  "),
+  (:yaml, "\"KEY\": 5\nu: &a !!str \"TEXT\"", "\\\n  "),
+  (:yaml, `{"KEY": 5, u: "TEXT"}`, "\\\r\n\t"),
+  (:yaml, "\"KEY\": 5\nu: \"TEXT\" \{\{ template }}", ""),
+]
+
+test "how a placeholder is escaped never decides which key it follows" (seed: u64) {
+  var rng = random.new(seed)
+  chars = key_chars.char_list()
+  key = "k{List.filled_by(rng.below(4), _ => "{chars[rng.below(chars.size)]}").join("")}t"
+  for (format, sample, line_break) in escaped_samples {
+    (plain, follower): (Text, Text?) = match rng.below(4) {
+      0 => ("$\{{key}.slow}", none)
+      1 if not key.has(':') => ("\\ $\{{key}:3000}", "u")
+      else => ("$\{{key}}", "u")
+    }
+
+    var value = ""
+    for char in plain.chars {
+      // A blank at the start of a line would be taken for indentation.
+      if char != ' ' and rng.below(4) == 0 { value.add(line_break) }
+      value.add(spell(char, format, u8(rng.below(12))))
+    }
+
+    spelled_key = key.char_list().map(char => spell(char, format, 0)).join("")
+    text = sample.replace("KEY", spelled_key).replace("TEXT", value)
+    expect follower_in(format, key, text) == follower
+  }
+}
+
+test "a placeholder is read by the rules of its own quotes" {
+  (format, key, text) = each(
+    (Format.yaml, "it's", "it's: 5\nu: '$\{it''s}'"),
+    (Format.yaml, "it''s", "it''s: 5\nu: $\{it''s}"),
+    (Format.yaml, "a b", "a b: 5\nu: $\{a \n  b}"),
+    (Format.yaml, "a b", "a b: 5\nu: '$\{a\r\n  b}'"),
+    (Format.yaml, "a b", "a b: 5\nu: \"$\{a\n  b}\""),
+    (Format.yaml, "a b", "a b: 5\nu: \"$\{a\\\n  \\ b}\""),
+    (Format.yaml, "a b", "a b: 5\nu: >\n  $\{a\n  b}"),
+    (Format.yaml, "a\u{a0}b", "a\u{a0}b: 5\nu: \"$\{a\\_b}\""),
+    (Format.yaml, `a\t`, `{a\t: 5, u: '${a\t}'}`),
+    (Format.toml, `a\t`, "'a\\t' = 5\nu = '$\{a\\t}'"),
+    (Format.json, "é", `{'\u00e9': 5, 'u': '${\u00E9}'}`),
+    (Format.properties, "t", "t=5\nu=$\{\\u00\\\n  74}"),
+    (Format.ini, `a\t`, "a\\t=5\nu=$\{a\\t}"),
+  )
+  expect follower_in(format, key, text) == "u"
+}
+
+test "a placeholder that stands for another key in its own format follows nothing" {
+  (format, text) = each(
+    (Format.properties, "at=5\nu=$\{a\\t} $\{at\\\\:1} $\{\\\\u0061t} $\{\\x61t}"),
+    (Format.json, `{"at": 5, "u": "${\\u0061t}"}`),
+    (Format.toml, "at = 5\nu = '''$\{\\u0061t} $\{a\\\nt}'''"),
+    (Format.yaml, "at: 5\nu: '$\{\\x61t}'\nv: $\{\\x61t}\nw: |\n  $\{\\x61t}"),
+    (Format.yaml, "at: 5\nu: \"$\{\\at} $\{a\n  t} $\{a\\ \n  t} $\{a\\\n\n  t}\""),
+    (Format.ini, "at=5\nu=$\{\\u0061t}"),
+    (Format.env, "at=5\nu=\"$\{\\u0061t}\""),
+  )
+  expect follower_in(format, "at", text) is none
 }
 
 test "an .ini section follows the defaults that it doesn't set" {
