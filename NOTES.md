@@ -21,6 +21,7 @@ None.
 11. A fit never costs me a retry that a minimum asks for.
 12. A run that exits 0 has saved its changes, and an overlapping run never undoes one to a key that
     its own map doesn't name.
+13. How a placeholder is escaped never decides whether a run is refused.
 
 ## Other rules
 - If a pinned timeout is below its floor, the settings can't fit. If one call chain can't fit, the
@@ -63,6 +64,9 @@ None.
 - A setting follows another in the same file through a YAML alias, `${key}` or `${list[0].key}`,
   `$KEY` in .env, or `%(key)s`, `${section:key}` or `[DEFAULT]` in an .ini file, even if the
   service's reader ignores `[DEFAULT]`. A reference in any other notation isn't seen.
+- A placeholder counts by what it stands for, once the file's format has read its escapes and joined
+  its lines. A backslash is itself in .env and .ini files, in TOML's single quotes and outside YAML's
+  double ones. `${a:b}` follows both `a` and a key named `a:b`.
 - If a value that's followed would change, the command doesn't look for another fit that spares it.
 - Only a mapping's own key overrides a merge, even with no value. An earlier mapping in
   `<<: [*a, *b]` doesn't, nor does a key of another type (`"404"` for `404`) or one that's on a line

@@ -49,7 +49,8 @@ A timeout that's listed in `in_seconds`, and written with no decimal point and n
 `5.0` in place of `5` if the service can read fractions.
 
 Another setting in the file may *follow* a value, through a YAML alias, a `${key}` or an .ini file's
-`[DEFAULT]`. If that value would change, the command names both and changes nothing. Give the other
+`[DEFAULT]`. A placeholder counts by what it stands for, so `"${caf\u00e9}"` in JSON follows `café`.
+If that value would change, the command names both and changes nothing. Give the other
 setting a value of its own in place of the alias or the placeholder, or pin the one that it follows.
 A YAML mapping doesn't follow a value through its `<<` if it sets, itself, the merged key that holds
 the value.

@@ -1,15 +1,21 @@
 // Values that nest in braces and brackets, which are much the same in each format that has them.
 import scan { Scanner }
 import ./entries {
-  Entry, Members, add_layer, blanks, joined, opening_quote, read_bare, read_quoted,
-  read_quoted_name, skip_line, starts_with_mark,
+  Entry, Members, add_layer, blanks, joined, opening_quote, read_bare, read_quoted, skip_line,
+  starts_with_mark,
 }
 import ./layers { Name }
+import ./quoting { Quoting }
 
-pub table Dialect | separator: Str | comment: Str {
-  json            | ":"            | "//"
-  yaml            | ":"            | "#"
-  toml            | "="            | "#"
+pub table Dialect | separator: Str | comment: Str | single_quotes: Quoting
+    | double_quotes: Quoting {
+  json | ":" | "//" | :escaped     | :escaped
+  yaml | ":" | "#"  | :yaml_single | :yaml_double
+  toml | "=" | "#"  | :literal     | :escaped
+}
+
+fn Dialect.quoting(self, quote: Str) -> Quoting {
+  if quote == "'" { @single_quotes } else { @double_quotes }
 }
 
 const whitespace = ascii_set(" \t\r\n")
@@ -57,12 +63,12 @@ fn read_spread_anchors(edit input: Scanner) -> List<Text> {
 }
 
 // Reads a key such as `a."b c".d`.
-pub fn read_key(edit input: Scanner) -> Text {
+pub fn read_key(edit input: Scanner, dialect: Dialect) -> Text {
   var parts = List<Text>()
   loop {
     input.skip_while(blanks)
     if opening_quote(input) is some(quote) {
-      parts.push(read_quoted_name(edit input, quote))
+      parts.push(read_quoted_name(edit input, dialect, quote))
     } else {
       name = input.eat_until_one_of(key_ends)
       if name.is_empty() { fail input.error("expected a key") }
@@ -84,7 +90,8 @@ fn read_yaml_key(edit input: Scanner) -> Name {
   _ = read_spread_anchors(edit input)
   properties = input.text_since(start)
   match opening_quote(input) {
-    some(quote) => Name.in_yaml(properties, read_quoted_name(edit input, quote), is_quoted: true)
+    some(quote) =>
+      Name.in_yaml(properties, read_quoted_name(edit input, :yaml, quote), is_quoted: true)
     none => Name.in_yaml(properties, read_bare_yaml_key(edit input), is_quoted: false)
   }
 }
@@ -136,7 +143,7 @@ pub fn read_member(
   name = if dialect == :yaml {
     read_yaml_key(edit input)
   } else {
-    Name { text: read_key(edit input) }
+    Name { text: read_key(edit input, dialect) }
   }
 
   key = joined(parent, name.text)
@@ -201,7 +208,7 @@ fn read_scalar(edit input: Scanner, dialect: Dialect, key: Str) -> Entry {
 
 // Text with no quotes may run over several lines.
 fn read_yaml_text(edit input: Scanner, key: Str) -> Entry {
-  var entry = read_bare(edit input, key, yaml_value_ends, "#")
+  var entry = Entry { ..read_bare(edit input, key, yaml_value_ends, "#"), quoting: :yaml_bare }
   loop {
     input.skip_while(whitespace)
     if input.peek_byte() is none | some(',' | ']' | '}' | '#') { return entry }
@@ -219,7 +226,12 @@ fn read_string(edit input: Scanner, dialect: Dialect, key: Str, quote: Str) -> E
     entry.end = read_quoted(edit input, key, "'").end
   }
 
-  entry
+  Entry { ..entry, quoting: dialect.quoting(quote) }
+}
+
+// Reads a key that's in quotes, and returns the name that it stands for.
+pub fn read_quoted_name(edit input: Scanner, dialect: Dialect, quote: Str) -> Text {
+  read_string(edit input, dialect, "", quote).meaning(input.text)
 }
 
 fn has_item(edit input: Scanner, dialect: Dialect, closer: Str) -> Bool {

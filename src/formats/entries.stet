@@ -1,6 +1,7 @@
 // What every format's reader produces: where each value is, so that it can be replaced in place.
 import scan { Scanner }
 import ./layers { Layer, Name }
+import ./quoting { Quoting }
 
 // `key` is the value's path, joined with dots. `from..end` is its text, inside any quotes.
 // `layers` has what's around a YAML value, innermost first.
@@ -8,10 +9,14 @@ pub data Entry {
   key: Text,
   from: Size,
   end: Size,
+  quoting: Quoting = :literal,
   layers: List<Layer> = [],
   section: Text = "",         // The section of an .ini file that it's in.
   is_replaced: Bool = false,  // It's under a name that the same mapping has again further on.
 }
+
+// What the value stands for, given the text of its file.
+pub fn Entry.meaning(self, text: Str) -> Text { @quoting.decode(text[@from..@end]) }
 
 pub fn add_layer(edit entries: [Entry], layer: Layer) {
   for edit entry in entries {
@@ -57,7 +62,6 @@ pub fn Members.add_layers(self, edit entries: List<Entry>) {
 pub const blanks = ascii_set(" \t")
 pub const line_ends = ascii_set("\r\n")
 pub const no_comments = ascii_set("")
-const quoted_escapes = ascii_set("bfnrtuxU")
 
 pub fn joined(parent: Str, name: Str) -> Text {
   if parent.is_empty() { name } else { "{parent}.{name}" }
@@ -101,57 +105,6 @@ pub fn read_quoted(edit input: Scanner, key: Str, quote: Str) -> Entry {
     if quote.starts_with(`"`) { _ = input.eat(`\`) }
     if input.next() is none { fail input.error_at(start, "this quote is never closed") }
   }
-}
-
-// Reads a key that's in quotes, and returns the name that it stands for.
-pub fn read_quoted_name(edit input: Scanner, quote: Str) -> Text {
-  var name = ""
-  loop {
-    Entry { from, end, .. } = read_quoted(edit input, "", quote)
-    name.add(input.text[from..end])
-    if quote == `"` { return unescaped(name, quoted_escapes) }
-
-    // In YAML, '' stands for one quote.
-    if not input.rest.starts_with(quote) { return name }
-    name.add(quote)
-  }
-}
-
-// After a backslash, any character but one of `letters` stands for itself.
-pub fn unescaped(text: Str, letters: AsciiSet) -> Text {
-  var input = scan.new(text), plain = ""
-  loop {
-    plain.add(input.eat_until('\\'))
-    escape = input.rest
-    if escape.size < 2 { return plain }
-    if letters.has(escape[1]) and read_escape(escape) is some((char, size)) {
-      plain.push_char(char)
-      _ = input.eat(escape[..size])
-    } else {
-      _ = input.next()
-      plain.push_char(input.next() else panic("a character follows the backslash"))
-    }
-  }
-}
-
-// The character that the escape at the start of the text stands for, and the escape's size.
-fn read_escape(text: Str) -> (Char, Size)? {
-  match text[1] {
-    'b' => ('\u{8}', 2)
-    'f' => ('\u{c}', 2)
-    'n' => ('\n', 2)
-    'r' => ('\r', 2)
-    't' => ('\t', 2)
-    'u' => scan.unicode_escape(text)
-    'x' => read_hex_escape(text, 4)
-    'U' => read_hex_escape(text, 10)
-    else => none
-  }
-}
-
-fn read_hex_escape(text: Str, size: Size) -> (Char, Size)? {
-  code = try (try text.slice(2, size)).parse_digits(16)
-  (try Char.of(try u32.of(code)), size)
 }
 
 pub fn opening_quote(input: Scanner) -> Str? {

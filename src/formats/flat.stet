@@ -2,13 +2,13 @@
 import scan { Scanner }
 import ./entries {
   Entry, blanks, is_at_line_end, joined, line_ends, no_comments, opening_quote, read_bare,
-  read_quoted, skip_line, unescaped,
+  read_quoted, skip_line,
 }
+import ./quoting { Quoting }
 
 const env_key_ends = ascii_set("=# \t\r\n")
 const property_blanks = ascii_set(" \t\u{c}")
 const property_key_ends = ascii_set("\\=: \t\u{c}\r\n")
-const property_escapes = ascii_set("fnrtu")
 const ini_key_ends = ascii_set("=:\r\n")
 const section_ends = ascii_set("]\r\n")
 const ini_comments = ascii_set("#;")
@@ -55,7 +55,7 @@ pub fn read_properties(edit input: Scanner) -> List<Entry> {
         entry.end = read_bare(edit input, key, line_ends, no_comments).end
       }
 
-      entries.push(entry)
+      entries.push(Entry { ..entry, quoting: :properties })
     }
 
     skip_line(edit input)
@@ -69,7 +69,7 @@ fn read_property_key(edit input: Scanner) -> Text {
   loop {
     key.add(input.eat_until_one_of(property_key_ends))
     start = input.offset()
-    if not input.eat(`\`) { return unescaped(key, property_escapes) }
+    if not input.eat(`\`) { return Quoting.properties.decode(key) }
     if is_at_line_end(input) {
       skip_line(edit input)
       input.skip_while(property_blanks)

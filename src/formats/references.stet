@@ -30,23 +30,25 @@ fn References.add(edit self, name: Str, user: Str) {
   if name != user { _ = @users.get_or_insert(@folded(name), user) }
 }
 
-// Every format may have `${key}` and `${key:default}`.
+// Every format may have `${key}` and `${key:default}`. A colon may also be part of the key.
 fn References.add_placeholders(edit self, value: Str, user: Str) {
-  for name in names_between(value, "$\{", "}") { @add(name.cut(':').0, user) }
+  for name in names_between(value, "$\{", "}") {
+    @add(name, user)
+    @add(name.cut(':').0, user)
+  }
 }
 
 // Finds placeholders and `*anchor`.
 pub fn References.find(text: Str, entries: [Entry]) -> References {
   var found = References {}
   for entry in entries {
-    value = text[entry.from..entry.end]
-    for word in value.split_in(alias_ends) {
+    for word in text[entry.from..entry.end].split_in(alias_ends) {
       if word.strip_prefix("*") is some(anchor) {
         found.aliases.get_or_insert(anchor, []).push(entry)
       }
     }
 
-    found.add_placeholders(value, entry.key)
+    found.add_placeholders(entry.meaning(text), entry.key)
   }
 
   found

@@ -19,7 +19,7 @@ pub fn read_toml(edit input: Scanner) -> List<Entry> {
 // number of each list's latest item, which is the one that a path through that list means.
 fn read_header(edit input: Scanner, edit last_items: Map<Text, Size>) -> Text {
   adds_item = input.eat("[")
-  name = read_key(edit input)
+  name = read_key(edit input, :toml)
   closer = if adds_item { "]]" } else { "]" }
   if not input.eat(closer) { fail input.error("expected '{closer}'") }
 

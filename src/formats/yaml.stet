@@ -2,12 +2,13 @@
 // lists the layers that it's under, since editing it would also change whatever an alias gives it
 // to. An anchor just before a value stays in its text, so that value never reads as a number.
 import scan { Scanner }
-import ./bracketed { read_anchors, read_value }
+import ./bracketed { read_anchors, read_quoted_name, read_value }
 import ./entries {
   Entry, Members, add_layer, blanks, is_at_line_end, joined, line_ends, no_comments, opening_quote,
-  read_bare, read_quoted_name, skip_line, starts_with_mark,
+  read_bare, skip_line, starts_with_mark,
 }
 import ./layers { Name, unknown_name }
+import ./quoting { Quoting }
 
 // A key or a list item, whose value takes in the lines that are indented further.
 type Parent {
@@ -124,7 +125,7 @@ fn read_name(edit input: Scanner) -> Name? {
 
   properties = ahead.text_since(input.offset())
   name = if opening_quote(ahead) is some(quote) {
-    Name.in_yaml(properties, read_quoted_name(edit ahead, quote), is_quoted: true)
+    Name.in_yaml(properties, read_quoted_name(edit ahead, :yaml, quote), is_quoted: true)
   } else {
     Name.in_yaml(properties, try read_bare_name(edit ahead), is_quoted: false)
   }
@@ -163,7 +164,8 @@ fn read_rest_of_line(
   first_entry = entries.size
   is_text = ahead.peek_byte() is not some('{' | '[' | '"' | '\'')
   if is_text {
-    entries.push(read_bare(edit input, key, line_ends, "#"))
+    quoting: Quoting = if ahead.peek_byte() == '|' { :literal } else { :yaml_bare }
+    entries.push(Entry { ..read_bare(edit input, key, line_ends, "#"), quoting })
   } else {
     from = input.offset()
     read_value(edit input, :yaml, key, edit entries)
@@ -171,8 +173,9 @@ fn read_rest_of_line(
     // If the line goes on, the keys in the brackets may have been misread, so it's all one text.
     input.skip_while(blanks)
     if not is_at_line_end(input) and input.peek_byte() != '#' {
+      quoting: Quoting = if input.text_since(from).has('"') { :yaml_double } else { :yaml_single }
       entries.truncate(first_entry)
-      entries.push(Entry { ..read_bare(edit input, key, line_ends, "#"), from })
+      entries.push(Entry { ..read_bare(edit input, key, line_ends, "#"), from, quoting })
       for edit parent in parents { parent.is_unclear = true }
     }
   }
