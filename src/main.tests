@@ -645,6 +645,56 @@ test "a lesser need of another helper names the key that they share" with scenar
   })
 }
 
+// Checkout, which has these fields, calls payment, which calls bank.
+fn write_payment_chain(fields: Str, times: Str) {
+  map = `{"entry": "checkout", "deadline_ms": 1000, "services": {"checkout": {FIELDS}, "bank": {},`
+    + `"payment": {"settings": "payment.env", "steps": [{"call": "bank", "timeout": "BANK"}]}}}`
+  write_file("calls.json", map.replace("FIELDS", fields))
+  write_file("times.csv", "service,ms\n{times}")
+  write_file("etc/checkout.env", "PAY=5000\n")
+  write_file("etc/payment.env", "BANK=3000\n")
+}
+
+test "a pin that's too long doesn't hide the chain beneath it" with scenarios {
+  with_shop(() => {
+    write_payment_chain(
+      `"settings": "checkout.env", "pinned": ["PAY"], "steps": [{"call": "payment", "timeout": "PAY"}]`,
+      "payment,100\nbank,2000\n",
+    )
+    stdout = """
+      checkout can't meet its deadline of 1,000 ms.
+        5,000 ms  checkout, at its tightest
+        5,000 ms    calls payment with a timeout of 5,000 ms (PAY in checkout.env is pinned)
+        2,000 ms      which also has to cover the work of payment
+        2,000 ms  payment, at its tightest
+        2,000 ms    calls bank with a timeout of 2,000 ms (the measured floor of bank)
+
+      Nothing was changed.
+
+      """
+    expect run_command(command) == CommandResult { exit_code: 1, stdout }
+  })
+}
+
+test "a fixed timeout that's too long shows its floor, but not work that just fits" with scenarios {
+  with_shop(() => {
+    write_payment_chain(
+      `"steps": [{"call": "payment", "timeout": 5000}]`,
+      "payment,1500\nbank,1000\n",
+    )
+    stdout = """
+      checkout can't meet its deadline of 1,000 ms.
+        5,000 ms  checkout, at its tightest
+        5,000 ms    calls payment with a timeout of 5,000 ms (fixed in the map)
+        1,500 ms      which also has to cover the measured floor of payment
+
+      Nothing was changed.
+
+      """
+    expect run_command(command) == CommandResult { exit_code: 1, stdout }
+  })
+}
+
 test "a call is refused if it lacks an operation, or times for its operation" with scenarios {
   (path, was, now, message) = each(
     (
