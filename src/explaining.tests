@@ -245,11 +245,8 @@ test "it fits once all that was explained is mended" (times: [[Timeout; 2]; 4], 
 
 test "it fits once all that was explained is mended, with whole seconds too" (seed: u64) {
   in_seconds = each(`"A"`, `"B"`, `"C"`, `"A", "B", "C"`)
-  var rng = random.new(seed), causes = Map<Text, Amount>()
-  for name in called {
-    causes["floor of {name}"] = 1 + rng.below(4000)
-    causes["work of {name}"] = 1 + rng.below(4000)
-  }
+  var rng = random.new(seed)
+  causes = draw_causes(edit rng, 4000)
 
   // No mending takes whole seconds below 1, so a deadline that needs a fraction is out of reach.
   all_mended: Map<Text, Amount> = Map.of(causes.keys(), cause => (cause, 1))
@@ -262,5 +259,98 @@ test "it fits once all that was explained is mended, with whole seconds too" (se
 
     expect (fit(network_with(mended, deadline, in_seconds).plan) is none)
       == (fit(network_with(all_mended, deadline, in_seconds).plan) is none)
+  }
+}
+
+// Three levels of calls, in which any timeout may be pinned. B is shared, and A and E have a retry.
+fn pinned_network(causes: Map<Text, Amount>, pins: Map<Text, Amount>, deadline: Int) -> Network {
+  var text = `{"entry": "shop", "deadline_ms": DEADLINE, "services": {`
+    + `"shop": {"settings": "all.env", "pinned": [PINS], "steps": [`
+    + `{"call": "pay", "timeout": "A", "retries": 1, "pause": 10},`
+    + `{"parallel": [{"call": "stock", "timeout": "C"}, {"call": "tax", "timeout": "B"}]}]},`
+    + `"pay": {"settings": "all.env", "own_ms": <pay>, "steps": [`
+    + `{"parallel": [{"call": "bank", "timeout": "B"}, {"call": "tax", "timeout": "D"}]}]},`
+    + `"stock": {"settings": "all.env", "own_ms": <stock>, "steps": [{"call": "bank", "timeout": "E", "retries": 1}]},`
+    + `"tax": {"settings": "all.env", "own_ms": <tax>, "steps": [{"call": "bank", "timeout": "F"}]},`
+    + `"bank": {"own_ms": <bank>}}}`
+  for name in called {
+    text = text.replace("<{name}>", "{causes["work of {name}"]}")
+  }
+
+  pinned = pins.map((key, _) => "\"{key}\"").join(",")
+  file = pinnable.map(key => "{key}={pins.get(key) else 1}").join("\n")
+  Network.of(
+    CallMap.parse(text.replace("DEADLINE", "{deadline}").replace("PINS", pinned)),
+    Map.of_pairs([("all.env", SettingsFile.parse(file, :env))]),
+    Map.of(called, name => (Rows.all_of(name), causes["floor of {name}"])),
+  )
+}
+
+const pinnable: List<Text> = ["A", "B", "C", "D", "E", "F"]
+
+fn draw_causes(edit rng: random.Rng, longest: Int) -> Map<Text, Amount> {
+  var causes = Map<Text, Amount>()
+  for name in called {
+    causes["floor of {name}"] = 1 + rng.below(longest)
+    causes["work of {name}"] = 1 + rng.below(longest)
+  }
+
+  causes
+}
+
+test "it fits once all that was explained is mended or unpinned" (seed: u64) {
+  var rng = random.new(seed), pins = Map<Text, Amount>()
+  causes = draw_causes(edit rng, 500)
+  for key in pinnable {
+    if rng.below(2) == 0 { pins[key] = 100 + rng.below(3000) }
+  }
+
+  for deadline in 100..9000 by 700 {
+    explanation = explain(pinned_network(causes, pins, deadline)).join("")
+    var mended = copy causes, still_pinned = copy pins
+    for cause in causes.keys() {
+      if explanation.contains(cause) { mended[cause] = 0 }
+    }
+
+    still_pinned.retain((key, _) => not explanation.contains("{key} in all.env is pinned"))
+    expect fit(pinned_network(mended, still_pinned, deadline).plan) is not none
+  }
+}
+
+test "only pins are blamed if lowering them is enough" (seed: u64) {
+  var rng = random.new(seed)
+  causes = draw_causes(edit rng, 500)
+  inner: List<(Text, Amount)> = [("D", 1200), ("E", 700), ("F", 600)]
+  pins = Map.of_pairs(inner + [("A", 5000), ("B", 1100), ("C", 3000)])
+  for deadline in 100..9000 by 700 {
+    explanation = explain(pinned_network(causes, pins, deadline)).join("")
+    expect explanation.contains("which also")
+      == (fit(pinned_network(causes, Map.of_pairs(inner), deadline).plan) is none)
+    if fit(pinned_network(causes, Map(), deadline).plan) is not none {
+      expect not explanation.contains("floor") and not explanation.contains("work of bank")
+    }
+  }
+}
+
+test "a floor is shown under a pin just when the deadline leaves too little for it" {
+  pin = `{"call": "pay", "timeout": 5000}`
+  (fields, least_deadline) = each(
+    ("\"steps\": [{pin}]", 200),
+    ("\"own_ms\": 50, \"steps\": [{pin}, {pin}]", 450),
+    (`"steps": [{"call": "pay", "timeout": 5000, "retries": 2, "pause": 10}]`, 620),
+    (`"steps": [{"parallel": [{"call": "bank", "timeout": 9000}, ` + "{pin}]}]", 200),
+    (`"steps": [{"call": "stock", "timeout": "T", "retries": 1}]`, 2200),
+    (`"in_seconds": ["T"], "steps": [{"call": "stock", "timeout": "T"}]`, 2000),
+    (`"in_seconds": ["T"], "pinned": ["T"], "steps": [{"call": "stock", "timeout": "T"}]`, 2000),
+  )
+  services = `"shop": {"settings": "all.env", FIELDS}, "pay": {}, "bank": {},`.replace(
+    "FIELDS",
+    fields,
+  )
+    + `"stock": {"own_ms": 900, "steps": [`
+    + "{pin}]}"
+  for deadline in [least_deadline - 1, least_deadline] {
+    explanation = explain(network_of(services, "T=9", deadline))[0]
+    expect explanation.contains("floor of pay") == (deadline < least_deadline)
   }
 }
