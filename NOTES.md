@@ -22,6 +22,7 @@ None.
 12. A run that exits 0 has saved its changes, and an overlapping run never undoes one to a key that
     its own map doesn't name.
 13. How a placeholder is escaped never decides whether a run is refused.
+14. A pin that's too long never hides something else that I'd have to mend.
 
 ## Other rules
 - If a pinned timeout is below its floor, the settings can't fit. If one call chain can't fit, the
@@ -80,6 +81,9 @@ None.
 - An explanation shows the tightest settings that are allowed, and leaves out the parallel branches,
   floors and helpers' work that aren't in the way. Mending all that it shows is enough, unless a
   timeout in whole seconds would have to be under a second.
+- Beneath a pinned or fixed timeout, a floor is in the way if the limit would still be missed through
+  it with every pin lowered. So is work, or if it has a pin that would have to come down next. Steps in
+  sequence are in the way together. That's also so in the chain beneath a pin that's too short.
 - The report has a line for each entry, and an explanation starts with a paragraph for each deadline
   that can't be met, both in the listed order. Where a call's reason, or a "which also has to cover"
   row under it, names a helper other than the one that it calls, it also names the key that they share.

@@ -36,7 +36,7 @@ given twice, so put all the response times in one file.
 | 1 | They can't fit |
 | 2 | An input is wrong or can't be read, or a change would reach another setting |
 | 3 | `--check` found changes to make |
-| 4 | A file or the report couldn't be written |
+| 4 | A file or the report couldn't be written, or another run changed a file first |
 
 ## What it reads
 
@@ -50,8 +50,8 @@ A timeout that's listed in `in_seconds`, and written with no decimal point and n
 
 Another setting in the file may *follow* a value, through a YAML alias, a `${key}` or an .ini file's
 `[DEFAULT]`. A placeholder counts by what it stands for, so `"${caf\u00e9}"` in JSON follows `café`.
-If that value would change, the command names both and changes nothing. Give the other
-setting a value of its own in place of the alias or the placeholder, or pin the one that it follows.
+If that value would change, the command names both and changes nothing. Give the other setting a value
+of its own in place of the alias or the placeholder, or pin the one that it follows.
 A YAML mapping doesn't follow a value through its `<<` if it sets, itself, the merged key that holds
 the value.
 
@@ -181,15 +181,17 @@ rely on this check to get from the fitted numbers to the files' text.
   TOML and YAML are also tested against Python's parsers.
 - Grouping the response times by service and operation, and that the order of `entries` changes no value.
 - Telling that a number has no point and no unit, and that a new one keeps the old one's notation.
-- Finding the settings that follow another, and the merges that are overridden. Drawn YAML files are
-  judged by Python's parser. A setting that's missed changes along with the one that it follows.
+- Finding the settings that follow another, however a placeholder is escaped, and the merges that are
+  overridden. Drawn YAML merges are judged by Python's parser. A setting that's missed changes along
+  with the one that it follows.
 - That good inputs aren't refused as wrong, and that a run finishes. Drawn systems with pins, shared
   keys, whole seconds, minimums, operations and several entries go through the whole command, and a
   separate model judges the saved files.
 - Which retries and spare time go first, and that no single value changes further than it has to.
-- The reports and the exit codes, and whether an explanation shows just what's in the way.
-  [REVIEWS.md](REVIEWS.md) has two cases where it doesn't.
-- Reading and writing the disk, and what happens after a crash, on a full disk, with two runs at once
+- The reports and the exit codes, and whether an explanation shows just what's in the way, beneath a
+  pin too. It may show too much beneath an unpinned timeout that keeps a retry, or where parallel
+  branches are over by different amounts. [REVIEWS.md](REVIEWS.md) has a case of each.
+- Reading and writing the disk, and what happens after a crash, on a full disk, with several runs at once
   or when someone edits a file during a run.
 
 A thousand calls take a second or two to fit, under one entry or twenty, and three thousand about 15.

@@ -4,6 +4,7 @@ import printf
 import unicode
 import ./changes { in_ms }
 import ./covering { cover }
+import ./lowering { Lowering, Obstacle, Obstacles }
 import ./network { Need, Network, calls_in }
 import ./plan { Entry }
 import ./waits { Amount, Call, Step, too_long }
@@ -11,7 +12,8 @@ import ./waits { Amount, Call, Step, too_long }
 // Returns a paragraph for each limit that can't be met.
 pub fn explain(network: Network) -> List<Text> {
   plan = network.plan
-  tightest = Tightest { network, values: cover(plan, plan.held_retries()) }
+  values = cover(plan, plan.held_retries())
+  tightest = Tightest { network, values, lowering: Lowering.of(network, values) }
   var about_calls = Set<Text>()
   for caller, step in plan.operations {
     for call in calls_in(step) { about_calls.extend(tightest.explain_call(caller, call)) }
@@ -22,7 +24,7 @@ pub fn explain(network: Network) -> List<Text> {
 
 fn line(text: Str) -> Text { printf.replace_control_chars(text) + "\n" }
 
-data Tightest { network: read Network, values: List<Amount> }
+data Tightest { network: read Network, values: List<Amount>, lowering: Lowering }
 
 fn Tightest.wait_of(self, step: Step) -> Amount { step.worst_wait(@values) }
 
@@ -76,6 +78,7 @@ data Chain {
   excess: Amount = 0,           // That of the operation that's being broken down.
   rows: List<List<Text>> = [],
   operations: List<Size>,
+  under_pins: Obstacles,  // Those that haven't been listed yet.
   mentioned: Set<Size> = Set(),
   listed_above: Map<Size, Amount> = Map(),  // Each timeout's needs above this have been listed.
 }
@@ -84,18 +87,24 @@ data Chain {
 fn Tightest.describe_chain(self, top: Size, limit: Amount) -> Text {
   var excesses = Map<Size, Amount>()
   excesses[top] = @wait_of(@network.plan.operations[top]) - limit
+  under_pins = @lowering.obstacles(@network, top, limit)
 
   // A later caller may need more off a helper that has already been broken down.
   loop {
-    chain = @break_down(top, excesses)
+    chain = @break_down(top, excesses, under_pins)
     if chain.excesses == excesses { return unicode.format_table(chain.rows, [:left, :right]) }
     excesses = chain.excesses
   }
 }
 
-fn Tightest.break_down(self, top: Size, excesses: Map<Size, Amount>) -> Chain {
+fn Tightest.break_down(
+  self,
+  top: Size,
+  excesses: Map<Size, Amount>,
+  under_pins: Obstacles,
+) -> Chain {
   operations = @network.plan.operations
-  var chain = Chain { excesses, operations: [top] }, done = 0
+  var chain = Chain { excesses, operations: [top], under_pins }, done = 0
   while done < chain.operations.size {
     operation = chain.operations[done]
     chain.excess = chain.excesses[operation]
@@ -121,7 +130,11 @@ fn Tightest.add_step(self, edit chain: Chain, step: Step, depth: Size) {
     :own_work(_) => if wait > 0 { chain.add_row(wait, depth, "its own work") }
     :call(call) => {
       chain.add_row(wait, depth, @describe_call(edit chain, call))
-      @add_lesser_needs(edit chain, call, depth + 1)
+      if @network.plan.settings[call.timeout].is_pinned {
+        @add_needs_under_pin(edit chain, call, depth + 1)
+      } else {
+        @add_lesser_needs(edit chain, call, depth + 1)
+      }
     }
     :sequence(steps) => for inner in steps { @add_step(edit chain, inner, depth) }
     :parallel(steps) => {
@@ -153,7 +166,7 @@ fn Tightest.add_lesser_needs(self, edit chain: Chain, call: Call, depth: Size) {
   timeout = call.timeout
   limit = @second_to_reach(timeout, chain.excess) else max(@values[timeout] - chain.excess, 0)
   listed_above = chain.listed_above.get(timeout) else too_long
-  if @network.plan.settings[timeout].is_pinned or limit >= listed_above { return }
+  if limit >= listed_above { return }
   chain.listed_above[timeout] = limit
   greatest = @network.greatest_need(@values, timeout)
   for need in @network.needs_of(timeout) {
@@ -164,6 +177,16 @@ fn Tightest.add_lesser_needs(self, edit chain: Chain, call: Call, depth: Size) {
         chain.add_row(time, depth, "which also has to cover {reason}")
       }
     }
+  }
+}
+
+// Lists what would still be in the way once the call's pinned timeout was lowered.
+fn Tightest.add_needs_under_pin(self, edit chain: Chain, call: Call, depth: Size) {
+  obstacles = chain.under_pins.swap_remove(call.timeout) else return
+  for Obstacle { need, excess } in obstacles {
+    if need is :work_of(helper) { chain.add_helper(helper, excess) }
+    reason = @network.describe_need(need) + @describe_sharing(call, need)
+    chain.add_row(@network.time_for(@values, need), depth, "which also has to cover {reason}")
   }
 }
 

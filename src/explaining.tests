@@ -312,6 +312,11 @@ test "it fits once all that was explained is mended or unpinned" (seed: u64) {
       if explanation.contains(cause) { mended[cause] = 0 }
     }
 
+    for name in called {
+      if explanation.contains("{name}'s measured floor") { mended["floor of {name}"] = 0 }
+      if explanation.contains("{name}'s work") { mended["work of {name}"] = 0 }
+    }
+
     still_pinned.retain((key, _) => not explanation.contains("{key} in all.env is pinned"))
     expect fit(pinned_network(mended, still_pinned, deadline).plan) is not none
   }
