@@ -81,9 +81,9 @@ None.
 - An explanation shows the tightest settings that are allowed, and leaves out the parallel branches,
   floors and helpers' work that aren't in the way. Mending all that it shows is enough, unless a
   timeout in whole seconds would have to be under a second.
-- Beneath a pinned or fixed timeout, a floor is in the way if the limit would still be missed through
-  it with every pin lowered. So is work, or if it has a pin that would have to come down next. Steps in
-  sequence are in the way together. That's also so in the chain beneath a pin that's too short.
+- Beneath a pinned or fixed timeout, an explanation shows the floors and work that would still break
+  the limit with every pin lowered, and any work that has a pin of its own to lower. Steps in sequence
+  are in the way together. The limit is a deadline, or a pin above that's too short for this work.
 - The report has a line for each entry, and an explanation starts with a paragraph for each deadline
   that can't be met, both in the listed order. Where a call's reason, or a "which also has to cover"
   row under it, names a helper other than the one that it calls, it also names the key that they share.
