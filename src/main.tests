@@ -1,18 +1,105 @@
-import random
-import server/scenarios {
-  CommandResult, check_concurrent, main_host, read_file, run_command, start_command, write_file,
-}
+// How a test runs the whole command, and the tests of its command line. The tests of whole runs on
+// each other topic are in runs/.
+import server/scenarios { CommandResult, read_file, run_command, write_file }
 import ./model { System, Values }
 
-const calls = `{"entry": "shop", "deadline_ms": DEADLINE, "services": {"bank": {},`
-  + `"shop": {"settings": "shop.env", "steps": [{"call": "pay", "timeout": "PAY", "retries": "RETRIES"}]},`
-  + `"pay": {"settings": "pay/app.json", "steps": [{"call": "bank", "timeout": "bank.ms"}]}}}`
+// Settings files, each as its path in etc/ and its text.
+pub type Settings = List<(Text, Text)>
 
-fn map_with(deadline: Int) -> Text { calls.replace("DEADLINE", "{deadline}") }
+// All that a run is given.
+pub data Inputs { map: Text, times: Text, settings: Settings }
 
-const old_files: List<Text> = ["PAY=5s\nRETRIES=2\n", `{"bank": {"ms": 9000}}`]
-const new_files: List<Text> = ["PAY=250ms\nRETRIES=1\n", `{"bank": {"ms": 250}}`]
-const command = "etc --map calls.json --times times.csv"
+// The same inputs, with one piece of the map's text replaced.
+pub fn Inputs.changing(self, was: Str, now: Str) -> Inputs {
+  require @map.count(was) == 1
+
+  Inputs { ..self, map: @map.replace(was, now) }
+}
+
+// The same inputs, with another deadline for the entry at this position.
+pub fn Inputs.with_deadline(self, deadline: Int, entry: Size = 0) -> Inputs {
+  field = `"deadline_ms": `
+  rest = @map.split_text(field)[entry + 1]
+  @changing(field + rest[..rest.bytes.skip(0, digits)], "{field}{deadline}")
+}
+
+const digits = ascii_set("0123456789")
+
+// The same inputs, with another text in one of the settings files.
+pub fn Inputs.with_file(self, path: Str, text: Str) -> Inputs {
+  var changed = copy self
+  at = @settings.find_where(file => file.0 == path) else panic("the inputs have this file")
+  changed.settings[at].1 = text
+  changed
+}
+
+pub const command = "etc --map calls.json --times times.csv"
+
+// Plays the scene on a simulated machine that has just these files, each as its path and its text.
+pub fn with_files(files: [(Text, Text)], scene: fn()) {
+  scenarios.run(main, autostart: false, files: files.map(file => (file.0[..], file.1.bytes)), scene)
+}
+
+// The same, with the inputs where `command` looks for them.
+pub fn with_inputs(given: Inputs, scene: fn()) {
+  var files: List<(Text, Text)> = [("calls.json", given.map), ("times.csv", given.times)]
+  for (path, text) in given.settings { files.push(("etc/{path}", text)) }
+  with_files(files, scene)
+}
+
+// The settings files that are no longer as they were given.
+pub fn changed_settings(given: Inputs) -> Settings {
+  var changed = List<(Text, Text)>()
+  for (path, was) in given.settings {
+    now = read_file("etc/{path}") else "missing"
+    if now != was { changed.push((path, now)) }
+  }
+
+  changed
+}
+
+pub data Outcome {
+  exit_code: Int = 0,
+  stdout: Text = "",
+  stderr: Text = "",
+  changed: Settings = [],
+}
+
+pub fn refusal(message: Str) -> Outcome {
+  Outcome { exit_code: 2, stderr: "fit-timeouts: {message}\n" }
+}
+
+// Runs `command` on a new machine. If that exits with 0, a second run has to find nothing to do.
+pub fn run_on(given: Inputs, flags: Str = "") -> Outcome {
+  var outcome = Outcome {}
+  with_inputs(given, () => {
+    CommandResult { exit_code, stdout, stderr } = run_command("{command} {flags}")
+    outcome = Outcome { exit_code, stdout, stderr, changed: changed_settings(given) }
+    if exit_code == 0 {
+      expect run_command(command).stdout.starts_with("The settings already fit.")
+      expect changed_settings(given) == outcome.changed
+    }
+  })
+
+  outcome
+}
+
+pub const shop = Inputs {
+  map: `
+    {"entry": "shop", "deadline_ms": 500, "services": {
+      "shop": {"settings": "shop.env", "steps": [
+        {"call": "pay", "timeout": "PAY", "retries": "RETRIES"}]},
+      "pay": {"settings": "pay/app.json", "steps": [{"call": "bank", "timeout": "bank.ms"}]},
+      "bank": {}}}
+    `,
+  times: "service,ms\npay,200\npay,120\nbank,80\n",
+  settings: [("shop.env", "PAY=5s\nRETRIES=2\n"), ("pay/app.json", `{"bank": {"ms": 9000}}`)],
+}
+
+pub const fitted_shop: Settings = [
+  ("shop.env", "PAY=250ms\nRETRIES=1\n"),
+  ("pay/app.json", `{"bank": {"ms": 250}}`),
+]
 
 const report = """
   file          key       was    now  why
@@ -24,131 +111,48 @@ const report = """
 
   """
 
-fn with_shop(scene: fn()) {
-  scenarios.run(
-    main,
-    autostart: false,
-    files: [
-      ("calls.json", map_with(500)),
-      ("times.csv", "service,ms\npay,200\npay,120\nbank,80\n"),
-      ("etc/shop.env", old_files[0]),
-      ("etc/pay/app.json", old_files[1]),
-    ],
-    scene,
-  )
-}
-
-fn settings_files() -> List<Text> {
-  ["etc/shop.env", "etc/pay/app.json"].map(path => read_file(path) else "missing")
-}
-
 test "the files are fitted, and a second run changes nothing" with scenarios {
-  with_shop(() => {
-    expect run_command(command) == CommandResult { stdout: "{report}Changed 2 files.\n" }
-    expect settings_files() == new_files
-    expect run_command(each(command, "{command} --check")) == CommandResult {
-      stdout: "The settings already fit. The worst wait for shop is 500 ms. Its deadline is 500 ms.\n",
-    }
-
-    expect settings_files() == new_files
-  })
+  expect run_on(shop) == Outcome { stdout: "{report}Changed 2 files.\n", changed: fitted_shop }
+  expect run_on(Inputs { ..shop, settings: fitted_shop }, each("", "--check")) == Outcome {
+    stdout: "The settings already fit. The worst wait for shop is 500 ms. Its deadline is 500 ms.\n",
+  }
 }
 
 test "--check writes nothing" with scenarios {
-  with_shop(() => {
-    expect run_command(command + each(" --check", " --check --check"))
-      == CommandResult { exit_code: 3, stdout: "{report}This would change 2 files.\n" }
-    expect settings_files() == old_files
-  })
+  expect run_on(shop, each("--check", "--check --check"))
+    == Outcome { exit_code: 3, stdout: "{report}This would change 2 files.\n" }
 }
 
 test "a chain that can't fit is explained, and nothing is written" with scenarios {
-  with_shop(() => {
-    write_file("calls.json", map_with(199))
-    expect run_command(command) == CommandResult {
-      exit_code: 1,
-      stdout: """
-        shop can't meet its deadline of 199 ms.
-          200 ms  shop, at its tightest
-          200 ms    calls pay with a timeout of 200 ms (the measured floor of pay)
+  stdout = """
+    shop can't meet its deadline of 199 ms.
+      200 ms  shop, at its tightest
+      200 ms    calls pay with a timeout of 200 ms (the measured floor of pay)
 
-        Nothing was changed.
+    Nothing was changed.
 
-        """,
-    }
-
-    expect settings_files() == old_files
-  })
+    """
+  expect run_on(shop.with_deadline(199)) == Outcome { exit_code: 1, stdout }
 }
 
 test "a mistake in any input is reported with its file, and nothing is written" with scenarios {
-  (path, text, message) = each(
-    ("calls.json", "[]", "calls.json: must be an object"),
-    ("times.csv", "service,ms\npay,x\n", "times.csv: line 2: 'x' isn't a number of milliseconds"),
-    ("etc/shop.env", "PAY=5s\n", "shop.env: RETRIES isn't set to a value in this file"),
-  )
-  with_shop(() => {
-    write_file(path, text)
-    before = settings_files()
-    expect run_command(command)
-      == CommandResult { exit_code: 2, stderr: "fit-timeouts: {message}\n" }
-    expect settings_files() == before
-  })
+  expect run_on(Inputs { ..shop, map: "[]" }) == refusal("calls.json: must be an object")
+  expect run_on(Inputs { ..shop, times: "service,ms\npay,x\n" })
+    == refusal("times.csv: line 2: 'x' isn't a number of milliseconds")
+  expect run_on(shop.with_file("shop.env", "PAY=5s\n"))
+    == refusal("shop.env: RETRIES isn't set to a value in this file")
 }
 
 test "a repeated --times or --map is refused, and nothing is written" with scenarios {
   (option, value) =
     each(("--times", " more.csv"), ("--times", "=times.csv"), ("--map", " calls.json"))
-  with_shop(() => {
-    write_file("times.csv", "service,ms\npay,4000\nbank,80\n")
+  given = Inputs { ..shop, times: "service,ms\npay,4000\nbank,80\n" }
+  with_inputs(given, () => {
     write_file("more.csv", "service,ms\npay,100\nbank,80\n")
     result = run_command("{command} {option}{value}")
     expect result.exit_code == 2 and result.stdout == ""
     expect result.stderr.contains("{option} was given twice")
-    expect settings_files() == old_files
-  })
-}
-
-test "the map's percentile lowers the floors" with scenarios {
-  with_shop(() => {
-    write_file(
-      "calls.json",
-      map_with(120).replace(`"services"`, `"floor_percentile": 50, "services"`),
-    )
-    expect run_command(command).exit_code == 0
-    expect settings_files() == ["PAY=120ms\nRETRIES=0\n", `{"bank": {"ms": 120}}`]
-  })
-}
-
-test "a percentile that's written as a fraction is refused" with scenarios {
-  fields = "\"floor_percentile\": {each("0.99", "1")}, \"services\""
-  with_shop(() => {
-    write_file("calls.json", map_with(1000).replace(`"services"`, fields))
-    write_file("times.csv", "service,ms\npay,100\npay,4000\npay,4000\npay,4000\nbank,80\n")
-    expect run_command(each(command, "{command} --check")) == CommandResult {
-      exit_code: 2,
-      stderr: "fit-timeouts: calls.json: floor_percentile: must be above 1, since it's a percentage such as 99\n",
-    }
-
-    expect settings_files() == old_files
-  })
-}
-
-test "a value that another setting follows stops the run, until it's pinned" with scenarios {
-  with_shop(() => {
-    followed = "PAY=250\nRETRIES=2\nREPORT_RETRIES=$RETRIES\n"
-    write_file("etc/shop.env", followed)
-    expect run_command(each(command, "{command} --check")) == CommandResult {
-      exit_code: 2,
-      stderr: "fit-timeouts: shop.env: changing RETRIES from 2 to 1 would change REPORT_RETRIES too, so give that a value of its own, or pin RETRIES\n",
-    }
-
-    expect settings_files() == [followed, old_files[1]]
-
-    write_file("etc/shop.env", "PAY=400\nRETRIES=2\nREPORTS=$PAY\n")
-    write_file("calls.json", map_with(500).replace(`"shop.env",`, `"shop.env", "pinned": ["PAY"],`))
-    expect run_command(command).exit_code == 0
-    expect settings_files() == ["PAY=400\nRETRIES=0\nREPORTS=$PAY\n", `{"bank": {"ms": 400}}`]
+    expect changed_settings(given) == []
   })
 }
 
@@ -160,94 +164,14 @@ test "a settings file has to be inside the folder" with scenarios {
       " (a path in a folder can't have . or .. as a name, an extra slash or a NUL): the path or the operation is invalid",
     ),
   )
-  with_shop(() => {
-    write_file("outside.env", old_files[0])
-    write_file("calls.json", map_with(500).replace("shop.env", path))
+  with_inputs(shop.changing("shop.env", path), () => {
+    write_file("outside.env", shop.settings[0].1)
     expect run_command(command)
       == CommandResult { exit_code: 2, stderr: "fit-timeouts: etc/{path}{message}\n" }
   })
 }
 
-test "two runs at once take turns" with scenarios {
-  with_shop(() => {
-    write_file("tighter.json", map_with(300))
-    check_concurrent(command, each("etc --map tighter.json --times times.csv", "{command} --check"))
-  })
-}
-
-// Writes a map that trims `key` to 1,000 ms in each of the files, and returns the command for it.
-fn prepare_trim(folder: Str, key: Str, paths: [Text]) -> Text {
-  entries = paths.map(path => "\{'service': '{path}', 'deadline_ms': 1000}")
-  steps = "[\{'call': 'bank', 'timeout': '{key}'}]"
-  services = paths.map(path => "'{path}': \{'settings': '{path}', 'steps': {steps}}")
-  map = "\{'entries': [{entries.join(",")}], 'services': \{'bank': \{}, {services.join(",")}}}"
-  write_file("{key}.json", map.replace("'", `"`))
-  "{folder} --map {key}.json --times times.csv"
-}
-
-test "runs on a folder and on one inside it don't lose each other's saves" with scenarios {
-  with_shop(() => {
-    write_file("etc/pay/a.env", "A=5000\nB=5000\n")
-    outer = prepare_trim("etc", "A", ["pay/a.env"])
-    inner = prepare_trim("etc/pay", "B", ["a.env"])
-    (first, second) = each((outer, inner), (inner, outer))
-    check_concurrent(first, second, busy: ["run this again"])
-  })
-}
-
-const nested_folders: List<Text> = ["etc", "etc/pay", "etc/pay/eu", "etc/pay/us"]
-
-test "overlapping runs all end, and each one's changes last if it exits with 0" (seed: u64)
-    with scenarios {
-  var rng = random.new(seed), runs = List<(Text, List<Text>, Text)>()
-  all_files: List<Text> = nested_folders.map(folder => "{folder}/a.env")
-  with_shop(() => {
-    for file in all_files { write_file(file, "A=5000\nB=5000\nC=5000\n") }
-    for key in ["A", "B", "C"] {
-      folder = nested_folders[rng.below(3)]
-      var files = all_files.filter(file => file.starts_with("{folder}/"))
-      rng.shuffle(edit files)
-      files.truncate(1 + rng.below(4))
-      paths: List<Text> = files.map(file => copy file.trim_prefix("{folder}/"))
-      runs.push((key, files, prepare_trim(folder, key, paths)))
-    }
-
-    exit_codes = simulate(only: [], () => {
-      runs.map(started => start_command(started.2)).map(process => process.wait_for_exit(1h))
-    })
-
-    expect exit_codes.has(0)
-    for at, (key, files, _) in runs {
-      if exit_codes[at] == 4 { continue }
-      expect exit_codes[at] == 0
-      for file in files { expect read_file(file)?.contains("{key}=1000") == true }
-    }
-  })
-}
-
-test "after a crash each file is old or new, and another run finishes the job" with scenarios {
-  with_shop(() => {
-    result = simulate(() => run_command(command))
-    for at, text in settings_files() {
-      expect text == new_files[at] or (text == old_files[at] and result.exit_code != 0)
-    }
-
-    expect run_command(command).exit_code == 0
-    expect run_command("{command} --check").exit_code == 0
-  })
-}
-
-test "a disk with room for only one of the files changes neither" with scenarios {
-  with_shop(() => {
-    main_host().edit_disk((edit disk) => { disk.free_bytes = new_files[1].size })
-    expect run_command(command) == CommandResult {
-      exit_code: 4,
-      stderr: "fit-timeouts: etc/shop.env: the disk is full. Some files may not be fitted yet, so run this again\n",
-    }
-
-    expect settings_files() == old_files
-  })
-}
+fn with_shop(scene: fn()) { with_inputs(shop, scene) }
 
 // Runs the command on checkout's one settings file, and returns that file's text afterward. The
 // floors of bank and stock are 300 ms. A second run has to find nothing to do.
@@ -401,54 +325,6 @@ test "a max_pause of 0 is refused, as a key or as a number" with scenarios {
   })
 }
 
-test "a mapping that overrides a merged value is left as it is" with scenarios {
-  with_shop(() => {
-    text = "pay: &d\n  timeout: 5s\nreports:\n  <<: *d\n  timeout: 9s\n"
-    fields = `"steps": [{"call": "bank", "timeout": "pay.timeout"}]`
-    stdout = """
-      file           key          was  now  why
-      checkout.yaml  pay.timeout   5s   1s  trimmed spare time
-
-      The worst wait for checkout goes from 5,000 ms to 1,000 ms. Its deadline is 1,000 ms.
-      Changed 1 file.
-
-      """
-    expect run_checkout("checkout.yaml", text, fields, 1000)
-      == (CommandResult { stdout }, text.replace("5s", "1s"))
-  })
-}
-
-test "a placeholder with an escape in it stops the run" with scenarios {
-  (file, key, text) = each(
-    ("a.properties", "pay.timeout", "pay.timeout=5000\nrefund=$\{pay.timeout\\:3000}\n"),
-    ("a.properties", "pay.timeout", "pay.timeout=5000\nrefund=$\{pay.\\\n  timeout}\n"),
-    ("a.json", "café", `{"caf\u00e9": 5000, "refund": "${caf\u00e9}"}`),
-  )
-  with_shop(() => {
-    fields = `"steps": [{"call": "bank", "timeout": "KEY"}]`.replace("KEY", key)
-    stderr = "fit-timeouts: {file}: changing {key} from 5000 to 1000 would change refund too, "
-      + "so give that a value of its own, or pin {key}\n"
-    expect run_checkout(file, text, fields, 1000) == (CommandResult { exit_code: 2, stderr }, text)
-  })
-}
-
-test "a placeholder that goes on to name another key doesn't stop the run" with scenarios {
-  with_shop(() => {
-    text = "pay.timeout=5000\nrefund.timeout=$\{pay.timeout\\\n  .slow\\:3000}\n"
-    fields = `"steps": [{"call": "bank", "timeout": "pay.timeout"}]`
-    stdout = """
-      file            key           was   now  why
-      app.properties  pay.timeout  5000  1000  trimmed spare time
-
-      The worst wait for checkout goes from 5,000 ms to 1,000 ms. Its deadline is 1,000 ms.
-      Changed 1 file.
-
-      """
-    expect run_checkout("app.properties", text, fields, 1000)
-      == (CommandResult { stdout }, text.replace("5000", "1000"))
-  })
-}
-
 test "an entry meets its own deadline, and another that calls it covers its work" with scenarios {
   with_shop(() => {
     write_file("etc/checkout.yaml", "stock:\n  timeout: 500ms\n")
@@ -504,37 +380,6 @@ test "an operation may be called from beneath another of its service" with scena
     expect read_file("etc/payment.env") == "ORDERS_MS=205\n"
     expect run_command(command).stdout
       == "The settings already fit. The worst wait for orders/cancel is 225 ms. Its deadline is 1,000 ms.\n"
-  })
-}
-
-test "each operation has its own floor, and a service without any has one" with scenarios {
-  with_shop(() => {
-    write_file("etc/checkout.env", "LOOK=10\nRESERVE=10\nTAX=10\n")
-    write_file(
-      "times.csv",
-      "service,ms,operation\nstock,40,look\nstock,60,look\nstock,300,\nstock,9000,export\ntax,70,\ntax,90,quote\n",
-    )
-    write_file(
-      "calls.json",
-      `{"entry": "checkout", "deadline_ms": 2000, "services": {`
-        + `"checkout": {"settings": "checkout.env", "steps": [`
-        + `{"call": "stock", "operation": "look", "timeout": "LOOK"},`
-        + `{"call": "stock", "operation": "reserve", "timeout": "RESERVE"},`
-        + `{"call": "tax", "timeout": "TAX"}]},`
-        + `"stock": {"operations": {"look": {}, "reserve": {}}}, "tax": {}}}`,
-    )
-    stdout = """
-      file          key      was  now  why
-      checkout.env  LOOK      10   60  raised to cover the measured floor of stock/look
-      checkout.env  RESERVE   10  300  raised to cover the measured floor of stock/reserve
-      checkout.env  TAX       10   90  raised to cover the measured floor of tax
-
-      The worst wait for checkout goes from 30 ms to 450 ms. Its deadline is 2,000 ms.
-      Changed 1 file.
-
-      """
-    expect run_command(command) == CommandResult { stdout }
-    expect read_file("etc/checkout.env") == "LOOK=60\nRESERVE=300\nTAX=90\n"
   })
 }
 
