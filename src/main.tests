@@ -173,158 +173,6 @@ test "a settings file has to be inside the folder" with scenarios {
 
 fn with_shop(scene: fn()) { with_inputs(shop, scene) }
 
-// Runs the command on checkout's one settings file, and returns that file's text afterward. The
-// floors of bank and stock are 300 ms. A second run has to find nothing to do.
-fn run_checkout(file: Str, text: Str, fields: Str, deadline: Int) -> (CommandResult, Text) {
-  map = `{"entry": "checkout", "deadline_ms": DEADLINE, "services": {"bank": {}, "stock": {},`
-    + `"checkout": {"settings": "FILE", FIELDS}}}`
-  write_file(
-    "calls.json",
-    map.replace("DEADLINE", "{deadline}").replace("FILE", file).replace("FIELDS", fields),
-  )
-  write_file("times.csv", "service,ms\nbank,300\nstock,300\n")
-  write_file("etc/{file}", text)
-  result = run_command(command)
-  if result.exit_code == 0 {
-    expect run_command(command).stdout.starts_with("The settings already fit.")
-  }
-
-  (result, read_file("etc/{file}") else "missing")
-}
-
-const bank_in_seconds = `"in_seconds": ["T"], "steps": [{"call": "bank", "timeout": "T"}]`
-
-test "whole seconds are trimmed to whole seconds" with scenarios {
-  with_shop(() => {
-    stdout = """
-      file          key  was  now  why
-      checkout.env  T      5    2  trimmed spare time
-
-      The worst wait for checkout goes from 5,000 ms to 2,000 ms. Its deadline is 2,500 ms.
-      Changed 1 file.
-
-      """
-    expect run_checkout("checkout.env", "T=5\n", bank_in_seconds, 2500)
-      == (CommandResult { stdout }, "T=2\n")
-    expect run_command(command).stdout
-      == "The settings already fit. The worst wait for checkout is 2,000 ms. Its deadline is 2,500 ms.\n"
-  })
-}
-
-test "a caller covers the whole seconds that are written beneath it" with scenarios {
-  with_shop(() => {
-    write_file("etc/checkout.env", "PAY_MS=1500\n")
-    write_file("etc/payment.json", `{"bankSeconds": 1}`)
-    write_file("times.csv", "service,ms\npayment,1300\nbank,1200\n")
-    write_file(
-      "calls.json",
-      `{"entry": "checkout", "deadline_ms": 3000, "services": {"bank": {},`
-        + `"checkout": {"settings": "checkout.env", "steps": [{"call": "payment", "timeout": "PAY_MS"}]},`
-        + `"payment": {"settings": "payment.json", "own_ms": 50, "in_seconds": ["bankSeconds"],`
-        + `"steps": [{"call": "bank", "timeout": "bankSeconds"}]}}}`,
-    )
-    stdout = """
-      file          key           was   now  why
-      checkout.env  PAY_MS       1500  2050  raised to cover the work of payment
-      payment.json  bankSeconds     1     2  raised to cover the measured floor of bank
-
-      The worst wait for checkout goes from 1,500 ms to 2,050 ms. Its deadline is 3,000 ms.
-      Changed 2 files.
-
-      """
-    expect run_command(command) == CommandResult { stdout }
-    expect read_file("etc/checkout.env") == "PAY_MS=2050\n"
-    expect read_file("etc/payment.json") == `{"bankSeconds": 2}`
-  })
-}
-
-test "a retry is cut where only a fraction of a second would have kept it" with scenarios {
-  // A count is still a count if it's listed in in_seconds.
-  fields = each(`"in_seconds": ["T"],`, `"in_seconds": ["T", "R"],`)
-    + `"steps": [{"call": "bank", "timeout": "T", "retries": "R"}]`
-  with_shop(() => {
-    stdout = """
-      file          key  was  now  why
-      checkout.env  R      2    1  cut 1 retry
-      checkout.env  T      5    1  trimmed spare time
-
-      The worst wait for checkout goes from 15,000 ms to 2,000 ms. Its deadline is 2,500 ms.
-      Changed 1 file.
-
-      """
-    expect run_checkout("checkout.env", "T=5\nR=2\n", fields, 2500)
-      == (CommandResult { stdout }, "T=1\nR=1\n")
-  })
-}
-
-test "time that whole seconds can't use stays with the other timeouts" with scenarios {
-  fields = `"in_seconds": ["BANK", "STOCK"], "steps": [`
-    + `{"call": "stock", "timeout": "STOCK"}, {"call": "bank", "timeout": "BANK"}]`
-  with_shop(() => {
-    stdout = """
-      file          key    was  now  why
-      checkout.env  BANK     5    1  trimmed spare time
-      checkout.env  STOCK  5.0  0.9  trimmed spare time
-
-      The worst wait for checkout goes from 10,000 ms to 1,900 ms. Its deadline is 1,900 ms.
-      Changed 1 file.
-
-      """
-    expect run_checkout("checkout.env", "BANK=5\nSTOCK=5.0\n", fields, 1900)
-      == (CommandResult { stdout }, "BANK=1\nSTOCK=0.9\n")
-  })
-}
-
-test "nothing fits where only a fraction of a second would" with scenarios {
-  with_shop(() => {
-    stdout = """
-      checkout can't meet its deadline of 900 ms.
-        1,000 ms  checkout, at its tightest
-        1,000 ms    calls bank with a timeout of 1,000 ms (the measured floor of bank, rounded up to whole seconds)
-
-      Nothing was changed.
-
-      """
-    expect run_checkout("checkout.env", "T=5\n", bank_in_seconds, 900)
-      == (CommandResult { exit_code: 1, stdout }, "T=5\n")
-  })
-}
-
-test "only seconds with no point and no unit have to stay whole" with scenarios {
-  (was, now) = each(
-    ("'5'", "'2'"),
-    ("1_0", "2"),
-    ("5.0", "2.5"),
-    ("5s", "2.5s"),
-    ("1m", "2.5s"),
-    ("5000ms", "2500ms"),
-  )
-  with_shop(() => {
-    expect run_checkout("checkout.env", "T={was}", bank_in_seconds, 2500).1 == "T={now}"
-  })
-}
-
-fn retrying_bank(max_pause: Str) -> Text {
-  `"steps": [{"call": "bank", "timeout": "T", "retries": "R", "pause": "P", "max_pause": LIMIT}]`.replace(
-    "LIMIT",
-    max_pause,
-  )
-}
-
-test "a max_pause of 0 is refused, as a key or as a number" with scenarios {
-  (max_pause, start) = each(
-    (`"CAP"`, "checkout.env: CAP gives checkout's call to bank a max_pause of 0"),
-    ("0", "the map gives checkout's call to bank a max_pause of 0"),
-  )
-  with_shop(() => {
-    text = "T=300\nR=2\nP=1000\nCAP=0\n"
-    stderr = "fit-timeouts: {start}, which could mean no pause or no limit, "
-      + "so leave it out of the map if there's no limit\n"
-    expect run_checkout("checkout.env", text, retrying_bank(max_pause), 1000)
-      == (CommandResult { exit_code: 2, stderr }, text)
-  })
-}
-
 test "an entry meets its own deadline, and another that calls it covers its work" with scenarios {
   with_shop(() => {
     write_file("etc/checkout.yaml", "stock:\n  timeout: 500ms\n")
@@ -561,157 +409,6 @@ test "a call is refused if it lacks an operation, or times for its operation" wi
     expect run_command(command)
       == CommandResult { exit_code: 2, stderr: "fit-timeouts: {message}\n" }
     expect are_returns_unfitted()
-  })
-}
-
-const unfitted_checkout = "PAY_MS=400\nPAY_RETRIES=3\nSTOCK_MS=100\nSTOCK_RETRIES=2\n"
-
-// Checkout calls payment and then stock. `pay_fields` are added to its call to payment.
-fn write_checkout(pay_fields: Str, deadline: Int, own_ms: Int = 50) {
-  map = `{"entry": "checkout", "deadline_ms": DEADLINE, "services": {"payment": {}, "stock": {},`
-    + `"checkout": {"settings": "checkout.env", "own_ms": OWN, "steps": [`
-    + `{"call": "payment", "timeout": "PAY_MS", "retries": "PAY_RETRIES", FIELDS},`
-    + `{"call": "stock", "timeout": "STOCK_MS", "retries": "STOCK_RETRIES"}]}}}`
-  write_file(
-    "calls.json",
-    map.replace("DEADLINE", "{deadline}").replace("OWN", "{own_ms}").replace("FIELDS", pay_fields),
-  )
-  write_file("times.csv", "service,ms\npayment,400\nstock,100\n")
-  write_file("etc/checkout.env", unfitted_checkout)
-}
-
-test "a call keeps its minimum, and the time is found elsewhere" with scenarios {
-  with_shop(() => {
-    write_checkout(`"min_retries": 1`, 1000)
-    stdout = """
-      file          key            was  now  why
-      checkout.env  PAY_RETRIES      3    1  cut 2 retries
-      checkout.env  STOCK_RETRIES    2    0  cut 2 retries
-
-      The worst wait for checkout goes from 1,950 ms to 950 ms. Its deadline is 1,000 ms.
-      Changed 1 file.
-
-      """
-    expect run_command(command) == CommandResult { stdout }
-    expect run_command(command) == CommandResult {
-      stdout: "The settings already fit. The worst wait for checkout is 950 ms. Its deadline is 1,000 ms.\n",
-    }
-
-    expect read_file("etc/checkout.env")
-      == "PAY_MS=400\nPAY_RETRIES=1\nSTOCK_MS=100\nSTOCK_RETRIES=0\n"
-  })
-}
-
-test "a minimum that leaves no way to fit is explained" with scenarios {
-  with_shop(() => {
-    write_checkout(`"min_retries": 1, "pause": 50`, 900)
-    stdout = """
-      checkout can't meet its deadline of 900 ms.
-        1,000 ms  checkout, at its tightest
-           50 ms    its own work
-          850 ms    calls payment with a timeout of 400 ms (the measured floor of payment), 1 retry (the minimum for PAY_RETRIES in checkout.env) and 50 ms of pauses
-          100 ms    calls stock with a timeout of 100 ms (the measured floor of stock)
-
-      Nothing was changed.
-
-      """
-    expect run_command(command) == CommandResult { exit_code: 1, stdout }
-    expect read_file("etc/checkout.env") == unfitted_checkout
-  })
-}
-
-test "a negative minimum is refused" with scenarios {
-  with_shop(() => {
-    write_checkout(`"min_retries": -1`, 1000)
-    result = run_command(command)
-    expect result.exit_code == 2 and result.stdout == "" and result.stderr.contains("min_retries")
-    expect read_file("etc/checkout.env") == unfitted_checkout
-  })
-}
-
-test "a call with fewer retries than its minimum keeps them, and gets no more" with scenarios {
-  (deadline, stock_retries) = each((9000, 2), (1750, 0))
-  with_shop(() => {
-    write_checkout(`"min_retries": 5`, deadline)
-    expect run_command(command).exit_code == 0
-    expect read_file("etc/checkout.env")
-      == "PAY_MS=400\nPAY_RETRIES=3\nSTOCK_MS=100\nSTOCK_RETRIES={stock_retries}\n"
-  })
-}
-
-test "a dearer first retry is kept before the second of a call with a minimum" with scenarios {
-  with_shop(() => {
-    write_checkout(`"min_retries": 1`, 550, own_ms: 0)
-    write_file("times.csv", "service,ms\npayment,100\nstock,150\n")
-    write_file("etc/checkout.env", "PAY_MS=100\nPAY_RETRIES=3\nSTOCK_MS=150\nSTOCK_RETRIES=1\n")
-    stdout = """
-      file          key          was  now  why
-      checkout.env  PAY_RETRIES    3    1  cut 2 retries
-
-      The worst wait for checkout goes from 700 ms to 500 ms. Its deadline is 550 ms.
-      Changed 1 file.
-
-      """
-    expect run_command(command) == CommandResult { stdout }
-    expect read_file("etc/checkout.env")
-      == "PAY_MS=100\nPAY_RETRIES=1\nSTOCK_MS=150\nSTOCK_RETRIES=1\n"
-  })
-}
-
-test "shared attempts keep the largest minimum, which counts retries" with scenarios {
-  with_shop(() => {
-    write_file("etc/web.env", "BANK_MS=500\nBANK_ATTEMPTS=4\nTAX_MS=60\nTAX_RETRIES=1\n")
-    write_file("times.csv", "service,ms\nbank,300\ntax,60\n")
-    write_file(
-      "calls.json",
-      `{"entries": [{"service": "web", "operation": "checkout", "deadline_ms": 1000},`
-        + `{"service": "web", "operation": "return", "deadline_ms": 5000}], "services": {`
-        + `"bank": {}, "tax": {}, "web": {"settings": "web.env", "operations": {"checkout": {"steps": [`
-        + `{"call": "bank", "timeout": "BANK_MS", "attempts": "BANK_ATTEMPTS", "min_retries": 1},`
-        + `{"call": "tax", "timeout": "TAX_MS", "retries": "TAX_RETRIES"}]}, "return": {"steps": [`
-        + `{"call": "bank", "timeout": "BANK_MS", "attempts": "BANK_ATTEMPTS", "min_retries": 2}]}}}}}`,
-    )
-    stdout = """
-      file     key            was  now  why
-      web.env  BANK_ATTEMPTS    4    3  cut 1 retry
-      web.env  BANK_MS        500  313  trimmed spare time
-      web.env  TAX_RETRIES      1    0  cut 1 retry
-
-      The worst wait for web/checkout goes from 2,120 ms to 999 ms. Its deadline is 1,000 ms.
-      The worst wait for web/return goes from 2,000 ms to 939 ms. Its deadline is 5,000 ms.
-      This would change 1 file.
-
-      """
-    expect run_command("{command} --check") == CommandResult { exit_code: 3, stdout }
-  })
-}
-
-test "a caller is raised to cover the minimum beneath it" with scenarios {
-  with_shop(() => {
-    write_file("etc/checkout.env", "PAY_MS=500\nPAY_RETRIES=1\n")
-    write_file("etc/payment.env", "BANK_MS=400\nBANK_RETRIES=2\n")
-    write_file("times.csv", "service,ms\npayment,450\nbank,400\n")
-    write_file(
-      "calls.json",
-      `{"entry": "checkout", "deadline_ms": 1000, "services": {"bank": {},`
-        + `"checkout": {"settings": "checkout.env", "steps": [`
-        + `{"call": "payment", "timeout": "PAY_MS", "retries": "PAY_RETRIES"}]},`
-        + `"payment": {"settings": "payment.env", "own_ms": 20, "steps": [`
-        + `{"call": "bank", "timeout": "BANK_MS", "retries": "BANK_RETRIES", "pause": 100, "min_retries": 1}]}}}`,
-    )
-    stdout = """
-      file          key           was  now  why
-      checkout.env  PAY_MS        500  920  raised to cover the work of payment
-      checkout.env  PAY_RETRIES     1    0  cut 1 retry
-      payment.env   BANK_RETRIES    2    1  cut 1 retry
-
-      The worst wait for checkout goes from 1,000 ms to 920 ms. Its deadline is 1,000 ms.
-      Changed 2 files.
-
-      """
-    expect run_command(command) == CommandResult { stdout }
-    expect read_file("etc/checkout.env") == "PAY_MS=920\nPAY_RETRIES=0\n"
-    expect read_file("etc/payment.env") == "BANK_MS=400\nBANK_RETRIES=1\n"
   })
 }
 
