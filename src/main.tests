@@ -117,6 +117,31 @@ test "the files are fitted, and a second run changes nothing" with scenarios {
   }
 }
 
+test "only the value that the map names changes, whatever is in its key" with scenarios {
+  text = "clients:\n  - \{http://pay:80: \{timeout: 5s}, timeout: 5s}  # 5s\n"
+  given = Inputs {
+    map: `
+      {"entry": "checkout", "deadline_ms": 1000, "services": {
+        "checkout": {"settings": "checkout.yaml", "steps": [
+          {"call": "payment", "timeout": "clients.0.http://pay:80.timeout"}]},
+        "payment": {}}}
+      `,
+    times: "service,ms\npayment,100\n",
+    settings: [("checkout.yaml", text)],
+  }
+
+  stdout = """
+    file           key                              was  now  why
+    checkout.yaml  clients.0.http://pay:80.timeout   5s   1s  trimmed spare time
+
+    The worst wait for checkout goes from 5,000 ms to 1,000 ms. Its deadline is 1,000 ms.
+    Changed 1 file.
+
+    """
+  expect run_on(given)
+    == Outcome { stdout, changed: [("checkout.yaml", text.replace("5s},", "1s},"))] }
+}
+
 test "--check writes nothing" with scenarios {
   expect run_on(shop, each("--check", "--check --check"))
     == Outcome { exit_code: 3, stdout: "{report}This would change 2 files.\n" }
@@ -140,6 +165,28 @@ test "a mistake in any input is reported with its file, and nothing is written" 
     == refusal("times.csv: line 2: 'x' isn't a number of milliseconds")
   expect run_on(shop.with_file("shop.env", "PAY=5s\n"))
     == refusal("shop.env: RETRIES isn't set to a value in this file")
+}
+
+test "a key that's set twice is refused" with scenarios {
+  expect run_on(shop.with_file("shop.env", "PAY=5000\nRETRIES=2\nexport PAY=7000\n")) == refusal(
+    "shop.env: PAY is set more than once, or is under a key that is, "
+      + "so it's unclear which one counts"
+  )
+}
+
+test "calls that go round in a circle are refused" with scenarios {
+  given = Inputs {
+    map: `
+      {"entry": "checkout", "deadline_ms": 1000, "services": {
+        "checkout": {"settings": "checkout.env", "steps": [{"call": "payment", "timeout": "T"}]},
+        "payment": {"steps": [{"call": "checkout", "timeout": 500}]}}}
+      `,
+    times: "service,ms\npayment,100\ncheckout,100\n",
+    settings: [("checkout.env", "T=5000\n")],
+  }
+
+  expect run_on(given)
+    == refusal("the map's calls go round in a circle: checkout > payment > checkout")
 }
 
 test "a repeated --times or --map is refused, and nothing is written" with scenarios {

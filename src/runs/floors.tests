@@ -10,6 +10,31 @@ test "the map's percentile lowers the floors" with scenarios {
     == [("shop.env", "PAY=120ms\nRETRIES=0\n"), ("pay/app.json", `{"bank": {"ms": 120}}`)]
 }
 
+test "a percentile is by nearest rank, and is rounded up" with scenarios {
+  text = "[payment]\ntimeout = 50 ; hopeful\n\n[refund]\ntimeout = 50\n"
+  given = Inputs {
+    map: `
+      {"entry": "checkout", "deadline_ms": 1000, "floor_percentile": 75, "services": {
+        "checkout": {"settings": "checkout.ini", "steps": [
+          {"call": "payment", "timeout": "payment.timeout"}]},
+        "payment": {}}}
+      `,
+    times: "service,ms\npayment,4000\npayment,100\npayment,300.2\npayment,200\n",
+    settings: [("checkout.ini", text)],
+  }
+
+  stdout = """
+    file          key              was  now  why
+    checkout.ini  payment.timeout   50  301  raised to cover the measured floor of payment
+
+    The worst wait for checkout goes from 50 ms to 301 ms. Its deadline is 1,000 ms.
+    Changed 1 file.
+
+    """
+  expect run_on(given)
+    == Outcome { stdout, changed: [("checkout.ini", text.replace("50 ;", "301 ;"))] }
+}
+
 test "a percentile that's written as a fraction is refused" with scenarios {
   slow_shop = Inputs {
     ..shop,

@@ -72,3 +72,11 @@ test "a placeholder that goes on to name another key doesn't stop the run" with 
   expect run_on(trimming("pay.timeout", "app.properties", text))
     == Outcome { stdout, changed: [("app.properties", text.replace("5000", "1000"))] }
 }
+
+test "a section that inherits a default stops the run, even if it's empty" with scenarios {
+  text = "[DEFAULT]\ntimeout = 5000\n\n[refund]\n"
+  expect run_on(trimming("DEFAULT.timeout", "checkout.ini", text)) == refusal(
+    "checkout.ini: changing DEFAULT.timeout from 5000 to 1000 would change refund.timeout too, "
+      + "so give that a value of its own, or pin DEFAULT.timeout"
+  )
+}

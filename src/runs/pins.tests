@@ -44,3 +44,45 @@ test "a fixed timeout that's too long shows its floor, but not work that just fi
   expect run_on(Inputs { ..fixed, times: "service,ms\npayment,1500\nbank,1000\n" })
     == Outcome { exit_code: 1, stdout }
 }
+
+test "a pin that's too long shows another that's beneath it" with scenarios {
+  both = pinned.changing(`"payment.env",`, `"payment.env", "pinned": ["BANK"],`)
+  stdout = """
+    checkout can't meet its deadline of 1,000 ms.
+      5,000 ms  checkout, at its tightest
+      5,000 ms    calls payment with a timeout of 5,000 ms (PAY in checkout.env is pinned)
+      3,000 ms      which also has to cover the work of payment
+      3,000 ms  payment, at its tightest
+      3,000 ms    calls bank with a timeout of 3,000 ms (BANK in payment.env is pinned)
+
+    Nothing was changed.
+
+    """
+  expect run_on(Inputs { ..both, times: "service,ms\npayment,100\nbank,200\n" })
+    == Outcome { exit_code: 1, stdout }
+}
+
+test "a pin that's too short has a paragraph for the floor, and one for the work" with scenarios {
+  given = Inputs {
+    map: `
+      {"entry": "checkout", "deadline_ms": 1000, "services": {
+        "checkout": {"settings": "checkout.env", "pinned": ["PAY"], "steps": [
+          {"call": "payment", "timeout": "PAY"}]},
+        "payment": {"own_ms": 80}}}
+      `,
+    times: "service,ms\npayment,100\n",
+    settings: [("checkout.env", "PAY=50\n")],
+  }
+
+  stdout = """
+    checkout's call to payment has a timeout of 50 ms (PAY in checkout.env is pinned), which is below payment's measured floor of 100 ms.
+
+    checkout's call to payment has a timeout of 50 ms (PAY in checkout.env is pinned), which can't cover payment's work.
+      80 ms  payment, at its tightest
+      80 ms    its own work
+
+    Nothing was changed.
+
+    """
+  expect run_on(given) == Outcome { exit_code: 1, stdout }
+}

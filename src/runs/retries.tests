@@ -2,6 +2,30 @@
 import server/scenarios
 import ../main { Inputs, Outcome, Settings, refusal, run_on }
 
+test "pauses grow as far as max_pause" with scenarios {
+  given = Inputs {
+    map: `
+      {"entry": "checkout", "deadline_ms": 1000, "services": {
+        "checkout": {"settings": "checkout.env", "steps": [
+          {"call": "payment", "timeout": "T", "retries": "R", "pause": "P", "backoff": 2,
+            "max_pause": 250}]},
+        "payment": {}}}
+      `,
+    times: "service,ms\npayment,100\n",
+    settings: [("checkout.env", "T=5000\nR=3\nP=100\n")],
+  }
+
+  stdout = """
+    file          key   was  now  why
+    checkout.env  T    5000  112  trimmed spare time
+
+    The worst wait for checkout goes from 20,550 ms to 998 ms. Its deadline is 1,000 ms.
+    Changed 1 file.
+
+    """
+  expect run_on(given) == Outcome { stdout, changed: [("checkout.env", "T=112\nR=3\nP=100\n")] }
+}
+
 test "a max_pause of 0 is refused, as a key or as a number" with scenarios {
   given = Inputs {
     map: `
