@@ -208,85 +208,78 @@ test "there's an explanation exactly when nothing fits" (calls: [Drawn; 3], dead
 }
 
 // Two levels of helpers, with a timeout that's shared on each.
-fn network_with(causes: Map<Text, Amount>, deadline: Int, in_seconds: Str = "") -> Network {
-  var text = `{"entry": "shop", "deadline_ms": DEADLINE, "services": {`
-    + `"shop": {"settings": "all.env", "in_seconds": [SECONDS], "steps": [{"call": "pay", "timeout": "A"},`
-    + `{"parallel": [{"call": "stock", "timeout": "A"}, {"call": "tax", "timeout": "B"}]}]},`
-    + `"pay": {"settings": "all.env", "own_ms": <pay>, "steps": [{"call": "bank", "timeout": "B"}]},`
-    + `"stock": {"settings": "all.env", "own_ms": <stock>, "steps": [{"call": "bank", "timeout": "C"}]},`
-    + `"bank": {"own_ms": <bank>}, "tax": {"own_ms": <tax>}}}`
-  for name in called {
-    text = text.replace("<{name}>", "{causes["work of {name}"]}")
-  }
-
-  Network.of(
-    CallMap.parse(text.replace("DEADLINE", "{deadline}").replace("SECONDS", in_seconds)),
-    Map.of_pairs([("all.env", SettingsFile.parse("A=1\nB=1\nC=1", :env))]),
-    Map.of(called, name => (Rows.all_of(name), causes["floor of {name}"])),
-  )
-}
-
-const called: List<Text> = ["pay", "stock", "bank", "tax"]
-
-test "it fits once all that was explained is mended" (times: [[Timeout; 2]; 4], deadline: Timeout) {
-  var causes = Map<Text, Amount>()
-  for at, name in called {
-    causes["floor of {name}"] = times[at][0]
-    causes["work of {name}"] = times[at][1]
-  }
-
-  explanation = explain(network_with(causes, deadline * 2)).join("")
-  for cause in causes.keys() {
-    if explanation.contains(cause) { causes[cause] = 0 }
-  }
-
-  expect fit(network_with(causes, deadline * 2).plan) is not none
-}
-
-test "it fits once all that was explained is mended, with whole seconds too" (seed: u64) {
-  in_seconds = each(`"A"`, `"B"`, `"C"`, `"A", "B", "C"`)
-  var rng = random.new(seed)
-  causes = draw_causes(edit rng, 4000)
-
-  // No mending takes whole seconds below 1, so a deadline that needs a fraction is out of reach.
-  all_mended: Map<Text, Amount> = Map.of(causes.keys(), cause => (cause, 1))
-  for deadline in 100..16_000 by 900 {
-    explanation = explain(network_with(causes, deadline, in_seconds)).join("")
-    var mended = copy causes
-    for cause in causes.keys() {
-      if explanation.contains(cause) { mended[cause] = 1 }
-    }
-
-    expect (fit(network_with(mended, deadline, in_seconds).plan) is none)
-      == (fit(network_with(all_mended, deadline, in_seconds).plan) is none)
-  }
-}
+const two_levels = `
+  {"entry": "shop", "deadline_ms": DEADLINE, "services": {
+    "shop": {"settings": "all.env", "in_seconds": [SECONDS], "steps": [
+      {"call": "pay", "timeout": "A"},
+      {"parallel": [{"call": "stock", "timeout": "A"}, {"call": "tax", "timeout": "B"}]}]},
+    "pay": {"settings": "all.env", "own_ms": <pay>, "steps": [{"call": "bank", "timeout": "B"}]},
+    "stock": {"settings": "all.env", "own_ms": <stock>, "steps": [
+      {"call": "bank", "timeout": "C"}]},
+    "bank": {"own_ms": <bank>},
+    "tax": {"own_ms": <tax>}}}
+  `
 
 // Three levels of calls, in which any timeout may be pinned. B is shared, and A and E have a retry.
-fn pinned_network(causes: Map<Text, Amount>, pins: Map<Text, Amount>, deadline: Int) -> Network {
-  var text = `{"entry": "shop", "deadline_ms": DEADLINE, "services": {`
-    + `"shop": {"settings": "all.env", "pinned": [PINS], "steps": [`
-    + `{"call": "pay", "timeout": "A", "retries": 1, "pause": 10},`
-    + `{"parallel": [{"call": "stock", "timeout": "C"}, {"call": "tax", "timeout": "B"}]}]},`
-    + `"pay": {"settings": "all.env", "own_ms": <pay>, "steps": [`
-    + `{"parallel": [{"call": "bank", "timeout": "B"}, {"call": "tax", "timeout": "D"}]}]},`
-    + `"stock": {"settings": "all.env", "own_ms": <stock>, "steps": [{"call": "bank", "timeout": "E", "retries": 1}]},`
-    + `"tax": {"settings": "all.env", "own_ms": <tax>, "steps": [{"call": "bank", "timeout": "F"}]},`
-    + `"bank": {"own_ms": <bank>}}}`
+const three_levels = `
+  {"entry": "shop", "deadline_ms": DEADLINE, "services": {
+    "shop": {"settings": "all.env", "pinned": [PINS], "steps": [
+      {"call": "pay", "timeout": "A", "retries": 1, "pause": 10},
+      {"parallel": [{"call": "stock", "timeout": "C"}, {"call": "tax", "timeout": "B"}]}]},
+    "pay": {"settings": "all.env", "own_ms": <pay>, "steps": [
+      {"parallel": [{"call": "bank", "timeout": "B"}, {"call": "tax", "timeout": "D"}]}]},
+    "stock": {"settings": "all.env", "own_ms": <stock>, "steps": [
+      {"call": "bank", "timeout": "E", "retries": 1}]},
+    "tax": {"settings": "all.env", "own_ms": <tax>, "steps": [{"call": "bank", "timeout": "F"}]},
+    "bank": {"own_ms": <bank>}}}
+  `
+
+const called: List<Text> = ["pay", "stock", "bank", "tax"]
+const timeouts: List<Text> = ["A", "B", "C", "D", "E", "F"]
+
+// One of those maps, and what goes in its blanks.
+data System {
+  map: Text,
+  causes: Map<Text, Amount>,  // The times for "floor of pay", "work of pay" and so on.
+  pins: Map<Text, Amount> = Map(),
+  in_seconds: Text = "",
+}
+
+fn System.network(self, deadline: Int) -> Network {
+  var text = @map.replace("DEADLINE", "{deadline}").replace("SECONDS", @in_seconds)
+  text = text.replace("PINS", @pins.map((key, _) => "\"{key}\"").join(","))
   for name in called {
-    text = text.replace("<{name}>", "{causes["work of {name}"]}")
+    text = text.replace("<{name}>", "{@causes["work of {name}"]}")
   }
 
-  pinned = pins.map((key, _) => "\"{key}\"").join(",")
-  file = pinnable.map(key => "{key}={pins.get(key) else 1}").join("\n")
+  file = timeouts.map(key => "{key}={@pins.get(key) else 1}").join("\n")
   Network.of(
-    CallMap.parse(text.replace("DEADLINE", "{deadline}").replace("PINS", pinned)),
+    CallMap.parse(text),
     Map.of_pairs([("all.env", SettingsFile.parse(file, :env))]),
-    Map.of(called, name => (Rows.all_of(name), causes["floor of {name}"])),
+    Map.of(called, name => (Rows.all_of(name), @causes["floor of {name}"])),
   )
 }
 
-const pinnable: List<Text> = ["A", "B", "C", "D", "E", "F"]
+fn System.can_fit(self, deadline: Int) -> Bool { fit(@network(deadline).plan) is not none }
+
+fn System.explanation(self, deadline: Int) -> Text { explain(@network(deadline)).join("") }
+
+// Lowers each floor and work that the explanation names to `least`, and unpins each pin that it
+// names.
+fn System.mended(self, deadline: Int, least: Amount = 0) -> System {
+  explanation = @explanation(deadline)
+  var system = copy self
+  for name in called {
+    for (cause, wording) in [("floor of {name}", "measured floor"), ("work of {name}", "work")] {
+      if explanation.contains(cause) or explanation.contains("{name}'s {wording}") {
+        system.causes[cause] = least
+      }
+    }
+  }
+
+  system.pins.retain((key, _) => not explanation.contains("{key} in all.env is pinned"))
+  system
+}
 
 fn draw_causes(edit rng: random.Rng, longest: Int) -> Map<Text, Amount> {
   var causes = Map<Text, Amount>()
@@ -298,40 +291,49 @@ fn draw_causes(edit rng: random.Rng, longest: Int) -> Map<Text, Amount> {
   causes
 }
 
+test "it fits once all that was explained is mended" (times: [[Timeout; 2]; 4], deadline: Timeout) {
+  var system = System { map: two_levels, causes: Map() }
+  for at, name in called {
+    system.causes["floor of {name}"] = times[at][0]
+    system.causes["work of {name}"] = times[at][1]
+  }
+
+  expect system.mended(deadline * 2).can_fit(deadline * 2)
+}
+
+test "it fits once all that was explained is mended, with whole seconds too" (seed: u64) {
+  in_seconds = each(`"A"`, `"B"`, `"C"`, `"A", "B", "C"`)
+  var rng = random.new(seed)
+  system = System { map: two_levels, causes: draw_causes(edit rng, 4000), in_seconds }
+
+  // No mending takes whole seconds below 1, so a deadline that needs a fraction is out of reach.
+  all_mended = System { ..system, causes: Map.of(system.causes.keys(), cause => (cause, 1)) }
+  for deadline in 100..16_000 by 900 {
+    expect system.mended(deadline, least: 1).can_fit(deadline) == all_mended.can_fit(deadline)
+  }
+}
+
 test "it fits once all that was explained is mended or unpinned" (seed: u64) {
-  var rng = random.new(seed), pins = Map<Text, Amount>()
-  causes = draw_causes(edit rng, 500)
-  for key in pinnable {
-    if rng.below(2) == 0 { pins[key] = 100 + rng.below(3000) }
+  var rng = random.new(seed)
+  var system = System { map: three_levels, causes: draw_causes(edit rng, 500) }
+  for key in timeouts {
+    if rng.below(2) == 0 { system.pins[key] = 100 + rng.below(3000) }
   }
 
-  for deadline in 100..9000 by 700 {
-    explanation = explain(pinned_network(causes, pins, deadline)).join("")
-    var mended = copy causes, still_pinned = copy pins
-    for cause in causes.keys() {
-      if explanation.contains(cause) { mended[cause] = 0 }
-    }
-
-    for name in called {
-      if explanation.contains("{name}'s measured floor") { mended["floor of {name}"] = 0 }
-      if explanation.contains("{name}'s work") { mended["work of {name}"] = 0 }
-    }
-
-    still_pinned.retain((key, _) => not explanation.contains("{key} in all.env is pinned"))
-    expect fit(pinned_network(mended, still_pinned, deadline).plan) is not none
-  }
+  for deadline in 100..9000 by 700 { expect system.mended(deadline).can_fit(deadline) }
 }
 
 test "only pins are blamed if lowering them is enough" (seed: u64) {
   var rng = random.new(seed)
-  causes = draw_causes(edit rng, 500)
   inner: List<(Text, Amount)> = [("D", 1200), ("E", 700), ("F", 600)]
-  pins = Map.of_pairs(inner + [("A", 5000), ("B", 1100), ("C", 3000)])
+  outer: List<(Text, Amount)> = [("A", 5000), ("B", 1100), ("C", 3000)]
+  unpinned = System { map: three_levels, causes: draw_causes(edit rng, 500) }
+  inner_pinned = System { ..unpinned, pins: Map.of_pairs(inner) }
+  all_pinned = System { ..unpinned, pins: Map.of_pairs(inner + outer) }
   for deadline in 100..9000 by 700 {
-    explanation = explain(pinned_network(causes, pins, deadline)).join("")
-    expect explanation.contains("which also")
-      == (fit(pinned_network(causes, Map.of_pairs(inner), deadline).plan) is none)
-    if fit(pinned_network(causes, Map(), deadline).plan) is not none {
+    explanation = all_pinned.explanation(deadline)
+    expect explanation.contains("which also") == (not inner_pinned.can_fit(deadline))
+    if unpinned.can_fit(deadline) {
       expect not explanation.contains("floor") and not explanation.contains("work of bank")
     }
   }
