@@ -40,7 +40,7 @@ pub spec fn Linker.is_sound(self) -> Bool {
 }
 
 // Nothing that was known earlier has been lost.
-pub spec fn Linker.follows(self, earlier: Linker) -> Bool {
+pub spec fn Linker.builds_on(self, earlier: Linker) -> Bool {
   @is_sound()
     and @links().extends(earlier.links())
     and every place, role in earlier.places.roles { @places.roles.get(place) == role }
@@ -108,7 +108,7 @@ pub fn Linker.link_entries(self, entries: [MappedEntry]) -> List<Entry> {
 
 pub fn Linker.link_operations(edit self, operations: [Operation]) -> List<Step> {
   proved require @is_sound() and operations == @places.operations
-  claim if succeeds { @follows(old self) and result.size == operations.size }
+  claim if succeeds { @builds_on(old self) and result.size == operations.size }
   claim if succeeds {
     every at, operation in operations { @links().mirrors_operation(operation, result[at]) }
   }
@@ -121,7 +121,7 @@ pub fn Linker.link_operations(edit self, operations: [Operation]) -> List<Step> 
 
   var linked = List<Step>()
   for at, operation in operations {
-    invariant @follows(old self) and linked.size == at
+    invariant @builds_on(old self) and linked.size == at
     invariant every done in operations[..at] {
       every work in done.steps { @knows_pauses(done, work) }
     }
@@ -147,7 +147,7 @@ fn Linker.link_all(edit self, caller: Operation, works: [Work]) -> List<Step> {
   proved require @is_sound()
     and every work in works { is_work_of(@places.operations, caller, work) }
   claim if succeeds {
-    @follows(old self) and @links().mirrors_all(caller, works, result)
+    @builds_on(old self) and @links().mirrors_all(caller, works, result)
   }
 
   claim if succeeds {
@@ -156,7 +156,7 @@ fn Linker.link_all(edit self, caller: Operation, works: [Work]) -> List<Step> {
 
   var steps = List<Step>()
   for at, work in works {
-    invariant @follows(old self) and @links().mirrors_all(caller, works[..at], steps)
+    invariant @builds_on(old self) and @links().mirrors_all(caller, works[..at], steps)
     invariant every done in works[..at] { @knows_pauses(caller, done) }
 
     spec before = @links()
@@ -171,7 +171,7 @@ fn Linker.link_all(edit self, caller: Operation, works: [Work]) -> List<Step> {
 fn Linker.link(edit self, caller: Operation, work: Work) -> Step {
   proved require @is_sound() and is_work_of(@places.operations, caller, work)
   claim if succeeds {
-    @follows(old self) and @links().mirrors(caller, work, result)
+    @builds_on(old self) and @links().mirrors(caller, work, result)
   }
 
   claim if succeeds { @knows_pauses(caller, work) }
@@ -186,7 +186,7 @@ fn Linker.link(edit self, caller: Operation, work: Work) -> Step {
 fn Linker.link_call(edit self, caller: Operation, call: MappedCall) -> Call {
   proved require @is_sound() and @places.operations.has(caller) and makes(caller, call)
   claim if succeeds {
-    @follows(old self) and @links().mirrors_call(caller, call, result)
+    @builds_on(old self) and @links().mirrors_call(caller, call, result)
   }
 
   claim if succeeds {
@@ -219,7 +219,7 @@ fn Linker.add_helper(edit self, timeout: Size, helper: Size, floor: Amount) {
   )
   proved require helper < @places.operations.size
     and floor_for(@floors, @places.operations[helper].name) == floor
-  claim @follows(old self) and @settings[timeout].floor >= floor
+  claim @builds_on(old self) and @settings[timeout].floor >= floor
 
   edit setting = @settings[timeout]
   setting.floor = max(setting.floor, floor)
@@ -234,7 +234,7 @@ fn Linker.add_minimum(edit self, retries: Size, minimum: Amount) {
     @numbers[retries],
     minimum,
   )
-  claim @follows(old self) and @settings[retries].min_retries >= minimum
+  claim @builds_on(old self) and @settings[retries].min_retries >= minimum
 
   edit setting = @settings[retries]
   setting.min_retries = max(setting.min_retries, minimum)
@@ -250,7 +250,7 @@ fn Linker.setting(edit self, caller: Operation, source: Source, role: Role) -> S
   }
 
   claim if succeeds {
-    @follows(old self) and @links().is_at(result, caller, source, role)
+    @builds_on(old self) and @links().is_at(result, caller, source, role)
   }
 
   kind: plan.Kind = if role == :timeout { :timeout } else { :retries }
@@ -282,7 +282,7 @@ fn Linker.add(edit self, take setting: Setting, take number: Number?) -> Size {
   proved require @is_sound()
     and links.is_called_for(@places.operations, @places.files, @floors, setting, number)
   proved require if number is some(found) { @places.roles.get(found.place) == found.role }
-  claim @follows(old self)
+  claim @builds_on(old self)
     and result < @settings.size
     and @settings[result] == old setting
     and @numbers[result] == old number
@@ -296,7 +296,7 @@ fn Linker.add(edit self, take setting: Setting, take number: Number?) -> Size {
 fn Linker.pause(edit self, caller: Operation, source: Source) -> Amount {
   proved require @is_sound()
   claim if succeeds {
-    @follows(old self)
+    @builds_on(old self)
       and result == amount_for(@places.operations, @places.files, caller, source, :pause)
   }
 

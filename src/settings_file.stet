@@ -2,7 +2,7 @@
 // value's own bytes are replaced.
 import scan
 import ./formats/bracketed
-import ./formats/entries { Entry }
+import ./formats/spans { Span }
 import ./formats/flat
 import ./formats/references { References }
 import ./formats/toml
@@ -25,7 +25,7 @@ pub fn format_of(path: Str) -> Format? {
 
 pub type SettingsFile {
   pub readonly text: Text,
-  entries: Map<Text, List<Entry>>,
+  spans: Map<Text, List<Span>>,
   references: References,
 }
 
@@ -44,7 +44,7 @@ pub fn SettingsFile.parse(text: Str, format: Format) -> SettingsFile {
 
   var input = scan.new(text)
   _ = input.eat("\u{feff}")
-  entries = match format {
+  spans = match format {
     :json => bracketed.read_json(edit input)
     :yaml => yaml.read_yaml(edit input)
     :toml => toml.read_toml(edit input)
@@ -54,29 +54,29 @@ pub fn SettingsFile.parse(text: Str, format: Format) -> SettingsFile {
   }
 
   references = match format {
-    :json | :yaml | :toml | :properties => References.find(text, entries)
-    :env => References.find_in_env(text, entries)
-    :ini => References.find_in_ini(text, entries)
+    :json | :yaml | :toml | :properties => References.find(text, spans)
+    :env => References.find_in_env(text, spans)
+    :ini => References.find_in_ini(text, spans)
   }
 
-  SettingsFile { text, entries: entries.group_by(entry => entry.key), references }
+  SettingsFile { text, spans: spans.group_by(span => span.key), references }
 }
 
-fn SettingsFile.entry(self, key: Str) -> read Entry? {
-  found = try @entries.get(key)
+fn SettingsFile.span(self, key: Str) -> read Span? {
+  found = try @spans.get(key)
   if found.size == 1 and not found[0].is_replaced { found[0] } else { none }
 }
 
 // Returns none unless the key is set exactly once, and nothing later replaces it.
 pub fn SettingsFile.find(self, key: Str) -> Str? {
-  entry = try @entry(key)
-  @text.slice(entry.from, entry.end)
+  span = try @span(key)
+  @text.slice(span.from, span.end)
 }
 
 pub fn SettingsFile.value(self, key: Str) -> Str {
-  if not @entries.has(key) { fail KeyProblem.missing }
-  if @entry(key) is none { fail KeyProblem.repeated }
-  @find(key) else panic("an entry is a part of the text")
+  if not @spans.has(key) { fail KeyProblem.missing }
+  if @span(key) is none { fail KeyProblem.repeated }
+  @find(key) else panic("a span is a part of the text")
 }
 
 // The keys of this file for which the other has a different value, or none.
@@ -85,24 +85,20 @@ pub fn SettingsFile.keys_that_differ(self, other: SettingsFile) -> List<Text> {
     if @find(key) is some(text) { result.has(key) or other.find(key) == text }
   }
 
-  @entries.keys().filter(key => @find(key) != other.find(key))
+  @spans.keys().filter(key => @find(key) != other.find(key))
 }
 
 // The key of another setting in the file that takes its value from this one.
-pub fn SettingsFile.follower_of(self, key: Str) -> Text? {
-  @references.follower_of(try @entry(key))
-}
+pub fn SettingsFile.follower_of(self, key: Str) -> Text? { @references.follower_of(try @span(key)) }
 
 // The text as far as `end`, with these values replaced and every other byte kept. It's none unless
 // the edits are in the file's order.
 pub spec fn SettingsFile.spliced(self, edits: [Edit], end: Int) -> [u8]? {
   if not (0 <= end <= @text.size) { return none }
   last = edits.last() else return @text.bytes[..end]
-  entry = try @entry(last.key)
-  if entry.end > end { return none }
-  (try @spliced(edits[..edits.size - 1], entry.from))
-    + last.value.bytes
-    + @text.bytes[entry.end..end]
+  span = try @span(last.key)
+  if span.end > end { return none }
+  (try @spliced(edits[..edits.size - 1], span.from)) + last.value.bytes + @text.bytes[span.end..end]
 }
 
 pub spec fn SettingsFile.becomes(self, text: Text, edits: [Edit]) -> Bool {
@@ -115,22 +111,22 @@ pub spec fn SettingsFile.becomes(self, text: Text, edits: [Edit]) -> Bool {
 pub fn SettingsFile.edited(self, edits: [Edit]) -> Text {
   claim @becomes(result, edits)
 
-  ordered = edits.sorted_by(change => @entry_to_edit(change.key).from)
+  ordered = edits.sorted_by(change => @span_to_edit(change.key).from)
   var text = "", done: Size = 0
   for at, change in ordered {
     invariant every end in done..=@text.size {
       @spliced(ordered[..at], end) == text.bytes + @text.bytes[done..end]
     }
 
-    entry = @entry_to_edit(change.key)
-    text.add(@text[done..entry.from])
+    span = @span_to_edit(change.key)
+    text.add(@text[done..span.from])
     text.add(change.value)
-    done = entry.end
+    done = span.end
   }
 
   text + @text[done..]
 }
 
-fn SettingsFile.entry_to_edit(self, key: Str) -> read Entry {
-  @entry(key) else panic("only a value that was read is edited")
+fn SettingsFile.span_to_edit(self, key: Str) -> read Span {
+  @span(key) else panic("only a value that was read is edited")
 }

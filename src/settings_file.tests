@@ -445,7 +445,7 @@ test "any text is read or refused, and its values never overlap" (format: Format
   text = picks.map(pick => pieces[Int(pick) % pieces.size]).join("")
   file = SettingsFile.parse(text, format) catch _ { return }
   var edits = List<Edit>()
-  for key, found in file.entries {
+  for key, found in file.spans {
     if found.size == 1 and not found[0].is_replaced {
       edits.push(Edit { key, value: file.value(key) })
     }

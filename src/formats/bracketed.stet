@@ -1,10 +1,10 @@
 // Values that nest in braces and brackets, which are much the same in each format that has them.
 import scan { Scanner }
-import ./entries {
-  Entry, Members, add_layer, blanks, joined, opening_quote, read_bare, read_quoted, skip_line,
+import ./spans {
+  Span, Members, add_layer, blanks, joined, opening_quote, read_bare, read_quoted, skip_line,
   starts_with_mark,
 }
-import ./layers { Name }
+import ./layers { MappingKey }
 import ./quoting { Quoting }
 
 pub table Dialect | separator: Str | comment: Str | single_quotes: Quoting
@@ -68,7 +68,7 @@ pub fn read_key(edit input: Scanner, dialect: Dialect) -> Text {
   loop {
     input.skip_while(blanks)
     if opening_quote(input) is some(quote) {
-      parts.push(read_quoted_name(edit input, dialect, quote))
+      parts.push(read_quoted_key(edit input, dialect, quote))
     } else {
       name = input.eat_until_one_of(key_ends)
       if name.is_empty() { fail input.error("expected a key") }
@@ -80,7 +80,7 @@ pub fn read_key(edit input: Scanner, dialect: Dialect) -> Text {
   }
 }
 
-fn read_yaml_key(edit input: Scanner) -> Name {
+fn read_yaml_key(edit input: Scanner) -> MappingKey {
   if starts_with_mark(input.rest, "?") {
     _ = input.eat("?")
     skip_filler(edit input, :yaml)
@@ -91,8 +91,8 @@ fn read_yaml_key(edit input: Scanner) -> Name {
   properties = input.text_since(start)
   match opening_quote(input) {
     some(quote) =>
-      Name.in_yaml(properties, read_quoted_name(edit input, :yaml, quote), is_quoted: true)
-    none => Name.in_yaml(properties, read_bare_yaml_key(edit input), is_quoted: false)
+      MappingKey.in_yaml(properties, read_quoted_key(edit input, :yaml, quote), is_quoted: true)
+    none => MappingKey.in_yaml(properties, read_bare_yaml_key(edit input), is_quoted: false)
   }
 }
 
@@ -125,112 +125,111 @@ fn is_at_yaml_pair(input: Scanner) -> Bool {
   ahead.peek_byte() == ':'
 }
 
-fn read_yaml_pair(edit input: Scanner, parent: Str, edit entries: List<Entry>) {
-  first_entry = entries.size
-  name = read_member(edit input, :yaml, parent, edit entries)
+fn read_yaml_pair(edit input: Scanner, parent: Str, edit spans: List<Span>) {
+  first_span = spans.size
+  key = read_member(edit input, :yaml, parent, edit spans)
   var members = Members()
-  members.add(name, first_entry, edit entries)
-  members.add_layers(edit entries)
+  members.add(key, first_span, edit spans)
+  members.add_layers(edit spans)
 }
 
-// Reads `name = value` or `name: value`, and returns the name.
+// Reads `key = value` or `key: value`, and returns the key.
 pub fn read_member(
   edit input: Scanner,
   dialect: Dialect,
   parent: Str,
-  edit entries: List<Entry>,
-) -> Name {
-  name = if dialect == :yaml {
+  edit spans: List<Span>,
+) -> MappingKey {
+  key = if dialect == :yaml {
     read_yaml_key(edit input)
   } else {
-    Name { text: read_key(edit input, dialect) }
+    MappingKey { text: read_key(edit input, dialect) }
   }
 
-  key = joined(parent, name.text)
   skip_filler(edit input, dialect)
   if not input.eat(dialect.separator) {
-    if dialect == :yaml { return name }  // A key needn't have a value there.
+    if dialect == :yaml { return key }  // A key needn't have a value there.
     fail input.error("expected '{dialect.separator}'")
   }
 
   skip_filler(edit input, dialect)
-  read_value(edit input, dialect, key, edit entries)
-  name
+  read_value(edit input, dialect, joined(parent, key.text), edit spans)
+  key
 }
 
-// Adds an entry for the value, or for each one inside it. A list's items are numbered from 0.
-pub fn read_value(edit input: Scanner, dialect: Dialect, key: Str, edit entries: List<Entry>) {
+// Adds a span for the value, or for each one inside it. A list's items are numbered from 0.
+pub fn read_value(edit input: Scanner, dialect: Dialect, key: Str, edit spans: List<Span>) {
   max_depth 1000  // Far deeper than any settings, and well within the stack.
 
   start = input.offset()
-  first_entry = entries.size
+  first_span = spans.size
   anchors: List<Text> = if dialect == :yaml { read_spread_anchors(edit input) } else { [] }
   has_properties = input.offset() > start
   if input.eat("\{") {
     var members = Members()
     while has_item(edit input, dialect, "}") {
-      first_of_member = entries.size
-      name = read_member(edit input, dialect, key, edit entries)
-      members.add(name, first_of_member, edit entries)
+      first_of_member = spans.size
+      member_key = read_member(edit input, dialect, key, edit spans)
+      members.add(member_key, first_of_member, edit spans)
       end_item(edit input, dialect, "}")
     }
 
-    if dialect == :yaml { members.add_layers(edit entries) }
+    if dialect == :yaml { members.add_layers(edit spans) }
   } else if input.eat("[") {
     var index = 0
     while has_item(edit input, dialect, "]") {
       item = joined(key, "{index}")
       if dialect == :yaml and is_at_yaml_pair(input) {
-        read_yaml_pair(edit input, item, edit entries)
+        read_yaml_pair(edit input, item, edit spans)
       } else {
-        read_value(edit input, dialect, item, edit entries)
+        read_value(edit input, dialect, item, edit spans)
       }
 
       end_item(edit input, dialect, "]")
       index += 1
     }
   } else {
-    entry = read_scalar(edit input, dialect, key)
-    entries.push(if has_properties { Entry { ..entry, from: start } } else { entry })
+    span = read_scalar(edit input, dialect, key)
+    spans.push(if has_properties { Span { ..span, from: start } } else { span })
   }
 
-  for anchor in anchors { add_layer(edit entries[first_entry..], :anchor(anchor)) }
+  for anchor in anchors { add_layer(edit spans[first_span..], :anchor(anchor)) }
 }
 
-fn read_scalar(edit input: Scanner, dialect: Dialect, key: Str) -> Entry {
+fn read_scalar(edit input: Scanner, dialect: Dialect, key: Str) -> Span {
   if opening_quote(input) is some(quote) { return read_string(edit input, dialect, key, quote) }
   if dialect == :yaml { return read_yaml_text(edit input, key) }
 
-  entry = read_bare(edit input, key, value_ends, "#")
-  if entry.from == entry.end { fail input.error("expected a value") }
-  entry
+  span = read_bare(edit input, key, value_ends, "#")
+  if span.from == span.end { fail input.error("expected a value") }
+  span
 }
 
 // Text with no quotes may run over several lines.
-fn read_yaml_text(edit input: Scanner, key: Str) -> Entry {
-  var entry = Entry { ..read_bare(edit input, key, yaml_value_ends, "#"), quoting: :yaml_bare }
+fn read_yaml_text(edit input: Scanner, key: Str) -> Span {
+  var span = Span { ..read_bare(edit input, key, yaml_value_ends, "#"), quoting: :yaml_bare }
   loop {
     input.skip_while(whitespace)
-    if input.peek_byte() is none | some(',' | ']' | '}' | '#') { return entry }
-    entry.end = read_bare(edit input, key, yaml_value_ends, "#").end
+    if input.peek_byte() is none | some(',' | ']' | '}' | '#') { return span }
+    span.end = read_bare(edit input, key, yaml_value_ends, "#").end
   }
 }
 
-fn read_string(edit input: Scanner, dialect: Dialect, key: Str, quote: Str) -> Entry {
+fn read_string(edit input: Scanner, dialect: Dialect, key: Str, quote: Str) -> Span {
   is_triple = dialect == :toml and input.rest.starts_with(quote.repeat(3))
-  var entry = read_quoted(edit input, key, quote.repeat(if is_triple { 3 } else { 1 }))
+  var span = read_quoted(edit input, key, quote.repeat(if is_triple { 3 } else { 1 }))
 
   // In TOML the text itself may end with quotes, and in YAML '' stands for one.
-  while is_triple and input.eat(quote) { entry.end += 1 }
+  while is_triple and input.eat(quote) { span.end += 1 }
   while dialect == :yaml and input.rest.starts_with("'") {
-    entry.end = read_quoted(edit input, key, "'").end
+    span.end = read_quoted(edit input, key, "'").end
   }
 
-  Entry { ..entry, quoting: dialect.quoting(quote) }
+  Span { ..span, quoting: dialect.quoting(quote) }
 }
 
-// Reads a key that's in quotes, and returns the name that it stands for.
-pub fn read_quoted_name(edit input: Scanner, dialect: Dialect, quote: Str) -> Text {
+// Reads a key that's in quotes, and returns the text that it stands for.
+pub fn read_quoted_key(edit input: Scanner, dialect: Dialect, quote: Str) -> Text {
   read_string(edit input, dialect, "", quote).meaning(input.text)
 }
 
@@ -247,11 +246,11 @@ fn end_item(edit input: Scanner, dialect: Dialect, closer: Str) {
 }
 
 // Comments and trailing commas are allowed, as in .NET's appsettings.json.
-pub fn read_json(edit input: Scanner) -> List<Entry> {
-  var entries = List<Entry>()
+pub fn read_json(edit input: Scanner) -> List<Span> {
+  var spans = List<Span>()
   skip_filler(edit input, :json)
-  read_value(edit input, :json, "", edit entries)
+  read_value(edit input, :json, "", edit spans)
   skip_filler(edit input, :json)
   if not input.is_at_end() { fail input.error("expected the end of the file") }
-  entries
+  spans
 }

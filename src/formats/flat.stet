@@ -1,7 +1,7 @@
 // The formats that have one setting on each line: .env, .properties and .ini.
 import scan { Scanner }
-import ./entries {
-  Entry, blanks, is_at_line_end, joined, line_ends, no_comments, opening_quote, read_bare,
+import ./spans {
+  Span, blanks, is_at_line_end, joined, line_ends, no_comments, opening_quote, read_bare,
   read_quoted, skip_line,
 }
 import ./quoting { Quoting }
@@ -13,8 +13,8 @@ const ini_key_ends = ascii_set("=:\r\n")
 const section_ends = ascii_set("]\r\n")
 const ini_comments = ascii_set("#;")
 
-pub fn read_env(edit input: Scanner) -> List<Entry> {
-  var entries = List<Entry>()
+pub fn read_env(edit input: Scanner) -> List<Span> {
+  var spans = List<Span>()
   while not input.is_at_end() {
     input.skip_while(blanks)
     if input.eat("export ") or input.eat("export\t") { input.skip_while(blanks) }
@@ -22,46 +22,46 @@ pub fn read_env(edit input: Scanner) -> List<Entry> {
     input.skip_while(blanks)
     if input.eat("=") {
       input.skip_while(blanks)
-      entries.push(read_env_value(edit input, key))
+      spans.push(read_env_value(edit input, key))
     }
 
     skip_line(edit input)
   }
 
-  entries
+  spans
 }
 
-fn read_env_value(edit input: Scanner, key: Str) -> Entry {
+fn read_env_value(edit input: Scanner, key: Str) -> Span {
   quote = opening_quote(input) else return read_bare(edit input, key, line_ends, "#")
   from = input.offset()
   quoted = read_quoted(edit input, key, quote)
   if input.peek_byte() is none | some(' ' | '\t' | '\r' | '\n' | '#' | ';') { return quoted }
 
   // A shell reads "5"000 as 5000, so what's in the quotes isn't the value.
-  Entry { ..read_bare(edit input, key, line_ends, "#"), from }
+  Span { ..read_bare(edit input, key, line_ends, "#"), from }
 }
 
-pub fn read_properties(edit input: Scanner) -> List<Entry> {
-  var entries = List<Entry>()
+pub fn read_properties(edit input: Scanner) -> List<Span> {
+  var spans = List<Span>()
   while not input.is_at_end() {
     input.skip_while(property_blanks)
     if not is_at_line_end(input) and input.peek_byte() is not some('#' | '!') {
       key = read_property_key(edit input)
       input.skip_while(property_blanks)
       if input.eat("=") or input.eat(":") { input.skip_while(property_blanks) }
-      var entry = read_bare(edit input, key, line_ends, no_comments)
+      var span = read_bare(edit input, key, line_ends, no_comments)
       while is_continued(input) {
         skip_line(edit input)
-        entry.end = read_bare(edit input, key, line_ends, no_comments).end
+        span.end = read_bare(edit input, key, line_ends, no_comments).end
       }
 
-      entries.push(Entry { ..entry, quoting: :properties })
+      spans.push(Span { ..span, quoting: :properties })
     }
 
     skip_line(edit input)
   }
 
-  entries
+  spans
 }
 
 fn read_property_key(edit input: Scanner) -> Text {
@@ -87,14 +87,14 @@ fn is_continued(input: Scanner) -> Bool {
   (input.offset() - start) % 2 == 1 and not input.is_at_end()
 }
 
-pub fn read_ini(edit input: Scanner) -> List<Entry> {
-  var entries = List<Entry>(), section = "", key_indent: Size? = none
+pub fn read_ini(edit input: Scanner) -> List<Span> {
+  var spans = List<Span>(), section = "", key_indent: Size? = none
   while not input.is_at_end() {
     indent = input.eat_while(blanks).size
     if is_at_line_end(input) or input.peek_byte() is some('#' | ';') {
       // A blank line or a comment doesn't end a value.
     } else if key_indent is some(outer) and indent > outer {
-      entries[entries.size - 1].end = read_bare(edit input, "", line_ends, ini_comments).end
+      spans[spans.size - 1].end = read_bare(edit input, "", line_ends, ini_comments).end
     } else if input.eat("[") {
       section = input.eat_until_one_of(section_ends).trim()
       key_indent = none
@@ -102,7 +102,7 @@ pub fn read_ini(edit input: Scanner) -> List<Entry> {
       key = joined(section, input.eat_until_one_of(ini_key_ends).trim())
       if input.eat("=") or input.eat(":") {
         input.skip_while(blanks)
-        entries.push(Entry { ..read_bare(edit input, key, line_ends, ini_comments), section })
+        spans.push(Span { ..read_bare(edit input, key, line_ends, ini_comments), section })
         key_indent = indent
       }
     }
@@ -110,5 +110,5 @@ pub fn read_ini(edit input: Scanner) -> List<Entry> {
     skip_line(edit input)
   }
 
-  entries
+  spans
 }

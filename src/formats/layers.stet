@@ -2,15 +2,15 @@
 
 // A key in a mapping. In YAML `404` and `"404"` are different keys, and only a bare `<<` merges, so
 // `tag` has the key's type. It's empty if that's up to the reader.
-pub data Name { text: Text, tag: Text = "" }
+pub data MappingKey { text: Text, tag: Text = "" }
 
 // Stands for a key that wasn't read, which can't be known to equal any other.
-pub const unknown_name = Name { text: "?", tag: "?" }
+pub const unknown_key = MappingKey { text: "?", tag: "?" }
 
 const typed_words: List<Text> = ["null", "true", "false", "yes", "no", "y", "n", "on", "off"]
 
 // `properties` has any anchor and tag that come before the key.
-pub fn Name.in_yaml(properties: Str, take text: Text, is_quoted: Bool) -> Name {
+pub fn MappingKey.in_yaml(properties: Str, take text: Text, is_quoted: Bool) -> MappingKey {
   tag: Str = if properties.words().first_where(word => word.starts_with("!")) is some(written) {
     written
   } else if not is_quoted and text == "<<" {
@@ -21,7 +21,7 @@ pub fn Name.in_yaml(properties: Str, take text: Text, is_quoted: Bool) -> Name {
     "!!str"
   }
 
-  Name { text, tag }
+  MappingKey { text, tag }
 }
 
 fn may_have_type(bare: Str) -> Bool {
@@ -29,23 +29,23 @@ fn may_have_type(bare: Str) -> Bool {
     or typed_words.any(word => bare.equals_no_case_ascii(word))
 }
 
-pub fn Name.is_merge(self) -> Bool { @tag == "!!merge" }
+pub fn MappingKey.is_merge(self) -> Bool { @tag == "!!merge" }
 
 // A value is under an anchor, under a key, or under the `<<` of a mapping with these keys of its
 // own.
-pub type Layer = anchor(Text) | key(Name) | merge(Frozen<Set<Name>>)
+pub type Layer = anchor(Text) | key(MappingKey) | merge(Frozen<Set<MappingKey>>)
 
 // An anchor that has the value, and the key that holds the value if that anchor is merged.
-pub data Carrier { anchor: Text, holder: Name }
+pub data Carrier { anchor: Text, holder: MappingKey }
 
-// Follows a value outward through the layers, from where `holder` has it, and adds the anchors that
+// Traces a value outward through the layers, from where `holder` has it, and adds the anchors that
 // it passes. Returns false if a mapping overrides it on the way.
-pub fn gets_through(layers: [Layer], take holder: Name, edit carriers: Set<Carrier>) -> Bool {
+pub fn gets_through(layers: [Layer], take holder: MappingKey, edit carriers: Set<Carrier>) -> Bool {
   for layer in layers {
     match layer {
       :anchor(anchor) => carriers.add(Carrier { anchor, holder })
-      :key(name) => holder = name
-      :merge(own_keys) => if holder != unknown_name and own_keys.has(holder) { return false }
+      :key(key) => holder = key
+      :merge(own_keys) => if holder != unknown_key and own_keys.has(holder) { return false }
     }
   }
 

@@ -1,16 +1,16 @@
 import scan { Scanner }
 import ./bracketed { read_key, read_member, skip_filler }
-import ./entries { Entry, joined }
+import ./spans { Span, joined }
 
-pub fn read_toml(edit input: Scanner) -> List<Entry> {
-  var entries = List<Entry>(), section = "", last_items = Map<Text, Size>()
+pub fn read_toml(edit input: Scanner) -> List<Span> {
+  var spans = List<Span>(), section = "", last_items = Map<Text, Size>()
   loop {
     skip_filler(edit input, :toml)
-    if input.is_at_end() { return entries }
+    if input.is_at_end() { return spans }
     if input.eat("[") {
       section = read_header(edit input, edit last_items)
     } else {
-      _ = read_member(edit input, :toml, section, edit entries)
+      _ = read_member(edit input, :toml, section, edit spans)
     }
   }
 }

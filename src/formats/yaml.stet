@@ -1,20 +1,20 @@
-// YAML's mappings and lists, by indentation or in brackets. Aliases aren't followed, but each entry
+// YAML's mappings and lists, by indentation or in brackets. Aliases aren't followed, but each span
 // lists the layers that it's under, since editing it would also change whatever an alias gives it
 // to. An anchor just before a value stays in its text, so that value never reads as a number.
 import scan { Scanner }
-import ./bracketed { read_anchors, read_quoted_name, read_value }
-import ./entries {
-  Entry, Members, add_layer, blanks, is_at_line_end, joined, line_ends, no_comments, opening_quote,
+import ./bracketed { read_anchors, read_quoted_key, read_value }
+import ./spans {
+  Span, Members, add_layer, blanks, is_at_line_end, joined, line_ends, no_comments, opening_quote,
   read_bare, skip_line, starts_with_mark,
 }
-import ./layers { Name, unknown_name }
+import ./layers { MappingKey, unknown_key }
 import ./quoting { Quoting }
 
 // A key or a list item, whose value takes in the lines that are indented further.
 type Parent {
   indent: Int,
   path: Text,
-  first_entry: Size,
+  first_span: Size,
   is_item: Bool = false,
   item_count: Size = 0,
   members: Members = Members(),
@@ -25,10 +25,10 @@ type Parent {
 // Text without quotes may go on in the lines below. After `|` or `>`, a # there isn't a comment.
 type OpenText = plain | block
 
-fn document(first_entry: Size) -> Parent { Parent { indent: -1, path: "", first_entry } }
+fn document(first_span: Size) -> Parent { Parent { indent: -1, path: "", first_span } }
 
-pub fn read_yaml(edit input: Scanner) -> List<Entry> {
-  var entries = List<Entry>(), parents: List<Parent> = [document(0)], open_text: OpenText? = none
+pub fn read_yaml(edit input: Scanner) -> List<Span> {
+  var spans = List<Span>(), parents: List<Parent> = [document(0)], open_text: OpenText? = none
   while not input.is_at_end() {
     line_start = input.offset()
     indent = input.eat_while(blanks).size
@@ -38,40 +38,34 @@ pub fn read_yaml(edit input: Scanner) -> List<Entry> {
       // A blank line or a comment doesn't end a value.
     } else if indent == 0
         and (starts_with_mark(input.rest, "---") or starts_with_mark(input.rest, "...")) {
-      close_while(edit parents, edit entries, _ => true)
-      parents.push(document(entries.size))
+      close_while(edit parents, edit spans, _ => true)
+      parents.push(document(spans.size))
       _ = input.eat("---") or input.eat("...")
-      open_text = read_rest_of_line(edit input, edit parents, edit entries)
+      open_text = read_rest_of_line(edit input, edit parents, edit spans)
     } else if goes_on {
-      entries[entries.size - 1].end = read_bare(edit input, "", line_ends, comments).end
+      spans[spans.size - 1].end = read_bare(edit input, "", line_ends, comments).end
     } else if not (indent == 0 and input.peek_byte() == '%') {
-      read_markers(edit input, line_start, edit parents, edit entries)
-      open_text = read_rest_of_line(edit input, edit parents, edit entries)
+      read_markers(edit input, line_start, edit parents, edit spans)
+      open_text = read_rest_of_line(edit input, edit parents, edit spans)
     }
 
     skip_line(edit input)
   }
 
-  close_while(edit parents, edit entries, _ => true)
-  entries
+  close_while(edit parents, edit spans, _ => true)
+  spans
 }
 
-// Takes off the innermost parents that have ended, and adds their layers to the entries in them.
-fn close_while(
-  edit parents: List<Parent>,
-  edit entries: List<Entry>,
-  has_ended: fn(Parent) -> Bool,
-) {
+// Takes off the innermost parents that have ended, and adds their layers to the spans in them.
+fn close_while(edit parents: List<Parent>, edit spans: List<Span>, has_ended: fn(Parent) -> Bool) {
   while parents.last() is some(parent) and has_ended(parent) {
     if parent.is_unclear {
-      add_layer(edit entries[parent.first_entry..], :key(unknown_name))
+      add_layer(edit spans[parent.first_span..], :key(unknown_key))
     } else {
-      parent.members.add_layers(edit entries)
+      parent.members.add_layers(edit spans)
     }
 
-    for anchor in parent.anchors {
-      add_layer(edit entries[parent.first_entry..], :anchor(anchor))
-    }
+    for anchor in parent.anchors { add_layer(edit spans[parent.first_span..], :anchor(anchor)) }
 
     _ = parents.pop()
   }
@@ -83,7 +77,7 @@ fn read_markers(
   edit input: Scanner,
   line_start: Size,
   edit parents: List<Parent>,
-  edit entries: List<Entry>,
+  edit spans: List<Span>,
 ) {
   while starts_with_mark(input.rest, "-") {
     indent = input.offset() - line_start
@@ -91,32 +85,32 @@ fn read_markers(
     // A list may be indented just as far as its key.
     close_while(
       edit parents,
-      edit entries,
+      edit spans,
       last => last.indent > indent or (last.indent == indent and last.is_item),
     )
 
     edit list = parents[parents.size - 1]
     path = joined(list.path, "{list.item_count}")
     list.item_count += 1
-    parents.push(Parent { indent, path, first_entry: entries.size, is_item: true })
+    parents.push(Parent { indent, path, first_span: spans.size, is_item: true })
     _ = input.eat("-")
     input.skip_while(blanks)
   }
 
   indent = input.offset() - line_start
-  name = read_name(edit input) else return
-  close_while(edit parents, edit entries, last => last.indent >= indent)
-  path = joined(parents[parents.size - 1].path, name.text)
-  parents[parents.size - 1].members.add(name, entries.size, edit entries)
-  parents.push(Parent { indent, path, first_entry: entries.size })
+  key = read_key(edit input) else return
+  close_while(edit parents, edit spans, last => last.indent >= indent)
+  path = joined(parents[parents.size - 1].path, key.text)
+  parents[parents.size - 1].members.add(key, spans.size, edit spans)
+  parents.push(Parent { indent, path, first_span: spans.size })
 }
 
-// Reads `name:` if that's next, and otherwise nothing.
-fn read_name(edit input: Scanner) -> Name? {
-  // The key in `? key` and `: value` can be anything, so both halves go under the name "?".
+// Reads `key:` if that's next, and otherwise nothing.
+fn read_key(edit input: Scanner) -> MappingKey? {
+  // The key in `? key` and `: value` can be anything, so both halves go under the key "?".
   if starts_with_mark(input.rest, "?") or starts_with_mark(input.rest, ":") {
     _ = input.next()
-    return unknown_name
+    return unknown_key
   }
 
   var ahead = copy input
@@ -124,19 +118,19 @@ fn read_name(edit input: Scanner) -> Name? {
   if ahead.peek_byte() is some('{' | '[') { return none }
 
   properties = ahead.text_since(input.offset())
-  name = if opening_quote(ahead) is some(quote) {
-    Name.in_yaml(properties, read_quoted_name(edit ahead, :yaml, quote), is_quoted: true)
+  key = if opening_quote(ahead) is some(quote) {
+    MappingKey.in_yaml(properties, read_quoted_key(edit ahead, :yaml, quote), is_quoted: true)
   } else {
-    Name.in_yaml(properties, try read_bare_name(edit ahead), is_quoted: false)
+    MappingKey.in_yaml(properties, try read_bare_key(edit ahead), is_quoted: false)
   }
 
   ahead.skip_while(blanks)
   if not ahead.eat(":") { return none }
   input = ahead
-  name
+  key
 }
 
-fn read_bare_name(edit input: Scanner) -> Text? {
+fn read_bare_key(edit input: Scanner) -> Text? {
   from = input.offset()
   var end = from
   while not starts_with_mark(input.rest, ":") {
@@ -153,7 +147,7 @@ fn read_bare_name(edit input: Scanner) -> Text? {
 fn read_rest_of_line(
   edit input: Scanner,
   edit parents: List<Parent>,
-  edit entries: List<Entry>,
+  edit spans: List<Span>,
 ) -> OpenText? {
   input.skip_while(blanks)
   var ahead = copy input
@@ -161,21 +155,21 @@ fn read_rest_of_line(
   if is_at_line_end(ahead) or ahead.peek_byte() == '#' { return none }
 
   key = parents[parents.size - 1].path
-  first_entry = entries.size
+  first_span = spans.size
   is_text = ahead.peek_byte() is not some('{' | '[' | '"' | '\'')
   if is_text {
     quoting: Quoting = if ahead.peek_byte() == '|' { :literal } else { :yaml_bare }
-    entries.push(Entry { ..read_bare(edit input, key, line_ends, "#"), quoting })
+    spans.push(Span { ..read_bare(edit input, key, line_ends, "#"), quoting })
   } else {
     from = input.offset()
-    read_value(edit input, :yaml, key, edit entries)
+    read_value(edit input, :yaml, key, edit spans)
 
     // If the line goes on, the keys in the brackets may have been misread, so it's all one text.
     input.skip_while(blanks)
     if not is_at_line_end(input) and input.peek_byte() != '#' {
       quoting: Quoting = if input.text_since(from).has('"') { :yaml_double } else { :yaml_single }
-      entries.truncate(first_entry)
-      entries.push(Entry { ..read_bare(edit input, key, line_ends, "#"), from, quoting })
+      spans.truncate(first_span)
+      spans.push(Span { ..read_bare(edit input, key, line_ends, "#"), from, quoting })
       for edit parent in parents { parent.is_unclear = true }
     }
   }

@@ -1,61 +1,61 @@
 // What every format's reader produces: where each value is, so that it can be replaced in place.
 import scan { Scanner }
-import ./layers { Layer, Name }
+import ./layers { Layer, MappingKey }
 import ./quoting { Quoting }
 
 // `key` is the value's path, joined with dots. `from..end` is its text, inside any quotes.
 // `layers` has what's around a YAML value, innermost first.
-pub data Entry {
+pub data Span {
   key: Text,
   from: Size,
   end: Size,
   quoting: Quoting = :literal,
   layers: List<Layer> = [],
   section: Text = "",         // The section of an .ini file that it's in.
-  is_replaced: Bool = false,  // It's under a name that the same mapping has again further on.
+  is_replaced: Bool = false,  // It's under a key that the same mapping has again further on.
 }
 
 // What the value stands for, given the text of its file.
-pub fn Entry.meaning(self, text: Str) -> Text { @quoting.decode(text[@from..@end]) }
+pub fn Span.meaning(self, text: Str) -> Text { @quoting.decode(text[@from..@end]) }
 
-pub fn add_layer(edit entries: [Entry], layer: Layer) {
-  for edit entry in entries {
+pub fn add_layer(edit spans: [Span], layer: Layer) {
+  for edit span in spans {
     // Of keys that are directly inside each other, only the outermost can be merged.
-    if layer is :key(_) and entry.layers.last() is some(:key(_)) { _ = entry.layers.pop() }
-    entry.layers.push(layer)
+    if layer is :key(_) and span.layers.last() is some(:key(_)) { _ = span.layers.pop() }
+    span.layers.push(layer)
   }
 }
 
-// The names in one mapping so far, and the position of each one's first entry.
+// The keys in one mapping so far, and the position of each one's first span.
 pub type Members {
   positions: Map<Text, Size> = Map(),
-  names: List<Name> = [],
-  first_entries: List<Size> = [],
+  keys: List<MappingKey> = [],
+  first_spans: List<Size> = [],
 }
 
 pub fn Members.new() -> Members { Members {} }
 
-// If a name is repeated, most readers drop everything that was under it before.
-pub fn Members.add(edit self, take name: Name, first_entry: Size, edit entries: List<Entry>) {
-  @first_entries.push(first_entry)
-  if @positions.get(name.text) is some(earlier) {
-    for edit entry in entries[@first_entries[earlier]..@first_entries[earlier + 1]] {
-      entry.is_replaced = true
+// If a key is repeated, most readers drop everything that was under it before.
+pub fn Members.add(edit self, take key: MappingKey, first_span: Size, edit spans: List<Span>) {
+  @first_spans.push(first_span)
+  if @positions.get(key.text) is some(earlier) {
+    for edit span in spans[@first_spans[earlier]..@first_spans[earlier + 1]] {
+      span.is_replaced = true
     }
   }
 
-  @positions[name.text] = @first_entries.size - 1
-  @names.push(name)
+  @positions[key.text] = @first_spans.size - 1
+  @keys.push(key)
 }
 
 // Call this when a YAML mapping has ended, since a key overrides a merge from either side of it.
-pub fn Members.add_layers(self, edit entries: List<Entry>) {
-  if @names.is_empty() { return }
-  own_keys = Frozen.of(Set.of(@names))
-  for at, name in @names {
-    end = @first_entries.get(at + 1) else entries.size
-    layer: Layer = if name.is_merge() { :merge(own_keys) } else { :key(name) }
-    add_layer(edit entries[@first_entries[at]..end], layer)
+pub fn Members.add_layers(self, edit spans: List<Span>) {
+  if @keys.is_empty() { return }
+  own_keys = Frozen.of(Set.of(@keys))
+  for at, key in @keys {
+    end = @first_spans.get(at + 1) else spans.size
+    layer: Layer = if key.is_merge() { :merge(own_keys) } else { :key(key) }
+    add_layer(edit spans[@first_spans[at]..end], layer)
   }
 }
 
@@ -80,28 +80,28 @@ pub fn skip_line(edit input: Scanner) {
   _ = input.eat("\n")
 }
 
-// Reads an unquoted value as far as one of `stops`, or a comment that follows a blank.
-pub fn read_bare(edit input: Scanner, key: Str, stops: AsciiSet, comments: AsciiSet) -> Entry {
+// Reads an unquoted value as far as one of `stops`, or a comment that comes after a blank.
+pub fn read_bare(edit input: Scanner, key: Str, stops: AsciiSet, comments: AsciiSet) -> Span {
   from = input.offset()
-  var end = from, follows_blank = true
+  var end = from, is_after_blank = true
   while input.peek_byte() is some(byte) and not stops.has(byte) {
-    if follows_blank and comments.has(byte) { break }
+    if is_after_blank and comments.has(byte) { break }
     _ = input.next()
-    follows_blank = blanks.has(byte)
-    if not follows_blank { end = input.offset() }
+    is_after_blank = blanks.has(byte)
+    if not is_after_blank { end = input.offset() }
   }
 
-  Entry { key, from, end }
+  Span { key, from, end }
 }
 
 // Reads from an opening `quote` to its closing one. A backslash escapes only in double quotes.
-pub fn read_quoted(edit input: Scanner, key: Str, quote: Str) -> Entry {
+pub fn read_quoted(edit input: Scanner, key: Str, quote: Str) -> Span {
   start = input.offset()
   _ = input.eat(quote)
   from = input.offset()
   loop {
     end = input.offset()
-    if input.eat(quote) { return Entry { key, from, end } }
+    if input.eat(quote) { return Span { key, from, end } }
     if quote.starts_with(`"`) { _ = input.eat(`\`) }
     if input.next() is none { fail input.error_at(start, "this quote is never closed") }
   }
