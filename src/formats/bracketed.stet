@@ -1,11 +1,9 @@
 // Values that nest in braces and brackets, which are much the same in each format that has them.
 import scan { Scanner }
-import ./spans {
-  Span, Members, add_layer, blanks, joined, opening_quote, read_bare, read_quoted, skip_line,
-  starts_with_mark,
-}
 import ./layers { MappingKey }
 import ./quoting { Quoting }
+import ./scanning { blanks, opening_quote, read_bare, read_quoted, skip_line, starts_with_mark }
+import ./spans { Span, Members, add_layer, joined }
 
 pub table Dialect | separator: Str | comment: Str | single_quotes: Quoting
     | double_quotes: Quoting {

@@ -1,10 +1,10 @@
 // The formats that have one setting on each line: .env, .properties and .ini.
 import scan { Scanner }
-import ./spans {
-  Span, blanks, is_at_line_end, joined, line_ends, no_comments, opening_quote, read_bare,
-  read_quoted, skip_line,
-}
 import ./quoting { Quoting }
+import ./scanning {
+  blanks, is_at_line_end, line_ends, no_comments, opening_quote, read_bare, read_quoted, skip_line,
+}
+import ./spans { Span, joined }
 
 const env_key_ends = ascii_set("=# \t\r\n")
 const property_blanks = ascii_set(" \t\u{c}")

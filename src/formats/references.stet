@@ -1,8 +1,9 @@
 // Finds the settings that take their value from another in the same file. An edit to that one would
 // change them too, though none of their bytes would differ. Text that only looks like a reference
 // counts as one, since that errs toward leaving the file alone.
-import ./spans { Span, joined, line_ends }
 import ./layers { Carrier, gets_through, unknown_key }
+import ./scanning { line_ends }
+import ./spans { Span, joined }
 
 // `followers` has the first key that refers to each name. `aliases` has every span that refers to
 // each YAML anchor.

@@ -3,12 +3,13 @@
 // to. An anchor just before a value stays in its text, so that value never reads as a number.
 import scan { Scanner }
 import ./bracketed { read_anchors, read_quoted_key, read_value }
-import ./spans {
-  Span, Members, add_layer, blanks, is_at_line_end, joined, line_ends, no_comments, opening_quote,
-  read_bare, skip_line, starts_with_mark,
-}
 import ./layers { MappingKey, unknown_key }
 import ./quoting { Quoting }
+import ./scanning {
+  blanks, is_at_line_end, line_ends, no_comments, opening_quote, read_bare, skip_line,
+  starts_with_mark,
+}
+import ./spans { Span, Members, add_layer, joined }
 
 // A key or a list item, whose value takes in the lines that are indented further.
 type Parent {
