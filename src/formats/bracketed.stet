@@ -1,64 +1,13 @@
 // Values that nest in braces and brackets, which are much the same in each format that has them.
 import scan { Scanner }
+import ./dialects { Dialect, read_quoted_key, read_string, skip_filler }
 import ./layers { MappingKey }
-import ./quoting { Quoting }
-import ./scanning { blanks, opening_quote, read_bare, read_quoted, skip_line, starts_with_mark }
-import ./spans { Span, Members, add_layer, joined }
+import ./scanning { blanks, opening_quote, read_bare, whitespace }
+import ./spans { Members, Span, add_layer, joined }
+import ./yaml_keys { Layout, is_at_brackets, read_anchors, read_yaml_key }
 
-pub table Dialect | separator: Str | comment: Str | single_quotes: Quoting
-    | double_quotes: Quoting {
-  json | ":" | "//" | :escaped     | :escaped
-  yaml | ":" | "#"  | :yaml_single | :yaml_double
-  toml | "=" | "#"  | :literal     | :escaped
-}
-
-fn Dialect.quoting(self, quote: Str) -> Quoting {
-  if quote == "'" { @single_quotes } else { @double_quotes }
-}
-
-const whitespace = ascii_set(" \t\r\n")
 const value_ends = ascii_set(",]}#/\r\n")
-const yaml_value_ends = ascii_set(",]}\r\n")
-const property_ends = ascii_set(",]} \t\r\n")
-const after_yaml_colon = ascii_set(",[]\{} \t\r\n")
 const key_ends = ascii_set(".=:,[]\{}# \t\r\n")
-
-// Skips whitespace and comments, across lines.
-pub fn skip_filler(edit input: Scanner, dialect: Dialect) {
-  loop {
-    input.skip_while(whitespace)
-    if input.eat(dialect.comment) {
-      skip_line(edit input)
-    } else if dialect == :json and input.eat("/*") {
-      _ = input.eat_until_text("*/")
-      if not input.eat("*/") { fail input.error("a comment is never closed") }
-    } else {
-      return
-    }
-  }
-}
-
-// Reads past YAML's `&anchor` and `!tag`, and returns the anchors' names.
-pub fn read_anchors(edit input: Scanner) -> List<Text> {
-  var anchors = List<Text>()
-  while input.peek_byte() is some('&' | '!') {
-    if input.eat_until_one_of(property_ends).strip_prefix("&") is some(name) { anchors.push(name) }
-    input.skip_while(blanks)
-  }
-
-  anchors
-}
-
-// Inside brackets, anchors and tags may be spread over several lines.
-fn read_spread_anchors(edit input: Scanner) -> List<Text> {
-  var anchors = List<Text>()
-  while input.peek_byte() is some('&' | '!') {
-    anchors.append(read_anchors(edit input))
-    skip_filler(edit input, :yaml)
-  }
-
-  anchors
-}
 
 // Reads a key such as `a."b c".d`.
 pub fn read_key(edit input: Scanner, dialect: Dialect) -> Text {
@@ -78,47 +27,11 @@ pub fn read_key(edit input: Scanner, dialect: Dialect) -> Text {
   }
 }
 
-fn read_yaml_key(edit input: Scanner) -> MappingKey {
-  if starts_with_mark(input.rest, "?") {
-    _ = input.eat("?")
-    skip_filler(edit input, :yaml)
-  }
-
-  start = input.offset()
-  _ = read_spread_anchors(edit input)
-  properties = input.text_since(start)
-  match opening_quote(input) {
-    some(quote) =>
-      MappingKey.in_yaml(properties, read_quoted_key(edit input, :yaml, quote), is_quoted: true)
-    none => MappingKey.in_yaml(properties, read_bare_yaml_key(edit input), is_quoted: false)
-  }
-}
-
-// A colon is part of a bare key if more of the key follows it, as in `http://host`.
-fn read_bare_yaml_key(edit input: Scanner) -> Text {
-  from = input.offset()
-  var end = from
-  loop {
-    is_done = match input.rest.bytes {
-      [':', next, ..] => after_yaml_colon.has(next)
-      ['#', ..] => end < input.offset()
-      [byte, ..] => yaml_value_ends.has(byte)
-      [] => true
-    }
-
-    if is_done { return input.text[from..end] }
-    _ = input.next()
-    end = input.offset()
-    input.skip_while(blanks)
-  }
-}
-
 // In a YAML list, `[x: 1]` is short for `[{x: 1}]`.
 fn is_at_yaml_pair(input: Scanner) -> Bool {
+  if is_at_brackets(input, :bracketed) { return false }
   var ahead = copy input
-  _ = read_spread_anchors(edit ahead)
-  if ahead.peek_byte() is some('{' | '[') { return false }
-  _ = read_yaml_key(edit ahead)
+  _ = read_yaml_key(edit ahead, :bracketed)
   skip_filler(edit ahead, :yaml)
   ahead.peek_byte() == ':'
 }
@@ -139,7 +52,7 @@ pub fn read_member(
   edit spans: List<Span>,
 ) -> MappingKey {
   key = if dialect == :yaml {
-    read_yaml_key(edit input)
+    read_yaml_key(edit input, :bracketed)
   } else {
     MappingKey { text: read_key(edit input, dialect) }
   }
@@ -161,7 +74,7 @@ pub fn read_value(edit input: Scanner, dialect: Dialect, key: Str, edit spans: L
 
   start = input.offset()
   first_span = spans.size
-  anchors: List<Text> = if dialect == :yaml { read_spread_anchors(edit input) } else { [] }
+  anchors: List<Text> = if dialect == :yaml { read_anchors(edit input, :bracketed) } else { [] }
   has_properties = input.offset() > start
   if input.eat("\{") {
     var members = Members()
@@ -205,30 +118,13 @@ fn read_scalar(edit input: Scanner, dialect: Dialect, key: Str) -> Span {
 
 // Text with no quotes may run over several lines.
 fn read_yaml_text(edit input: Scanner, key: Str) -> Span {
-  var span = Span { ..read_bare(edit input, key, yaml_value_ends, "#"), quoting: :yaml_bare }
+  ends = Layout.bracketed.text_ends
+  var span = Span { ..read_bare(edit input, key, ends, "#"), quoting: :yaml_bare }
   loop {
     input.skip_while(whitespace)
     if input.peek_byte() is none | some(',' | ']' | '}' | '#') { return span }
-    span.end = read_bare(edit input, key, yaml_value_ends, "#").end
+    span.end = read_bare(edit input, key, ends, "#").end
   }
-}
-
-fn read_string(edit input: Scanner, dialect: Dialect, key: Str, quote: Str) -> Span {
-  is_triple = dialect == :toml and input.rest.starts_with(quote.repeat(3))
-  var span = read_quoted(edit input, key, quote.repeat(if is_triple { 3 } else { 1 }))
-
-  // In TOML the text itself may end with quotes, and in YAML '' stands for one.
-  while is_triple and input.eat(quote) { span.end += 1 }
-  while dialect == :yaml and input.rest.starts_with("'") {
-    span.end = read_quoted(edit input, key, "'").end
-  }
-
-  Span { ..span, quoting: dialect.quoting(quote) }
-}
-
-// Reads a key that's in quotes, and returns the text that it stands for.
-pub fn read_quoted_key(edit input: Scanner, dialect: Dialect, quote: Str) -> Text {
-  read_string(edit input, dialect, "", quote).meaning(input.text)
 }
 
 fn has_item(edit input: Scanner, dialect: Dialect, closer: Str) -> Bool {

@@ -7,28 +7,6 @@ pub data MappingKey { text: Text, tag: Text = "" }
 // Stands for a key that wasn't read, which can't be known to equal any other.
 pub const unknown_key = MappingKey { text: "?", tag: "?" }
 
-const typed_words: List<Text> = ["null", "true", "false", "yes", "no", "y", "n", "on", "off"]
-
-// `properties` has any anchor and tag that come before the key.
-pub fn MappingKey.in_yaml(properties: Str, take text: Text, is_quoted: Bool) -> MappingKey {
-  tag: Str = if properties.words().first_where(word => word.starts_with("!")) is some(written) {
-    written
-  } else if not is_quoted and text == "<<" {
-    "!!merge"
-  } else if not is_quoted and may_have_type(text) {
-    ""
-  } else {
-    "!!str"
-  }
-
-  MappingKey { text, tag }
-}
-
-fn may_have_type(bare: Str) -> Bool {
-  bare.get(0) is none | some('0'..='9' | '+' | '-' | '.' | '~')
-    or typed_words.any(word => bare.equals_no_case_ascii(word))
-}
-
 pub fn MappingKey.is_merge(self) -> Bool { @tag == "!!merge" }
 
 // A value is under an anchor, under a key, or under the `<<` of a mapping with these keys of its

@@ -4,6 +4,7 @@ import ./spans { Span }
 
 pub const blanks = ascii_set(" \t")
 pub const line_ends = ascii_set("\r\n")
+pub const whitespace = ascii_set(" \t\r\n")
 pub const no_comments = ascii_set("")
 
 pub fn is_at_line_end(input: Scanner) -> Bool { input.peek_byte() is none | some('\r' | '\n') }

@@ -1,5 +1,6 @@
 import scan { Scanner }
-import ./bracketed { read_key, read_member, skip_filler }
+import ./bracketed { read_key, read_member }
+import ./dialects { skip_filler }
 import ./spans { Span, joined }
 
 pub fn read_toml(edit input: Scanner) -> List<Span> {

@@ -2,14 +2,14 @@
 // lists the layers that it's under, since editing it would also change whatever an alias gives it
 // to. An anchor just before a value stays in its text, so that value never reads as a number.
 import scan { Scanner }
-import ./bracketed { read_anchors, read_quoted_key, read_value }
+import ./bracketed { read_value }
 import ./layers { MappingKey, unknown_key }
 import ./quoting { Quoting }
 import ./scanning {
-  blanks, is_at_line_end, line_ends, no_comments, opening_quote, read_bare, skip_line,
-  starts_with_mark,
+  blanks, is_at_line_end, line_ends, no_comments, read_bare, skip_line, starts_with_mark,
 }
-import ./spans { Span, Members, add_layer, joined }
+import ./spans { Members, Span, add_layer, joined }
+import ./yaml_keys { is_at_brackets, read_anchors, read_yaml_key }
 
 // A key or a list item, whose value takes in the lines that are indented further.
 type Parent {
@@ -99,7 +99,7 @@ fn read_markers(
   }
 
   indent = input.offset() - line_start
-  key = read_key(edit input) else return
+  key = read_key_and_colon(edit input) else return
   close_while(edit parents, edit spans, last => last.indent >= indent)
   path = joined(parents[parents.size - 1].path, key.text)
   parents[parents.size - 1].members.add(key, spans.size, edit spans)
@@ -107,41 +107,20 @@ fn read_markers(
 }
 
 // Reads `key:` if that's next, and otherwise nothing.
-fn read_key(edit input: Scanner) -> MappingKey? {
+fn read_key_and_colon(edit input: Scanner) -> MappingKey? {
   // The key in `? key` and `: value` can be anything, so both halves go under the key "?".
   if starts_with_mark(input.rest, "?") or starts_with_mark(input.rest, ":") {
     _ = input.next()
     return unknown_key
   }
 
+  if is_at_brackets(input, :indented) { return none }
   var ahead = copy input
-  _ = read_anchors(edit ahead)
-  if ahead.peek_byte() is some('{' | '[') { return none }
-
-  properties = ahead.text_since(input.offset())
-  key = if opening_quote(ahead) is some(quote) {
-    MappingKey.in_yaml(properties, read_quoted_key(edit ahead, :yaml, quote), is_quoted: true)
-  } else {
-    MappingKey.in_yaml(properties, try read_bare_key(edit ahead), is_quoted: false)
-  }
-
+  key = read_yaml_key(edit ahead, :indented)
   ahead.skip_while(blanks)
   if not ahead.eat(":") { return none }
   input = ahead
   key
-}
-
-fn read_bare_key(edit input: Scanner) -> Text? {
-  from = input.offset()
-  var end = from
-  while not starts_with_mark(input.rest, ":") {
-    if is_at_line_end(input) or (input.peek_byte() == '#' and end < input.offset()) { return none }
-    _ = input.next()
-    end = input.offset()
-    input.skip_while(blanks)
-  }
-
-  copy input.text[from..end]
 }
 
 // Reads the value on this line, if there is one.
@@ -152,7 +131,7 @@ fn read_rest_of_line(
 ) -> OpenText? {
   input.skip_while(blanks)
   var ahead = copy input
-  parents[parents.size - 1].anchors.append(read_anchors(edit ahead))
+  parents[parents.size - 1].anchors.append(read_anchors(edit ahead, :indented))
   if is_at_line_end(ahead) or ahead.peek_byte() == '#' { return none }
 
   key = parents[parents.size - 1].path
