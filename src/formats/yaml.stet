@@ -134,26 +134,38 @@ fn read_rest_of_line(
   parents[parents.size - 1].anchors.append(read_anchors(edit ahead, :indented))
   if is_at_line_end(ahead) or ahead.peek_byte() == '#' { return none }
 
-  key = parents[parents.size - 1].path
-  first_span = spans.size
-  is_text = ahead.peek_byte() is not some('{' | '[' | '"' | '\'')
-  if is_text {
-    quoting: Quoting = if ahead.peek_byte() == '|' { :literal } else { :yaml_bare }
-    spans.push(Span { ..read_bare(edit input, key, line_ends, "#"), quoting })
-  } else {
-    from = input.offset()
-    read_value(edit input, :yaml, key, edit spans)
-
-    // If the line goes on, the keys in the brackets may have been misread, so it's all one text.
-    input.skip_while(blanks)
-    if not is_at_line_end(input) and input.peek_byte() != '#' {
-      quoting: Quoting = if input.text_since(from).has('"') { :yaml_double } else { :yaml_single }
-      spans.truncate(first_span)
-      spans.push(Span { ..read_bare(edit input, key, line_ends, "#"), from, quoting })
-      for edit parent in parents { parent.is_unclear = true }
-    }
+  first = ahead.rest[0]
+  if first is '{' | '[' | '"' | '\'' {
+    read_enclosed_value(edit input, edit parents, edit spans)
+    return none
   }
 
-  if not is_text { return none }
-  if ahead.peek_byte() is some('|' | '>') { :block } else { :plain }
+  key = parents[parents.size - 1].path
+  quoting: Quoting = if first == '|' { :literal } else { :yaml_bare }
+  spans.push(Span { ..read_bare(edit input, key, line_ends, "#"), quoting })
+  if first is '|' | '>' { :block } else { :plain }
+}
+
+// Reads a value that opens with a bracket or a quote. YAML allows only a comment after the closing
+// one, so a line that goes on is a template, such as `{{ name }}-500`. What looked like keys in it
+// may be no such thing, and it may add unseen keys to the mappings around it.
+fn read_enclosed_value(edit input: Scanner, edit parents: List<Parent>, edit spans: List<Span>) {
+  key = parents[parents.size - 1].path
+  from = input.offset()
+  first_span = spans.size
+  read_value(edit input, :yaml, key, edit spans)
+  input.skip_while(blanks)
+  if is_at_line_end(input) or input.peek_byte() == '#' { return }
+
+  spans.truncate(first_span)
+  spans.push(read_rest_of_template(edit input, key, from))
+  for edit parent in parents { parent.is_unclear = true }
+}
+
+// A template is all one text, which holds no number but may hold placeholders. Its quoting isn't
+// settled until it's filled in, so that goes by the enclosed part, which began at `from`. If that
+// has a double quote, escapes are read, so that `"${caf\u00e9}" {{ more }}` still follows `café`.
+fn read_rest_of_template(edit input: Scanner, key: Str, from: Size) -> Span {
+  quoting: Quoting = if input.text_since(from).has('"') { :yaml_double } else { :yaml_single }
+  Span { ..read_bare(edit input, key, line_ends, "#"), from, quoting }
 }
