@@ -390,6 +390,11 @@ test "an .ini section follows the defaults that it doesn't set" {
   expect follower_in(:ini, "a.t", "[DEFAULT]\nu=%(t)s\n[a]\nt=5") == "a.u"
 }
 
+test "a line that another .ini reader might take for a section follows the defaults too" {
+  header = each("  [b]", "\u{c}[b]", "\u{feff}[b]")
+  expect follower_in(:ini, "DEFAULT.t", "[DEFAULT]\nt=5\nu=1\n{header}") == "b.t"
+}
+
 test "a missing or repeated key is refused" {
   expect value_in(:env, "T", "U=1") fails KeyProblem.missing
   expect value_in(:env, "T", "T=1\nT=2") fails KeyProblem.repeated
