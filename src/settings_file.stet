@@ -1,12 +1,14 @@
 // A service's settings file. It's never reformatted: a value is found by its key, and only that
 // value's own bytes are replaced.
 import scan
-import ./formats/bracketed
+import ./formats/env { read_env }
+import ./formats/ini { read_ini }
+import ./formats/json { read_json }
+import ./formats/properties { read_properties }
+import ./formats/references { Contents, References }
 import ./formats/spans { Span }
-import ./formats/flat
-import ./formats/references { References }
-import ./formats/toml
-import ./formats/yaml
+import ./formats/toml { read_toml }
+import ./formats/yaml { read_yaml }
 
 pub type Format = json | yaml | toml | env | properties | ini
 
@@ -44,19 +46,13 @@ pub fn SettingsFile.parse(text: Str, format: Format) -> SettingsFile {
 
   var input = scan.new(text)
   _ = input.eat("\u{feff}")
-  spans = match format {
-    :json => bracketed.read_json(edit input)
-    :yaml => yaml.read_yaml(edit input)
-    :toml => toml.read_toml(edit input)
-    :env => flat.read_env(edit input)
-    :properties => flat.read_properties(edit input)
-    :ini => flat.read_ini(edit input)
-  }
-
-  references = match format {
-    :json | :yaml | :toml | :properties => References.find(text, spans)
-    :env => References.find_in_env(text, spans)
-    :ini => References.find_in_ini(text, spans)
+  Contents { spans, references } = match format {
+    :json => read_json(edit input)
+    :yaml => read_yaml(edit input)
+    :toml => read_toml(edit input)
+    :env => read_env(edit input)
+    :properties => read_properties(edit input)
+    :ini => read_ini(edit input)
   }
 
   SettingsFile { text, spans: spans.group_by(span => span.key), references }

@@ -138,13 +138,3 @@ fn end_item(edit input: Scanner, dialect: Dialect, closer: Str) {
     fail input.error("expected ',' or '{closer}'")
   }
 }
-
-// Comments and trailing commas are allowed, as in .NET's appsettings.json.
-pub fn read_json(edit input: Scanner) -> List<Span> {
-  var spans = List<Span>()
-  skip_filler(edit input, :json)
-  read_value(edit input, :json, "", edit spans)
-  skip_filler(edit input, :json)
-  if not input.is_at_end() { fail input.error("expected the end of the file") }
-  spans
-}

@@ -1,4 +1,4 @@
-// What every format's reader produces: where each value is, so that it can be replaced in place.
+// Where each value is in a file's text, so that it can be replaced in place.
 import ./layers { Layer, MappingKey }
 import ./quoting { Quoting }
 

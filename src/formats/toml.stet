@@ -1,13 +1,14 @@
 import scan { Scanner }
 import ./bracketed { read_key, read_member }
 import ./dialects { skip_filler }
+import ./references { Contents }
 import ./spans { Span, joined }
 
-pub fn read_toml(edit input: Scanner) -> List<Span> {
+pub fn read_toml(edit input: Scanner) -> Contents {
   var spans = List<Span>(), section = "", last_items = Map<Text, Size>()
   loop {
     skip_filler(edit input, :toml)
-    if input.is_at_end() { return spans }
+    if input.is_at_end() { return Contents.with_placeholders(input.text, spans) }
     if input.eat("[") {
       section = read_header(edit input, edit last_items)
     } else {

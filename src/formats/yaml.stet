@@ -1,15 +1,16 @@
-// YAML's mappings and lists, by indentation or in brackets. Aliases aren't followed, but each span
+// YAML's mappings and lists, by indentation or in brackets. Aliases aren't expanded, but each span
 // lists the layers that it's under, since editing it would also change whatever an alias gives it
 // to. An anchor just before a value stays in its text, so that value never reads as a number.
 import scan { Scanner }
 import ./bracketed { read_value }
 import ./layers { MappingKey, unknown_key }
 import ./quoting { Quoting }
+import ./references { Contents }
 import ./scanning {
   blanks, is_at_line_end, line_ends, no_comments, read_bare, skip_line, starts_with_mark,
 }
 import ./spans { Members, Span, add_layer, joined }
-import ./yaml_keys { is_at_brackets, read_anchors, read_yaml_key }
+import ./yaml_keys { is_at_brackets, read_anchors, read_yaml_key, word_ends }
 
 // A key or a list item, whose value takes in the lines that are indented further.
 type Parent {
@@ -28,7 +29,7 @@ type OpenText = plain | block
 
 fn document(first_span: Size) -> Parent { Parent { indent: -1, path: "", first_span } }
 
-pub fn read_yaml(edit input: Scanner) -> List<Span> {
+pub fn read_yaml(edit input: Scanner) -> Contents {
   var spans = List<Span>(), parents: List<Parent> = [document(0)], open_text: OpenText? = none
   while not input.is_at_end() {
     line_start = input.offset()
@@ -54,7 +55,20 @@ pub fn read_yaml(edit input: Scanner) -> List<Span> {
   }
 
   close_while(edit parents, edit spans, _ => true)
-  spans
+  var contents = Contents.with_placeholders(input.text, spans)
+  add_aliases(edit contents, input.text)
+  contents
+}
+
+// Notes each `*anchor` in a value.
+fn add_aliases(edit contents: Contents, text: Str) {
+  for span in contents.spans {
+    value = text[span.from..span.end]
+    if not value.has('*') { continue }
+    for word in value.split_in(word_ends) {
+      if word.strip_prefix("*") is some(anchor) { contents.references.add_alias(anchor, span) }
+    }
+  }
 }
 
 // Takes off the innermost parents that have ended, and adds their layers to the spans in them.
