@@ -1,18 +1,12 @@
 #!/usr/bin/env python3
 """Trims one value in random YAML files that have aliases, and has PyYAML say what that reaches."""
-import json
-import os
 import random
 import re
-import subprocess
 import sys
 
-try:
-    import yaml
-except ImportError as error:
-    with open(os.environ["SKIP_FILE"], "w") as file:
-        file.write(f"needs PyYAML: {error}")
-    sys.exit(0)
+from harness import import_or_skip, trim
+
+yaml = import_or_skip("yaml", "PyYAML")
 
 NEW = 100
 rng = random.Random(int(sys.argv[1]) if len(sys.argv) > 1 else 1)
@@ -90,22 +84,6 @@ def settings(value, path=""):
             yield from settings(inner, f"{path}{key}.")
 
 
-def trim(text, key):
-    with open("etc/a.yaml", "w") as file:
-        file.write(text)
-    caller = {"settings": "a.yaml", "steps": [{"call": "b", "timeout": key}]}
-    with open("calls.json", "w") as file:
-        json.dump({"entry": "a", "deadline_ms": NEW, "services": {"a": caller, "b": {}}}, file)
-    command = [os.environ["PROGRAM"], "etc", "--map", "calls.json", "--times", "times.csv"]
-    result = subprocess.run(command, capture_output=True, text=True)
-    with open("etc/a.yaml") as file:
-        return result, file.read()
-
-
-os.mkdir("etc")
-with open("times.csv", "w") as file:
-    file.write(f"service,ms\nb,{NEW}\n")
-
 for draw_value, wanted in [(draw, 100), (draw_overriding, 300)]:
     edited = refused = 0
     while min(edited, refused) < wanted:
@@ -119,7 +97,7 @@ for draw_value, wanted in [(draw, 100), (draw_overriding, 300)]:
         reached = keys_with(number, yaml.safe_load(text))
         own = keys_with(number, yaml.safe_load(dump(without_aliases(table, set()))))
 
-        result, saved = trim(text, key)
+        result, saved = trim("a.yaml", text, key, NEW)
         context = f"{key} in:\n{text}\n{result.stderr}"
         if reached == own:
             assert (result.returncode, saved) == (0, re.sub(rf"\b{number}\b", str(NEW), text)), context

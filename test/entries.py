@@ -2,11 +2,10 @@
 """Fits a thousand calls under twenty entries, in two orders, and checks the files in Python."""
 import functools
 import json
-import os
 import random
-import subprocess
 import sys
-import time
+
+from harness import read_json_settings, run_timed, write_json_settings, write_map, write_times
 
 ENTRIES, SERVICES, WIDTH = 20, 12, int(sys.argv[1]) if len(sys.argv) > 1 else 10
 rng = random.Random(1)
@@ -68,34 +67,25 @@ def check(fitted, entries):
         assert work_of(entry["service"], entry["operation"]) <= entry["deadline_ms"], entry
 
 
-def run(entries):
+def fit(entries):
     """Starts from the generated settings, and returns the run's result and the settings after it."""
-    for service, values in settings.items():
-        with open(f"etc/{service}.json", "w") as file:
-            json.dump(values, file, indent=2)
-    with open("calls.json", "w") as file:
-        json.dump({"entries": entries, "services": services}, file)
-    command = [os.environ["PROGRAM"], "etc", "--map", "calls.json", "--times", "times.csv"]
-    start = time.monotonic()
-    result = subprocess.run(command, stdout=subprocess.PIPE, text=True)
-    print(f"exit {result.returncode} after {time.monotonic() - start:.1f} s")
-    return result, {service: json.load(open(f"etc/{service}.json")) for service in settings}
+    write_json_settings(settings)
+    write_map({"entries": entries, "services": services})
+    return run_timed(), {service: read_json_settings(service) for service in settings}
 
 
-os.mkdir("etc")
 for has_hub in [False, True]:
     services, settings, floors = generate(has_hub)
-    with open("times.csv", "w") as file:
-        file.write("service,operation,ms\n")
-        file.writelines(f"{service},{operation},{ms}\n" for (service, operation), ms in floors.items())
+    write_times((f"{service},{operation},{ms}" for (service, operation), ms in floors.items()),
+                columns="service,operation,ms")
     entries = [{"service": "web", "operation": f"op{entry}", "deadline_ms": rng.randint(30_000, 90_000)}
                for entry in range(ENTRIES)]
 
-    result, after = run([{**entry, "deadline_ms": 100} for entry in entries])
+    result, after = fit([{**entry, "deadline_ms": 100} for entry in entries])
     assert result.returncode == 1 and after == settings
     assert result.stdout.count("can't meet its deadline") == ENTRIES
 
-    result, fitted = run(entries)
+    result, fitted = fit(entries)
     assert result.returncode == 0 and "cut 1 retry" in result.stdout
     check(fitted, entries)
-    assert run(entries[::-1])[1] == fitted
+    assert fit(entries[::-1])[1] == fitted

@@ -1,18 +1,13 @@
 #!/usr/bin/env python3
 """Edits one value in each of many random files, and has other parsers check what changed."""
 import json
-import os
 import random
-import subprocess
 import sys
 
-try:
-    import tomllib
-    import yaml
-except ImportError as error:
-    with open(os.environ["SKIP_FILE"], "w") as file:
-        file.write(f"needs Python 3.11 and PyYAML: {error}")
-    sys.exit(0)
+from harness import import_or_skip, read_settings, run, write_map, write_settings, write_times
+
+tomllib = import_or_skip("tomllib", "Python 3.11")
+yaml = import_or_skip("yaml", "PyYAML")
 
 OLD, NEW = 7777, 100
 rng = random.Random(int(sys.argv[1]) if len(sys.argv) > 1 else 1)
@@ -84,7 +79,6 @@ FORMATS = {
     "yaml": (yaml_document, yaml.safe_load),
 }
 
-os.mkdir("etc")
 services, expected = {"helper": {}}, {}
 while len(expected) < 600:
     table = draw_table(3)
@@ -93,8 +87,7 @@ while len(expected) < 600:
         continue
     extension = rng.choice(list(FORMATS))
     path = f"{len(expected)}.{extension}"
-    with open(f"etc/{path}", "w", encoding="utf-8") as file:
-        file.write(FORMATS[extension][0](table))
+    write_settings(path, FORMATS[extension][0](table))
     container, key, dotted = rng.choice(editable)
     container[key] = NEW
     expected[path] = table
@@ -102,14 +95,11 @@ while len(expected) < 600:
 
 # The deadline has room for each timeout's floor and no more.
 services["all"] = {"steps": [{"parallel": [{"call": path, "timeout": NEW} for path in expected]}]}
-with open("calls.json", "w") as file:
-    json.dump({"entry": "all", "deadline_ms": NEW, "services": services}, file)
-with open("times.csv", "w") as file:
-    file.write("service,ms\n" + "".join(f"{service},{NEW}\n" for service in services))
+write_map({"entry": "all", "deadline_ms": NEW, "services": services})
+write_times(f"{service},{NEW}" for service in services)
 
-command = [os.environ["PROGRAM"], "etc", "--map", "calls.json", "--times", "times.csv"]
-subprocess.run(command, stdout=subprocess.DEVNULL, check=True)
+result = run()
+assert result.returncode == 0, result.stderr
 for path, table in expected.items():
-    with open(f"etc/{path}", encoding="utf-8") as file:
-        text = file.read()
+    text = read_settings(path)
     assert FORMATS[path.split(".")[1]][1](text) == table, f"{path} is now:\n{text}"

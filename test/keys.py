@@ -2,17 +2,12 @@
 """Writes files as people do, and not as a library would, and asks for keys that are there and keys
 that aren't. A key may be edited just if it's written once, and another parser finds a number there."""
 import json
-import os
 import random
-import subprocess
 import sys
 
-try:
-    import yaml
-except ImportError as error:
-    with open(os.environ["SKIP_FILE"], "w") as file:
-        file.write(f"needs PyYAML: {error}")
-    sys.exit(0)
+from harness import import_or_skip, trim
+
+yaml = import_or_skip("yaml", "PyYAML")
 
 OLD, NEW = 7777, 100
 NAMES = ["t", "u", "a b", "x:y", "http://x", "a#b", "x:#y"]
@@ -91,28 +86,12 @@ def places(value, path=""):
     yield from ((f"{path}{name}", None, name) for name in ["t", 1, 2] if name not in found)
 
 
-def trim(path, text, key):
-    with open(f"etc/{path}", "w", encoding="utf-8") as file:
-        file.write(text)
-    caller = {"settings": path, "steps": [{"call": "b", "timeout": key}]}
-    with open("calls.json", "w") as file:
-        json.dump({"entry": "a", "deadline_ms": NEW, "services": {"a": caller, "b": {}}}, file)
-    command = [os.environ["PROGRAM"], "etc", "--map", "calls.json", "--times", "times.csv"]
-    result = subprocess.run(command, capture_output=True, encoding="utf-8")
-    with open(f"etc/{path}", encoding="utf-8") as file:
-        return result, file.read()
-
-
-os.mkdir("etc")
-with open("times.csv", "w") as file:
-    file.write(f"service,ms\nb,{NEW}\n")
-
 for extension, (write, load) in FORMATS.items():
     for _ in range(600):
         text = write(3)
         table = load(text)
         key, container, name = rng.choice(list(places(table)))
-        result, saved = trim(f"a.{extension}", text, key)
+        result, saved = trim(f"a.{extension}", text, key, NEW)
         context = f"{key} in:\n{text}\n{result.stderr}"
         is_written_once = list(written(yaml.compose(text))).count(key) == 1
         if is_written_once and container is not None and container[name] == OLD:

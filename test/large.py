@@ -1,11 +1,10 @@
 #!/usr/bin/env python3
 """Fits a large generated system, and checks the files with Python's own parser and arithmetic."""
 import json
-import os
 import random
-import subprocess
 import sys
-import time
+
+from harness import read_json_settings, run_timed, write_json_settings, write_map, write_times
 
 LAYERS, WIDTH, SAMPLES = 5, int(sys.argv[1]) if len(sys.argv) > 1 else 60, 1_000_000
 rng = random.Random(1)
@@ -46,15 +45,16 @@ def generate(share_in_seconds, share_with_minimum):
     return services, settings
 
 
-def write_times(helpers):
+def measure(helpers):
+    """Writes random response times, and returns each helper's slowest."""
     scales = {helper: rng.randint(5, 200) for helper in helpers}
     floors = dict.fromkeys(helpers, 1)
-    with open("times.csv", "w") as file:
-        file.write("service,ms\n")
-        for helper in rng.choices(helpers, k=SAMPLES):
-            ms = rng.randint(1, scales[helper])
-            floors[helper] = max(floors[helper], ms)
-            file.write(f"{helper},{ms}\n")
+    rows = []
+    for helper in rng.choices(helpers, k=SAMPLES):
+        ms = rng.randint(1, scales[helper])
+        floors[helper] = max(floors[helper], ms)
+        rows.append(f"{helper},{ms}")
+    write_times(rows)
     return floors
 
 
@@ -64,7 +64,7 @@ def check(services, old_settings, floors, deadline):
     def work_of(service):
         if service not in work:
             steps = services[service].get("steps", [])
-            settings = json.load(open(f"etc/{service}.json")) if steps else {}
+            settings = read_json_settings(service) if steps else {}
             work[service] = services[service].get("own_ms", 0) + sum(
                 wait_of(step, service, settings) for step in steps)
         return work[service]
@@ -86,25 +86,17 @@ def check(services, old_settings, floors, deadline):
     assert work["checkout"] <= deadline
 
 
-def run(services, deadline, *flags):
-    with open("calls.json", "w") as file:
-        json.dump({"entry": "checkout", "deadline_ms": deadline, "services": services}, file)
-    command = [os.environ["PROGRAM"], "etc", "--map", "calls.json", "--times", "times.csv", *flags]
-    start = time.monotonic()
-    code = subprocess.run(command, stdout=subprocess.DEVNULL).returncode
-    print(f"deadline {deadline}: exit {code} after {time.monotonic() - start:.1f} s")
-    return code
+def fit(services, deadline, *flags):
+    write_map({"entry": "checkout", "deadline_ms": deadline, "services": services})
+    return run_timed(*flags).returncode
 
 
-os.mkdir("etc")
 for share_in_seconds, share_with_minimum, deadline in [(0, 0, 30_000), (0.5, 0, 150_000), (0, 0.3, 500_000)]:
     services, settings = generate(share_in_seconds, share_with_minimum)
-    floors = write_times([service for service in services if service != "checkout"])
-    for service, values in settings.items():
-        with open(f"etc/{service}.json", "w") as file:
-            json.dump(values, file, indent=2)
+    floors = measure([service for service in services if service != "checkout"])
+    write_json_settings(settings)
 
-    assert run(services, 100) == 1
-    assert run(services, deadline) == 0
+    assert fit(services, 100) == 1
+    assert fit(services, deadline) == 0
     check(services, settings, floors, deadline)
-    assert run(services, deadline, "--check") == 0
+    assert fit(services, deadline, "--check") == 0

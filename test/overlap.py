@@ -1,12 +1,12 @@
 #!/usr/bin/env python3
 """Starts runs together on folders that are inside each other, to try the real locks. Each run trims
 its own key in every file, and there may be more folders than a run can have open."""
-import json
-import os
 import resource
 import shutil
 import subprocess
 from pathlib import Path
+
+from harness import command, write_map, write_times
 
 ROOTS = {"A": "s", "B": "s/pay", "C": "s/pay/eu"}
 resource.setrlimit(resource.RLIMIT_NOFILE, (256, 256))
@@ -16,8 +16,8 @@ def command_for(key, files):
     steps = [{"call": "bank", "timeout": key}]
     services = {str(file): {"settings": str(file.relative_to(ROOTS[key])), "steps": steps} for file in files}
     entries = [{"service": service, "deadline_ms": 1000} for service in services]
-    Path(f"{key}.json").write_text(json.dumps({"entries": entries, "services": {**services, "bank": {}}}))
-    return [os.environ["PROGRAM"], ROOTS[key], "--map", f"{key}.json", "--times", "times.csv"]
+    write_map({"entries": entries, "services": {**services, "bank": {}}}, f"{key}.json")
+    return command(ROOTS[key], f"{key}.json")
 
 
 def race(files):
@@ -27,8 +27,8 @@ def race(files):
 
     # A run that gives way is started again, alone.
     commands = {key: command_for(key, files) for key in ROOTS}
-    runs = {key: subprocess.Popen(command, stdout=subprocess.DEVNULL, stderr=subprocess.DEVNULL)
-            for key, command in commands.items()}
+    runs = {key: subprocess.Popen(commands[key], stdout=subprocess.DEVNULL, stderr=subprocess.DEVNULL)
+            for key in ROOTS}
     try:
         codes = {key: run.wait(timeout=60) for key, run in runs.items()}
     finally:
@@ -44,7 +44,7 @@ def race(files):
     shutil.rmtree("s")
 
 
-Path("times.csv").write_text("service,ms\nbank,100\n")
+write_times(["bank,100"])
 for _ in range(40):
     race([Path("s/pay/eu/a.env")])
 race([Path(f"s/pay/eu/{index}/a.env") for index in range(300)])
