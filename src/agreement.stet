@@ -88,26 +88,14 @@ pub proof fn retries_agree(
   claim keeps_retries(network.plan, values) == has_same_retries(map.operations, files, other)
   claim keeps_minimums(network.plan, values) == loses_no_needed_retry(map.operations, files, other)
 
-  prove every caller in map.operations {
-    every call: MappedCall {
-      if makes(caller, call) { is_planned(network.links(map, files), caller, call) }
-    }
-  } by {
-    plan_has_call(network, map, files, caller, call)
-  }
+  plan_has_every_call(network, map, files)
 }
 
 pub proof fn pauses_are_clear(network: Network, map: CallMap, files: Files) {
   require network.is_true_to(map, files)
   claim has_clear_pauses(map.operations, files)
 
-  prove every caller in map.operations {
-    every call: MappedCall {
-      if makes(caller, call) { is_planned(network.links(map, files), caller, call) }
-    }
-  } by {
-    plan_has_call(network, map, files, caller, call)
-  }
+  plan_has_every_call(network, map, files)
 }
 
 // If any allowed edit of the files fits, then so do some values, and the fitting has to match them.
@@ -219,6 +207,17 @@ spec fn is_planned(links: Links, caller: Operation, mapped: MappedCall) -> Bool 
   any call: Call {
     links.mirrors_call(caller, mapped, call)
       and links.settings[call.timeout].helpers.has(call.helper)
+  }
+}
+
+proof fn plan_has_every_call(network: Network, map: CallMap, files: Files) {
+  require network.is_true_to(map, files)
+  claim every caller in map.operations {
+    every call: MappedCall {
+      if makes(caller, call) { is_planned(network.links(map, files), caller, call) }
+    }
+  } by {
+    plan_has_call(network, map, files, caller, call)
   }
 }
 

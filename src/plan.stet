@@ -222,33 +222,3 @@ pub fn Plan.accepts(self, values: [Amount]) -> Bool {
 
   true
 }
-
-// The harm, in terms of the calls alone: no call in the step gives up on a helper that may still be
-// working, and none has a timeout that's below its floor.
-pub spec fn never_gives_up_early(plan: Plan, values: [Amount], step: Step) -> Bool {
-  match step {
-    :own_work(_) => true
-    :call(call) => call.timeout < values.size == plan.settings.size
-      and call.helper < plan.operations.size
-      and values[call.timeout] >= exact_wait(plan.operations[call.helper], values)
-      and values[call.timeout] >= plan.settings[call.timeout].floor
-    :sequence(steps) | :parallel(steps) => every inner in steps {
-      never_gives_up_early(plan, values, inner)
-    }
-  }
-}
-
-pub proof fn fitting_covers_every_call(plan: Plan, values: [Amount], step: Step) {
-  require fits(plan, values) and is_linked(step, plan.settings, plan.settings.size)
-  claim never_gives_up_early(plan, values, step)
-
-  match step {
-    :own_work(_) => {}
-    :call(call) => prove setting_fits(plan, values, call.timeout) and is_in_order(plan.settings, plan.operations, call.timeout)
-    :sequence(steps) | :parallel(steps) => {
-      prove every inner in steps { never_gives_up_early(plan, values, inner) } by {
-        fitting_covers_every_call(plan, values, inner)
-      }
-    }
-  }
-}

@@ -9,7 +9,6 @@ import ./explaining { explain }
 import ./fitting { fit }
 import ./floors { Floors }
 import ./network { Network }
-import ./plan { fits }
 import ./problem { problem }
 import ./read_back { reads_back }
 import ./rules {
@@ -27,32 +26,21 @@ pub data CannotFit { explanation: Text }
 pub fn propose(map: CallMap, texts: Map<Text, Text>, floors: Floors) -> Proposal {
   claim if succeeds { fit returned some(_) }
 
-  // The files fit once the new texts are in place, with no retry added, and no other value changed.
+  // The files fit once the new texts are in place. No retry is added, none that a minimum asks for
+  // is lost, whole seconds aren't given a fraction, and no other value changes.
   claim if succeeds {
     parse_all(texts, Map()) returns before
       and parse_all(result.new_texts, before) returns after
       and files_fit(map, after, floors)
       and has_no_more_retries(map.operations, after, before)
-      and keeps_the_rest(map.operations, before, after)
-  }
-
-  // It never costs a retry that a minimum asks for.
-  claim if succeeds {
-    parse_all(texts, Map()) returns before
-      and parse_all(result.new_texts, before) returns after
       and loses_no_needed_retry(map.operations, before, after)
+      and keeps_seconds_whole(map.operations, before, after)
+      and keeps_the_rest(map.operations, before, after)
   }
 
   // No other byte changes either.
   claim if succeeds and parse_all(texts, Map()) returns before {
     every path, text in result.new_texts { is_safe_edit(map.operations, before, path, text) }
-  }
-
-  // Whole seconds are never given a fraction.
-  claim if succeeds {
-    parse_all(texts, Map()) returns before
-      and parse_all(result.new_texts, before) returns after
-      and keeps_seconds_whole(map.operations, before, after)
   }
 
   // It doesn't say whether the files can fit if a client could read their pauses in another way.
