@@ -81,10 +81,12 @@ pub fn propose(map: CallMap, texts: Map<Text, Text>, floors: Floors) -> Proposal
 
   // Values that fit differ only where a change is allowed, so each new text is a safe edit.
   prove every change in changes { may_change(map.operations, change.place) } by {
+    // A fit keeps every pin, and no setting of the plan is a pause.
     changed_place_may_change(network, map, files, values, change.place)
   }
 
   prove every path, text in new_texts { is_safe_edit(map.operations, files, path, text) } by {
+    // Each edit is one of those changes, and nothing follows any of them.
     rewriting_is_safe(map, files, path, text, changes)
   }
 
