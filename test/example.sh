@@ -1,6 +1,6 @@
 #!/bin/sh
 set -e
-# Fits a copy of the README's example, and checks what real files show: their bytes and their modes.
+# Fits a copy of the larger example, and checks what real files show: their bytes and their modes.
 example=$(dirname "$0")/../example
 cp -R "$example/settings" .
 chmod 640 settings/stock.env
@@ -35,3 +35,11 @@ ln -sf shared.env settings/stock.env
 expect_exit 2
 test -L settings/stock.env
 cmp "$example/settings/stock.env" settings/shared.env
+
+# The small example, which README.md shows, is fitted as it says there.
+example=$example/small
+rm -r settings
+cp -R "$example/settings" .
+expect_exit 0
+printf 'PAYMENT_MS=2000\n' | cmp - settings/checkout.env
+printf 'BANK_MS=1000\nBANK_RETRIES=1\n' | cmp - settings/payment.env

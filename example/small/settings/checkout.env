@@ -1,0 +1,1 @@
+PAYMENT_MS=1500

@@ -1,0 +1,2 @@
+BANK_MS=5000
+BANK_RETRIES=2
